@@ -1,0 +1,94 @@
+// A graph without its data, laid out for the questions that a search asks.
+//
+// A node's neighbors are kept in rows. In an undirected graph a node has one row. In a directed one
+// it has two, which are its *sides*: the nodes that it points to, and the nodes that point to it.
+// A row lists each neighbor once, in rising order. Each entry is a *link*, which stands for all the
+// parallel edges to that neighbor. A node with a loop is its own neighbor.
+
+pub const outgoing = 0
+pub const incoming = 1
+
+pub type Shape {
+  pub readonly node_count: Size,
+  pub readonly side_count: Size,
+
+  // Row r has the links from row_starts[r] up to row_starts[r + 1].
+  row_starts: List<Size>,
+  neighbors: List<Size>,
+
+  // Link l has the edges from link_starts[l] up to link_starts[l + 1].
+  link_starts: List<Size>,
+  edges: List<Size>,
+}
+
+// The links from `start` up to, but not including, `end`.
+pub data Links { start: Size, end: Size }
+
+// An edge, as it's seen from one of its ends.
+data HalfEdge { row: Size, neighbor: Size, edge: Size }
+
+// Each pair in `ends` is an edge, whose number is its position there.
+pub fn Shape.new(node_count: Size, ends: [(Int, Int)], is_directed: Bool) -> Shape {
+  require ends.all(((source, target)) => 0 <= source < node_count and 0 <= target < node_count)
+
+  side_count = if is_directed { 2 } else { 1 }
+  halves = sorted_half_edges(ends, is_directed)
+  var row_starts = List<Size>(), neighbors = List<Size>(), link_starts = List<Size>()
+  for at, half in halves {
+    is_parallel =
+      at > 0 and halves[at - 1].row == half.row and halves[at - 1].neighbor == half.neighbor
+    if is_parallel { continue }
+    row_starts.grow_to(half.row + 1, neighbors.size)
+    neighbors.push(half.neighbor)
+    link_starts.push(at)
+  }
+
+  row_starts.grow_to(node_count * side_count + 1, neighbors.size)
+  link_starts.push(halves.size)
+  edges = halves.map(half => half.edge)
+  Shape { node_count, side_count, row_starts, neighbors, link_starts, edges }
+}
+
+// Lists each edge from both of its ends, in order of row, then neighbor, then edge.
+fn sorted_half_edges(ends: [(Int, Int)], is_directed: Bool) -> List<HalfEdge> {
+  var halves = List<HalfEdge>()
+  for edge, (source, target) in ends {
+    if is_directed {
+      halves.push(HalfEdge { row: 2 * source + outgoing, neighbor: target, edge })
+      halves.push(HalfEdge { row: 2 * target + incoming, neighbor: source, edge })
+    } else {
+      halves.push(HalfEdge { row: source, neighbor: target, edge })
+
+      // Both ends of a loop are in the same row, where it mustn't look like two edges.
+      if source != target {
+        halves.push(HalfEdge { row: target, neighbor: source, edge })
+      }
+    }
+  }
+
+  halves.sort_by_int(half => half.neighbor)
+  halves.sort_by_int(half => half.row)
+  halves
+}
+
+pub fn Shape.links(self, node: Size, side: Size) -> Links {
+  row = node * @side_count + side
+  Links { start: @row_starts[row], end: @row_starts[row + 1] }
+}
+
+pub fn Shape.neighbors_on(self, node: Size, side: Size) -> [Size] {
+  links = @links(node, side)
+  @neighbors[links.start..links.end]
+}
+
+// The link to `neighbor` on one side of a node, if there is one.
+pub fn Shape.find_link(self, node: Size, side: Size, neighbor: Size) -> Size? {
+  links = @links(node, side)
+  link = links.start + @neighbors[links.start..links.end].partition_point(n => n < neighbor)
+  if link < links.end and @neighbors[link] == neighbor { link } else { none }
+}
+
+// The numbers of a link's edges, in rising order.
+pub fn Shape.edges_of(self, link: Size) -> [Size] {
+  @edges[@link_starts[link]..@link_starts[link + 1]]
+}
