@@ -92,3 +92,12 @@ pub fn Shape.find_link(self, node: Size, side: Size, neighbor: Size) -> Size? {
 pub fn Shape.edges_of(self, link: Size) -> [Size] {
   @edges[@link_starts[link]..@link_starts[link + 1]]
 }
+
+// A node's neighbors on all of its sides. One that's on both sides is listed twice.
+pub fn Shape.all_neighbors(self, node: Size) -> [Size] {
+  @neighbors[@row_starts[node * @side_count]..@row_starts[(node + 1) * @side_count]]
+}
+
+pub fn Shape.degree(self, node: Size) -> Size { @all_neighbors(node).size }
+
+pub fn Shape.neighbor_of(self, link: Size) -> Size { @neighbors[link] }

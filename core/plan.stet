@@ -1,0 +1,73 @@
+// The order in which a search matches the pattern's nodes, and what it has to check for each.
+//
+// The order depends only on the pattern's shape, so it's worked out once. A node's position in it
+// is its *depth*.
+
+import ./shape { Shape }
+
+pub data Plan {
+  // There's a level for each depth.
+  levels: List<Level>,
+
+  // The depth of each pattern node.
+  depths: List<Size>,
+}
+
+pub data Level { node: Size, back_links: List<BackLink> }
+
+// A link from a level's node to the node at `depth`, which is an earlier one or, for a loop,
+// itself.
+pub data BackLink { side: Size, link: Size, depth: Size }
+
+pub fn Plan.new(pattern: Shape) -> Plan {
+  order = matching_order(pattern)
+  var depths = List<Size>.filled(order.size, 0)
+  for depth, node in order { depths[node] = depth }
+  levels = order.map(node => Level { node, back_links: back_links(pattern, node, depths) })
+  Plan { levels, depths }
+}
+
+fn back_links(pattern: Shape, node: Size, depths: [Size]) -> List<BackLink> {
+  var found = List<BackLink>()
+  for side in 0..pattern.side_count {
+    links = pattern.links(node, side)
+    for link in links.start..links.end {
+      depth = depths[pattern.neighbor_of(link)]
+      if depth <= depths[node] { found.push(BackLink { side, link, depth }) }
+    }
+  }
+
+  found
+}
+
+// A node that's waiting for its place, with its number of links to the nodes that have one.
+data Waiting { node: Size, placed_links: Size, degree: Size }
+
+fn goes_before(a: Waiting, b: Waiting) -> Bool {
+  (a.placed_links, a.degree, b.node) > (b.placed_links, b.degree, a.node)
+}
+
+// Puts the most constrained node first, so that a wrong choice shows early. That's the one with the
+// most links to the nodes before it, then the one with the most links, and then the lowest number.
+fn matching_order(pattern: Shape) -> List<Size> {
+  var order = List<Size>(), waiting = Heap<Waiting>()
+  var is_placed = List.filled(pattern.node_count, false)
+  var placed_links = List<Size>.filled(pattern.node_count, 0)
+  for node in 0..pattern.node_count {
+    waiting.push(Waiting { node, placed_links: 0, degree: pattern.degree(node) }, goes_before)
+  }
+
+  while waiting.pop(goes_before) is some(best) {
+    // A node is pushed again whenever it gains a link, and its older entries come out later.
+    if is_placed[best.node] { continue }
+    is_placed[best.node] = true
+    order.push(best.node)
+    for node in pattern.all_neighbors(best.node) {
+      placed_links[node] += 1
+      entry = Waiting { node, placed_links: placed_links[node], degree: pattern.degree(node) }
+      if not is_placed[node] { waiting.push(entry, goes_before) }
+    }
+  }
+
+  order
+}

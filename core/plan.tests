@@ -1,0 +1,36 @@
+fn order_of(node_count: Size, ends: [(Int, Int)]) -> List<Size> {
+  matching_order(Shape.new(node_count, ends, false))
+}
+
+test "the busiest node goes first, and ties go to the lowest number" {
+  expect order_of(4, [(0, 2), (1, 2), (2, 3)]) == [2, 0, 1, 3]
+}
+
+test "a ring is closed before a busier node is visited" {
+  // The triangle is 0, 1, 2. Node 3 has more links than node 2, but only one to the nodes before.
+  ends = [(0, 1), (0, 2), (1, 2), (0, 3), (3, 4), (3, 5), (1, 6), (0, 7)]
+  expect order_of(8, ends)[..4] == [0, 1, 2, 3]
+}
+
+test "one component is finished before the next is begun" {
+  expect order_of(7, [(1, 2), (2, 3), (4, 5), (5, 6)]) == [2, 1, 3, 5, 4, 6, 0]
+}
+
+type Node = Int where 0 <= it < 6
+
+test "a plan has each node once, and checks each edge" (
+  edges: List<(Node, Node)>,
+  is_directed: Bool,
+) {
+  pattern = Shape.new(6, edges.map(((a, b)) => (Int(a), Int(b))), is_directed)
+  plan = Plan.new(pattern)
+  expect plan.levels.size == 6
+  for node in 0..6 { expect plan.levels[plan.depths[node]].node == node }
+
+  var checked = Set<Size>()
+  for level in plan.levels {
+    for back in level.back_links { checked.extend(pattern.edges_of(back.link)) }
+  }
+
+  expect checked.size == edges.size
+}
