@@ -2,6 +2,7 @@
 
 pub module
 
+import ./core/matcher { Matcher }
 import ./core/shape { Shape, outgoing }
 
 // A graph with an N on each node and an E on each edge. Nodes and edges are numbered from 0, in the
@@ -67,4 +68,56 @@ pub fn Graph.edges_between(self, source: Int, target: Int) -> List<Int> {
 
   link = @shape.find_link(source, outgoing, target) else return []
   @shape.edges_of(link).map(edge => Int(edge))
+}
+
+// An occurrence of a pattern. Item n is the target node that pattern node n is matched to.
+pub type Embedding = List<Int>
+
+// A search for a pattern's embeddings in a target. The two graphs may carry different types of
+// data. A search holds its own graphs, so it can be stored, and a copy carries on from the same
+// place.
+pub type Search<PatternNode: Owned, PatternEdge: Owned, Node: Owned, Edge: Owned> {
+  pattern: Graph<PatternNode, PatternEdge>,
+  target: Graph<Node, Edge>,
+  matcher: Matcher,
+}
+
+// One graph is directed and the other isn't. Either way of reading that would be a guess.
+pub data MixedDirections {}
+
+MixedDirections is Shown {
+  fn text(self) -> Text {
+    "the pattern and the target have to be both directed or both undirected"
+  }
+}
+
+// Sets up a search, without taking any of its steps.
+pub fn Search.new(
+  take pattern: Graph<PatternNode, PatternEdge>,
+  take target: Graph<Node, Edge>,
+) -> Search<PatternNode, PatternEdge, Node, Edge> fails MixedDirections {
+  if pattern.is_directed != target.is_directed { fail MixedDirections {} }
+  Search { matcher: Matcher.new(pattern.shape, target.shape), pattern, target }
+}
+
+// Returns the next embedding, or none if there are no more. This can take exponential time.
+//
+// Each predicate is given the pattern's data first, and then the target's. It should give the same
+// answers in every call on one search. If it fails, so does this call, and the next call asks it
+// again.
+pub fn Search.next<PatternNode: Owned, PatternEdge: Owned, Node: Owned, Edge: Owned, E>(
+  edit self,
+  nodes_match: fn(PatternNode, Node) -> Bool fails E,
+  edges_match: fn(PatternEdge, Edge) -> Bool fails E,
+) -> Embedding? fails E {
+  while not @matcher.is_finished() {
+    found = @matcher.step(
+      (wanted, offered) => nodes_match(@pattern.nodes()[wanted], @target.nodes()[offered]),
+      (wanted, offered) => edges_match(@pattern.edges()[wanted].2, @target.edges()[offered].2),
+    )
+
+    if found is not none { return found }
+  }
+
+  none
 }

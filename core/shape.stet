@@ -101,3 +101,13 @@ pub fn Shape.all_neighbors(self, node: Size) -> [Size] {
 pub fn Shape.degree(self, node: Size) -> Size { @all_neighbors(node).size }
 
 pub fn Shape.neighbor_of(self, link: Size) -> Size { @neighbors[link] }
+
+// The side on which a node's neighbor has that node.
+pub fn Shape.opposite(self, side: Size) -> Size { @side_count - 1 - side }
+
+// Whether `other` has at least as many nodes, links and edges.
+pub fn Shape.fits_in_size(self, other: Shape) -> Bool {
+  @node_count <= other.node_count
+    and @neighbors.size <= other.neighbors.size
+    and @edges.size <= other.edges.size
+}

@@ -1,0 +1,166 @@
+// VF2's depth-first search, on node and edge numbers, with its stack kept as data so that it can
+// stop after any step.
+//
+// The target node that a pattern node is matched to is its *image*. At each depth the candidates
+// are tried in rising order, so no embedding comes twice.
+
+import ./pairing { can_pair_all }
+import ./plan { Level, Plan }
+import ./shape { Shape }
+
+pub type Matcher {
+  pattern: Frozen<Shape>,
+  target: Frozen<Shape>,
+  plan: Plan,
+
+  // The images that have been chosen so far, by depth, and which target nodes they are.
+  images: List<Size>,
+  is_taken: List<Bool>,
+
+  // The candidates that are left at each of those depths, and at the next one. It's empty once the
+  // search has finished.
+  untried: List<Candidates>,
+}
+
+// A range of target nodes, or else of target links, which stand for the nodes that they lead to.
+data Candidates { next: Size, end: Size, are_links: Bool }
+
+pub fn Matcher.new(take pattern: Frozen<Shape>, take target: Frozen<Shape>) -> Matcher {
+  require pattern.side_count == target.side_count
+
+  var matcher = Matcher {
+    plan: Plan.new(pattern.value),
+    images: [],
+    is_taken: List.filled(target.node_count, false),
+    untried: [],
+    pattern,
+    target,
+  }
+
+  // Searching could take exponential time to find out that the pattern is simply too large.
+  if matcher.pattern.fits_in_size(matcher.target.value) {
+    matcher.untried.push(matcher.every_node())
+  }
+
+  matcher
+}
+
+pub fn Matcher.is_finished(self) -> Bool { @untried.is_empty() }
+
+// Tries one candidate, or goes back one depth if none is left. If that completes an embedding, it
+// returns the image of each pattern node.
+pub fn Matcher.step<E>(
+  edit self,
+  node_fits: fn(Size, Size) -> Bool fails E,
+  edge_fits: fn(Size, Size) -> Bool fails E,
+) -> List<Int>? fails E {
+  require not @is_finished()
+
+  // There's exactly one way to assign no nodes.
+  if @plan.levels.is_empty() {
+    @untried.clear()
+    return List<Int>()
+  }
+
+  depth = @images.size
+  candidates = @untried[depth]
+  if candidates.next >= candidates.end {
+    @backtrack()
+    return none
+  }
+
+  // Nothing changes until the predicates have answered, so a step that fails can be taken again.
+  at = candidates.next
+  candidate = if candidates.are_links { @target.neighbor_of(at) } else { at }
+  is_feasible = @is_feasible(candidate, node_fits, edge_fits)
+  @untried[depth].next += 1
+  if not is_feasible { return none }
+  if depth + 1 == @plan.levels.size { return @embedding_with(candidate) }
+  @descend(candidate)
+  none
+}
+
+fn Matcher.descend(edit self, image: Size) {
+  @images.push(image)
+  @is_taken[image] = true
+  @untried.push(@next_candidates())
+}
+
+fn Matcher.backtrack(edit self) {
+  _ = @untried.pop()
+  image = @images.pop() else return
+  @is_taken[image] = false
+}
+
+fn Matcher.embedding_with(self, last_image: Size) -> List<Int> {
+  @plan.depths.map(depth => Int(@image_at(depth, last_image)))
+}
+
+// The image at a depth, supposing that `candidate` is chosen next.
+fn Matcher.image_at(self, depth: Size, candidate: Size) -> Size {
+  if depth == @images.size { candidate } else { @images[depth] }
+}
+
+// Candidates
+
+fn Matcher.every_node(self) -> Candidates {
+  Candidates { next: 0, end: @target.node_count, are_links: false }
+}
+
+// The next node's image has to be a neighbor of each matched neighbor's image. Any of those rows
+// would do, so this takes the shortest.
+fn Matcher.next_candidates(self) -> Candidates {
+  var best = @every_node()
+  for back in @plan.levels[@images.size].back_links {
+    if back.depth == @images.size { continue }
+    links = @target.links(@images[back.depth], @target.opposite(back.side))
+    if links.end - links.start < best.end - best.next {
+      best = Candidates { next: links.start, end: links.end, are_links: true }
+    }
+  }
+
+  best
+}
+
+// Feasibility
+
+// Whether the next pattern node can be matched to `candidate`. The cheapest tests come first.
+fn Matcher.is_feasible<E>(
+  self,
+  candidate: Size,
+  node_fits: fn(Size, Size) -> Bool fails E,
+  edge_fits: fn(Size, Size) -> Bool fails E,
+) -> Bool fails E {
+  level = @plan.levels[@images.size]
+  not @is_taken[candidate]
+    and @has_enough_neighbors(level, candidate)
+    and node_fits(level.node, candidate)
+    and @has_edges(level, candidate, edge_fits)
+}
+
+fn Matcher.has_enough_neighbors(self, level: Level, candidate: Size) -> Bool {
+  for side in 0..@target.side_count {
+    needed = @pattern.neighbors_on(level.node, side).size
+    if @target.neighbors_on(candidate, side).size < needed { return false }
+  }
+
+  true
+}
+
+// Whether each pattern edge between this level's node and the matched ones has a target edge.
+fn Matcher.has_edges<E>(
+  self,
+  level: Level,
+  candidate: Size,
+  edge_fits: fn(Size, Size) -> Bool fails E,
+) -> Bool fails E {
+  for back in level.back_links {
+    link =
+      @target.find_link(candidate, back.side, @image_at(back.depth, candidate)) else return false
+    wanted = @pattern.edges_of(back.link)
+    offered = @target.edges_of(link)
+    if not can_pair_all(wanted, offered, edge_fits) { return false }
+  }
+
+  true
+}

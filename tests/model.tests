@@ -1,0 +1,64 @@
+// What a search should find, written from the spec's words: try every one-to-one assignment of
+// nodes. It uses nothing of the package's.
+
+// A graph as plain lists. Its data are sets of colors, with a bit for each color.
+pub data Drawing { nodes: List<Int>, edges: List<(Int, Int, Int)> }
+
+pub data Problem { pattern: Drawing, target: Drawing, is_directed: Bool }
+
+// The pattern accepts a target item if it lists all of that item's colors. This is neither
+// symmetric nor an equivalence, so it shows swapped arguments and a greedy choice of edges.
+pub fn accepts(wanted: Int, offered: Int) -> Bool { (wanted & offered) == offered }
+
+// The embeddings, in sorted order.
+pub fn embeddings(problem: Problem) -> List<List<Int>> {
+  assignments(problem.pattern.nodes.size, problem.target.nodes.size)
+    .filter(images => is_embedding(problem, images))
+}
+
+// Every list of `size` different numbers below `limit`, in sorted order.
+fn assignments(size: Int, limit: Int) -> List<List<Int>> {
+  if size <= 0 { return [[]] }
+  var all = List<List<Int>>()
+  for start in assignments(size - 1, limit) {
+    for last in 0..limit {
+      if not start.has(last) { all.push(start + [last]) }
+    }
+  }
+
+  all
+}
+
+pub fn is_embedding(problem: Problem, images: [Int]) -> Bool {
+  for node, image in images {
+    if not accepts(problem.pattern.nodes[node], problem.target.nodes[image]) { return false }
+  }
+
+  for a in 0..images.size {
+    for b in 0..images.size {
+      wanted = edges_between(problem.pattern, a, b, problem.is_directed)
+      offered = edges_between(problem.target, images[a], images[b], problem.is_directed)
+      if not has_edge_for_each(wanted, offered) { return false }
+    }
+  }
+
+  true
+}
+
+fn edges_between(drawing: Drawing, a: Int, b: Int, is_directed: Bool) -> List<Int> {
+  drawing.edges
+    .filter(((x, y, _)) => (x == a and y == b) or (not is_directed and x == b and y == a))
+    .map(edge => edge.2)
+}
+
+fn has_edge_for_each(wanted: [Int], offered: [Int]) -> Bool {
+  first = wanted.first() else return true
+  for at, colors in offered {
+    if accepts(first, colors)
+        and has_edge_for_each(wanted[1..], offered[..at] + offered[at + 1..]) {
+      return true
+    }
+  }
+
+  false
+}

@@ -1,0 +1,85 @@
+// Makes problems, and gives them to the package.
+
+import random
+import subgraph { Graph, Search }
+
+import ./model { Drawing, Problem, accepts }
+
+pub type ColorSearch = Search<Int, Int, Int, Int>
+
+pub fn graph_of(drawing: Drawing, is_directed: Bool) -> Graph<Int, Int> {
+  if is_directed {
+    Graph.directed(drawing.nodes, drawing.edges)
+  } else {
+    Graph.undirected(drawing.nodes, drawing.edges)
+  }
+}
+
+pub fn start(problem: Problem) -> ColorSearch {
+  pattern = graph_of(problem.pattern, problem.is_directed)
+  Search.new(pattern, graph_of(problem.target, problem.is_directed))
+}
+
+pub fn run_to_end(take search: ColorSearch) -> List<List<Int>> {
+  var found = List<List<Int>>()
+  while search.next(accepts, accepts) is some(embedding) { found.push(embedding) }
+  found
+}
+
+// A drawing in which everything has the same color.
+pub fn plain(node_count: Size, ends: [(Int, Int)]) -> Drawing {
+  Drawing { nodes: List.filled(node_count, 1), edges: ends.map(((a, b)) => (a, b, 1)) }
+}
+
+pub fn path(node_count: Size) -> Drawing {
+  plain(node_count, List.filled_by(node_count - 1, node => (node, node + 1)))
+}
+
+pub fn ring(node_count: Size) -> Drawing {
+  plain(node_count, List.filled_by(node_count, node => (node, (node + 1) % node_count)))
+}
+
+pub fn clique(node_count: Size) -> Drawing {
+  var ends = List<(Int, Int)>()
+  for b in 0..node_count {
+    for a in 0..b { ends.push((a, b)) }
+  }
+
+  plain(node_count, ends)
+}
+
+// A small problem, with loops and parallel edges. Unrelated graphs seldom match, so the pattern is
+// cut out of the target and then changed a little.
+pub fn random_problem(edit rng: random.Rng) -> Problem {
+  var target = Drawing { nodes: List.filled_by(rng.between(1, 6), _ => color(edit rng)), edges: [] }
+  size = target.nodes.size
+  for _ in 0..rng.below(3 * size) {
+    target.edges.push((rng.below(size), rng.below(size), color(edit rng)))
+  }
+
+  kept = rng.sample(List.filled_by(size, node => Int(node)), rng.between(1, min(size, 5)))
+  var pattern = Drawing {
+    nodes: kept.map(node => widened(edit rng, target.nodes[node])),
+    edges: [],
+  }
+
+  drop_chance = if rng.chance(0.5) { 0.0 } else { 0.4 }
+  for (a, b, colors) in target.edges {
+    if kept.find(a) is some(x) and kept.find(b) is some(y) and not rng.chance(drop_chance) {
+      pattern.edges.push((x, y, widened(edit rng, colors)))
+    }
+  }
+
+  if rng.chance(0.2) {
+    pattern.edges.push((rng.below(kept.size), rng.below(kept.size), 3))
+  }
+
+  rng.shuffle(edit pattern.edges)
+  Problem { pattern, target, is_directed: rng.chance(0.5) }
+}
+
+fn color(edit rng: random.Rng) -> Int { rng.between(1, 2) }
+
+fn widened(edit rng: random.Rng, colors: Int) -> Int {
+  if rng.chance(0.7) { 3 } else { colors }
+}

@@ -1,0 +1,68 @@
+import random
+import subgraph { Graph, MixedDirections, Search }
+
+import ./model { Drawing, Problem, accepts }
+import ./problems { clique, path, plain, random_problem, ring, run_to_end, start }
+
+fn undirected(pattern: Drawing, target: Drawing) -> List<List<Int>> {
+  run_to_end(start(Problem { pattern, target, is_directed: false })).sorted()
+}
+
+fn directed(pattern: Drawing, target: Drawing) -> List<List<Int>> {
+  run_to_end(start(Problem { pattern, target, is_directed: true })).sorted()
+}
+
+test "a symmetric pattern matches the same nodes in several ways" {
+  expect undirected(path(3), path(3)) == [[0, 1, 2], [2, 1, 0]]
+  expect undirected(ring(6), ring(6)).size == 12
+  expect undirected(ring(3), clique(5)).size == 60
+}
+
+test "a directed edge only matches one that points the same way" {
+  expect directed(path(3), path(3)) == [[0, 1, 2]]
+  expect directed(ring(3), clique(3)) == []
+}
+
+test "an empty pattern has one embedding, even in an empty target" {
+  expect undirected(plain(0, []), plain(each(0, 2), [])) == [[]]
+  expect undirected(plain(1, []), plain(0, [])) == []
+}
+
+test "a loop needs a loop" {
+  expect undirected(plain(1, [(0, 0)]), plain(3, [(0, 1), (2, 2)])) == [[2]]
+  expect undirected(path(2), plain(2, [(0, 0), (1, 1)])) == []
+}
+
+test "parallel edges each need their own edge, and don't repeat an embedding" {
+  twice = plain(2, [(0, 1), (0, 1)])
+  target = plain(3, [(0, 1), (1, 2), (1, 2), (1, 2)])
+  expect directed(twice, target) == [[1, 2]]
+  expect directed(path(2), target) == [[0, 1], [1, 2]]
+}
+
+test "a pattern that's too large is given up at once" {
+  expect undirected(plain(31, []), plain(30, [])) == []
+}
+
+test "a directed graph isn't matched against an undirected one" {
+  arrow = Graph.directed([0, 0], [(0, 1, 0)])
+  line = Graph.undirected([0, 0], [(0, 1, 0)])
+  expect Search.new(arrow, line) fails MixedDirections {}
+  expect Search.new(line, arrow) fails MixedDirections {}
+}
+
+test "the pattern's data and the target's can have different types" {
+  pattern = Graph.directed([2, 5], [(0, 1, true)])
+  target = Graph<Text, Text>.directed(["three", "to", "seven"], [(1, 0, ""), (1, 2, "yes")])
+  var search = Search.new(pattern, target)
+  expect search.next((size, word) => word.size == size, (on, label) => on == (label != ""))
+    == [1, 2]
+}
+
+test "a search finds what trying every assignment does, each once" (seed: u64) {
+  var rng = random.new(seed)
+  for _ in 0..10 {
+    problem = random_problem(edit rng)
+    expect run_to_end(start(problem)).sorted() == model.embeddings(problem)
+  }
+}
