@@ -73,6 +73,10 @@ pub fn Graph.edges_between(self, source: Int, target: Int) -> List<Int> {
 // An occurrence of a pattern. Item n is the target node that pattern node n is matched to.
 pub type Embedding = List<Int>
 
+// In both modes, each pattern edge needs a target edge of its own. An induced embedding also leaves
+// no other edge among the matched nodes, not even a loop or a parallel edge.
+pub type Mode = induced | non_induced
+
 // A search for a pattern's embeddings in a target. The two graphs may carry different types of
 // data. A search holds its own graphs, so it can be stored, and a copy carries on from the same
 // place.
@@ -95,9 +99,10 @@ MixedDirections is Shown {
 pub fn Search.new(
   take pattern: Graph<PatternNode, PatternEdge>,
   take target: Graph<Node, Edge>,
+  mode: Mode,
 ) -> Search<PatternNode, PatternEdge, Node, Edge> fails MixedDirections {
   if pattern.is_directed != target.is_directed { fail MixedDirections {} }
-  Search { matcher: Matcher.new(pattern.shape, target.shape), pattern, target }
+  Search { matcher: Matcher.new(pattern.shape, target.shape, mode == :induced), pattern, target }
 }
 
 // Returns the next embedding, or none if there are no more. This can take exponential time.

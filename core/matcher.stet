@@ -12,6 +12,7 @@ pub type Matcher {
   pattern: Frozen<Shape>,
   target: Frozen<Shape>,
   plan: Plan,
+  is_induced: Bool,
 
   // The images that have been chosen so far, by depth, and which target nodes they are.
   images: List<Size>,
@@ -25,11 +26,16 @@ pub type Matcher {
 // A range of target nodes, or else of target links, which stand for the nodes that they lead to.
 data Candidates { next: Size, end: Size, are_links: Bool }
 
-pub fn Matcher.new(take pattern: Frozen<Shape>, take target: Frozen<Shape>) -> Matcher {
+pub fn Matcher.new(
+  take pattern: Frozen<Shape>,
+  take target: Frozen<Shape>,
+  is_induced: Bool,
+) -> Matcher {
   require pattern.side_count == target.side_count
 
   var matcher = Matcher {
     plan: Plan.new(pattern.value),
+    is_induced,
     images: [],
     is_taken: List.filled(target.node_count, false),
     untried: [],
@@ -136,6 +142,7 @@ fn Matcher.is_feasible<E>(
     and @has_enough_neighbors(level, candidate)
     and node_fits(level.node, candidate)
     and @has_edges(level, candidate, edge_fits)
+    and not (@is_induced and @has_extra_links(level, candidate))
 }
 
 fn Matcher.has_enough_neighbors(self, level: Level, candidate: Size) -> Bool {
@@ -147,7 +154,8 @@ fn Matcher.has_enough_neighbors(self, level: Level, candidate: Size) -> Bool {
   true
 }
 
-// Whether each pattern edge between this level's node and the matched ones has a target edge.
+// Whether each pattern edge between this level's node and the matched ones has a target edge. An
+// induced match can't leave a parallel one over.
 fn Matcher.has_edges<E>(
   self,
   level: Level,
@@ -159,8 +167,33 @@ fn Matcher.has_edges<E>(
       @target.find_link(candidate, back.side, @image_at(back.depth, candidate)) else return false
     wanted = @pattern.edges_of(back.link)
     offered = @target.edges_of(link)
+    if @is_induced and offered.size != wanted.size { return false }
     if not can_pair_all(wanted, offered, edge_fits) { return false }
   }
 
   true
+}
+
+// Whether the candidate has links to itself or the images, beyond those that the pattern asks for.
+// Those have been found already, so it's enough to count.
+fn Matcher.has_extra_links(self, level: Level, candidate: Size) -> Bool {
+  @count_back_links(candidate) > level.back_links.size
+}
+
+// Goes through the candidate's neighbors or through the images, whichever is less work, so that
+// neither a busy node nor a large pattern makes it slow.
+fn Matcher.count_back_links(self, candidate: Size) -> Int {
+  neighbors = @target.all_neighbors(candidate)
+  if neighbors.size <= 2 * (@images.size + 1) {
+    return neighbors.count(node => @is_taken[node] or node == candidate)
+  }
+
+  var count = 0
+  for side in 0..@target.side_count {
+    for depth in 0..=@images.size {
+      if @target.find_link(candidate, side, @image_at(depth, candidate)) is not none { count += 1 }
+    }
+  }
+
+  count
 }

@@ -4,7 +4,7 @@
 // A graph as plain lists. Its data are sets of colors, with a bit for each color.
 pub data Drawing { nodes: List<Int>, edges: List<(Int, Int, Int)> }
 
-pub data Problem { pattern: Drawing, target: Drawing, is_directed: Bool }
+pub data Problem { pattern: Drawing, target: Drawing, is_directed: Bool, is_induced: Bool = false }
 
 // The pattern accepts a target item if it lists all of that item's colors. This is neither
 // symmetric nor an equivalence, so it shows swapped arguments and a greedy choice of edges.
@@ -39,6 +39,7 @@ pub fn is_embedding(problem: Problem, images: [Int]) -> Bool {
       wanted = edges_between(problem.pattern, a, b, problem.is_directed)
       offered = edges_between(problem.target, images[a], images[b], problem.is_directed)
       if not has_edge_for_each(wanted, offered) { return false }
+      if problem.is_induced and offered.size > wanted.size { return false }
     }
   }
 

@@ -17,7 +17,8 @@ pub fn graph_of(drawing: Drawing, is_directed: Bool) -> Graph<Int, Int> {
 
 pub fn start(problem: Problem) -> ColorSearch {
   pattern = graph_of(problem.pattern, problem.is_directed)
-  Search.new(pattern, graph_of(problem.target, problem.is_directed))
+  target = graph_of(problem.target, problem.is_directed)
+  Search.new(pattern, target, if problem.is_induced { :induced } else { :non_induced })
 }
 
 pub fn run_to_end(take search: ColorSearch) -> List<List<Int>> {
@@ -75,7 +76,7 @@ pub fn random_problem(edit rng: random.Rng) -> Problem {
   }
 
   rng.shuffle(edit pattern.edges)
-  Problem { pattern, target, is_directed: rng.chance(0.5) }
+  Problem { pattern, target, is_directed: rng.chance(0.5), is_induced: rng.chance(0.5) }
 }
 
 fn color(edit rng: random.Rng) -> Int { rng.between(1, 2) }

@@ -40,6 +40,28 @@ test "parallel edges each need their own edge, and don't repeat an embedding" {
   expect directed(path(2), target) == [[0, 1], [1, 2]]
 }
 
+fn induced(pattern: Drawing, target: Drawing, is_directed: Bool) -> List<List<Int>> {
+  run_to_end(start(Problem { pattern, target, is_directed, is_induced: true })).sorted()
+}
+
+test "an induced path isn't found in a triangle" {
+  expect undirected(path(3), ring(3)).size == 6
+  expect induced(path(3), ring(3), false) == []
+  expect induced(path(3), ring(4), false).size == 8
+}
+
+test "an edge back, a loop and a parallel edge are all extra" {
+  extra = each((1, 0), (0, 0), (1, 1), (0, 1))
+  target = plain(3, [(0, 1), extra, (1, 2)])
+  expect directed(path(2), target).has([0, 1])
+  expect not induced(path(2), target, each(false, true)).has([0, 1])
+}
+
+test "an extra edge counts even if no pattern edge would accept it" {
+  target = Drawing { nodes: [1, 1], edges: [(0, 1, 1), (0, 1, 2)] }
+  expect induced(path(2), target, false) == []
+}
+
 test "a pattern that's too large is given up at once" {
   expect undirected(plain(31, []), plain(30, [])) == []
 }
@@ -47,14 +69,14 @@ test "a pattern that's too large is given up at once" {
 test "a directed graph isn't matched against an undirected one" {
   arrow = Graph.directed([0, 0], [(0, 1, 0)])
   line = Graph.undirected([0, 0], [(0, 1, 0)])
-  expect Search.new(arrow, line) fails MixedDirections {}
-  expect Search.new(line, arrow) fails MixedDirections {}
+  expect Search.new(arrow, line, :induced) fails MixedDirections {}
+  expect Search.new(line, arrow, :non_induced) fails MixedDirections {}
 }
 
 test "the pattern's data and the target's can have different types" {
   pattern = Graph.directed([2, 5], [(0, 1, true)])
   target = Graph<Text, Text>.directed(["three", "to", "seven"], [(1, 0, ""), (1, 2, "yes")])
-  var search = Search.new(pattern, target)
+  var search = Search.new(pattern, target, :non_induced)
   expect search.next((size, word) => word.size == size, (on, label) => on == (label != ""))
     == [1, 2]
 }
@@ -63,6 +85,35 @@ test "a search finds what trying every assignment does, each once" (seed: u64) {
   var rng = random.new(seed)
   for _ in 0..10 {
     problem = random_problem(edit rng)
+    expect run_to_end(start(problem)).sorted() == model.embeddings(problem)
+  }
+}
+
+// The graph that has the edges whose bits are set, out of all that its nodes could have.
+fn numbered_graph(node_count: Size, bits: Int, is_directed: Bool) -> Drawing {
+  var possible = List<(Int, Int)>()
+  for a in 0..node_count {
+    for b in 0..node_count {
+      if a < b or (is_directed and a != b) { possible.push((a, b)) }
+    }
+  }
+
+  var ends = List<(Int, Int)>()
+  for at, pair in possible {
+    if ((bits >> at) & 1) == 1 { ends.push(pair) }
+  }
+
+  plain(node_count, ends)
+}
+
+test "it agrees on every two simple graphs of four nodes, and directed ones of three" {
+  is_directed = each(false, true)
+  is_induced = each(false, true)
+  size = if is_directed { 3 } else { 4 }
+  pattern = numbered_graph(size, each(0..64), is_directed)
+  for bits in 0..64 {
+    target = numbered_graph(size, bits, is_directed)
+    problem = Problem { pattern, target, is_directed, is_induced }
     expect run_to_end(start(problem)).sorted() == model.embeddings(problem)
   }
 }
