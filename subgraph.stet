@@ -84,6 +84,9 @@ pub type Search<PatternNode: Owned, PatternEdge: Owned, Node: Owned, Edge: Owned
   pattern: Graph<PatternNode, PatternEdge>,
   target: Graph<Node, Edge>,
   matcher: Matcher,
+
+  // The steps that all calls have taken, so that several calls can share one budget.
+  pub readonly steps_taken: Int = 0,
 }
 
 // One graph is directed and the other isn't. Either way of reading that would be a guess.
@@ -105,24 +108,54 @@ pub fn Search.new(
   Search { matcher: Matcher.new(pattern.shape, target.shape, mode == :induced), pattern, target }
 }
 
-// Returns the next embedding, or none if there are no more. This can take exponential time.
+// How a call of `advance` ended. After :out_of_steps there may or may not be more embeddings.
+pub type Progress = found(Embedding) | out_of_steps | finished
+
+// Searches until it finds an embedding, finishes, or has taken `budget` steps. A step tries one
+// target node for one pattern node, or undoes one such choice. The budgets only decide where the
+// search pauses, and never what it finds or in what order.
 //
 // Each predicate is given the pattern's data first, and then the target's. It should give the same
-// answers in every call on one search. If it fails, so does this call, and the next call asks it
-// again.
-pub fn Search.next<PatternNode: Owned, PatternEdge: Owned, Node: Owned, Edge: Owned, E>(
+// answers in every call on one search. If it fails, so does this call, and the next call takes that
+// step again.
+pub fn Search.advance<PatternNode: Owned, PatternEdge: Owned, Node: Owned, Edge: Owned, E>(
   edit self,
+  budget: Int,
   nodes_match: fn(PatternNode, Node) -> Bool fails E,
   edges_match: fn(PatternEdge, Edge) -> Bool fails E,
-) -> Embedding? fails E {
-  while not @matcher.is_finished() {
+) -> Progress fails E {
+  require budget >= 0
+
+  for _ in 0..budget {
+    if @is_finished() { break }
     found = @matcher.step(
       (wanted, offered) => nodes_match(@pattern.nodes()[wanted], @target.nodes()[offered]),
       (wanted, offered) => edges_match(@pattern.edges()[wanted].2, @target.edges()[offered].2),
     )
 
-    if found is not none { return found }
+    @steps_taken += 1
+    if found is some(embedding) { return :found(embedding) }
   }
 
-  none
+  if @is_finished() { :finished } else { :out_of_steps }
 }
+
+// Like `advance` with no budget, so it can take exponential time. It returns none if there are no
+// more embeddings.
+pub fn Search.next<PatternNode: Owned, PatternEdge: Owned, Node: Owned, Edge: Owned, E>(
+  edit self,
+  nodes_match: fn(PatternNode, Node) -> Bool fails E,
+  edges_match: fn(PatternEdge, Edge) -> Bool fails E,
+) -> Embedding? fails E {
+  loop {
+    match take @advance(Int.max_value(), nodes_match, edges_match) {
+      :found(embedding) => return embedding
+      :finished => return none
+      :out_of_steps => continue
+    }
+  }
+}
+
+// Whether the search has nothing left to try. After the last embedding, it may take more steps to
+// find that out.
+pub fn Search.is_finished(self) -> Bool { @matcher.is_finished() }

@@ -1,0 +1,118 @@
+import random
+
+import ./model { Drawing, Problem, accepts }
+import ./problems { ColorSearch, clique, path, plain, random_problem, ring, run_to_end, start }
+
+fn search_for(pattern: Drawing, target: Drawing) -> ColorSearch {
+  start(Problem { pattern, target, is_directed: false })
+}
+
+test "a budget of nothing changes nothing" {
+  var search = search_for(path(2), path(2))
+  expect search.advance(0, accepts, accepts) == :out_of_steps
+  expect search.steps_taken == 0
+  expect run_to_end(search) == [[0, 1], [1, 0]]
+}
+
+test "a finished search says so, whatever the budget" {
+  var search = search_for(path(2), path(2))
+  while search.next(accepts, accepts) is not none {}
+  steps = search.steps_taken
+  expect search.advance(each(0, 1, Int.max_value()), accepts, accepts) == :finished
+  expect search.next(accepts, accepts) is none
+  expect search.is_finished() and search.steps_taken == steps
+}
+
+test "a search that ends on its budget's last step has finished" {
+  var whole = search_for(ring(3), ring(4))
+  expect whole.next(accepts, accepts) is none
+
+  var exact = search_for(ring(3), ring(4)), short = search_for(ring(3), ring(4))
+  expect exact.advance(whole.steps_taken, accepts, accepts) == :finished
+  expect short.advance(whole.steps_taken - 1, accepts, accepts) == :out_of_steps
+}
+
+test "a hopeless search comes back when its budget is spent" {
+  // The last pattern node fits nothing, which shows only after each of the 30! / 10! ways to start.
+  var pattern = plain(21, [])
+  pattern.nodes[20] = 2
+  var search = search_for(pattern, clique(30))
+  expect search.advance(5000, accepts, accepts) == :out_of_steps
+  expect search.steps_taken == 5000 and not search.is_finished()
+}
+
+test "pausing never changes the sequence, or overspends a budget" (seed: u64) {
+  var rng = random.new(seed)
+  problem = random_problem(edit rng)
+  var whole = start(problem), expected = List<(List<Int>, Int)>()
+  while whole.next(accepts, accepts) is some(found) { expected.push((found, whole.steps_taken)) }
+
+  var search = start(problem), seen = List<(List<Int>, Int)>()
+  loop {
+    budget = rng.below(5)
+    limit = search.steps_taken + budget
+    progress = search.advance(budget, accepts, accepts)
+    expect search.steps_taken <= limit
+    match progress {
+      :found(found) => seen.push((found, search.steps_taken))
+      :out_of_steps => expect search.steps_taken == limit
+      :finished => break
+    }
+  }
+
+  expect seen == expected and search.steps_taken == whole.steps_taken
+}
+
+test "a copy of a paused search carries on by itself" {
+  all = run_to_end(search_for(path(3), ring(4)))
+  var search = search_for(path(3), ring(4))
+  expect search.next(accepts, accepts) == all[0]
+  saved = copy search
+  expect search.next(accepts, accepts) == all[1]
+  expect run_to_end(saved) == all[1..]
+  expect run_to_end(search) == all[2..]
+}
+
+data Unavailable {}
+
+fn accepts_if_up(is_up: Bool, wanted: Int, offered: Int) -> Bool {
+  if not is_up { fail Unavailable {} }
+  accepts(wanted, offered)
+}
+
+test "a predicate's failure reaches the caller" {
+  var search = search_for(path(2), path(2))
+  expect search.next((a, b) => accepts_if_up(false, a, b), accepts) fails Unavailable {}
+  expect search.next(accepts, (a, b) => accepts_if_up(false, a, b)) fails Unavailable {}
+}
+
+test "a predicate that fails costs no embedding" (seed: u64) {
+  var rng = random.new(seed)
+  problem = random_problem(edit rng)
+  var search = start(problem), seen = List<List<Int>>()
+  while not search.is_finished() {
+    (nodes_up, edges_up) = (rng.chance(0.7), rng.chance(0.7))
+    progress = search.advance(
+      3,
+      (a, b) => accepts_if_up(nodes_up, a, b),
+      (a, b) => accepts_if_up(edges_up, a, b),
+    ) catch _ {
+      continue
+    }
+
+    if progress is :found(embedding) { seen.push(embedding) }
+  }
+
+  expect seen == run_to_end(start(problem))
+}
+
+test "predicates that change their minds can lose embeddings, but not repeat one" (seed: u64) {
+  var rng = random.new(seed)
+  problem = random_problem(edit rng)
+  var search = start(problem), left = Set.of(model.embeddings(problem))
+  while not search.is_finished() {
+    is_willing = rng.chance(0.8)
+    progress = search.advance(2, (a, b) => is_willing and accepts(a, b), accepts)
+    if progress is :found(embedding) { expect left.swap_remove(embedding) }
+  }
+}
