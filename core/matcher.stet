@@ -4,9 +4,14 @@
 // The target node that a pattern node is matched to is its *image*. At each depth the candidates
 // are tried in rising order, so no embedding comes twice.
 
+import ./frontier { Frontier }
 import ./pairing { can_pair_all }
 import ./plan { Level, Plan }
 import ./shape { Shape }
+
+// A target node is a hub if its degree is over this many times the highest in the pattern. Looking
+// ahead seldom rules out a node with that many neighbors to spare.
+const hub_factor = 4
 
 pub type Matcher {
   pattern: Frozen<Shape>,
@@ -17,6 +22,7 @@ pub type Matcher {
   // The images that have been chosen so far, by depth, and which target nodes they are.
   images: List<Size>,
   is_taken: List<Bool>,
+  frontier: Frontier,
 
   // The candidates that are left at each of those depths, and at the next one. It's empty once the
   // search has finished.
@@ -38,6 +44,7 @@ pub fn Matcher.new(
     is_induced,
     images: [],
     is_taken: List.filled(target.node_count, false),
+    frontier: Frontier.new(target.value, hub_factor * pattern.max_degree()),
     untried: [],
     pattern,
     target,
@@ -89,6 +96,7 @@ pub fn Matcher.step<E>(
 fn Matcher.descend(edit self, image: Size) {
   @images.push(image)
   @is_taken[image] = true
+  @frontier.add_match(@target.value, image)
   @untried.push(@next_candidates())
 }
 
@@ -96,6 +104,7 @@ fn Matcher.backtrack(edit self) {
   _ = @untried.pop()
   image = @images.pop() else return
   @is_taken[image] = false
+  @frontier.remove_match(@target.value, image)
 }
 
 fn Matcher.embedding_with(self, last_image: Size) -> List<Int> {
@@ -143,6 +152,7 @@ fn Matcher.is_feasible<E>(
     and node_fits(level.node, candidate)
     and @has_edges(level, candidate, edge_fits)
     and not (@is_induced and @has_extra_links(level, candidate))
+    and @has_room_ahead(level, candidate)
 }
 
 fn Matcher.has_enough_neighbors(self, level: Level, candidate: Size) -> Bool {
@@ -196,4 +206,16 @@ fn Matcher.count_back_links(self, candidate: Size) -> Int {
   }
 
   count
+}
+
+// This only saves work, so it lets a candidate pass when the frontier can't tell.
+fn Matcher.has_room_ahead(self, level: Level, candidate: Size) -> Bool {
+  if not @frontier.can_see_from(@target.value, candidate) { return true }
+  for side, needed in level.outlooks {
+    if needed.inside + needed.outside == 0 { continue }
+    outlook = @frontier.outlook(@target.value, candidate, side, @is_taken)
+    if not outlook.has_room_for(needed, @is_induced) { return false }
+  }
+
+  true
 }

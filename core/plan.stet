@@ -3,6 +3,7 @@
 // The order depends only on the pattern's shape, so it's worked out once. A node's position in it
 // is its *depth*.
 
+import ./frontier { Frontier, Outlook }
 import ./shape { Shape }
 
 pub data Plan {
@@ -13,7 +14,13 @@ pub data Plan {
   depths: List<Size>,
 }
 
-pub data Level { node: Size, back_links: List<BackLink> }
+pub data Level {
+  node: Size,
+  back_links: List<BackLink>,
+
+  // The node's outlook on each side, once the nodes before it are matched.
+  outlooks: List<Outlook>,
+}
 
 // A link from a level's node to the node at `depth`, which is an earlier one or, for a loop,
 // itself.
@@ -23,7 +30,17 @@ pub fn Plan.new(pattern: Shape) -> Plan {
   order = matching_order(pattern)
   var depths = List<Size>.filled(order.size, 0)
   for depth, node in order { depths[node] = depth }
-  levels = order.map(node => Level { node, back_links: back_links(pattern, node, depths) })
+
+  var levels = List<Level>(), is_matched = List.filled(order.size, false)
+  var frontier = Frontier.new(pattern, pattern.max_degree())
+  for node in order {
+    outlooks =
+      List.filled_by(pattern.side_count, side => frontier.outlook(pattern, node, side, is_matched))
+    levels.push(Level { node, back_links: back_links(pattern, node, depths), outlooks })
+    is_matched[node] = true
+    frontier.add_match(pattern, node)
+  }
+
   Plan { levels, depths }
 }
 

@@ -100,6 +100,12 @@ pub fn Shape.all_neighbors(self, node: Size) -> [Size] {
 
 pub fn Shape.degree(self, node: Size) -> Size { @all_neighbors(node).size }
 
+pub fn Shape.max_degree(self) -> Size {
+  var highest: Size = 0
+  for node in 0..@node_count { highest = max(highest, @degree(node)) }
+  highest
+}
+
 pub fn Shape.neighbor_of(self, link: Size) -> Size { @neighbors[link] }
 
 // The side on which a node's neighbor has that node.

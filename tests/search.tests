@@ -117,3 +117,15 @@ test "it agrees on every two simple graphs of four nodes, and directed ones of t
     expect run_to_end(start(problem)).sorted() == model.embeddings(problem)
   }
 }
+
+test "a triangle is found at a hub, wherever the hub comes in the match" {
+  is_induced = each(false, true)
+  hub = each(0, 6, 12)
+  var target = plain(13, [(1, 2), (2, 3), (7, 11)])
+  for node in 0..13 {
+    if node != hub { target.edges.push((node, hub, 1)) }
+  }
+
+  problem = Problem { pattern: ring(3), target, is_directed: false, is_induced }
+  expect run_to_end(start(problem)).sorted() == model.embeddings(problem)
+}

@@ -1,0 +1,43 @@
+import random
+
+// The embeddings in the order that they came, and the number of steps.
+data Run { embeddings: List<List<Int>> = [], steps: Int = 0 }
+
+// Searches with the target nodes above `max_degree` as hubs. At 0, nothing is looked ahead to.
+fn run(pattern: Shape, target: Shape, is_induced: Bool, max_degree: Size) -> Run {
+  var matcher = Matcher.new(Frozen.of(pattern), Frozen.of(target), is_induced), seen = Run {}
+  matcher.frontier = Frontier.new(target, max_degree)
+  while not matcher.is_finished() {
+    if matcher.step((_, _) => true, (_, _) => true) is some(found) { seen.embeddings.push(found) }
+    seen.steps += 1
+  }
+
+  seen
+}
+
+fn random_shape(edit rng: random.Rng, size: Size, edge_count: Size, is_directed: Bool) -> Shape {
+  Shape.new(size, List.filled_by(edge_count, _ => (rng.below(size), rng.below(size))), is_directed)
+}
+
+test "looking ahead never changes the sequence, whichever nodes are hubs" (
+  seed: u64,
+  is_directed: Bool,
+  is_induced: Bool,
+) {
+  var rng = random.new(seed)
+  pattern = random_shape(edit rng, 4, rng.between(3, 5), is_directed)
+  target = random_shape(edit rng, 9, rng.between(12, 24), is_directed)
+  blind = run(pattern, target, is_induced, 0)
+  for max_degree in [2, 3, 4, 5, 99] {
+    expect run(pattern, target, is_induced, max_degree).embeddings == blind.embeddings
+  }
+}
+
+fn ring(size: Size) -> Shape {
+  Shape.new(size, List.filled_by(size, node => (node, (node + 1) % size)), false)
+}
+
+test "looking ahead sees that a triangle can't be closed" {
+  is_induced = each(false, true)
+  expect run(ring(3), ring(8), is_induced, 99).steps < run(ring(3), ring(8), is_induced, 0).steps
+}
