@@ -1,0 +1,15 @@
+import system { FakeLog, FakeStdout }
+
+test "the demo finds aspirin's groups, and the one square" {
+  var stdout = FakeStdout.new()
+  code = with Console = edit stdout, Log = FakeLog.new() { main() }
+  expect code == 0
+  expect stdout.out.utf8_lossy().lines() == [
+    "C(=O)O at atoms [6, 7, 8], in 1 way",
+    "C(=O)O at atoms [9, 10, 11], in 1 way",
+    "benzene ring at atoms [0, 1, 2, 3, 4, 5], in 12 ways",
+    "node 3 squares node 0",
+    "paused after 7 steps",
+    "paused after 11 steps",
+  ]
+}
