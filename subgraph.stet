@@ -126,6 +126,20 @@ pub fn Search.advance<PatternNode: Owned, PatternEdge: Owned, Node: Owned, Edge:
 ) -> Progress fails E {
   require budget >= 0
 
+  claim 0 <= @steps_taken - old @steps_taken <= budget
+  claim Matcher.step.calls.size <= budget
+  claim if succeeds { Matcher.step.calls.size == @steps_taken - old @steps_taken }
+
+  // Running out is never mistaken for finishing, and any budget above 0 makes progress.
+  claim if succeeds and result is :out_of_steps {
+    @steps_taken == old @steps_taken + budget and not @is_finished()
+  }
+
+  claim if succeeds and result is :finished { @is_finished() }
+  claim if (old self).is_finished() {
+    succeeds and result is :finished and identical(self, old self)
+  }
+
   for _ in 0..budget {
     if @is_finished() { break }
     found = @matcher.step(
@@ -147,7 +161,12 @@ pub fn Search.next<PatternNode: Owned, PatternEdge: Owned, Node: Owned, Edge: Ow
   nodes_match: fn(PatternNode, Node) -> Bool fails E,
   edges_match: fn(PatternEdge, Edge) -> Bool fails E,
 ) -> Embedding? fails E {
+  claim if succeeds and result is none { @is_finished() }
+  claim if (old self).is_finished() { succeeds and result is none }
+
   loop {
+    invariant if (old self).is_finished() { @is_finished() }
+
     match take @advance(Int.max_value(), nodes_match, edges_match) {
       :found(embedding) => return embedding
       :finished => return none
