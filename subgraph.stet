@@ -2,7 +2,7 @@
 
 pub module
 
-import ./core/matcher { Matcher }
+import ./core/matcher { Matcher, is_one_to_one }
 import ./core/shape { Shape, outgoing }
 
 // A graph with an N on each node and an E on each edge. Nodes and edges are numbered from 0, in the
@@ -15,6 +15,7 @@ pub type Graph<N: Owned, E: Owned> {
   edge_list: Frozen<List<(Int, Int, E)>>,
   shape: Frozen<Shape>,
 }
+  claim @shape.node_count == @node_list.value.size
 
 // An edge names a node that the graph doesn't have.
 pub data UnknownNode { edge: Int, node: Int }
@@ -88,6 +89,7 @@ pub type Search<PatternNode: Owned, PatternEdge: Owned, Node: Owned, Edge: Owned
   // The steps that all calls have taken, so that several calls can share one budget.
   pub readonly steps_taken: Int = 0,
 }
+  claim @matcher.is_valid() and @matcher.is_between(@pattern.nodes().size, @target.nodes().size)
 
 // One graph is directed and the other isn't. Either way of reading that would be a guess.
 pub data MixedDirections {}
@@ -130,6 +132,10 @@ pub fn Search.advance<PatternNode: Owned, PatternEdge: Owned, Node: Owned, Edge:
   claim Matcher.step.calls.size <= budget
   claim if succeeds { Matcher.step.calls.size == @steps_taken - old @steps_taken }
 
+  claim if succeeds and result is :found(embedding) {
+    is_one_to_one(embedding, @pattern.nodes().size, @target.nodes().size)
+  }
+
   // Running out is never mistaken for finishing, and any budget above 0 makes progress.
   claim if succeeds and result is :out_of_steps {
     @steps_taken == old @steps_taken + budget and not @is_finished()
@@ -161,6 +167,10 @@ pub fn Search.next<PatternNode: Owned, PatternEdge: Owned, Node: Owned, Edge: Ow
   nodes_match: fn(PatternNode, Node) -> Bool fails E,
   edges_match: fn(PatternEdge, Edge) -> Bool fails E,
 ) -> Embedding? fails E {
+  claim if succeeds and result is some(embedding) {
+    is_one_to_one(embedding, @pattern.nodes().size, @target.nodes().size)
+  }
+
   claim if succeeds and result is none { @is_finished() }
   claim if (old self).is_finished() { succeeds and result is none }
 

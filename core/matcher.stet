@@ -6,7 +6,7 @@
 
 import ./frontier { Frontier }
 import ./pairing { can_pair_all }
-import ./plan { Level, Plan }
+import ./plan { Level, Plan, are_different }
 import ./shape { Shape }
 
 // A target node is a hub if its degree is over this many times the highest in the pattern. Looking
@@ -39,6 +39,8 @@ pub fn Matcher.new(
 ) -> Matcher {
   require pattern.side_count == target.side_count
 
+  claim result.is_valid() and result.is_between(old pattern.node_count, old target.node_count)
+
   var matcher = Matcher {
     plan: Plan.new(pattern.value),
     is_induced,
@@ -68,6 +70,13 @@ pub fn Matcher.step<E>(
   edge_fits: fn(Size, Size) -> Bool fails E,
 ) -> List<Int>? fails E {
   require not @is_finished()
+  proved require @is_valid()
+
+  claim @is_valid()
+  claim if fails { identical(self, old self) }
+  claim if succeeds and result is some(found) {
+    is_one_to_one(found, @pattern.node_count, @target.node_count)
+  }
 
   // There's exactly one way to assign no nodes.
   if @plan.levels.is_empty() {
@@ -218,4 +227,26 @@ fn Matcher.has_room_ahead(self, level: Level, candidate: Size) -> Bool {
   }
 
   true
+}
+
+// Terms for claims
+
+pub spec fn Matcher.is_valid(self) -> Bool {
+  @plan.depths.size == @pattern.node_count
+    and @is_taken.size == @target.node_count
+    and (@untried.size == 0 or @untried.size == @images.size + 1)
+    and (@images.size == 0 or @images.size < @plan.levels.size)
+    and are_different(@images)
+    and every image in @images { image < @is_taken.size and @is_taken[image] }
+}
+
+pub spec fn Matcher.is_between(self, pattern_size: Int, target_size: Int) -> Bool {
+  @pattern.node_count == pattern_size and @target.node_count == target_size
+}
+
+// Whether each pattern node has a target node of its own.
+pub spec fn is_one_to_one(images: [Int], pattern_size: Int, target_size: Int) -> Bool {
+  images.size == pattern_size
+    and are_different(images)
+    and every image in images { 0 <= image < target_size }
 }

@@ -6,13 +6,17 @@
 import ./frontier { Frontier, Outlook }
 import ./shape { Shape }
 
-pub data Plan {
+pub type Plan {
   // There's a level for each depth.
-  levels: List<Level>,
+  pub readonly levels: List<Level>,
 
   // The depth of each pattern node.
-  depths: List<Size>,
+  pub readonly depths: List<Size>,
 }
+  // Each node has a level, and each level a node.
+  claim @levels.size == @depths.size
+  claim every node, depth in @depths { depth < @levels.size and @levels[depth].node == node }
+  claim every depth, level in @levels { level.node < @depths.size and @depths[level.node] == depth }
 
 pub data Level {
   node: Size,
@@ -27,13 +31,22 @@ pub data Level {
 pub data BackLink { side: Size, link: Size, depth: Size }
 
 pub fn Plan.new(pattern: Shape) -> Plan {
+  claim result.depths.size == pattern.node_count
+
   order = matching_order(pattern)
   var depths = List<Size>.filled(order.size, 0)
-  for depth, node in order { depths[node] = depth }
+  for depth, node in order {
+    invariant every earlier in 0..depth { depths[order[earlier]] == earlier }
+
+    depths[node] = depth
+  }
 
   var levels = List<Level>(), is_matched = List.filled(order.size, false)
   var frontier = Frontier.new(pattern, pattern.max_degree())
-  for node in order {
+  for depth, node in order {
+    invariant levels.size == depth
+      and every earlier, level in levels { level.node == order[earlier] }
+
     outlooks =
       List.filled_by(pattern.side_count, side => frontier.outlook(pattern, node, side, is_matched))
     levels.push(Level { node, back_links: back_links(pattern, node, depths), outlooks })
@@ -67,19 +80,32 @@ fn goes_before(a: Waiting, b: Waiting) -> Bool {
 // Puts the most constrained node first, so that a wrong choice shows early. That's the one with the
 // most links to the nodes before it, then the one with the most links, and then the lowest number.
 fn matching_order(pattern: Shape) -> List<Size> {
+  claim result.size == pattern.node_count and are_different(result)
+  claim every node in result { node < pattern.node_count }
+  claim every node in 0..pattern.node_count { result.has(node) }
+
   var order = List<Size>(), waiting = Heap<Waiting>()
   var is_placed = List.filled(pattern.node_count, false)
   var placed_links = List<Size>.filled(pattern.node_count, 0)
   for node in 0..pattern.node_count {
+    invariant every earlier in 0..node { is_waiting(waiting.items(), earlier) }
+
     waiting.push(Waiting { node, placed_links: 0, degree: pattern.degree(node) }, goes_before)
   }
 
   while waiting.pop(goes_before) is some(best) {
+    invariant are_different(order) and order.size == is_placed.count(placed => placed)
+    invariant every node in order { node < pattern.node_count }
+    invariant every node, placed in is_placed { placed == order.has(node) }
+    invariant every node, placed in is_placed { placed or is_waiting(waiting.items(), node) }
+
     // A node is pushed again whenever it gains a link, and its older entries come out later.
     if is_placed[best.node] { continue }
     is_placed[best.node] = true
     order.push(best.node)
     for node in pattern.all_neighbors(best.node) {
+      invariant every other, placed in is_placed { placed or is_waiting(waiting.items(), other) }
+
       placed_links[node] += 1
       entry = Waiting { node, placed_links: placed_links[node], degree: pattern.degree(node) }
       if not is_placed[node] { waiting.push(entry, goes_before) }
@@ -87,4 +113,14 @@ fn matching_order(pattern: Shape) -> List<Size> {
   }
 
   order
+}
+
+spec fn is_waiting(entries: [Waiting], node: Int) -> Bool {
+  any entry in entries { entry.node == node }
+}
+
+pub spec fn are_different(nodes: [Int]) -> Bool {
+  every b in 0..nodes.size {
+    every a in 0..b { nodes[a] != nodes[b] }
+  }
 }
