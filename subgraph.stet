@@ -88,7 +88,11 @@ pub type Search<PatternNode: Owned, PatternEdge: Owned, Node: Owned, Edge: Owned
 
   // The steps that all calls have taken, so that several calls can share one budget.
   pub readonly steps_taken: Int = 0,
+
+  // The embeddings that have been returned. This is only for the claims, and takes no memory.
+  given: ProofOnly<List<Embedding>> = proof_only([]),
 }
+  claim every embedding in @given { not @matcher.is_ahead(embedding) }
   claim @matcher.is_valid() and @matcher.is_between(@pattern.nodes().size, @target.nodes().size)
 
 // One graph is directed and the other isn't. Either way of reading that would be a guess.
@@ -133,7 +137,9 @@ pub fn Search.advance<PatternNode: Owned, PatternEdge: Owned, Node: Owned, Edge:
   claim if succeeds { Matcher.step.calls.size == @steps_taken - old @steps_taken }
 
   claim if succeeds and result is :found(embedding) {
-    is_one_to_one(embedding, @pattern.nodes().size, @target.nodes().size)
+    @has_just_given(embedding, old @given)
+  } else {
+    @given == old @given
   }
 
   // Running out is never mistaken for finishing, and any budget above 0 makes progress.
@@ -154,7 +160,10 @@ pub fn Search.advance<PatternNode: Owned, PatternEdge: Owned, Node: Owned, Edge:
     )
 
     @steps_taken += 1
-    if found is some(embedding) { return :found(embedding) }
+    if found is some(embedding) {
+      @given = proof_only(@given + [embedding])
+      return :found(embedding)
+    }
   }
 
   if @is_finished() { :finished } else { :out_of_steps }
@@ -168,13 +177,16 @@ pub fn Search.next<PatternNode: Owned, PatternEdge: Owned, Node: Owned, Edge: Ow
   edges_match: fn(PatternEdge, Edge) -> Bool fails E,
 ) -> Embedding? fails E {
   claim if succeeds and result is some(embedding) {
-    is_one_to_one(embedding, @pattern.nodes().size, @target.nodes().size)
+    @has_just_given(embedding, old @given)
+  } else {
+    @given == old @given
   }
 
   claim if succeeds and result is none { @is_finished() }
   claim if (old self).is_finished() { succeeds and result is none }
 
   loop {
+    invariant @given == old @given
     invariant if (old self).is_finished() { @is_finished() }
 
     match take @advance(Int.max_value(), nodes_match, edges_match) {
@@ -188,3 +200,10 @@ pub fn Search.next<PatternNode: Owned, PatternEdge: Owned, Node: Owned, Edge: Ow
 // Whether the search has nothing left to try. After the last embedding, it may take more steps to
 // find that out.
 pub fn Search.is_finished(self) -> Bool { @matcher.is_finished() }
+
+// Whether `embedding` is one-to-one, wasn't among those given `earlier`, and now follows them.
+spec fn Search.has_just_given(self, embedding: [Int], earlier: [Embedding]) -> Bool {
+  is_one_to_one(embedding, @pattern.nodes().size, @target.nodes().size)
+    and not earlier.has(embedding)
+    and @given == earlier + [embedding]
+}

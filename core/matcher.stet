@@ -7,7 +7,7 @@
 import ./frontier { Frontier }
 import ./pairing { can_pair_all }
 import ./plan { Level, Plan, are_different }
-import ./shape { Shape }
+import ./shape { Shape, is_rising }
 
 // A target node is a hub if its degree is over this many times the highest in the pattern. Looking
 // ahead seldom rules out a node with that many neighbors to spare.
@@ -76,6 +76,15 @@ pub fn Matcher.step<E>(
   claim if fails { identical(self, old self) }
   claim if succeeds and result is some(found) {
     is_one_to_one(found, @pattern.node_count, @target.node_count)
+  }
+
+  // An embedding is found by passing it, and what has been passed is never ahead again.
+  claim if succeeds and result is some(found) {
+    (old self).is_ahead(found) and not @is_ahead(found)
+  }
+
+  claim every other: List<Int> {
+    if @is_ahead(other) { (old self).is_ahead(other) }
   }
 
   // There's exactly one way to assign no nodes.
@@ -237,7 +246,37 @@ pub spec fn Matcher.is_valid(self) -> Bool {
     and (@untried.size == 0 or @untried.size == @images.size + 1)
     and (@images.size == 0 or @images.size < @plan.levels.size)
     and are_different(@images)
-    and every image in @images { image < @is_taken.size and @is_taken[image] }
+    and (every image in @images { image < @is_taken.size and @is_taken[image] })
+    and every depth, candidates in @untried {
+      (not candidates.are_links or is_rising(@target.neighbors, candidates.next, candidates.end))
+        and (depth == @images.size or not is_left(@target.neighbors, candidates, @images[depth]))
+    }
+}
+
+// Whether the search has yet to pass an assignment. It follows the images down to some depth, and
+// then takes a node that hasn't been tried there.
+pub spec fn Matcher.is_ahead(self, assignment: [Int]) -> Bool {
+  if @plan.levels.size == 0 { return @untried.size > 0 }
+  any depth in 0..@untried.size { @branches_at(assignment, depth) }
+}
+
+spec fn Matcher.branches_at(self, assignment: [Int], depth: Int) -> Bool {
+  0 <= depth <= @images.size
+    and depth < @untried.size
+    and is_left(@target.neighbors, @untried[depth], at_depth(@plan, assignment, depth))
+    and every earlier in 0..depth { at_depth(@plan, assignment, earlier) == @images[earlier] }
+}
+
+spec fn at_depth(plan: Plan, assignment: [Int], depth: Int) -> Int {
+  level = plan.levels.get(depth) else return -1
+  assignment.get(level.node) else -1
+}
+
+// Whether a node comes no earlier than the next of the candidates.
+spec fn is_left(neighbors: [Int], candidates: Candidates, node: Int) -> Bool {
+  if candidates.next >= candidates.end { return false }
+  if not candidates.are_links { return candidates.next <= node }
+  candidates.next < neighbors.size and neighbors[candidates.next] <= node
 }
 
 pub spec fn Matcher.is_between(self, pattern_size: Int, target_size: Int) -> Bool {

@@ -14,12 +14,15 @@ pub type Shape {
 
   // Row r has the links from row_starts[r] up to row_starts[r + 1].
   row_starts: List<Size>,
-  neighbors: List<Size>,
+  pub readonly neighbors: List<Size>,
 
   // Link l has the edges from link_starts[l] up to link_starts[l + 1].
   link_starts: List<Size>,
   edges: List<Size>,
 }
+  claim every row in 0..@row_starts.size - 1 {
+    is_rising(@neighbors, @row_starts[row], @row_starts[row + 1])
+  }
 
 // The links from `start` up to, but not including, `end`.
 pub data Links { start: Size, end: Size }
@@ -35,6 +38,17 @@ pub fn Shape.new(node_count: Size, ends: [(Int, Int)], is_directed: Bool) -> Sha
   halves = sorted_half_edges(ends, is_directed)
   var row_starts = List<Size>(), neighbors = List<Size>(), link_starts = List<Size>()
   for at, half in halves {
+    invariant at > 0 or (row_starts.is_empty() and neighbors.is_empty())
+    invariant if at > 0 {
+      row_starts.size == halves[at - 1].row + 1
+        and neighbors.last() == halves[at - 1].neighbor
+        and is_rising(neighbors, row_starts[row_starts.size - 1], neighbors.size)
+    }
+
+    invariant every row in 0..row_starts.size - 1 {
+      is_rising(neighbors, row_starts[row], row_starts[row + 1])
+    }
+
     is_parallel =
       at > 0 and halves[at - 1].row == half.row and halves[at - 1].neighbor == half.neighbor
     if is_parallel { continue }
@@ -51,6 +65,11 @@ pub fn Shape.new(node_count: Size, ends: [(Int, Int)], is_directed: Bool) -> Sha
 
 // Lists each edge from both of its ends, in order of row, then neighbor, then edge.
 fn sorted_half_edges(ends: [(Int, Int)], is_directed: Bool) -> List<HalfEdge> {
+  claim every at in 1..result.size {
+    result[at - 1].row < result[at].row
+      or (result[at - 1].row == result[at].row and result[at - 1].neighbor <= result[at].neighbor)
+  }
+
   var halves = List<HalfEdge>()
   for edge, (source, target) in ends {
     if is_directed {
@@ -72,6 +91,8 @@ fn sorted_half_edges(ends: [(Int, Int)], is_directed: Bool) -> List<HalfEdge> {
 }
 
 pub fn Shape.links(self, node: Size, side: Size) -> Links {
+  claim is_rising(@neighbors, result.start, result.end)
+
   row = node * @side_count + side
   Links { start: @row_starts[row], end: @row_starts[row + 1] }
 }
@@ -116,4 +137,8 @@ pub fn Shape.fits_in_size(self, other: Shape) -> Bool {
   @node_count <= other.node_count
     and @neighbors.size <= other.neighbors.size
     and @edges.size <= other.edges.size
+}
+
+pub spec fn is_rising(nodes: [Int], start: Int, end: Int) -> Bool {
+  0 <= start <= end <= nodes.size and every at in start + 1..end { nodes[at - 1] < nodes[at] }
 }
