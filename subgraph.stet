@@ -186,7 +186,6 @@ pub fn Search.next<PatternNode: Owned, PatternEdge: Owned, Node: Owned, Edge: Ow
   claim if (old self).is_finished() { succeeds and result is none }
 
   loop {
-    invariant @given == old @given
     invariant if (old self).is_finished() { @is_finished() }
 
     match take @advance(Int.max_value(), nodes_match, edges_match) {

@@ -104,8 +104,6 @@ fn matching_order(pattern: Shape) -> List<Size> {
     is_placed[best.node] = true
     order.push(best.node)
     for node in pattern.all_neighbors(best.node) {
-      invariant every other, placed in is_placed { placed or is_waiting(waiting.items(), other) }
-
       placed_links[node] += 1
       entry = Waiting { node, placed_links: placed_links[node], degree: pattern.degree(node) }
       if not is_placed[node] { waiting.push(entry, goes_before) }

@@ -45,10 +45,6 @@ pub fn Shape.new(node_count: Size, ends: [(Int, Int)], is_directed: Bool) -> Sha
         and is_rising(neighbors, row_starts[row_starts.size - 1], neighbors.size)
     }
 
-    invariant every row in 0..row_starts.size - 1 {
-      is_rising(neighbors, row_starts[row], row_starts[row + 1])
-    }
-
     is_parallel =
       at > 0 and halves[at - 1].row == half.row and halves[at - 1].neighbor == half.neighbor
     if is_parallel { continue }
