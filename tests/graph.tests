@@ -34,3 +34,5 @@ test "the edges between two nodes are those that were given" (
     }
   }
 }
+
+expect "{UnknownNode { edge: 1, node: 9 }}" == "edge 1 names node 9, which isn't in the graph"

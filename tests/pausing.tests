@@ -1,7 +1,11 @@
 import random
+import subgraph { Mode, Search }
+import tasks
 
 import ./model { Drawing, Problem, accepts }
-import ./problems { ColorSearch, clique, path, plain, random_problem, ring, run_to_end, start }
+import ./problems {
+  ColorSearch, clique, graph_of, path, plain, random_problem, ring, run_to_end, start,
+}
 
 fn search_for(pattern: Drawing, target: Drawing) -> ColorSearch {
   start(Problem { pattern, target, is_directed: false })
@@ -115,4 +119,24 @@ test "predicates that change their minds can lose embeddings, but not repeat one
     progress = search.advance(2, (a, b) => is_willing and accepts(a, b), accepts)
     if progress is :found(embedding) { expect left.swap_remove(embedding) }
   }
+}
+
+test "searches that share their graphs don't disturb each other" {
+  pattern = graph_of(path(3), false)
+  target = graph_of(plain(4, [(0, 1), (1, 2), (2, 0), (2, 3)]), false)
+  modes: List<Mode> = [:induced, :non_induced, :induced]
+  alone = modes.map(mode => run_to_end(Search.new(pattern, target, mode)))
+  simulate(only: [], () => {
+    together = tasks.map(modes, mode => {
+      var search = Search.new(pattern, target, mode), seen = List<List<Int>>()
+      while not search.is_finished() {
+        if search.advance(2, accepts, accepts) is :found(embedding) { seen.push(embedding) }
+        _ = tasks.yield_now()
+      }
+
+      seen
+    })
+
+    expect together == alone
+  })
 }
