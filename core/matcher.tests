@@ -41,3 +41,12 @@ test "looking ahead sees that a triangle can't be closed" {
   is_induced = each(false, true)
   expect run(ring(3), ring(8), is_induced, 99).steps < run(ring(3), ring(8), is_induced, 0).steps
 }
+
+test "embeddings come sorted by their images, in the plan's order" (seed: u64, is_directed: Bool) {
+  var rng = random.new(seed)
+  pattern = random_shape(edit rng, 4, 3, is_directed)
+  target = random_shape(edit rng, 7, 20, is_directed)
+  levels = Plan.new(pattern).levels
+  embeddings = run(pattern, target, false, 99).embeddings
+  expect embeddings.map(images => levels.map(level => images[level.node])).is_sorted()
+}
