@@ -14,3 +14,12 @@ SPEC.md leaves these open. Each has the answer that the package gives today.
 4. Pausing and resuming never changes the sequence.
 5. A call never takes more steps than its budget.
 6. Running out of steps is never mistaken for finishing, and a finished search stays finished.
+
+## Other rules
+- An empty pattern has exactly one embedding, the empty list, even in an empty target.
+- A pattern with more nodes or edges than the target is finished before its first step.
+- The sequence depends only on the graphs, the mode and the predicates' answers. It's sorted by the target node of the first pattern node to be matched, then by that of the second, and so on.
+- A budget of 0 takes no step. A negative budget, or a node that isn't there in `edges_between`, is the caller's bug and panics.
+- A search that ends on its budget's last step reports `:finished`, unless that step found an embedding, which is reported first.
+- A step whose predicate fails isn't counted.
+- A predicate may be asked about the same pair many times, or never.
