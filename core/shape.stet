@@ -10,6 +10,7 @@ pub const incoming = 1
 
 pub type Shape {
   pub readonly node_count: Size,
+  pub readonly edge_count: Size,
   pub readonly side_count: Size,
 
   // Row r has the links from row_starts[r] up to row_starts[r + 1].
@@ -56,7 +57,7 @@ pub fn Shape.new(node_count: Size, ends: [(Int, Int)], is_directed: Bool) -> Sha
   row_starts.grow_to(node_count * side_count + 1, neighbors.size)
   link_starts.push(halves.size)
   edges = halves.map(half => half.edge)
-  Shape { node_count, side_count, row_starts, neighbors, link_starts, edges }
+  Shape { node_count, edge_count: ends.size, side_count, row_starts, neighbors, link_starts, edges }
 }
 
 // Lists each edge from both of its ends, in order of row, then neighbor, then edge.
@@ -128,9 +129,11 @@ pub fn Shape.neighbor_of(self, link: Size) -> Size { @neighbors[link] }
 // The side on which a node's neighbor has that node.
 pub fn Shape.opposite(self, side: Size) -> Size { @side_count - 1 - side }
 
-// Whether `other` has at least as many nodes, links and edges.
+// Whether `other` has at least as many nodes, edges, links and half edges. An undirected loop is
+// only one half edge, so neither count of edges follows from the other.
 pub fn Shape.fits_in_size(self, other: Shape) -> Bool {
   @node_count <= other.node_count
+    and @edge_count <= other.edge_count
     and @neighbors.size <= other.neighbors.size
     and @edges.size <= other.edges.size
 }

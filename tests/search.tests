@@ -66,6 +66,33 @@ test "a pattern that's too large is given up at once" {
   expect undirected(plain(31, []), plain(30, [])) == []
 }
 
+test "a loop counts as a whole edge, though it has both ends at one node" {
+  pattern = plain(1, [(0, 0), (0, 0)])
+  var search = start(Problem { pattern, target: path(2), is_directed: false })
+  expect search.advance(0, accepts, accepts) == :finished
+}
+
+test "a pattern with one node or one edge too many is finished before its first step" (seed: u64) {
+  var rng = random.new(seed)
+  var problem = random_problem(edit rng)
+  if each(false, true) {
+    problem.pattern.nodes.grow_to(problem.target.nodes.size + 1, 3)
+  } else {
+    // Parallel loops take the least room that an edge can.
+    problem.pattern.edges = List.filled(problem.target.edges.size + 1, (0, 0, 3))
+  }
+
+  expect start(problem).is_finished()
+}
+
+test "so is one that has more pairs of neighbors, or more edges that aren't loops" {
+  (pattern, target) = each(
+    (path(3), plain(3, [(0, 1), (0, 1)])),
+    (plain(2, [(0, 1), (0, 1)]), plain(2, [(0, 1), (0, 0)])),
+  )
+  expect start(Problem { pattern, target, is_directed: false }).is_finished()
+}
+
 test "a directed graph isn't matched against an undirected one" {
   arrow = Graph.directed([0, 0], [(0, 1, 0)])
   line = Graph.undirected([0, 0], [(0, 1, 0)])
