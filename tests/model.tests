@@ -29,6 +29,37 @@ fn assignments(size: Int, limit: Int) -> List<List<Int>> {
   all
 }
 
+// The same list, for problems that have too many assignments. It drops an assignment as soon as its
+// first few nodes break a rule among themselves.
+pub fn embeddings_node_by_node(problem: Problem) -> List<List<Int>> {
+  var starts: List<List<Int>> = [[]]
+  for _ in problem.pattern.nodes {
+    var longer = List<List<Int>>()
+    for start in starts {
+      for last in 0..problem.target.nodes.size {
+        if not start.has(last) and can_add(problem, start, last) { longer.push(start + [last]) }
+      }
+    }
+
+    starts = longer
+  }
+
+  starts
+}
+
+fn can_add(problem: Problem, start: [Int], last: Int) -> Bool {
+  node = start.size
+  if not accepts(problem.pattern.nodes[node], problem.target.nodes[last]) { return false }
+  images = start + [last]
+  for other in 0..=node {
+    if not (has_edges(problem, images, other, node) and has_edges(problem, images, node, other)) {
+      return false
+    }
+  }
+
+  true
+}
+
 pub fn is_embedding(problem: Problem, images: [Int]) -> Bool {
   for node, image in images {
     if not accepts(problem.pattern.nodes[node], problem.target.nodes[image]) { return false }
@@ -36,14 +67,18 @@ pub fn is_embedding(problem: Problem, images: [Int]) -> Bool {
 
   for a in 0..images.size {
     for b in 0..images.size {
-      wanted = edges_between(problem.pattern, a, b, problem.is_directed)
-      offered = edges_between(problem.target, images[a], images[b], problem.is_directed)
-      if not has_edge_for_each(wanted, offered) { return false }
-      if problem.is_induced and offered.size > wanted.size { return false }
+      if not has_edges(problem, images, a, b) { return false }
     }
   }
 
   true
+}
+
+// Whether the edges from pattern node a to pattern node b are matched.
+fn has_edges(problem: Problem, images: [Int], a: Int, b: Int) -> Bool {
+  wanted = edges_between(problem.pattern, a, b, problem.is_directed)
+  offered = edges_between(problem.target, images[a], images[b], problem.is_directed)
+  has_edge_for_each(wanted, offered) and not (problem.is_induced and offered.size > wanted.size)
 }
 
 fn edges_between(drawing: Drawing, a: Int, b: Int, is_directed: Bool) -> List<Int> {

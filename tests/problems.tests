@@ -59,12 +59,35 @@ pub fn random_problem(edit rng: random.Rng) -> Problem {
   }
 
   kept = rng.sample(List.filled_by(size, node => Int(node)), rng.between(1, min(size, 5)))
+  cut_out(edit rng, target, kept, if rng.chance(0.5) { 0.0 } else { 0.4 })
+}
+
+// A problem whose pattern has 6 to 12 nodes. The target starts as a tree, and the pattern keeps its
+// first nodes and most of their edges, so that the embeddings are few enough to list.
+pub fn larger_problem(edit rng: random.Rng) -> Problem {
+  kept_count = rng.between(6, 12)
+  size = kept_count + rng.below(3)
+  var target = Drawing { nodes: List.filled_by(size, _ => color(edit rng)), edges: [] }
+  for node in 1..size { target.edges.push((rng.below(node), node, color(edit rng))) }
+  for _ in 0..rng.below(size) {
+    target.edges.push((rng.below(size), rng.below(size), color(edit rng)))
+  }
+
+  kept = List.filled_by(kept_count, node => Int(node))
+  var problem = cut_out(edit rng, target, kept, if rng.chance(0.7) { 0.0 } else { 0.05 })
+
+  // A near miss, which only the data of one node or one edge may give away.
+  if rng.chance(0.3) { problem.target.nodes[rng.below(size)] ^= 3 }
+  if rng.chance(0.3) { problem.target.edges[rng.below(target.edges.size)].2 ^= 3 }
+  problem
+}
+
+fn cut_out(edit rng: random.Rng, target: Drawing, kept: [Int], drop_chance: F64) -> Problem {
   var pattern = Drawing {
     nodes: kept.map(node => widened(edit rng, target.nodes[node])),
     edges: [],
   }
 
-  drop_chance = if rng.chance(0.5) { 0.0 } else { 0.4 }
   for (a, b, colors) in target.edges {
     if kept.find(a) is some(x) and kept.find(b) is some(y) and not rng.chance(drop_chance) {
       pattern.edges.push((x, y, widened(edit rng, colors)))

@@ -2,7 +2,7 @@ import random
 import subgraph { Graph, MixedDirections, Search }
 
 import ./model { Drawing, Problem, accepts }
-import ./problems { clique, path, plain, random_problem, ring, run_to_end, start }
+import ./problems { clique, larger_problem, path, plain, random_problem, ring, run_to_end, start }
 
 fn undirected(pattern: Drawing, target: Drawing) -> List<List<Int>> {
   run_to_end(start(Problem { pattern, target, is_directed: false })).sorted()
@@ -112,7 +112,43 @@ test "a search finds what trying every assignment does, each once" (seed: u64) {
   var rng = random.new(seed)
   for _ in 0..10 {
     problem = random_problem(edit rng)
-    expect run_to_end(start(problem)).sorted() == model.embeddings(problem)
+    expected = model.embeddings(problem)
+    expect run_to_end(start(problem)).sorted() == expected
+    expect model.embeddings_node_by_node(problem) == expected
+  }
+}
+
+test "so does a search for a pattern of six to twelve nodes" (seed: u64) {
+  var rng = random.new(seed)
+  problem = larger_problem(edit rng)
+  expect run_to_end(start(problem)).sorted() == model.embeddings_node_by_node(problem)
+}
+
+type Flaw = node_data | edge_data | missing_edge | extra_loop | extra_parallel | extra_chord
+
+// A ring is matched in each of its rotations, so the flaw is met at every depth.
+test "one flaw anywhere in a ring rules it out, unless it's an extra edge that's allowed" {
+  size = each(6, 7, 33)
+  flaw = each(Flaw.all)
+  is_directed = each(false, true)
+  is_induced = each(false, true)
+  is_extra = flaw is :extra_loop | :extra_parallel | :extra_chord
+  symmetries = if is_directed { size } else { 2 * size }
+  for at in [0, size - 1] {
+    // The spare edge keeps the target from being too small.
+    var target = plain(size + 2, [(size, size + 1)])
+    target.edges = ring(size).edges + target.edges
+    match flaw {
+      :node_data => target.nodes[at] = 2
+      :edge_data => target.edges[at].2 = 2
+      :missing_edge => target.edges[at].1 = size
+      :extra_loop => target.edges.push((at, at, 1))
+      :extra_parallel => target.edges.push(target.edges[at])
+      :extra_chord => target.edges.push((at, (at + 3) % size, 1))
+    }
+
+    found = run_to_end(start(Problem { pattern: ring(size), target, is_directed, is_induced }))
+    expect found.size == if is_extra and not is_induced { symmetries } else { 0 }
   }
 }
 
