@@ -134,7 +134,9 @@ pub fn Search.advance<PatternNode: Owned, PatternEdge: Owned, Node: Owned, Edge:
 
   claim 0 <= @steps_taken - old @steps_taken <= budget
   claim Matcher.step.calls.size <= budget
-  claim if succeeds { Matcher.step.calls.size == @steps_taken - old @steps_taken }
+
+  // Each step is counted, except for one whose predicate fails.
+  claim Matcher.step.calls.size == @steps_taken - old @steps_taken + if fails { 1 } else { 0 }
 
   claim if succeeds and result is :found(embedding) {
     @has_just_given(embedding, old @given)

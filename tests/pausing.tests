@@ -5,6 +5,7 @@ import tasks
 import ./model { Drawing, Problem, accepts }
 import ./problems {
   ColorSearch, clique, graph_of, path, plain, random_problem, ring, run_to_end, start,
+  steps_to_finish,
 }
 
 fn search_for(pattern: Drawing, target: Drawing) -> ColorSearch {
@@ -90,7 +91,20 @@ test "a predicate's failure reaches the caller" {
   expect search.next(accepts, (a, b) => accepts_if_up(false, a, b)) fails Unavailable {}
 }
 
-test "a predicate that fails costs no embedding" (seed: u64) {
+test "a step whose predicate fails isn't counted, but those before it are" {
+  var search = search_for(path(2), path(2))
+  expect search.advance(9, (a, b) => accepts_if_up(false, a, b), accepts) fails Unavailable {}
+  expect search.steps_taken == 0
+
+  // One step matches the first node, and one tries its neighbor, which is where the edge comes in.
+  expect search.advance(9, accepts, (a, b) => accepts_if_up(false, a, b)) fails Unavailable {}
+  expect search.steps_taken == 1
+  expect search.next(accepts, (a, b) => accepts_if_up(false, a, b)) fails Unavailable {}
+  expect search.steps_taken == 1
+  expect search.advance(1, accepts, accepts) == :found([0, 1])
+}
+
+test "a predicate that fails costs no embedding, and no step" (seed: u64) {
   var rng = random.new(seed)
   problem = random_problem(edit rng)
   var search = start(problem), seen = List<List<Int>>()
@@ -108,6 +122,7 @@ test "a predicate that fails costs no embedding" (seed: u64) {
   }
 
   expect seen == run_to_end(start(problem))
+  expect search.steps_taken == steps_to_finish(problem)
 }
 
 test "predicates that change their minds can lose embeddings, but not repeat one" (seed: u64) {

@@ -27,6 +27,12 @@ pub fn run_to_end(take search: ColorSearch) -> List<List<Int>> {
   found
 }
 
+pub fn steps_to_finish(problem: Problem) -> Int {
+  var search = start(problem)
+  while search.next(accepts, accepts) is not none {}
+  search.steps_taken
+}
+
 // A drawing in which everything has the same color.
 pub fn plain(node_count: Size, ends: [(Int, Int)]) -> Drawing {
   Drawing { nodes: List.filled(node_count, 1), edges: ends.map(((a, b)) => (a, b, 1)) }
