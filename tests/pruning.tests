@@ -1,0 +1,88 @@
+// Pruning never changes an answer, so only the number of steps shows that it's there. A search that
+// rules out every target node for its first pattern node takes a step for each, and one to finish.
+
+import ./model { Drawing, Problem }
+import ./problems { clique, path, plain, ring, steps_to_finish }
+
+// Node 0, with an edge to each of the others.
+fn star(leaf_count: Size) -> Drawing {
+  plain(leaf_count + 1, List.filled_by(leaf_count, leaf => (0, leaf + 1)))
+}
+
+fn side_by_side(first: Drawing, second: Drawing) -> Drawing {
+  shift = first.nodes.size
+  Drawing {
+    nodes: first.nodes + second.nodes,
+    edges: first.edges + second.edges.map(((a, b, colors)) => (a + shift, b + shift, colors)),
+  }
+}
+
+fn reversed(drawing: Drawing) -> Drawing {
+  Drawing { ..drawing, edges: drawing.edges.map(((a, b, colors)) => (b, a, colors)) }
+}
+
+fn steps(pattern: Drawing, target: Drawing, is_induced: Bool = false) -> Int {
+  steps_to_finish(Problem { pattern, target, is_directed: false, is_induced })
+}
+
+test "a node with too few neighbors is ruled out in one step" {
+  expect steps(star(3), ring(8)) == 8 + 1
+}
+
+test "so is a hub with too few neighbors on one side, which nothing looks ahead from" {
+  // The pattern needs two edges out, and the hub has one out and 20 in.
+  var pattern = star(2), target = reversed(star(21))
+  target.edges[0] = (0, 1, 1)
+  if each(false, true) {
+    pattern = reversed(pattern)
+    target = reversed(target)
+  }
+
+  expect steps_to_finish(Problem { pattern, target, is_directed: true }) == 22 + 1
+}
+
+test "looking ahead sees at a triangle's second node that it can't be closed" {
+  // Each node of the ring is tried, then its two neighbors, and then it's undone.
+  expect steps(ring(3), ring(8), each(false, true)) == 8 * (1 + 2 + 1) + 1
+}
+
+test "and at an induced square's second node that its next one would touch the first" {
+  // In a clique of four, each node is tried, then its three neighbors, and then it's undone.
+  expect steps(ring(4), clique(4), is_induced: true) == 4 * (1 + 3 + 1) + 1
+}
+
+test "looking ahead starts again once a hub is no longer matched" {
+  // The parts add up, except that there's only one step to finish.
+  apart = steps(ring(3), star(20)) + steps(ring(3), ring(8)) - 1
+  expect steps(ring(3), side_by_side(star(20), ring(8))) == apart
+}
+
+test "a node is only a hub if it has over four times the pattern's highest degree" {
+  // Two joined stars have no triangle. That shows at the second center, unless the centers are
+  // hubs.
+  (leaf_count, are_hubs) = each((7, false), (8, true))
+  var target = side_by_side(star(leaf_count), star(leaf_count))
+  target.edges.push((0, leaf_count + 1, 1))
+  scan = leaf_count + 1 + 1
+  expect steps(ring(3), target) == target.nodes.size + 1 + 2 * scan * if are_hubs { 2 } else { 1 }
+}
+
+test "only a matched neighbor's neighbors are tried" {
+  expect steps(path(2), ring(100)) == 100 * (1 + 2 + 1) + 1
+}
+
+test "of several matched neighbors, the one with the fewest neighbors is used" {
+  // The colors pin a triangle's first two nodes, and either of those may have 20 more neighbors.
+  var pattern = ring(3), target = ring(3)
+  pattern.nodes = [1, 2, 4]
+  target.nodes = [1, 2, 4]
+  before = steps(pattern, target)
+  busy = each(0, 1)
+  for leaf in 3..23 {
+    target.nodes.push(8)
+    target.edges.push((busy, leaf, 1))
+  }
+
+  // Each leaf is tried for the first node, and for the second if it's next to the first.
+  expect steps(pattern, target) == before + if busy == 0 { 40 } else { 20 }
+}
