@@ -2,7 +2,9 @@
 
 pub module
 
-import ./core/matcher { Matcher, is_one_to_one }
+import ./core/lists { is_one_to_one }
+import ./core/matcher { Matcher }
+import ./core/outline { Outline }
 import ./core/shape { Shape, outgoing }
 
 // A graph with an N on each node and an E on each edge. Nodes and edges are numbered from 0, in the
@@ -15,7 +17,7 @@ pub type Graph<N: Owned, E: Owned> {
   edge_list: Frozen<List<(Int, Int, E)>>,
   shape: Frozen<Shape>,
 }
-  claim @shape.node_count == @node_list.value.size
+  claim @shape.outline == outline_of(@node_list.value.size, @edge_list.value, @is_directed)
 
 // An edge names a node that the graph doesn't have.
 pub data UnknownNode { edge: Int, node: Int }
@@ -27,6 +29,9 @@ UnknownNode is Shown {
 // Makes a graph in which the edge (a, b, data) leads from node a to node b.
 pub fn Graph.directed(take nodes: List<N>, take edges: List<(Int, Int, E)>) -> Graph<N, E>
     fails UnknownNode {
+  claim succeeds == are_within(edges, nodes.size)
+  claim if succeeds { result.is_made_of(nodes, edges) and result.is_directed }
+
   build_graph(nodes, edges, true)
 }
 
@@ -34,6 +39,9 @@ pub fn Graph.directed(take nodes: List<N>, take edges: List<(Int, Int, E)>) -> G
 // since (b, a, data) would be a second, parallel edge.
 pub fn Graph.undirected(take nodes: List<N>, take edges: List<(Int, Int, E)>) -> Graph<N, E>
     fails UnknownNode {
+  claim succeeds == are_within(edges, nodes.size)
+  claim if succeeds { result.is_made_of(nodes, edges) and not result.is_directed }
+
   build_graph(nodes, edges, false)
 }
 
@@ -67,8 +75,29 @@ pub fn Graph.edges(self) -> [(Int, Int, E)] { @edge_list.value }
 pub fn Graph.edges_between(self, source: Int, target: Int) -> List<Int> {
   require 0 <= source < @nodes().size, 0 <= target < @nodes().size
 
+  claim result == @outline().between(source, outgoing, target)
+
   link = @shape.find_link(source, outgoing, target) else return []
   @shape.edges_of(link).map(edge => Int(edge))
+}
+
+spec fn are_within<E: Exact>(edges: [(Int, Int, E)], node_count: Int) -> Bool {
+  every edge in edges { 0 <= edge.0 < node_count and 0 <= edge.1 < node_count }
+}
+
+spec fn Graph.is_made_of(self, nodes: [N], edges: [(Int, Int, E)]) -> Bool {
+  identical(@nodes(), nodes) and identical(@edges(), edges)
+}
+
+// The graph without its data.
+spec fn Graph.outline(self) -> Outline { outline_of(@nodes().size, @edges(), @is_directed) }
+
+spec fn outline_of<E: Exact>(
+  node_count: Int,
+  edges: [(Int, Int, E)],
+  is_directed: Bool,
+) -> Outline {
+  Outline { node_count, ends: edges.map(edge => (edge.0, edge.1)), is_directed }
 }
 
 // An occurrence of a pattern. Item n is the target node that pattern node n is matched to.

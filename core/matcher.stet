@@ -5,9 +5,10 @@
 // are tried in rising order, so no embedding comes twice.
 
 import ./frontier { Frontier }
+import ./lists { are_different, is_one_to_one }
 import ./pairing { can_pair_all }
-import ./plan { Level, Plan, are_different }
-import ./shape { Shape, is_rising }
+import ./plan { Level, Plan }
+import ./shape { Shape, rises_between }
 
 // A target node is a hub if its degree is over this many times the highest in the pattern. Looking
 // ahead seldom rules out a node with that many neighbors to spare.
@@ -248,7 +249,8 @@ pub spec fn Matcher.is_valid(self) -> Bool {
     and are_different(@images)
     and (every image in @images { image < @is_taken.size and @is_taken[image] })
     and every depth, candidates in @untried {
-      (not candidates.are_links or is_rising(@target.neighbors, candidates.next, candidates.end))
+      (not candidates.are_links
+          or rises_between(@target.neighbors, candidates.next, candidates.end))
         and (depth == @images.size or not is_left(@target.neighbors, candidates, @images[depth]))
     }
 }
@@ -281,11 +283,4 @@ spec fn is_left(neighbors: [Int], candidates: Candidates, node: Int) -> Bool {
 
 pub spec fn Matcher.is_between(self, pattern_size: Int, target_size: Int) -> Bool {
   @pattern.node_count == pattern_size and @target.node_count == target_size
-}
-
-// Whether each pattern node has a target node of its own.
-pub spec fn is_one_to_one(images: [Int], pattern_size: Int, target_size: Int) -> Bool {
-  images.size == pattern_size
-    and are_different(images)
-    and every image in images { 0 <= image < target_size }
 }

@@ -4,6 +4,7 @@
 // is its *depth*.
 
 import ./frontier { Frontier, Outlook }
+import ./lists { are_different }
 import ./shape { Shape }
 
 pub type Plan {
@@ -115,10 +116,4 @@ fn matching_order(pattern: Shape) -> List<Size> {
 
 spec fn is_waiting(entries: [Waiting], node: Int) -> Bool {
   any entry in entries { entry.node == node }
-}
-
-pub spec fn are_different(nodes: [Int]) -> Bool {
-  every b in 0..nodes.size {
-    every a in 0..b { nodes[a] != nodes[b] }
-  }
 }

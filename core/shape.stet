@@ -5,6 +5,11 @@
 // A row lists each neighbor once, in rising order. Each entry is a *link*, which stands for all the
 // parallel edges to that neighbor. A node with a loop is its own neighbor.
 
+part proofs/shape
+
+import ./lists { is_rising, rising_lists_are_equal }
+import ./outline { Outline, between_has, neighbors_have }
+
 pub const outgoing = 0
 pub const incoming = 1
 
@@ -20,9 +25,16 @@ pub type Shape {
   // Link l has the edges from link_starts[l] up to link_starts[l + 1].
   link_starts: List<Size>,
   edges: List<Size>,
+
+  // The graph that's laid out. This is only for the claims, and takes no memory.
+  pub readonly outline: ProofOnly<Outline>,
 }
+  claim @outline.is_valid() and @node_count == @outline.node_count
+  claim @edge_count == @outline.ends.size and @side_count == @outline.side_count()
+  claim has_rows(@outline, @row_starts, @neighbors)
+  claim has_links(@outline, @row_starts, @neighbors, @link_starts, @edges)
   claim every row in 0..@row_starts.size - 1 {
-    is_rising(@neighbors, @row_starts[row], @row_starts[row + 1])
+    rises_between(@neighbors, @row_starts[row], @row_starts[row + 1])
   }
 
 // The links from `start` up to, but not including, `end`.
@@ -35,19 +47,28 @@ data HalfEdge { row: Size, neighbor: Size, edge: Size }
 pub fn Shape.new(node_count: Size, ends: [(Int, Int)], is_directed: Bool) -> Shape {
   require ends.all(((source, target)) => 0 <= source < node_count and 0 <= target < node_count)
 
+  claim result.outline == Outline { node_count, ends, is_directed }
+
+  spec outline = Outline { node_count, ends, is_directed }
   side_count = if is_directed { 2 } else { 1 }
   halves = sorted_half_edges(ends, is_directed)
   var row_starts = List<Size>(), neighbors = List<Size>(), link_starts = List<Size>()
+  spec var link_of = List<Int>()
   for at, half in halves {
+    invariant link_of.size == at and are_grouped(halves, link_of, link_starts, neighbors)
+    invariant are_row_starts(halves, link_starts, row_starts)
+    invariant if at > 0 { link_of[at - 1] == link_starts.size - 1 }
+    invariant every link in 0..link_starts.size { halves[link_starts[link]].row < row_starts.size }
     invariant at > 0 or (row_starts.is_empty() and neighbors.is_empty())
     invariant if at > 0 {
       row_starts.size == halves[at - 1].row + 1
         and neighbors.last() == halves[at - 1].neighbor
-        and is_rising(neighbors, row_starts[row_starts.size - 1], neighbors.size)
+        and rises_between(neighbors, row_starts[row_starts.size - 1], neighbors.size)
     }
 
     is_parallel =
       at > 0 and halves[at - 1].row == half.row and halves[at - 1].neighbor == half.neighbor
+    spec link_of = link_of + [link_starts.size - Int(is_parallel)]
     if is_parallel { continue }
     row_starts.grow_to(half.row + 1, neighbors.size)
     neighbors.push(half.neighbor)
@@ -55,20 +76,33 @@ pub fn Shape.new(node_count: Size, ends: [(Int, Int)], is_directed: Bool) -> Sha
   }
 
   row_starts.grow_to(node_count * side_count + 1, neighbors.size)
+  proof layout_is_right(outline, halves, link_of, link_starts, neighbors, row_starts)
   link_starts.push(halves.size)
-  edges = halves.map(half => half.edge)
-  Shape { node_count, edge_count: ends.size, side_count, row_starts, neighbors, link_starts, edges }
+  Shape {
+    node_count,
+    edge_count: ends.size,
+    side_count,
+    row_starts,
+    neighbors,
+    link_starts,
+    edges: halves.map(half => half.edge),
+    outline: proof_only(outline),
+  }
 }
 
 // Lists each edge from both of its ends, in order of row, then neighbor, then edge.
 fn sorted_half_edges(ends: [(Int, Int)], is_directed: Bool) -> List<HalfEdge> {
-  claim every at in 1..result.size {
-    result[at - 1].row < result[at].row
-      or (result[at - 1].row == result[at].row and result[at - 1].neighbor <= result[at].neighbor)
-  }
+  claim are_in_order(result) and are_halves_of(result, ends, is_directed)
 
   var halves = List<HalfEdge>()
   for edge, (source, target) in ends {
+    invariant are_halves_of(halves, ends[..edge], is_directed)
+    invariant every b in 0..halves.size {
+      every a in 0..b {
+        not is_same_link(halves[a], halves[b]) or halves[a].edge < halves[b].edge
+      }
+    }
+
     if is_directed {
       halves.push(HalfEdge { row: 2 * source + outgoing, neighbor: target, edge })
       halves.push(HalfEdge { row: 2 * target + incoming, neighbor: source, edge })
@@ -88,19 +122,34 @@ fn sorted_half_edges(ends: [(Int, Int)], is_directed: Bool) -> List<HalfEdge> {
 }
 
 pub fn Shape.links(self, node: Size, side: Size) -> Links {
-  claim is_rising(@neighbors, result.start, result.end)
+  claim rises_between(@neighbors, result.start, result.end)
+  claim if @has_row(node, side) {
+    @neighbors[result.start..result.end] == @outline.neighbors(node, side)
+      and every link in result.start..result.end {
+        @bundle(link) == @outline.between(node, side, @neighbors[link])
+      }
+  }
 
+  proof if @has_row(node, side) { row_is(self, node, side) }
   row = node * @side_count + side
   Links { start: @row_starts[row], end: @row_starts[row + 1] }
 }
 
 pub fn Shape.neighbors_on(self, node: Size, side: Size) -> [Size] {
+  claim if @has_row(node, side) { result == @outline.neighbors(node, side) }
+
   links = @links(node, side)
   @neighbors[links.start..links.end]
 }
 
 // The link to `neighbor` on one side of a node, if there is one.
 pub fn Shape.find_link(self, node: Size, side: Size, neighbor: Size) -> Size? {
+  claim if @has_row(node, side) and neighbor < @node_count {
+    (result is not none) == @outline.is_linked(node, side, neighbor)
+      and if result is some(link) { @bundle(link) == @outline.between(node, side, neighbor) }
+  }
+
+  proof neighbors_have(@outline, node, side)
   links = @links(node, side)
   link = links.start + @neighbors[links.start..links.end].partition_point(n => n < neighbor)
   if link < links.end and @neighbors[link] == neighbor { link } else { none }
@@ -108,15 +157,28 @@ pub fn Shape.find_link(self, node: Size, side: Size, neighbor: Size) -> Size? {
 
 // The numbers of a link's edges, in rising order.
 pub fn Shape.edges_of(self, link: Size) -> [Size] {
+  claim result == @bundle(link)
+
   @edges[@link_starts[link]..@link_starts[link + 1]]
 }
 
 // A node's neighbors on all of its sides. One that's on both sides is listed twice.
 pub fn Shape.all_neighbors(self, node: Size) -> [Size] {
+  claim if node < @node_count { result == @outline.all_neighbors(node) }
+
+  proof if node < @node_count {
+    row_is(self, node, outgoing)
+    row_is(self, node, @side_count - 1)
+  }
+
   @neighbors[@row_starts[node * @side_count]..@row_starts[(node + 1) * @side_count]]
 }
 
-pub fn Shape.degree(self, node: Size) -> Size { @all_neighbors(node).size }
+pub fn Shape.degree(self, node: Size) -> Size {
+  claim if node < @node_count { result == @outline.degree(node) }
+
+  @all_neighbors(node).size
+}
 
 pub fn Shape.max_degree(self) -> Size {
   var highest: Size = 0
@@ -138,6 +200,19 @@ pub fn Shape.fits_in_size(self, other: Shape) -> Bool {
     and @edges.size <= other.edges.size
 }
 
-pub spec fn is_rising(nodes: [Int], start: Int, end: Int) -> Bool {
+// Terms for claims
+
+pub spec fn Shape.has_row(self, node: Int, side: Int) -> Bool {
+  0 <= node < @node_count and 0 <= side < @side_count
+}
+
+// The edges that a link stands for.
+pub spec fn Shape.bundle(self, link: Int) -> [Int] {
+  start = @link_starts.get(link) else return []
+  end = @link_starts.get(link + 1) else return []
+  if start <= end <= @edges.size { @edges[start..end] } else { [] }
+}
+
+pub spec fn rises_between(nodes: [Int], start: Int, end: Int) -> Bool {
   0 <= start <= end <= nodes.size and every at in start + 1..end { nodes[at - 1] < nodes[at] }
 }

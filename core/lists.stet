@@ -1,0 +1,38 @@
+// Terms and lemmas about lists of numbers. Only proofs use them.
+
+pub spec fn are_different(items: [Int]) -> Bool {
+  every b in 0..items.size {
+    every a in 0..b { items[a] != items[b] }
+  }
+}
+
+pub spec fn is_rising(items: [Int]) -> Bool {
+  every b in 0..items.size {
+    every a in 0..b { items[a] < items[b] }
+  }
+}
+
+// Whether each of `size` things has an image of its own, which is a number below `limit`.
+pub spec fn is_one_to_one(images: [Int], size: Int, limit: Int) -> Bool {
+  images.size == size and are_different(images) and every image in images { 0 <= image < limit }
+}
+
+pub proof fn rising_lists_are_equal(a: [Int], b: [Int]) {
+  require is_rising(a), is_rising(b)
+  require every item in a { b.has(item) }
+  require every item in b { a.has(item) }
+
+  claim a == b
+
+  same_members_sorted(a, b, (x, y) => x < y)
+}
+
+pub proof fn filtered_range(size: Int, is_kept: fn(Int) -> Bool) {
+  spec kept = range_list(0, size).filter(is_kept)
+
+  claim is_rising(kept)
+  claim every item in kept { 0 <= item < size and is_kept(item) }
+  claim every item in 0..size { not is_kept(item) or kept.has(item) }
+
+  if size > 0 { filtered_range(size - 1, is_kept) }
+}
