@@ -36,3 +36,36 @@ pub proof fn filtered_range(size: Int, is_kept: fn(Int) -> Bool) {
 
   if size > 0 { filtered_range(size - 1, is_kept) }
 }
+
+// Counting
+
+pub proof fn one_to_one_fits(images: [Int], size: Int, limit: Int) {
+  require is_one_to_one(images, size, limit), limit >= 0
+
+  claim size <= limit
+
+  pigeonhole_in_range(images, image => image, 0, limit)
+}
+
+// If each weight is carried to one of its own that's no smaller, the total doesn't fall.
+pub proof fn weights_are_no_more(small: [Int], large: [Int], images: [Int]) {
+  require is_one_to_one(images, small.size, large.size), every weight in large { weight >= 0 }
+  require every at, weight in small { weight <= large[images[at]] }
+  decreases small.size
+
+  claim small.sum() <= large.sum()
+
+  if small.size > 0 {
+    last = small.size - 1
+    weights_are_no_more(small[..last], large.with_item_at(images[last], 0), images[..last])
+  }
+}
+
+pub proof fn marks_are_no_more(small: [Bool], large: [Bool], images: [Int]) {
+  require is_one_to_one(images, small.size, large.size)
+  require every at, is_marked in small { not is_marked or large[images[at]] }
+
+  claim small.count(is_marked => is_marked) <= large.count(is_marked => is_marked)
+
+  weights_are_no_more(small.map(mark => Int(mark)), large.map(mark => Int(mark)), images)
+}

@@ -1,3 +1,5 @@
+import random
+
 test "an item that fits anything leaves the other its only choice" {
   expect can_pair_all([0, 1], [10, 11], (item, other) => item == 0 or other == 10)
 }
@@ -11,11 +13,11 @@ fn is_allowed(allowed: Int, item: Int, other: Int) -> Bool {
   ((allowed >> (4 * item + other)) & 1) == 1
 }
 
-fn can_pair_by_trying(wanted: [Size], offered: [Size], allowed: Int) -> Bool {
+fn can_pair_by_trying(wanted: [Size], offered: [Size], fits: fn(Size, Size) -> Bool) -> Bool {
   first = wanted.first() else return true
   offered.any(other => {
     rest = offered.filter(each => each != other)
-    is_allowed(allowed, first, other) and can_pair_by_trying(wanted[1..], rest, allowed)
+    fits(first, other) and can_pair_by_trying(wanted[1..], rest, fits)
   })
 }
 
@@ -25,6 +27,33 @@ test "it agrees with trying every pairing, for up to three items and four offers
   offered = items[..each(0..=4)]
   for allowed in 0..1 << (4 * wanted.size) {
     answer = can_pair_all(wanted, offered, (item, other) => is_allowed(allowed, item, other))
-    expect answer == can_pair_by_trying(wanted, offered, allowed)
+    expect answer
+      == can_pair_by_trying(wanted, offered, (item, other) => is_allowed(allowed, item, other))
   }
+}
+
+test "it agrees on larger lists, where a crowd can take several rounds to gather" (seed: u64) {
+  var rng = random.new(seed)
+  wanted: List<Size> = List.filled_by(rng.between(4, 6), item => item)
+  offered: List<Size> = List.filled_by(rng.between(wanted.size, 8), other => other)
+  density = rng.float()
+  allowed = List.filled_by(8 * 8, _ => rng.chance(density))
+  expect can_pair_all(wanted, offered, (item, other) => allowed[8 * item + other])
+    == can_pair_by_trying(wanted, offered, (item, other) => allowed[8 * item + other])
+}
+
+test "wrong picks are refused" {
+  choices: List<List<Size>> = [[0, 1], [1]]
+  expect picks_apart(choices, [0, 1], 2)
+  expect not picks_apart(choices, [1, 1], 2)
+  expect not picks_apart(choices, [1, 0], 2)
+  expect not picks_apart(choices, [0], 2)
+}
+
+test "a false crowd is refused" {
+  choices: List<List<Size>> = [[0], [0], [1]]
+  crowd = Crowd { has_wanted: [true, true, false], has_offered: [true, false, false] }
+  expect crowd.lacks_room(choices, 3)
+  expect not Crowd { ..crowd, has_wanted: [true, false, true] }.lacks_room(choices, 3)
+  expect not Crowd { ..crowd, has_offered: [true, true, false] }.lacks_room(choices, 3)
 }
