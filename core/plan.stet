@@ -5,6 +5,8 @@
 
 import ./frontier { Frontier, Outlook }
 import ./lists { are_different }
+import ./proofs/partial { are_depths, count_by_neighbors, link_count, links_on }
+import ./outline { neighbors_have }
 import ./shape { Shape }
 
 pub type Plan {
@@ -13,11 +15,13 @@ pub type Plan {
 
   // The depth of each pattern node.
   pub readonly depths: List<Size>,
+
+  // The node at each depth. This is only for the claims, and takes no memory.
+  pub readonly order: ProofOnly<List<Size>>,
 }
   // Each node has a level, and each level a node.
-  claim @levels.size == @depths.size
-  claim every node, depth in @depths { depth < @levels.size and @levels[depth].node == node }
-  claim every depth, level in @levels { level.node < @depths.size and @depths[level.node] == depth }
+  claim @levels.size == @depths.size and are_depths(@depths, @order)
+  claim every depth, level in @levels { level.node == @order[depth] }
 
 pub data Level {
   node: Size,
@@ -32,7 +36,7 @@ pub data Level {
 pub data BackLink { side: Size, link: Size, depth: Size }
 
 pub fn Plan.new(pattern: Shape) -> Plan {
-  claim result.depths.size == pattern.node_count
+  claim result.is_for(pattern)
 
   order = matching_order(pattern)
   var depths = List<Size>.filled(order.size, 0)
@@ -47,22 +51,65 @@ pub fn Plan.new(pattern: Shape) -> Plan {
   for depth, node in order {
     invariant levels.size == depth
       and every earlier, level in levels { level.node == order[earlier] }
+    invariant every earlier, level in levels {
+      are_back_links(level.back_links, pattern, order, earlier)
+    }
 
     outlooks =
       List.filled_by(pattern.side_count, side => frontier.outlook(pattern, node, side, is_matched))
-    levels.push(Level { node, back_links: back_links(pattern, node, depths), outlooks })
+    links = back_links(pattern, node, depths, proof_only(order))
+    levels.push(Level { node, back_links: links, outlooks })
     is_matched[node] = true
     frontier.add_match(pattern, node)
   }
 
-  Plan { levels, depths }
+  Plan { levels, depths, order: proof_only(order) }
 }
 
-fn back_links(pattern: Shape, node: Size, depths: [Size]) -> List<BackLink> {
+fn back_links(
+  pattern: Shape,
+  node: Size,
+  depths: [Size],
+  order: ProofOnly<List<Size>>,
+) -> List<BackLink> {
+  proved require node < depths.size
+    and depths.size == pattern.node_count
+    and are_depths(depths, order)
+
+  claim are_back_links(result, pattern, order, depths[node])
+
+  spec graph = pattern.outline
+  spec placed = order[..=depths[node]]
   var found = List<BackLink>()
   for side in 0..pattern.side_count {
+    invariant every back in found { is_back_link(back, pattern, order, depths[node]) }
+    invariant every done in 0..side, earlier, other in placed {
+      if graph.is_linked(node, done, other) { has_back_link(found, done, earlier) }
+    }
+
+    invariant found.size
+      == if side == 0 {
+        0
+      } else if side == 1 {
+        links_on(graph, node, 0, placed)
+      } else {
+        link_count(graph, node, placed)
+      }
+
+    proof neighbors_have(graph, node, side)
+    proof count_by_neighbors(graph, node, side, placed)
+    spec before = found
     links = pattern.links(node, side)
     for link in links.start..links.end {
+      invariant every back in found { is_back_link(back, pattern, order, depths[node]) }
+      invariant before.is_prefix_of(found)
+      invariant every other in pattern.neighbors[links.start..link] {
+        if depths[other] <= depths[node] { has_back_link(found, side, depths[other]) }
+      }
+
+      invariant found.size
+        == before.size + pattern.neighbors[links.start..link].count(other => placed.has(other))
+
       depth = depths[pattern.neighbor_of(link)]
       if depth <= depths[node] { found.push(BackLink { side, link, depth }) }
     }
@@ -116,4 +163,37 @@ fn matching_order(pattern: Shape) -> List<Size> {
 
 spec fn is_waiting(entries: [Waiting], node: Int) -> Bool {
   any entry in entries { entry.node == node }
+}
+
+// Terms for claims
+
+pub spec fn Plan.is_for(self, pattern: Shape) -> Bool {
+  @depths.size == pattern.node_count
+    and every depth, level in @levels { are_back_links(level.back_links, pattern, @order, depth) }
+}
+
+// Whether these are the links from the node at a depth to itself and the nodes before it.
+pub spec fn are_back_links(links: [BackLink], pattern: Shape, order: [Int], depth: Int) -> Bool {
+  opaque
+
+  0 <= depth < order.size
+    and (every back in links { is_back_link(back, pattern, order, depth) })
+    and (every side in 0..pattern.side_count, earlier in 0..=depth {
+      if pattern.outline.is_linked(order[depth], side, order[earlier]) {
+        has_back_link(links, side, earlier)
+      }
+    })
+    and links.size == link_count(pattern.outline, order[depth], order[..=depth])
+}
+
+spec fn is_back_link(back: BackLink, pattern: Shape, order: [Int], depth: Int) -> Bool {
+  back.side < pattern.side_count
+    and back.depth <= depth < order.size
+    and pattern.outline.is_linked(order[depth], back.side, order[back.depth])
+    and pattern.bundle(back.link)
+      == pattern.outline.between(order[depth], back.side, order[back.depth])
+}
+
+spec fn has_back_link(links: [BackLink], side: Int, depth: Int) -> Bool {
+  any back in links { back.side == side and back.depth == depth }
 }
