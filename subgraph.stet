@@ -5,6 +5,7 @@ pub module
 import ./core/lists { is_one_to_one }
 import ./core/matcher { Matcher }
 import ./core/outline { Outline }
+import ./core/rules { Answers, Problem }
 import ./core/shape { Shape, outgoing }
 
 // A graph with an N on each node and an E on each edge. Nodes and edges are numbered from 0, in the
@@ -113,6 +114,7 @@ pub type Mode = induced | non_induced
 pub type Search<PatternNode: Owned, PatternEdge: Owned, Node: Owned, Edge: Owned> {
   pattern: Graph<PatternNode, PatternEdge>,
   target: Graph<Node, Edge>,
+  is_induced: ProofOnly<Bool>,
   matcher: Matcher,
 
   // The steps that all calls have taken, so that several calls can share one budget.
@@ -122,7 +124,7 @@ pub type Search<PatternNode: Owned, PatternEdge: Owned, Node: Owned, Edge: Owned
   given: ProofOnly<List<Embedding>> = proof_only([]),
 }
   claim every embedding in @given { not @matcher.is_ahead(embedding) }
-  claim @matcher.is_valid() and @matcher.is_between(@pattern.nodes().size, @target.nodes().size)
+  claim @matcher.is_valid() and @matcher.is_for(@pattern.outline(), @target.outline(), @is_induced)
 
 // One graph is directed and the other isn't. Either way of reading that would be a guess.
 pub data MixedDirections {}
@@ -139,8 +141,14 @@ pub fn Search.new(
   take target: Graph<Node, Edge>,
   mode: Mode,
 ) -> Search<PatternNode, PatternEdge, Node, Edge> fails MixedDirections {
+  claim succeeds == (pattern.is_directed == target.is_directed)
+  claim every answers: Answers {
+    if succeeds { result.is_on_track(answers) }
+  }
+
   if pattern.is_directed != target.is_directed { fail MixedDirections {} }
-  Search { matcher: Matcher.new(pattern.shape, target.shape, mode == :induced), pattern, target }
+  matcher = Matcher.new(pattern.shape, target.shape, mode == :induced)
+  Search { pattern, target, is_induced: proof_only(mode == :induced), matcher }
 }
 
 // How a call of `advance` ended. After :out_of_steps there may or may not be more embeddings.
@@ -171,6 +179,12 @@ pub fn Search.advance<PatternNode: Owned, PatternEdge: Owned, Node: Owned, Edge:
     @has_just_given(embedding, old @given)
   } else {
     @given == old @given
+  }
+
+  claim every answers: Answers {
+    if @agrees(answers, nodes_match, edges_match) and (old self).is_on_track(answers) {
+      @is_on_track(answers)
+    }
   }
 
   // Running out is never mistaken for finishing, and any budget above 0 makes progress.
@@ -213,6 +227,12 @@ pub fn Search.next<PatternNode: Owned, PatternEdge: Owned, Node: Owned, Edge: Ow
     @given == old @given
   }
 
+  claim every answers: Answers {
+    if @agrees(answers, nodes_match, edges_match) and (old self).is_on_track(answers) {
+      @is_on_track(answers)
+    }
+  }
+
   claim if succeeds and result is none { @is_finished() }
   claim if (old self).is_finished() { succeeds and result is none }
 
@@ -236,4 +256,34 @@ spec fn Search.has_just_given(self, embedding: [Int], earlier: [Embedding]) -> B
   is_one_to_one(embedding, @pattern.nodes().size, @target.nodes().size)
     and not earlier.has(embedding)
     and @given == earlier + [embedding]
+}
+
+// Whether each answer that the predicates give about these graphs is the one in `answers`.
+spec fn Search.agrees<PatternNode: Owned, PatternEdge: Owned, Node: Owned, Edge: Owned, E>(
+  self,
+  answers: Answers,
+  nodes_match: fn(PatternNode, Node) -> Bool fails E,
+  edges_match: fn(PatternEdge, Edge) -> Bool fails E,
+) -> Bool {
+  (every a, wanted in @pattern.nodes(), b, offered in @target.nodes() {
+    if nodes_match(wanted, offered) returns answer { answer == answers.nodes.has(a, b) }
+  })
+    and every a, wanted in @pattern.edges(), b, offered in @target.edges() {
+      if edges_match(wanted.2, offered.2) returns answer { answer == answers.edges.has(a, b) }
+    }
+}
+
+spec fn Search.problem(self, answers: Answers) -> Problem {
+  Problem {
+    pattern: @pattern.outline(),
+    target: @target.outline(),
+    is_induced: @is_induced,
+    answers,
+  }
+}
+
+// Whether all that the search has given are embeddings.
+spec fn Search.is_on_track(self, answers: Answers) -> Bool {
+  @matcher.is_sound(answers)
+    and every embedding in @given { @problem(answers).is_embedding(embedding) }
 }

@@ -4,10 +4,20 @@
 // The target node that a pattern node is matched to is its *image*. At each depth the candidates
 // are tried in rising order, so no embedding comes twice.
 
+part proofs/matcher
+
 import ./frontier { Frontier }
 import ./lists { are_different, is_one_to_one }
+import ./outline { Outline }
 import ./pairing { can_pair_all }
-import ./plan { Level, Plan }
+import ./fits { Numbers }
+import ./plan { Level, Plan, are_back_links }
+import ./proofs/pairwise { links_fit }
+import ./proofs/partial {
+  count_by_neighbors, extra_links_show, fits_at, is_partial_match, keeps_links, link_count,
+  links_on, partial_match_grows, whole_match_is_embedding,
+}
+import ./rules { Answers, Problem }
 import ./shape { Shape, rises_between }
 
 // A target node is a hub if its degree is over this many times the highest in the pattern. Looking
@@ -40,7 +50,8 @@ pub fn Matcher.new(
 ) -> Matcher {
   require pattern.side_count == target.side_count
 
-  claim result.is_valid() and result.is_between(old pattern.node_count, old target.node_count)
+  claim result.is_valid() and result.is_for(old pattern.outline, old target.outline, is_induced)
+  claim every answers: Answers { result.is_sound(answers) }
 
   var matcher = Matcher {
     plan: Plan.new(pattern.value),
@@ -79,6 +90,14 @@ pub fn Matcher.step<E>(
     is_one_to_one(found, @pattern.node_count, @target.node_count)
   }
 
+  // What's found is a real embedding.
+  claim every answers: Answers {
+    if answers.are_given_by(node_fits, edge_fits) and (old self).is_sound(answers) {
+      @is_sound(answers)
+        and if succeeds and result is some(found) { @problem(answers).is_embedding(found) }
+    }
+  }
+
   // An embedding is found by passing it, and what has been passed is never ahead again.
   claim if succeeds and result is some(found) {
     (old self).is_ahead(found) and not @is_ahead(found)
@@ -90,6 +109,7 @@ pub fn Matcher.step<E>(
 
   // There's exactly one way to assign no nodes.
   if @plan.levels.is_empty() {
+    proof empty_match_is_embedding(self)
     @untried.clear()
     return List<Int>()
   }
@@ -97,6 +117,7 @@ pub fn Matcher.step<E>(
   depth = @images.size
   candidates = @untried[depth]
   if candidates.next >= candidates.end {
+    proof going_back_is_sound(self)
     @backtrack()
     return none
   }
@@ -105,6 +126,7 @@ pub fn Matcher.step<E>(
   at = candidates.next
   candidate = if candidates.are_links { @target.neighbor_of(at) } else { at }
   is_feasible = @is_feasible(candidate, node_fits, edge_fits)
+  proof if is_feasible { choice_is_sound(self, candidate) }
   @untried[depth].next += 1
   if not is_feasible { return none }
   if depth + 1 == @plan.levels.size { return @embedding_with(candidate) }
@@ -165,6 +187,16 @@ fn Matcher.is_feasible<E>(
   node_fits: fn(Size, Size) -> Bool fails E,
   edge_fits: fn(Size, Size) -> Bool fails E,
 ) -> Bool fails E {
+  proved require @can_try(candidate)
+
+  claim if succeeds and result { not @images.has(candidate) }
+  claim every answers: Answers {
+    if succeeds and result and answers.are_given_by(node_fits, edge_fits) {
+      @can_extend(answers, candidate)
+    }
+  }
+
+  proof tests_add_up(self, candidate)
   level = @plan.levels[@images.size]
   not @is_taken[candidate]
     and @has_enough_neighbors(level, candidate)
@@ -191,7 +223,24 @@ fn Matcher.has_edges<E>(
   candidate: Size,
   edge_fits: fn(Size, Size) -> Bool fails E,
 ) -> Bool fails E {
-  for back in level.back_links {
+  proved require @can_try(candidate) and level == @plan.levels[@images.size]
+
+  claim every answers: Answers {
+    if succeeds and answers.edges.agrees_with(edge_fits) {
+      result == @edges_fit(answers, candidate)
+    }
+  }
+
+  proof back_links_cover(self, candidate)
+  for at, back in level.back_links {
+    invariant every answers: Answers {
+      if answers.edges.agrees_with(edge_fits) {
+        every done in level.back_links[..at] {
+          @link_fits(answers, candidate, done.side, done.depth)
+        }
+      }
+    }
+
     link =
       @target.find_link(candidate, back.side, @image_at(back.depth, candidate)) else return false
     wanted = @pattern.edges_of(back.link)
@@ -206,20 +255,44 @@ fn Matcher.has_edges<E>(
 // Whether the candidate has links to itself or the images, beyond those that the pattern asks for.
 // Those have been found already, so it's enough to count.
 fn Matcher.has_extra_links(self, level: Level, candidate: Size) -> Bool {
+  proved require @can_try(candidate) and level == @plan.levels[@images.size]
+
+  claim if not @images.has(candidate) { result == @has_more_links(candidate) }
+
+  proof unfold are_back_links(level.back_links, @pattern.value, @plan.order, @images.size)
   @count_back_links(candidate) > level.back_links.size
 }
 
 // Goes through the candidate's neighbors or through the images, whichever is less work, so that
 // neither a busy node nor a large pattern makes it slow.
 fn Matcher.count_back_links(self, candidate: Size) -> Int {
+  proved require @can_try(candidate)
+
+  spec chosen = @images + [candidate]
+
+  claim if not @images.has(candidate) { result == link_count(@target.outline, candidate, chosen) }
+
   neighbors = @target.all_neighbors(candidate)
   if neighbors.size <= 2 * (@images.size + 1) {
+    proof if not @images.has(candidate) { taken_neighbors_are_links(self, candidate) }
     return neighbors.count(node => @is_taken[node] or node == candidate)
   }
 
   var count = 0
   for side in 0..@target.side_count {
-    for depth in 0..=@images.size {
+    invariant count
+      == if side == 0 {
+        0
+      } else if side == 1 {
+        links_on(@target.outline, candidate, 0, chosen)
+      } else {
+        link_count(@target.outline, candidate, chosen)
+      }
+
+    spec before = count
+    for depth in 0..@images.size + 1 {
+      invariant count == before + links_on(@target.outline, candidate, side, chosen[..depth])
+
       if @target.find_link(candidate, side, @image_at(depth, candidate)) is not none { count += 1 }
     }
   }
@@ -242,15 +315,16 @@ fn Matcher.has_room_ahead(self, level: Level, candidate: Size) -> Bool {
 // Terms for claims
 
 pub spec fn Matcher.is_valid(self) -> Bool {
-  @plan.depths.size == @pattern.node_count
+  @plan.is_for(@pattern.value)
+    and @pattern.side_count == @target.side_count
     and @is_taken.size == @target.node_count
     and (@untried.size == 0 or @untried.size == @images.size + 1)
     and (@images.size == 0 or @images.size < @plan.levels.size)
     and are_different(@images)
-    and (every image in @images { image < @is_taken.size and @is_taken[image] })
+    and (every image in @images { image < @target.node_count })
+    and (every node, is_taken in @is_taken { is_taken == @images.has(node) })
     and every depth, candidates in @untried {
-      (not candidates.are_links
-          or rises_between(@target.neighbors, candidates.next, candidates.end))
+      candidates.are_valid(@target.value)
         and (depth == @images.size or not is_left(@target.neighbors, candidates, @images[depth]))
     }
 }
@@ -281,6 +355,21 @@ spec fn is_left(neighbors: [Int], candidates: Candidates, node: Int) -> Bool {
   candidates.next < neighbors.size and neighbors[candidates.next] <= node
 }
 
-pub spec fn Matcher.is_between(self, pattern_size: Int, target_size: Int) -> Bool {
-  @pattern.node_count == pattern_size and @target.node_count == target_size
+pub spec fn Matcher.is_for(self, pattern: Outline, target: Outline, is_induced: Bool) -> Bool {
+  @pattern.outline == pattern and @target.outline == target and @is_induced == is_induced
+}
+
+pub spec fn Matcher.problem(self, answers: Answers) -> Problem {
+  Problem { pattern: @pattern.outline, target: @target.outline, is_induced: @is_induced, answers }
+}
+
+// Whether the images that have been chosen so far break no rule.
+pub spec fn Matcher.is_sound(self, answers: Answers) -> Bool {
+  is_partial_match(@problem(answers), @plan.order, @images)
+}
+
+spec fn Candidates.are_valid(self, target: Shape) -> Bool {
+  if not @are_links { return @end <= target.node_count }
+  rises_between(target.neighbors, @next, @end)
+    and every link in @next..@end { target.neighbors[link] < target.node_count }
 }

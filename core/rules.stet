@@ -8,6 +8,14 @@ import ./outline { Outline }
 // What the user's two predicates say.
 pub spec data Answers { nodes: Fits, edges: Fits }
 
+pub spec fn Answers.are_given_by<E>(
+  self,
+  node_fits: fn(Size, Size) -> Bool fails E,
+  edge_fits: fn(Size, Size) -> Bool fails E,
+) -> Bool {
+  @nodes.agrees_with(node_fits) and @edges.agrees_with(edge_fits)
+}
+
 pub spec data Problem { pattern: Outline, target: Outline, is_induced: Bool, answers: Answers }
 
 // Whether giving pattern node n the target node nodes[n] is an embedding.

@@ -18,6 +18,8 @@ pub spec fn fits_at(problem: Problem, order: [Int], images: [Int], depth: Int) -
 pub spec fn is_partial_match(problem: Problem, order: [Int], images: [Int]) -> Bool {
   opaque
 
+  claim images.size > 0 or result
+
   every depth in 0..images.size { fits_at(problem, order, images, depth) }
 }
 
