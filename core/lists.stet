@@ -17,6 +17,11 @@ pub spec fn is_one_to_one(images: [Int], size: Int, limit: Int) -> Bool {
   images.size == size and are_different(images) and every image in images { 0 <= image < limit }
 }
 
+// Whether there's a mark for each number below `size`, which says whether it's among the items.
+pub spec fn are_marks(marks: [Bool], items: [Int], size: Int) -> Bool {
+  marks.size == size and every item, is_marked in marks { is_marked == items.has(item) }
+}
+
 pub proof fn rising_lists_are_equal(a: [Int], b: [Int]) {
   require is_rising(a), is_rising(b)
   require every item in a { b.has(item) }

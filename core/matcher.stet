@@ -7,12 +7,12 @@
 part proofs/matcher
 
 import ./frontier { Frontier }
-import ./lists { are_different, is_one_to_one }
+import ./lists { are_different, are_marks, is_one_to_one }
 import ./outline { Outline }
 import ./pairing { can_pair_all }
 import ./fits { Numbers }
 import ./plan { Level, Plan, are_back_links }
-import ./proofs/pairwise { links_fit }
+import ./proofs/pairwise { links_are_kept, links_fit }
 import ./proofs/partial {
   count_by_neighbors, extra_links_show, fits_at, is_partial_match, keeps_links, link_count,
   links_on, partial_match_grows, whole_match_is_embedding,
@@ -317,12 +317,12 @@ fn Matcher.has_room_ahead(self, level: Level, candidate: Size) -> Bool {
 pub spec fn Matcher.is_valid(self) -> Bool {
   @plan.is_for(@pattern.value)
     and @pattern.side_count == @target.side_count
-    and @is_taken.size == @target.node_count
+    and are_marks(@is_taken, @images, @target.node_count)
+    and @frontier.is_of(@target.outline, @images)
     and (@untried.size == 0 or @untried.size == @images.size + 1)
     and (@images.size == 0 or @images.size < @plan.levels.size)
     and are_different(@images)
     and (every image in @images { image < @target.node_count })
-    and (every node, is_taken in @is_taken { is_taken == @images.has(node) })
     and every depth, candidates in @untried {
       candidates.are_valid(@target.value)
         and (depth == @images.size or not is_left(@target.neighbors, candidates, @images[depth]))

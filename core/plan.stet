@@ -4,7 +4,7 @@
 // is its *depth*.
 
 import ./frontier { Frontier, Outlook }
-import ./lists { are_different }
+import ./lists { are_different, are_marks }
 import ./proofs/partial { are_depths, count_by_neighbors, link_count, links_on }
 import ./outline { neighbors_have }
 import ./shape { Shape }
@@ -53,6 +53,12 @@ pub fn Plan.new(pattern: Shape) -> Plan {
       and every earlier, level in levels { level.node == order[earlier] }
     invariant every earlier, level in levels {
       are_back_links(level.back_links, pattern, order, earlier)
+    }
+
+    invariant frontier.is_of(pattern.outline, order[..depth])
+      and are_marks(is_matched, order[..depth], order.size)
+    invariant every earlier, level in levels {
+      are_outlooks(level.outlooks, pattern, order, earlier)
     }
 
     outlooks =
@@ -168,8 +174,20 @@ spec fn is_waiting(entries: [Waiting], node: Int) -> Bool {
 // Terms for claims
 
 pub spec fn Plan.is_for(self, pattern: Shape) -> Bool {
-  @depths.size == pattern.node_count
-    and every depth, level in @levels { are_back_links(level.back_links, pattern, @order, depth) }
+  @depths.size == pattern.node_count and every depth, level in @levels {
+    are_back_links(level.back_links, pattern, @order, depth)
+      and are_outlooks(level.outlooks, pattern, @order, depth)
+  }
+}
+
+pub spec fn are_outlooks(outlooks: [Outlook], pattern: Shape, order: [Int], depth: Int) -> Bool {
+  opaque
+
+  0 <= depth < order.size
+    and outlooks.size == pattern.side_count
+    and every side, outlook in outlooks {
+      outlook.is_seen_from(pattern.outline, order[depth], side, order[..depth])
+    }
 }
 
 // Whether these are the links from the node at a depth to itself and the nodes before it.

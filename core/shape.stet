@@ -181,6 +181,8 @@ pub fn Shape.degree(self, node: Size) -> Size {
 }
 
 pub fn Shape.max_degree(self) -> Size {
+  claim every node in 0..@node_count { @outline.degree(node) <= result }
+
   var highest: Size = 0
   for node in 0..@node_count { highest = max(highest, @degree(node)) }
   highest

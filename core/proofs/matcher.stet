@@ -124,6 +124,13 @@ proof fn tests_add_up_for(matcher: Matcher, answers: Answers, candidate: Int) {
     )
   }
 
+  prove every side in 0..pattern.side_count(), depth, other in placed {
+    if pattern.is_linked(node, side, other) { target.is_linked(candidate, side, chosen[depth]) }
+  } by {
+    prove matcher.link_fits(answers, candidate, side, depth)
+    links_are_kept(matcher.problem(answers), node, side, other, candidate, chosen[depth])
+  }
+
   extra_links_show(pattern, node, placed, target, candidate, chosen, 0)
   if pattern.is_directed {
     extra_links_show(pattern, node, placed, target, candidate, chosen, 1)

@@ -37,6 +37,12 @@ pub proof fn seen_from_neighbor(graph: Outline, node: Int, side: Int, neighbor: 
   )
 }
 
+pub proof fn links_are_kept(problem: Problem, a: Int, side: Int, b: Int, x: Int, y: Int) {
+  require links_fit(problem, a, side, b, x, y)
+
+  claim if problem.pattern.is_linked(a, side, b) { problem.target.is_linked(x, side, y) }
+}
+
 // From an embedding to pairs
 
 pub proof fn embedding_fits_pairwise(problem: Problem, nodes: [Int]) {
