@@ -61,6 +61,24 @@ pub spec fn Outline.all_neighbors(self, node: Int) -> [Int] {
 
 pub spec fn Outline.degree(self, node: Int) -> Int { @all_neighbors(node).size }
 
+// An edge is seen from both of its ends, except that an undirected loop is seen once.
+pub spec fn Outline.halves(self, ends: (Int, Int)) -> Int {
+  if @is_directed or ends.0 != ends.1 { 2 } else { 1 }
+}
+
+pub spec fn Outline.half_edge_count(self) -> Int { @ends.sum(ends => @halves(ends)) }
+
+pub spec fn Outline.degree_sum(self) -> Int {
+  range_list(0, @node_count).sum(node => @degree(node))
+}
+
+pub spec fn Outline.fits_in_size(self, other: Outline) -> Bool {
+  @node_count <= other.node_count
+    and @ends.size <= other.ends.size
+    and @degree_sum() <= other.degree_sum()
+    and @half_edge_count() <= other.half_edge_count()
+}
+
 pub proof fn between_has(graph: Outline, node: Int, side: Int, neighbor: Int) {
   spec edges = graph.between(node, side, neighbor)
 

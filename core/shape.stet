@@ -31,6 +31,7 @@ pub type Shape {
 }
   claim @outline.is_valid() and @node_count == @outline.node_count
   claim @edge_count == @outline.ends.size and @side_count == @outline.side_count()
+  claim @edges.size == @outline.half_edge_count()
   claim has_rows(@outline, @row_starts, @neighbors)
   claim has_links(@outline, @row_starts, @neighbors, @link_starts, @edges)
   claim every row in 0..@row_starts.size - 1 {
@@ -93,6 +94,7 @@ pub fn Shape.new(node_count: Size, ends: [(Int, Int)], is_directed: Bool) -> Sha
 // Lists each edge from both of its ends, in order of row, then neighbor, then edge.
 fn sorted_half_edges(ends: [(Int, Int)], is_directed: Bool) -> List<HalfEdge> {
   claim are_in_order(result) and are_halves_of(result, ends, is_directed)
+  claim result.size == ends.sum(pair => if is_directed or pair.0 != pair.1 { 2 } else { 1 })
 
   var halves = List<HalfEdge>()
   for edge, (source, target) in ends {
@@ -196,6 +198,10 @@ pub fn Shape.opposite(self, side: Size) -> Size { @side_count - 1 - side }
 // Whether `other` has at least as many nodes, edges, links and half edges. An undirected loop is
 // only one half edge, so neither count of edges follows from the other.
 pub fn Shape.fits_in_size(self, other: Shape) -> Bool {
+  claim result == @outline.fits_in_size(other.outline)
+
+  proof rows_add_up(self, @node_count)
+  proof rows_add_up(other, other.node_count)
   @node_count <= other.node_count
     and @edge_count <= other.edge_count
     and @neighbors.size <= other.neighbors.size

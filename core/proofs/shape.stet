@@ -316,3 +316,22 @@ proof fn row_is(shape: Shape, node: Int, side: Int) {
   unfold has_rows(graph, shape.row_starts, shape.neighbors)
   unfold has_links(graph, shape.row_starts, shape.neighbors, shape.link_starts, shape.edges)
 }
+
+// The rows of the first nodes have as many links as those nodes have neighbors.
+proof fn rows_add_up(shape: Shape, node_count: Int) {
+  require 0 <= node_count <= shape.node_count
+  decreases node_count
+
+  spec graph = shape.outline
+  spec total = range_list(0, node_count).sum(node => graph.degree(node))
+
+  claim shape.row_starts.get(row_of(graph.is_directed, node_count, 0)) == total
+  claim if node_count == shape.node_count { shape.neighbors.size == total }
+
+  unfold has_rows(graph, shape.row_starts, shape.neighbors)
+  if node_count > 0 {
+    rows_add_up(shape, node_count - 1)
+    row_is(shape, node_count - 1, outgoing)
+    row_is(shape, node_count - 1, shape.side_count - 1)
+  }
+}
