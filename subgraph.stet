@@ -123,7 +123,9 @@ pub type Search<PatternNode: Owned, PatternEdge: Owned, Node: Owned, Edge: Owned
   // The embeddings that have been returned. This is only for the claims, and takes no memory.
   given: ProofOnly<List<Embedding>> = proof_only([]),
 }
-  claim every embedding in @given { not @matcher.is_ahead(embedding) }
+  claim every embedding in @given {
+    embedding.size == @pattern.nodes().size and not @matcher.is_ahead(embedding)
+  }
   claim @matcher.is_valid() and @matcher.is_for(@pattern.outline(), @target.outline(), @is_induced)
 
 // One graph is directed and the other isn't. Either way of reading that would be a guess.
@@ -198,20 +200,48 @@ pub fn Search.advance<PatternNode: Owned, PatternEdge: Owned, Node: Owned, Edge:
   }
 
   for _ in 0..budget {
-    if @is_finished() { break }
-    found = @matcher.step(
-      (wanted, offered) => nodes_match(@pattern.nodes()[wanted], @target.nodes()[offered]),
-      (wanted, offered) => edges_match(@pattern.edges()[wanted].2, @target.edges()[offered].2),
-    )
-
-    @steps_taken += 1
-    if found is some(embedding) {
-      @given = proof_only(@given + [embedding])
-      return :found(embedding)
+    invariant every answers: Answers {
+      if @agrees(answers, nodes_match, edges_match) and (old self).is_on_track(answers) {
+        @is_on_track(answers)
+      }
     }
+
+    if @is_finished() { break }
+    if @step(nodes_match, edges_match) is some(embedding) { return :found(embedding) }
   }
 
   if @is_finished() { :finished } else { :out_of_steps }
+}
+
+fn Search.step<PatternNode: Owned, PatternEdge: Owned, Node: Owned, Edge: Owned, E>(
+  edit self,
+  nodes_match: fn(PatternNode, Node) -> Bool fails E,
+  edges_match: fn(PatternEdge, Edge) -> Bool fails E,
+) -> Embedding? fails E {
+  require not @is_finished()
+
+  claim Matcher.step.calls.size == 1
+  claim if fails { identical(self, old self) } else { @steps_taken == old @steps_taken + 1 }
+  claim if succeeds and result is some(embedding) {
+    @has_just_given(embedding, old @given)
+  } else {
+    @given == old @given
+  }
+
+  claim every answers: Answers {
+    if @agrees(answers, nodes_match, edges_match) and (old self).is_on_track(answers) {
+      @is_on_track(answers)
+    }
+  }
+
+  found = @matcher.step(
+    (wanted, offered) => nodes_match(@pattern.nodes()[wanted], @target.nodes()[offered]),
+    (wanted, offered) => edges_match(@pattern.edges()[wanted].2, @target.edges()[offered].2),
+  )
+
+  @steps_taken += 1
+  @given = proof_only(if found is some(embedding) { @given + [embedding] } else { @given })
+  found
 }
 
 // Like `advance` with no budget, so it can take exponential time. It returns none if there are no
@@ -282,8 +312,13 @@ spec fn Search.problem(self, answers: Answers) -> Problem {
   }
 }
 
-// Whether all that the search has given are embeddings.
+// Whether all that the search has given are embeddings, and every other one is still to come.
 spec fn Search.is_on_track(self, answers: Answers) -> Bool {
+  opaque
+
   @matcher.is_sound(answers)
-    and every embedding in @given { @problem(answers).is_embedding(embedding) }
+    and (every embedding in @given { @problem(answers).is_embedding(embedding) })
+    and every other: Embedding {
+      if @problem(answers).is_embedding(other) { @given.has(other) or @matcher.is_ahead(other) }
+    }
 }

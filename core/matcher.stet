@@ -4,21 +4,24 @@
 // The target node that a pattern node is matched to is its *image*. At each depth the candidates
 // are tried in rising order, so no embedding comes twice.
 
-part proofs/matcher
+part proofs/matcher, proofs/walk
 
-import ./frontier { Frontier }
-import ./lists { are_different, are_marks, is_one_to_one }
-import ./outline { Outline }
-import ./pairing { can_pair_all }
 import ./fits { Numbers }
-import ./plan { Level, Plan, are_back_links }
-import ./proofs/pairwise { links_are_kept, links_fit }
+import ./frontier { Frontier, has_no_hub }
+import ./lists { are_different, are_marks, is_one_to_one, is_rising }
+import ./outline { Outline, neighbors_have }
+import ./pairing { can_pair_all }
+import ./plan { BackLink, Level, Plan, are_back_links, are_outlooks, is_back_link }
+import ./proofs/pairwise { embedding_fits_pairwise, links_are_kept, links_fit, seen_from_neighbor }
 import ./proofs/partial {
   count_by_neighbors, extra_links_show, fits_at, is_partial_match, keeps_links, link_count,
   links_on, partial_match_grows, whole_match_is_embedding,
 }
+import ./proofs/pruning {
+  are_images, embedding_fits_in_size, embedding_has_room, has_as_many_neighbors, has_room,
+}
 import ./rules { Answers, Problem }
-import ./shape { Shape, rises_between }
+import ./shape { Shape }
 
 // A target node is a hub if its degree is over this many times the highest in the pattern. Looking
 // ahead seldom rules out a node with that many neighbors to spare.
@@ -53,6 +56,11 @@ pub fn Matcher.new(
   claim result.is_valid() and result.is_for(old pattern.outline, old target.outline, is_induced)
   claim every answers: Answers { result.is_sound(answers) }
 
+  // Every embedding is still to come.
+  claim every answers: Answers, other: List<Int> {
+    if result.problem(answers).is_embedding(other) { result.is_ahead(other) }
+  }
+
   var matcher = Matcher {
     plan: Plan.new(pattern.value),
     is_induced,
@@ -69,6 +77,7 @@ pub fn Matcher.new(
     matcher.untried.push(matcher.every_node())
   }
 
+  proof all_is_ahead_at_first(matcher)
   matcher
 }
 
@@ -95,6 +104,16 @@ pub fn Matcher.step<E>(
     if answers.are_given_by(node_fits, edge_fits) and (old self).is_sound(answers) {
       @is_sound(answers)
         and if succeeds and result is some(found) { @problem(answers).is_embedding(found) }
+    }
+  }
+
+  // No embedding is passed without being found.
+  claim every answers: Answers, other: List<Int> {
+    if succeeds
+        and answers.are_given_by(node_fits, edge_fits)
+        and @problem(answers).is_embedding(other)
+        and (old self).is_ahead(other) {
+      @is_ahead(other) or result == other
     }
   }
 
@@ -126,30 +145,106 @@ pub fn Matcher.step<E>(
   at = candidates.next
   candidate = if candidates.are_links { @target.neighbor_of(at) } else { at }
   is_feasible = @is_feasible(candidate, node_fits, edge_fits)
+  proof embeddings_pass(self, candidate)
   proof if is_feasible { choice_is_sound(self, candidate) }
-  @untried[depth].next += 1
+  @pass_candidate()
   if not is_feasible { return none }
   if depth + 1 == @plan.levels.size { return @embedding_with(candidate) }
   @descend(candidate)
   none
 }
 
+fn Matcher.pass_candidate(edit self) {
+  proved require @is_valid() and @has_candidate()
+
+  spec before = old self
+  spec chosen = before.images + [before.candidate()]
+
+  claim @is_valid() and @has_passed(before.candidate())
+
+  // All that's passed is the assignments that start this way.
+  claim every other: List<Int> {
+    @is_ahead(other) == (before.is_ahead(other) and not follows(@plan.order, other, chosen))
+      and if follows(@plan.order, other, chosen) { before.is_ahead(other) }
+  }
+
+  @untried[@images.size].next += 1
+  prove every other: List<Int> {
+    @is_ahead(other) == (before.is_ahead(other) and not follows(@plan.order, other, chosen))
+      and if follows(@plan.order, other, chosen) { before.is_ahead(other) }
+  } by {
+    passing(before, self, other)
+  }
+}
+
 fn Matcher.descend(edit self, image: Size) {
+  proved require @can_try(image) and @has_passed(image) and not @images.has(image)
+  proved require @images.size + 1 < @plan.levels.size
+
+  spec before = old self
+
+  claim @is_valid() and @images == before.images + [image]
+
+  // Some of the assignments that start this way are ahead again, and all of the embeddings are.
+  claim every other: List<Int> {
+    if before.is_ahead(other) {
+      @is_ahead(other)
+    } else {
+      not @is_ahead(other) or follows(@plan.order, other, @images)
+    }
+  }
+
+  claim every answers: Answers, other: List<Int> {
+    if @problem(answers).is_embedding(other) and follows(@plan.order, other, @images) {
+      @is_ahead(other)
+    }
+  }
+
   @images.push(image)
   @is_taken[image] = true
   @frontier.add_match(@target.value, image)
   @untried.push(@next_candidates())
+  proof descending(before, self)
 }
 
 fn Matcher.backtrack(edit self) {
+  proved require @is_valid()
+    and not @is_finished()
+    and not @has_candidate()
+    and @plan.levels.size > 0
+
+  spec before = old self
+
+  claim @is_valid() and @images == before.images[..max(before.images.size - 1, 0)]
+  claim every other: List<Int> { @is_ahead(other) == before.is_ahead(other) }
+
   _ = @untried.pop()
-  image = @images.pop() else return
-  @is_taken[image] = false
-  @frontier.remove_match(@target.value, image)
+  if @images.pop() is some(image) {
+    @is_taken[image] = false
+    @frontier.remove_match(@target.value, image)
+  }
+
+  proof going_back(before, self)
 }
 
 fn Matcher.embedding_with(self, last_image: Size) -> List<Int> {
-  @plan.depths.map(depth => Int(@image_at(depth, last_image)))
+  proved require @can_try(last_image)
+    and not @images.has(last_image)
+    and @images.size + 1 == @plan.levels.size
+
+  spec chosen = @images + [last_image]
+
+  claim is_by_node(result, @plan.depths, chosen) and follows(@plan.order, result, chosen)
+  claim is_one_to_one(result, @pattern.node_count, @target.node_count)
+  claim every answers: Answers, other: List<Int> {
+    if @problem(answers).is_embedding(other) and follows(@plan.order, other, chosen) {
+      other == result
+    }
+  }
+
+  found = @plan.depths.map(depth => Int(@image_at(depth, last_image)))
+  proof only_one_follows(self, chosen, found)
+  found
 }
 
 // The image at a depth, supposing that `candidate` is chosen next.
@@ -166,12 +261,27 @@ fn Matcher.every_node(self) -> Candidates {
 // The next node's image has to be a neighbor of each matched neighbor's image. Any of those rows
 // would do, so this takes the shortest.
 fn Matcher.next_candidates(self) -> Candidates {
+  proved require @plan.is_for(@pattern.value) and @pattern.side_count == @target.side_count
+  proved require @images.size < @plan.levels.size
+    and every image in @images { image < @target.node_count }
+
+  claim result.are_valid(@target.value) and @are_enough(result)
+
+  proof unfold are_back_links(
+    @plan.levels[@images.size].back_links,
+    @pattern.value,
+    @plan.order,
+    @images.size,
+  )
   var best = @every_node()
   for back in @plan.levels[@images.size].back_links {
+    invariant best.are_valid(@target.value) and @are_enough(best)
+
     if back.depth == @images.size { continue }
     links = @target.links(@images[back.depth], @target.opposite(back.side))
     if links.end - links.start < best.end - best.next {
       best = Candidates { next: links.start, end: links.end, are_links: true }
+      proof row_is_enough(self, back.side, back.depth, best)
     }
   }
 
@@ -191,8 +301,8 @@ fn Matcher.is_feasible<E>(
 
   claim if succeeds and result { not @images.has(candidate) }
   claim every answers: Answers {
-    if succeeds and result and answers.are_given_by(node_fits, edge_fits) {
-      @can_extend(answers, candidate)
+    if succeeds and answers.are_given_by(node_fits, edge_fits) {
+      result == @is_worth_taking(answers, candidate)
     }
   }
 
@@ -207,6 +317,10 @@ fn Matcher.is_feasible<E>(
 }
 
 fn Matcher.has_enough_neighbors(self, level: Level, candidate: Size) -> Bool {
+  proved require @can_try(candidate) and level == @plan.levels[@images.size]
+
+  claim result == @has_degrees(candidate)
+
   for side in 0..@target.side_count {
     needed = @pattern.neighbors_on(level.node, side).size
     if @target.neighbors_on(candidate, side).size < needed { return false }
@@ -215,8 +329,7 @@ fn Matcher.has_enough_neighbors(self, level: Level, candidate: Size) -> Bool {
   true
 }
 
-// Whether each pattern edge between this level's node and the matched ones has a target edge. An
-// induced match can't leave a parallel one over.
+// Whether each pattern edge between this level's node and the matched ones has a target edge.
 fn Matcher.has_edges<E>(
   self,
   level: Level,
@@ -241,15 +354,34 @@ fn Matcher.has_edges<E>(
       }
     }
 
-    link =
-      @target.find_link(candidate, back.side, @image_at(back.depth, candidate)) else return false
-    wanted = @pattern.edges_of(back.link)
-    offered = @target.edges_of(link)
-    if @is_induced and offered.size != wanted.size { return false }
-    if not can_pair_all(wanted, offered, edge_fits) { return false }
+    if not @has_link(back, candidate, edge_fits) { return false }
   }
 
   true
+}
+
+// The same for one link. An induced match can't leave a parallel edge over.
+fn Matcher.has_link<E>(
+  self,
+  back: BackLink,
+  candidate: Size,
+  edge_fits: fn(Size, Size) -> Bool fails E,
+) -> Bool fails E {
+  proved require @can_try(candidate)
+    and is_back_link(back, @pattern.value, @plan.order, @images.size)
+
+  claim every answers: Answers {
+    if succeeds and answers.edges.agrees_with(edge_fits) {
+      result == @link_fits(answers, candidate, back.side, back.depth)
+    }
+  }
+
+  prove @image_at(back.depth, candidate) == (@images + [candidate])[back.depth]
+  link = @target.find_link(candidate, back.side, @image_at(back.depth, candidate)) else return false
+  wanted = @pattern.edges_of(back.link)
+  offered = @target.edges_of(link)
+  if @is_induced and offered.size != wanted.size { return false }
+  can_pair_all(wanted, offered, edge_fits)
 }
 
 // Whether the candidate has links to itself or the images, beyond those that the pattern asks for.
@@ -302,6 +434,11 @@ fn Matcher.count_back_links(self, candidate: Size) -> Int {
 
 // This only saves work, so it lets a candidate pass when the frontier can't tell.
 fn Matcher.has_room_ahead(self, level: Level, candidate: Size) -> Bool {
+  proved require @can_try(candidate) and level == @plan.levels[@images.size]
+
+  claim every answers: Answers { result == @has_outlook(answers, candidate) }
+
+  proof unfold are_outlooks(level.outlooks, @pattern.value, @plan.order, @images.size)
   if not @frontier.can_see_from(@target.value, candidate) { return true }
   for side, needed in level.outlooks {
     if needed.inside + needed.outside == 0 { continue }
@@ -323,36 +460,21 @@ pub spec fn Matcher.is_valid(self) -> Bool {
     and (@images.size == 0 or @images.size < @plan.levels.size)
     and are_different(@images)
     and (every image in @images { image < @target.node_count })
-    and every depth, candidates in @untried {
-      candidates.are_valid(@target.value)
-        and (depth == @images.size or not is_left(@target.neighbors, candidates, @images[depth]))
+    and (every candidates in @untried { candidates.are_valid(@target.value) })
+    and every depth, image in @images {
+      depth < @untried.size and @untried[depth].are_above(@target.value, image)
     }
 }
 
 // Whether the search has yet to pass an assignment. It follows the images down to some depth, and
 // then takes a node that hasn't been tried there.
 pub spec fn Matcher.is_ahead(self, assignment: [Int]) -> Bool {
+  opaque
+
+  claim if result { not @is_finished() }
+
   if @plan.levels.size == 0 { return @untried.size > 0 }
   any depth in 0..@untried.size { @branches_at(assignment, depth) }
-}
-
-spec fn Matcher.branches_at(self, assignment: [Int], depth: Int) -> Bool {
-  0 <= depth <= @images.size
-    and depth < @untried.size
-    and is_left(@target.neighbors, @untried[depth], at_depth(@plan, assignment, depth))
-    and every earlier in 0..depth { at_depth(@plan, assignment, earlier) == @images[earlier] }
-}
-
-spec fn at_depth(plan: Plan, assignment: [Int], depth: Int) -> Int {
-  level = plan.levels.get(depth) else return -1
-  assignment.get(level.node) else -1
-}
-
-// Whether a node comes no earlier than the next of the candidates.
-spec fn is_left(neighbors: [Int], candidates: Candidates, node: Int) -> Bool {
-  if candidates.next >= candidates.end { return false }
-  if not candidates.are_links { return candidates.next <= node }
-  candidates.next < neighbors.size and neighbors[candidates.next] <= node
 }
 
 pub spec fn Matcher.is_for(self, pattern: Outline, target: Outline, is_induced: Bool) -> Bool {
@@ -366,10 +488,4 @@ pub spec fn Matcher.problem(self, answers: Answers) -> Problem {
 // Whether the images that have been chosen so far break no rule.
 pub spec fn Matcher.is_sound(self, answers: Answers) -> Bool {
   is_partial_match(@problem(answers), @plan.order, @images)
-}
-
-spec fn Candidates.are_valid(self, target: Shape) -> Bool {
-  if not @are_links { return @end <= target.node_count }
-  rises_between(target.neighbors, @next, @end)
-    and every link in @next..@end { target.neighbors[link] < target.node_count }
 }

@@ -204,7 +204,7 @@ pub spec fn are_back_links(links: [BackLink], pattern: Shape, order: [Int], dept
     and links.size == link_count(pattern.outline, order[depth], order[..=depth])
 }
 
-spec fn is_back_link(back: BackLink, pattern: Shape, order: [Int], depth: Int) -> Bool {
+pub spec fn is_back_link(back: BackLink, pattern: Shape, order: [Int], depth: Int) -> Bool {
   back.side < pattern.side_count
     and back.depth <= depth < order.size
     and pattern.outline.is_linked(order[depth], back.side, order[back.depth])

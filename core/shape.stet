@@ -34,9 +34,6 @@ pub type Shape {
   claim @edges.size == @outline.half_edge_count()
   claim has_rows(@outline, @row_starts, @neighbors)
   claim has_links(@outline, @row_starts, @neighbors, @link_starts, @edges)
-  claim every row in 0..@row_starts.size - 1 {
-    rises_between(@neighbors, @row_starts[row], @row_starts[row + 1])
-  }
 
 // The links from `start` up to, but not including, `end`.
 pub data Links { start: Size, end: Size }
@@ -62,9 +59,7 @@ pub fn Shape.new(node_count: Size, ends: [(Int, Int)], is_directed: Bool) -> Sha
     invariant every link in 0..link_starts.size { halves[link_starts[link]].row < row_starts.size }
     invariant at > 0 or (row_starts.is_empty() and neighbors.is_empty())
     invariant if at > 0 {
-      row_starts.size == halves[at - 1].row + 1
-        and neighbors.last() == halves[at - 1].neighbor
-        and rises_between(neighbors, row_starts[row_starts.size - 1], neighbors.size)
+      row_starts.size == halves[at - 1].row + 1 and neighbors.last() == halves[at - 1].neighbor
     }
 
     is_parallel =
@@ -124,9 +119,9 @@ fn sorted_half_edges(ends: [(Int, Int)], is_directed: Bool) -> List<HalfEdge> {
 }
 
 pub fn Shape.links(self, node: Size, side: Size) -> Links {
-  claim rises_between(@neighbors, result.start, result.end)
   claim if @has_row(node, side) {
-    @neighbors[result.start..result.end] == @outline.neighbors(node, side)
+    result.start <= result.end <= @neighbors.size
+      and @neighbors[result.start..result.end] == @outline.neighbors(node, side)
       and every link in result.start..result.end {
         @bundle(link) == @outline.between(node, side, @neighbors[link])
       }
@@ -219,8 +214,4 @@ pub spec fn Shape.bundle(self, link: Int) -> [Int] {
   start = @link_starts.get(link) else return []
   end = @link_starts.get(link + 1) else return []
   if start <= end <= @edges.size { @edges[start..end] } else { [] }
-}
-
-pub spec fn rises_between(nodes: [Int], start: Int, end: Int) -> Bool {
-  0 <= start <= end <= nodes.size and every at in start + 1..end { nodes[at - 1] < nodes[at] }
 }

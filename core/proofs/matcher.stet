@@ -11,8 +11,35 @@ spec fn Matcher.can_extend(self, answers: Answers, candidate: Int) -> Bool {
   fits_at(@problem(answers), @plan.order, @images + [candidate], @images.size)
 }
 
+spec fn Matcher.is_worth_taking(self, answers: Answers, candidate: Int) -> Bool {
+  not @images.has(candidate)
+    and @can_extend(answers, candidate)
+    and @has_degrees(candidate)
+    and @has_outlook(answers, candidate)
+}
+
+spec fn Matcher.has_degrees(self, candidate: Int) -> Bool {
+  node = @plan.order.get(@images.size) else return false
+  every side in 0..@pattern.side_count {
+    @pattern.outline.neighbors(node, side).size <= @target.outline.neighbors(candidate, side).size
+  }
+}
+
+spec fn Matcher.has_outlook(self, answers: Answers, candidate: Int) -> Bool {
+  node = @plan.order.get(@images.size) else return false
+  if has_no_hub(@target.outline, @images + [candidate], @frontier.max_degree) {
+    every side in 0..@pattern.side_count {
+      has_room(@problem(answers), node, @plan.order[..@images.size], candidate, @images, side)
+    }
+  } else {
+    true
+  }
+}
+
 // Whether the edges between the next node and the one at `depth` would be matched.
 spec fn Matcher.link_fits(self, answers: Answers, candidate: Int, side: Int, depth: Int) -> Bool {
+  opaque
+
   0 <= depth <= @images.size < @plan.order.size
     and links_fit(
       @problem(answers),
@@ -47,14 +74,7 @@ proof fn back_links_cover(matcher: Matcher, candidate: Int) {
   spec depth = matcher.images.size
   spec links = matcher.plan.levels[depth].back_links
 
-  claim every back in links {
-    back.side < matcher.pattern.side_count
-      and back.depth <= depth
-      and matcher.pattern.bundle(back.link).size > 0
-      and matcher.pattern.bundle(back.link)
-        == matcher.pattern.outline.between(order[depth], back.side, order[back.depth])
-  }
-
+  claim every back in links { is_back_link(back, matcher.pattern.value, order, depth) }
   claim every answers: Answers {
     matcher.edges_fit(answers, candidate)
       == every back in links { matcher.link_fits(answers, candidate, back.side, back.depth) }
@@ -137,8 +157,53 @@ proof fn tests_add_up_for(matcher: Matcher, answers: Answers, candidate: Int) {
   }
 }
 
+// The next node of an embedding passes every test.
+proof fn embedding_is_worth_taking(
+  matcher: Matcher,
+  answers: Answers,
+  candidate: Int,
+  nodes: [Int],
+) {
+  require matcher.can_try(candidate), matcher.problem(answers).is_embedding(nodes)
+  require are_images(
+    matcher.images + [candidate],
+    matcher.plan.order[..=matcher.images.size],
+    nodes,
+  )
+
+  claim matcher.is_worth_taking(answers, candidate)
+
+  problem = matcher.problem(answers)
+  order = matcher.plan.order
+  depth = matcher.images.size
+  chosen = matcher.images + [candidate]
+  embedding_fits_pairwise(problem, nodes)
+  prove every earlier, image in chosen { nodes[order[earlier]] == image }
+  prove nodes[order[depth]] == chosen[depth]
+  prove every earlier, image in matcher.images {
+    nodes[order[earlier]] == image and order[earlier] != order[depth]
+  }
+
+  prove not matcher.images.has(candidate)
+  prove matcher.can_extend(answers, candidate)
+  prove every side in 0..matcher.pattern.side_count {
+    problem.pattern.neighbors(order[depth], side).size
+        <= problem.target.neighbors(candidate, side).size
+      and has_room(problem, order[depth], order[..depth], candidate, matcher.images, side)
+  } by {
+    has_as_many_neighbors(problem, nodes, order[depth], side)
+    embedding_has_room(problem, nodes, order[depth], order[..depth], matcher.images, side)
+  }
+}
+
 proof fn empty_match_is_embedding(matcher: Matcher) {
   require matcher.is_valid(), matcher.plan.levels.size == 0
+
+  claim every answers: Answers, other: List<Int> {
+    if matcher.problem(answers).is_embedding(other) { other.size == 0 }
+  } by {
+    embedding_fits_pairwise(matcher.problem(answers), other)
+  }
 
   claim every answers: Answers {
     if matcher.is_sound(answers) { matcher.problem(answers).is_embedding([]) }

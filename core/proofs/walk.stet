@@ -1,0 +1,288 @@
+// Which assignments each move of the search passes.
+
+part of matcher
+
+// Candidates
+
+spec fn Candidates.node_at(self, target: Shape, at: Int) -> Int {
+  if @are_links { target.neighbors.get(at) else -1 } else { at }
+}
+
+spec fn Candidates.has(self, target: Shape, node: Int) -> Bool {
+  if not @are_links { return @next <= node < @end }
+  any at in @next..@end { @node_at(target, at) == node }
+}
+
+spec fn Candidates.are_valid(self, target: Shape) -> Bool {
+  opaque
+
+  @next <= @end and every at in @next..@end {
+    0 <= @node_at(target, at) < target.node_count
+      and every earlier in @next..at { @node_at(target, earlier) < @node_at(target, at) }
+  }
+}
+
+spec fn Candidates.are_above(self, target: Shape, node: Int) -> Bool {
+  every at in @next..@end { node < @node_at(target, at) }
+}
+
+spec fn Matcher.has_candidate(self) -> Bool {
+  @images.size < @plan.levels.size
+    and @images.size < @untried.size
+    and @untried[@images.size].next < @untried[@images.size].end
+}
+
+// The node that will be tried next.
+spec fn Matcher.candidate(self) -> Int {
+  candidates = @untried.get(@images.size) else return -1
+  candidates.node_at(@target.value, candidates.next)
+}
+
+spec fn Matcher.has_passed(self, node: Int) -> Bool {
+  @images.size < @untried.size and @untried[@images.size].are_above(@target.value, node)
+}
+
+// Whether the candidates include the next node of each embedding that starts with the images.
+spec fn Matcher.are_enough(self, candidates: Candidates) -> Bool {
+  includes_next(@pattern.outline, @target.value, @is_induced, @plan.order, @images, candidates)
+}
+
+spec fn includes_next(
+  pattern: Outline,
+  target: Shape,
+  is_induced: Bool,
+  order: [Int],
+  images: [Int],
+  candidates: Candidates,
+) -> Bool {
+  if not candidates.are_links and candidates.next == 0 and candidates.end == target.node_count {
+    return true
+  }
+
+  every answers: Answers, other: List<Int> {
+    problem = Problem { pattern, target: target.outline, is_induced, answers }
+    if problem.is_embedding(other) and follows(order, other, images) {
+      candidates.has(target, at_depth(order, other, images.size))
+    }
+  }
+}
+
+proof fn row_is_enough(matcher: Matcher, side: Int, depth: Int, row: Candidates) {
+  require matcher.plan.order.size == matcher.pattern.node_count,
+    matcher.pattern.side_count == matcher.target.side_count
+  require 0 <= depth < matcher.images.size < matcher.plan.order.size,
+    0 <= side < matcher.pattern.side_count
+
+  spec order = matcher.plan.order
+  spec node = order[matcher.images.size]
+  spec image = matcher.images[depth]
+  spec opposite = matcher.pattern.side_count - 1 - side
+  spec target = matcher.target.value
+
+  require matcher.pattern.outline.is_linked(node, side, order[depth])
+  require row.are_links, row.next <= row.end <= target.neighbors.size
+  require target.neighbors[row.next..row.end] == target.outline.neighbors(image, opposite)
+
+  claim row.are_valid(target) and matcher.are_enough(row)
+
+  prove every at in row.next..row.end {
+    row.node_at(target, at) == target.outline.neighbors(image, opposite)[at - row.next]
+  }
+
+  unfold row.are_valid(target)
+  prove every answers: Answers, other: List<Int> {
+    if matcher.problem(answers).is_embedding(other) and follows(order, other, matcher.images) {
+      row.has(target, at_depth(order, other, matcher.images.size))
+    }
+  } by {
+    embedding_fits_pairwise(matcher.problem(answers), other)
+    prove other[order[depth]] == image
+    prove links_fit(matcher.problem(answers), node, side, order[depth], other[node], image)
+    links_are_kept(matcher.problem(answers), node, side, order[depth], other[node], image)
+    seen_from_neighbor(target.outline, other[node], side, image)
+    neighbors_have(target.outline, image, opposite)
+    if target.outline.neighbors(image, opposite).find(other[node]) is some(at) {
+      prove row.node_at(target, row.next + at) == other[node]
+    }
+  }
+}
+
+// Assignments
+
+spec fn at_depth(order: [Int], assignment: [Int], depth: Int) -> Int {
+  node = order.get(depth) else return -1
+  assignment.get(node) else -1
+}
+
+// Whether an assignment starts with these images.
+spec fn follows(order: [Int], assignment: [Int], images: [Int]) -> Bool {
+  opaque
+
+  every depth, image in images { at_depth(order, assignment, depth) == image }
+}
+
+spec fn Matcher.branches_at(self, assignment: [Int], depth: Int) -> Bool {
+  0 <= depth <= @images.size
+    and depth < @untried.size
+    and @untried[depth].has(@target.value, at_depth(@plan.order, assignment, depth))
+    and every earlier in 0..depth {
+      at_depth(@plan.order, assignment, earlier) == @images[earlier]
+    }
+}
+
+spec fn Matcher.is_same_search(self, other: Matcher) -> Bool {
+  identical(@pattern, other.pattern)
+    and identical(@target, other.target)
+    and identical(@plan, other.plan)
+    and @is_induced == other.is_induced
+}
+
+proof fn all_is_ahead_at_first(matcher: Matcher) {
+  require matcher.is_valid(), matcher.images.size == 0
+  require if matcher.pattern.outline.fits_in_size(matcher.target.outline) {
+    matcher.untried == [matcher.every_node()]
+  }
+
+  claim every answers: Answers, other: List<Int> {
+    if matcher.problem(answers).is_embedding(other) { matcher.is_ahead(other) }
+  } by {
+    embedding_fits_in_size(matcher.problem(answers), other)
+    embedding_fits_pairwise(matcher.problem(answers), other)
+    unfold matcher.is_ahead(other)
+    if matcher.plan.levels.size > 0 { prove matcher.branches_at(other, 0) }
+  }
+}
+
+proof fn embeddings_pass(matcher: Matcher, candidate: Int) {
+  require matcher.can_try(candidate)
+
+  spec chosen = matcher.images + [candidate]
+
+  claim every answers: Answers, other: List<Int> {
+    if matcher.problem(answers).is_embedding(other) and follows(matcher.plan.order, other, chosen) {
+      matcher.is_worth_taking(answers, candidate)
+    }
+  } by {
+    unfold follows(matcher.plan.order, other, chosen)
+    embedding_is_worth_taking(matcher, answers, candidate, other)
+  }
+}
+
+proof fn passing(before: Matcher, after: Matcher, other: [Int]) {
+  require before.is_valid(),
+    before.has_candidate(),
+    after.is_same_search(before),
+    after.images == before.images
+
+  spec top = before.images.size
+  spec chosen = before.images + [before.candidate()]
+
+  require after.untried.size == before.untried.size, after.untried[..top] == before.untried[..top]
+  require after.untried[top].next == before.untried[top].next + 1
+  require after.untried[top].end == before.untried[top].end,
+    after.untried[top].are_links == before.untried[top].are_links
+
+  claim after.is_ahead(other)
+    == (before.is_ahead(other) and not follows(before.plan.order, other, chosen))
+  claim if follows(before.plan.order, other, chosen) { before.is_ahead(other) }
+
+  is_passed = follows(before.plan.order, other, chosen)
+  unfold follows(before.plan.order, other, chosen)
+  unfold before.untried[top].are_valid(before.target.value)
+  prove every depth in 0..top {
+    after.branches_at(other, depth) == before.branches_at(other, depth)
+  }
+
+  prove every depth in 0..top { not (is_passed and before.branches_at(other, depth)) }
+  prove if is_passed {
+    before.branches_at(other, top) and not after.branches_at(other, top)
+  }
+
+  prove if not is_passed {
+    after.branches_at(other, top) == before.branches_at(other, top)
+  }
+
+  unfold before.is_ahead(other)
+  unfold after.is_ahead(other)
+}
+
+proof fn descending(before: Matcher, after: Matcher) {
+  require before.is_valid(), not before.is_finished(), after.is_same_search(before)
+
+  spec top = before.untried.size
+  spec order = before.plan.order
+
+  require after.images.size == top, before.images.is_prefix_of(after.images), top < order.size
+  require after.untried.size == top + 1,
+    before.untried.is_prefix_of(after.untried),
+    after.are_enough(after.untried[top])
+
+  claim every other: List<Int> {
+    if before.is_ahead(other) {
+      after.is_ahead(other)
+    } else {
+      not after.is_ahead(other) or follows(order, other, after.images)
+    }
+  } by {
+    prove every depth in 0..top {
+      after.branches_at(other, depth) == before.branches_at(other, depth)
+    }
+
+    unfold before.is_ahead(other)
+    unfold after.is_ahead(other)
+    unfold follows(order, other, after.images)
+  }
+
+  claim every answers: Answers, other: List<Int> {
+    if after.problem(answers).is_embedding(other) and follows(order, other, after.images) {
+      after.is_ahead(other)
+    }
+  } by {
+    embedding_fits_pairwise(after.problem(answers), other)
+    unfold follows(order, other, after.images)
+    prove after.branches_at(other, top)
+    unfold after.is_ahead(other)
+  }
+}
+
+proof fn going_back(before: Matcher, after: Matcher) {
+  require before.is_valid(),
+    not before.is_finished(),
+    not before.has_candidate(),
+    before.plan.levels.size > 0
+
+  spec top = before.images.size
+
+  require after.is_same_search(before),
+    after.untried == before.untried[..top],
+    after.images == before.images[..max(top - 1, 0)]
+
+  claim every other: List<Int> { after.is_ahead(other) == before.is_ahead(other) } by {
+    prove every depth in 0..top {
+      after.branches_at(other, depth) == before.branches_at(other, depth)
+    }
+
+    unfold before.is_ahead(other)
+    unfold after.is_ahead(other)
+  }
+}
+
+// An image for every depth leaves only one embedding.
+proof fn only_one_follows(matcher: Matcher, chosen: [Int], found: [Int]) {
+  require matcher.is_valid(), is_by_node(found, matcher.plan.depths, chosen)
+
+  spec order = matcher.plan.order
+
+  claim follows(order, found, chosen) by { unfold follows(order, found, chosen) }
+  claim every answers: Answers, other: List<Int> {
+    if matcher.problem(answers).is_embedding(other) and follows(order, other, chosen) {
+      other == found
+    }
+  } by {
+    embedding_fits_pairwise(matcher.problem(answers), other)
+    unfold follows(order, other, chosen)
+    prove every node, depth in matcher.plan.depths {
+      at_depth(order, other, depth) == chosen[depth] and other[node] == found[node]
+    }
+  }
+}
