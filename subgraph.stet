@@ -2,10 +2,12 @@
 
 pub module
 
+import ./core/fits
 import ./core/lists { is_one_to_one }
 import ./core/matcher { Matcher }
-import ./core/outline { Outline }
-import ./core/rules { Answers, Problem }
+import ./core/order { are_in_order, comes_before, only_one_comes_first, only_one_start }
+import ./core/outline
+import ./core/rules
 import ./core/shape { Shape, outgoing }
 
 // A graph with an N on each node and an E on each edge. Nodes and edges are numbered from 0, in the
@@ -91,7 +93,7 @@ spec fn Graph.is_made_of(self, nodes: [N], edges: [(Int, Int, E)]) -> Bool {
 }
 
 // The graph without its data.
-spec fn Graph.outline(self) -> Outline { outline_of(@nodes().size, @edges(), @is_directed) }
+pub spec fn Graph.outline(self) -> Outline { outline_of(@nodes().size, @edges(), @is_directed) }
 
 spec fn outline_of<E: Exact>(
   node_count: Int,
@@ -121,10 +123,16 @@ pub type Search<PatternNode: Owned, PatternEdge: Owned, Node: Owned, Edge: Owned
   pub readonly steps_taken: Int = 0,
 
   // The embeddings that have been returned. This is only for the claims, and takes no memory.
-  given: ProofOnly<List<Embedding>> = proof_only([]),
+  pub readonly given: ProofOnly<List<Embedding>> = proof_only([]),
 }
   claim every embedding in @given {
     embedding.size == @pattern.nodes().size and not @matcher.is_ahead(embedding)
+  }
+
+  // Embeddings are given in order, whatever the budgets are and whatever the predicates answer.
+  claim are_in_order(@matcher.order(), @given)
+  claim every embedding in @given, other: Embedding {
+    if @matcher.is_ahead(other) { comes_before(@matcher.order(), embedding, other) }
   }
   claim @matcher.is_valid() and @matcher.is_for(@pattern.outline(), @target.outline(), @is_induced)
 
@@ -144,6 +152,7 @@ pub fn Search.new(
   mode: Mode,
 ) -> Search<PatternNode, PatternEdge, Node, Edge> fails MixedDirections {
   claim succeeds == (pattern.is_directed == target.is_directed)
+  claim if succeeds { result.is_for(pattern, target, mode) and result.given == [] }
   claim every answers: Answers {
     if succeeds { result.is_on_track(answers) }
   }
@@ -183,6 +192,7 @@ pub fn Search.advance<PatternNode: Owned, PatternEdge: Owned, Node: Owned, Edge:
     @given == old @given
   }
 
+  // Nothing false is given and nothing is missed, as long as the predicates keep to their answers.
   claim every answers: Answers {
     if @agrees(answers, nodes_match, edges_match) and (old self).is_on_track(answers) {
       @is_on_track(answers)
@@ -281,6 +291,14 @@ pub fn Search.next<PatternNode: Owned, PatternEdge: Owned, Node: Owned, Edge: Ow
 // find that out.
 pub fn Search.is_finished(self) -> Bool { @matcher.is_finished() }
 
+// Terms for claims. core/rules.stet says what an embedding is, and proved.stet shows how to use
+// these.
+
+pub type Answers = rules.Answers
+pub type Fits = fits.Fits
+pub type Outline = outline.Outline
+pub type Problem = rules.Problem
+
 // Whether `embedding` is one-to-one, wasn't among those given `earlier`, and now follows them.
 spec fn Search.has_just_given(self, embedding: [Int], earlier: [Embedding]) -> Bool {
   is_one_to_one(embedding, @pattern.nodes().size, @target.nodes().size)
@@ -289,7 +307,7 @@ spec fn Search.has_just_given(self, embedding: [Int], earlier: [Embedding]) -> B
 }
 
 // Whether each answer that the predicates give about these graphs is the one in `answers`.
-spec fn Search.agrees<PatternNode: Owned, PatternEdge: Owned, Node: Owned, Edge: Owned, E>(
+pub spec fn Search.agrees<PatternNode: Owned, PatternEdge: Owned, Node: Owned, Edge: Owned, E>(
   self,
   answers: Answers,
   nodes_match: fn(PatternNode, Node) -> Bool fails E,
@@ -303,7 +321,16 @@ spec fn Search.agrees<PatternNode: Owned, PatternEdge: Owned, Node: Owned, Edge:
     }
 }
 
-spec fn Search.problem(self, answers: Answers) -> Problem {
+pub spec fn Search.is_for(
+  self,
+  pattern: Graph<PatternNode, PatternEdge>,
+  target: Graph<Node, Edge>,
+  mode: Mode,
+) -> Bool {
+  identical(@pattern, pattern) and identical(@target, target) and @is_induced == (mode == :induced)
+}
+
+pub spec fn Search.problem(self, answers: Answers) -> Problem {
   Problem {
     pattern: @pattern.outline(),
     target: @target.outline(),
@@ -313,7 +340,7 @@ spec fn Search.problem(self, answers: Answers) -> Problem {
 }
 
 // Whether all that the search has given are embeddings, and every other one is still to come.
-spec fn Search.is_on_track(self, answers: Answers) -> Bool {
+pub spec fn Search.is_on_track(self, answers: Answers) -> Bool {
   opaque
 
   @matcher.is_sound(answers)
@@ -321,4 +348,29 @@ spec fn Search.is_on_track(self, answers: Answers) -> Bool {
     and every other: Embedding {
       if @problem(answers).is_embedding(other) { @given.has(other) or @matcher.is_ahead(other) }
     }
+}
+
+// The pattern's nodes, in the order that they're matched.
+pub spec fn Search.order(self) -> [Int] { @matcher.order() }
+
+// Two runs of one search, however they were paused, have given the same embeddings in the same
+// order, as far as both have got.
+pub proof fn runs_agree<PatternNode: Owned, PatternEdge: Owned, Node: Owned, Edge: Owned>(
+  a: Search<PatternNode, PatternEdge, Node, Edge>,
+  b: Search<PatternNode, PatternEdge, Node, Edge>,
+  answers: Answers,
+) {
+  require a.problem(answers) == b.problem(answers), a.order() == b.order()
+  require a.is_on_track(answers), b.is_on_track(answers)
+
+  claim a.given.is_prefix_of(b.given) or b.given.is_prefix_of(a.given)
+  claim if a.is_finished() { b.given.is_prefix_of(a.given) }
+
+  unfold a.is_on_track(answers)
+  unfold b.is_on_track(answers)
+  only_one_start(a.order(), a.given, b.given, min(a.given.size, b.given.size))
+  if a.is_finished() and a.given.size < b.given.size {
+    prove a.given.has(b.given[a.given.size])
+    only_one_comes_first(a.order(), b.given[a.given.size], b.given[a.given.size])
+  }
 }

@@ -9,6 +9,7 @@ part proofs/matcher, proofs/walk
 import ./fits { Numbers }
 import ./frontier { Frontier, has_no_hub }
 import ./lists { are_different, are_marks, is_one_to_one, is_rising }
+import ./order { at_depth, comes_before, is_lower_at }
 import ./outline { Outline, neighbors_have }
 import ./pairing { can_pair_all }
 import ./plan { BackLink, Level, Plan, are_back_links, are_outlooks, is_back_link }
@@ -126,6 +127,13 @@ pub fn Matcher.step<E>(
     if @is_ahead(other) { (old self).is_ahead(other) }
   }
 
+  // Embeddings come in order.
+  claim every other: List<Int> {
+    if succeeds and result is some(found) and @is_ahead(other) {
+      comes_before(@order(), found, other)
+    }
+  }
+
   // There's exactly one way to assign no nodes.
   if @plan.levels.is_empty() {
     proof empty_match_is_embedding(self)
@@ -232,16 +240,23 @@ fn Matcher.embedding_with(self, last_image: Size) -> List<Int> {
     and not @images.has(last_image)
     and @images.size + 1 == @plan.levels.size
 
+  proved require @has_passed(last_image)
+
   spec chosen = @images + [last_image]
 
   claim is_by_node(result, @plan.depths, chosen) and follows(@plan.order, result, chosen)
   claim is_one_to_one(result, @pattern.node_count, @target.node_count)
+  claim every other: List<Int> {
+    if @is_ahead(other) { comes_before(@plan.order, result, other) }
+  }
+
   claim every answers: Answers, other: List<Int> {
     if @problem(answers).is_embedding(other) and follows(@plan.order, other, chosen) {
       other == result
     }
   }
 
+  proof the_rest_come_later(self, last_image)
   found = @plan.depths.map(depth => Int(@image_at(depth, last_image)))
   proof only_one_follows(self, chosen, found)
   found
@@ -476,6 +491,9 @@ pub spec fn Matcher.is_ahead(self, assignment: [Int]) -> Bool {
   if @plan.levels.size == 0 { return @untried.size > 0 }
   any depth in 0..@untried.size { @branches_at(assignment, depth) }
 }
+
+// The pattern's nodes, in the order that they're matched.
+pub spec fn Matcher.order(self) -> [Int] { @plan.order }
 
 pub spec fn Matcher.is_for(self, pattern: Outline, target: Outline, is_induced: Bool) -> Bool {
   @pattern.outline == pattern and @target.outline == target and @is_induced == is_induced

@@ -109,11 +109,6 @@ proof fn row_is_enough(matcher: Matcher, side: Int, depth: Int, row: Candidates)
 
 // Assignments
 
-spec fn at_depth(order: [Int], assignment: [Int], depth: Int) -> Int {
-  node = order.get(depth) else return -1
-  assignment.get(node) else -1
-}
-
 // Whether an assignment starts with these images.
 spec fn follows(order: [Int], assignment: [Int], images: [Int]) -> Bool {
   opaque
@@ -284,5 +279,30 @@ proof fn only_one_follows(matcher: Matcher, chosen: [Int], found: [Int]) {
     prove every node, depth in matcher.plan.depths {
       at_depth(order, other, depth) == chosen[depth] and other[node] == found[node]
     }
+  }
+}
+
+proof fn the_rest_come_later(matcher: Matcher, last_image: Int) {
+  require matcher.is_valid(),
+    matcher.has_passed(last_image),
+    matcher.images.size < matcher.plan.levels.size
+
+  spec order = matcher.plan.order
+  spec chosen = matcher.images + [last_image]
+
+  claim every found: List<Int>, other: List<Int> {
+    if follows(order, found, chosen) and matcher.is_ahead(other) {
+      comes_before(order, found, other)
+    }
+  } by {
+    unfold follows(order, found, chosen)
+    unfold matcher.is_ahead(other)
+    prove every depth in 0..chosen.size {
+      if matcher.branches_at(other, depth) { is_lower_at(order, found, other, depth) }
+    } by {
+      prove at_depth(order, found, depth) == chosen[depth]
+    }
+
+    unfold comes_before(order, found, other)
   }
 }
