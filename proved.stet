@@ -5,7 +5,7 @@ import ./subgraph { Answers, Embedding, Fits, Graph, Mode, Problem, Search, runs
 
 type IntGraph = Graph<Int, Int>
 
-// Run to the end, a search gives exactly the embeddings, and each of them once.
+// A search comes to an end, and by then it has given exactly the embeddings, and each of them once.
 pub fn gives_every_embedding_once(
   pattern: IntGraph,
   target: IntGraph,
@@ -21,6 +21,7 @@ pub fn gives_every_embedding_once(
     answers,
   }
 
+  claim terminates
   claim succeeds == (pattern.is_directed == target.is_directed)
   claim every nodes: List<Int> {
     if succeeds { result.has(nodes) == problem.is_embedding(nodes) }
@@ -33,6 +34,7 @@ pub fn gives_every_embedding_once(
   while search.next(nodes_match, edges_match) is some(embedding) {
     invariant search.is_for(pattern, target, mode) and search.is_on_track(answers)
     invariant found == search.given and found.all_distinct(nodes => nodes)
+    decreases search.max_steps_left()
 
     found.push(embedding)
   }

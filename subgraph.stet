@@ -199,11 +199,15 @@ pub fn Search.advance<PatternNode: Owned, PatternEdge: Owned, Node: Owned, Edge:
     }
   }
 
+  // Each step brings the end nearer, whatever the predicates answer.
+  claim @steps_taken + @max_steps_left() <= old @steps_taken + (old self).max_steps_left()
+
   // Running out is never mistaken for finishing, and any budget above 0 makes progress.
   claim if succeeds and result is :out_of_steps {
     @steps_taken == old @steps_taken + budget and not @is_finished()
   }
 
+  claim if succeeds and result is :found(_) { @steps_taken > old @steps_taken }
   claim if succeeds and result is :finished { @is_finished() }
   claim if (old self).is_finished() {
     succeeds and result is :finished and identical(self, old self)
@@ -231,6 +235,7 @@ fn Search.step<PatternNode: Owned, PatternEdge: Owned, Node: Owned, Edge: Owned,
   require not @is_finished()
 
   claim Matcher.step.calls.size == 1
+  claim @steps_taken + @max_steps_left() <= old @steps_taken + (old self).max_steps_left()
   claim if fails { identical(self, old self) } else { @steps_taken == old @steps_taken + 1 }
   claim if succeeds and result is some(embedding) {
     @has_just_given(embedding, old @given)
@@ -273,11 +278,14 @@ pub fn Search.next<PatternNode: Owned, PatternEdge: Owned, Node: Owned, Edge: Ow
     }
   }
 
+  claim @steps_taken + @max_steps_left() <= old @steps_taken + (old self).max_steps_left()
+  claim if succeeds and result is not none { @steps_taken > old @steps_taken }
   claim if succeeds and result is none { @is_finished() }
   claim if (old self).is_finished() { succeeds and result is none }
 
   loop {
     invariant if (old self).is_finished() { @is_finished() }
+    decreases @max_steps_left()
 
     match take @advance(Int.max_value(), nodes_match, edges_match) {
       :found(embedding) => return embedding
@@ -349,6 +357,9 @@ pub spec fn Search.is_on_track(self, answers: Answers) -> Bool {
       if @problem(answers).is_embedding(other) { @given.has(other) or @matcher.is_ahead(other) }
     }
 }
+
+// A bound on the steps that the search can still take. It's exponential in the pattern's size.
+pub spec fn Search.max_steps_left(self) -> Int { @matcher.max_steps_left() }
 
 // The pattern's nodes, in the order that they're matched.
 pub spec fn Search.order(self) -> [Int] { @matcher.order() }

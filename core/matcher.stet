@@ -4,7 +4,7 @@
 // The target node that a pattern node is matched to is its *image*. At each depth the candidates
 // are tried in rising order, so no embedding comes twice.
 
-part proofs/matcher, proofs/walk
+part proofs/matcher, proofs/walk, proofs/work
 
 import ./fits { Numbers }
 import ./frontier { Frontier, has_no_hub }
@@ -95,7 +95,12 @@ pub fn Matcher.step<E>(
   proved require @is_valid()
 
   claim @is_valid()
-  claim if fails { identical(self, old self) }
+  claim if fails {
+    identical(self, old self)
+  } else {
+    @max_steps_left() < (old self).max_steps_left()
+  }
+
   claim if succeeds and result is some(found) {
     is_one_to_one(found, @pattern.node_count, @target.node_count)
   }
@@ -137,6 +142,7 @@ pub fn Matcher.step<E>(
   // There's exactly one way to assign no nodes.
   if @plan.levels.is_empty() {
     proof empty_match_is_embedding(self)
+    proof work_is_left(self)
     @untried.clear()
     return List<Int>()
   }
@@ -169,6 +175,7 @@ fn Matcher.pass_candidate(edit self) {
   spec chosen = before.images + [before.candidate()]
 
   claim @is_valid() and @has_passed(before.candidate())
+  claim @max_steps_left() == before.max_steps_left() - before.candidate_cost()
 
   // All that's passed is the assignments that start this way.
   claim every other: List<Int> {
@@ -177,6 +184,7 @@ fn Matcher.pass_candidate(edit self) {
   }
 
   @untried[@images.size].next += 1
+  proof passing_saves_work(before, self)
   prove every other: List<Int> {
     @is_ahead(other) == (before.is_ahead(other) and not follows(@plan.order, other, chosen))
       and if follows(@plan.order, other, chosen) { before.is_ahead(other) }
@@ -192,6 +200,7 @@ fn Matcher.descend(edit self, image: Size) {
   spec before = old self
 
   claim @is_valid() and @images == before.images + [image]
+  claim @max_steps_left() < before.max_steps_left() + before.candidate_cost()
 
   // Some of the assignments that start this way are ahead again, and all of the embeddings are.
   claim every other: List<Int> {
@@ -213,6 +222,7 @@ fn Matcher.descend(edit self, image: Size) {
   @frontier.add_match(@target.value, image)
   @untried.push(@next_candidates())
   proof descending(before, self)
+  proof descending_adds_work(before, self)
 }
 
 fn Matcher.backtrack(edit self) {
@@ -225,6 +235,7 @@ fn Matcher.backtrack(edit self) {
 
   claim @is_valid() and @images == before.images[..max(before.images.size - 1, 0)]
   claim every other: List<Int> { @is_ahead(other) == before.is_ahead(other) }
+  claim @max_steps_left() < before.max_steps_left()
 
   _ = @untried.pop()
   if @images.pop() is some(image) {
@@ -233,6 +244,7 @@ fn Matcher.backtrack(edit self) {
   }
 
   proof going_back(before, self)
+  proof work_is_left(before)
 }
 
 fn Matcher.embedding_with(self, last_image: Size) -> List<Int> {
@@ -281,6 +293,7 @@ fn Matcher.next_candidates(self) -> Candidates {
     and every image in @images { image < @target.node_count }
 
   claim result.are_valid(@target.value) and @are_enough(result)
+  claim result.end - result.next <= @target.node_count
 
   proof unfold are_back_links(
     @plan.levels[@images.size].back_links,
@@ -490,6 +503,13 @@ pub spec fn Matcher.is_ahead(self, assignment: [Int]) -> Bool {
 
   if @plan.levels.size == 0 { return @untried.size > 0 }
   any depth in 0..@untried.size { @branches_at(assignment, depth) }
+}
+
+// A bound on the steps that the search can still take, whatever the predicates answer.
+pub spec fn Matcher.max_steps_left(self) -> Int {
+  claim result >= 0
+
+  work(@untried, @plan.levels.size, @target.node_count)
 }
 
 // The pattern's nodes, in the order that they're matched.

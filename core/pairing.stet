@@ -111,6 +111,8 @@ fn crowd_around(left_over: Size, choices: [List<Size>], holders: [u32?]) -> Crow
   var has_wanted = List.filled(choices.size, false), has_offered = List.filled(holders.size, false)
   var waiting: List<Size> = [left_over]
   while waiting.pop() is some(item) {
+    decreases waiting.size + has_offered.count(is_in => not is_in)
+
     has_wanted[item] = true
     for choice in choices[item] {
       if has_offered[choice] { continue }

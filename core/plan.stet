@@ -152,6 +152,7 @@ fn matching_order(pattern: Shape) -> List<Size> {
     invariant every node in order { node < pattern.node_count }
     invariant every node, placed in is_placed { placed == order.has(node) }
     invariant every node, placed in is_placed { placed or is_waiting(waiting.items(), node) }
+    decreases (is_placed.count(placed => not placed), waiting.size)
 
     // A node is pushed again whenever it gains a link, and its older entries come out later.
     if is_placed[best.node] { continue }

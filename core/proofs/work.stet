@@ -1,0 +1,66 @@
+// Why a search ends: each step lowers a bound on the steps that are left.
+
+part of matcher
+
+// The most steps that one candidate can lead to, with some levels below it. It's tried, then so is
+// every target node on the next level, and then it's undone.
+spec fn cost(levels_below: Int, node_count: Size) -> Int {
+  decreases levels_below
+
+  claim result >= 1
+
+  if levels_below <= 0 { 1 } else { 1 + node_count * cost(levels_below - 1, node_count) + 1 }
+}
+
+// Each depth's candidates, and a step to go back from it.
+spec fn work(untried: [Candidates], level_count: Int, node_count: Size) -> Int {
+  opaque
+
+  claim result >= 0 and (result == 0) == (untried.size == 0)
+
+  top = untried.last() else return 0
+  work(untried[..untried.size - 1], level_count, node_count)
+    + max(top.end - top.next, 0) * cost(level_count - untried.size, node_count)
+    + 1
+}
+
+spec fn Matcher.candidate_cost(self) -> Int {
+  cost(@plan.levels.size - @untried.size, @target.node_count)
+}
+
+proof fn work_is_left(matcher: Matcher) {
+  require not matcher.is_finished()
+
+  spec below = matcher.untried[..matcher.untried.size - 1]
+
+  claim matcher.max_steps_left() > work(below, matcher.plan.levels.size, matcher.target.node_count)
+
+  unfold work(matcher.untried, matcher.plan.levels.size, matcher.target.node_count)
+}
+
+proof fn passing_saves_work(before: Matcher, after: Matcher) {
+  spec top = before.untried.size - 1
+
+  require after.is_same_search(before), top >= 0, after.untried.size == top + 1
+  require after.untried[..top] == before.untried[..top]
+  require after.untried[top].next == before.untried[top].next + 1
+  require after.untried[top].next <= after.untried[top].end == before.untried[top].end
+
+  claim after.max_steps_left() == before.max_steps_left() - before.candidate_cost()
+
+  unfold work(before.untried, before.plan.levels.size, before.target.node_count)
+  unfold work(after.untried, before.plan.levels.size, before.target.node_count)
+}
+
+proof fn descending_adds_work(before: Matcher, after: Matcher) {
+  spec top = before.untried.size
+
+  require after.is_same_search(before), top < before.plan.levels.size
+  require after.untried.size == top + 1, after.untried[..top] == before.untried
+  require after.untried[top].end - after.untried[top].next <= before.target.node_count
+
+  claim after.max_steps_left() < before.max_steps_left() + before.candidate_cost()
+
+  unfold work(after.untried, before.plan.levels.size, before.target.node_count)
+  unfold cost(before.plan.levels.size - top, before.target.node_count)
+}
