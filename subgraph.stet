@@ -157,6 +157,15 @@ pub fn Search.new(
     if succeeds { result.is_on_track(answers) }
   }
 
+  // A pattern that's too large needs no step.
+  claim if succeeds
+      and (pattern.nodes().size > target.nodes().size
+        or pattern.edges().size > target.edges().size) {
+    result.is_finished()
+  }
+
+  claim if succeeds { result.steps_taken == 0 }
+
   if pattern.is_directed != target.is_directed { fail MixedDirections {} }
   matcher = Matcher.new(pattern.shape, target.shape, mode == :induced)
   Search { pattern, target, is_induced: proof_only(mode == :induced), matcher }
