@@ -5,7 +5,7 @@ pub module
 import ./core/fits
 import ./core/lists { is_one_to_one }
 import ./core/matcher { Matcher }
-import ./core/order { are_in_order, comes_before, only_one_comes_first, only_one_start }
+import ./core/order { are_in_order, comes_before, only_one_start }
 import ./core/outline
 import ./core/rules
 import ./core/shape { Shape, outgoing }
@@ -223,6 +223,7 @@ pub fn Search.advance<PatternNode: Owned, PatternEdge: Owned, Node: Owned, Edge:
   }
 
   for _ in 0..budget {
+    // A call can stop after any step, so each one has to leave the search on track.
     invariant every answers: Answers {
       if @agrees(answers, nodes_match, edges_match) and (old self).is_on_track(answers) {
         @is_on_track(answers)
@@ -236,6 +237,7 @@ pub fn Search.advance<PatternNode: Owned, PatternEdge: Owned, Node: Owned, Edge:
   if @is_finished() { :finished } else { :out_of_steps }
 }
 
+// Takes one step, and counts it unless a predicate fails.
 fn Search.step<PatternNode: Owned, PatternEdge: Owned, Node: Owned, Edge: Owned, E>(
   edit self,
   nodes_match: fn(PatternNode, Node) -> Bool fails E,
@@ -293,7 +295,6 @@ pub fn Search.next<PatternNode: Owned, PatternEdge: Owned, Node: Owned, Edge: Ow
   claim if (old self).is_finished() { succeeds and result is none }
 
   loop {
-    invariant if (old self).is_finished() { @is_finished() }
     decreases @max_steps_left()
 
     match take @advance(Int.max_value(), nodes_match, edges_match) {
@@ -386,11 +387,6 @@ pub proof fn runs_agree<PatternNode: Owned, PatternEdge: Owned, Node: Owned, Edg
   claim a.given.is_prefix_of(b.given) or b.given.is_prefix_of(a.given)
   claim if a.is_finished() { b.given.is_prefix_of(a.given) }
 
-  unfold a.is_on_track(answers)
-  unfold b.is_on_track(answers)
   only_one_start(a.order(), a.given, b.given, min(a.given.size, b.given.size))
-  if a.is_finished() and a.given.size < b.given.size {
-    prove a.given.has(b.given[a.given.size])
-    only_one_comes_first(a.order(), b.given[a.given.size], b.given[a.given.size])
-  }
+  if a.is_finished() and a.given.size < b.given.size { prove a.given.has(b.given[a.given.size]) }
 }

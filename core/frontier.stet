@@ -185,9 +185,6 @@ proof fn one_more_match(graph: Outline, matched: [Int], max_degree: Int, node: I
 
     links_from(graph, matched + [node], max_degree, other)
       == links_from(graph, matched, max_degree, other) + added
-  } by {
-    unfold links_from(graph, matched + [node], max_degree, other)
-    unfold links_from(graph, matched, max_degree, other)
   }
 }
 
@@ -197,20 +194,5 @@ proof fn counts_show_the_frontier(frontier: Frontier, graph: Outline) {
 
   claim every node, count in frontier.matched_neighbors {
     (count > 0) == touches(graph, frontier.matched, node)
-  } by {
-    links_show_a_touch(graph, frontier.matched, frontier.max_degree, node)
-  }
-}
-
-proof fn links_show_a_touch(graph: Outline, matched: [Int], max_degree: Int, node: Int) {
-  require has_no_hub(graph, matched, max_degree)
-  decreases matched.size
-
-  claim links_from(graph, matched, max_degree, node) >= 0
-  claim (links_from(graph, matched, max_degree, node) > 0) == touches(graph, matched, node)
-
-  if matched.last() is some(last) {
-    links_show_a_touch(graph, matched[..matched.size - 1], max_degree, node)
-    count_of_positive(graph.all_neighbors(last), node)
   }
 }

@@ -28,8 +28,6 @@ pub proof fn rising_lists_are_equal(a: [Int], b: [Int]) {
   require every item in b { a.has(item) }
 
   claim a == b
-
-  same_members_sorted(a, b, (x, y) => x < y)
 }
 
 pub proof fn filtered_range(size: Int, is_kept: fn(Int) -> Bool) {

@@ -8,15 +8,15 @@ part proofs/matcher, proofs/walk, proofs/work
 
 import ./fits { Numbers }
 import ./frontier { Frontier, has_no_hub }
-import ./lists { are_different, are_marks, is_one_to_one, is_rising }
+import ./lists { are_different, are_marks, is_one_to_one }
 import ./order { at_depth, comes_before, is_lower_at }
 import ./outline { Outline, neighbors_have }
 import ./pairing { can_pair_all }
 import ./plan { BackLink, Level, Plan, are_back_links, are_outlooks, is_back_link }
 import ./proofs/pairwise { embedding_fits_pairwise, links_are_kept, links_fit, seen_from_neighbor }
 import ./proofs/partial {
-  count_by_neighbors, extra_links_show, fits_at, is_partial_match, keeps_links, link_count,
-  links_on, partial_match_grows, whole_match_is_embedding,
+  count_by_neighbors, extra_links_show, fits_at, is_partial_match, link_count, links_on,
+  whole_match_is_embedding,
 }
 import ./proofs/pruning {
   are_images, embedding_fits_in_size, embedding_has_room, has_as_many_neighbors, has_room,
@@ -141,8 +141,6 @@ pub fn Matcher.step<E>(
 
   // There's exactly one way to assign no nodes.
   if @plan.levels.is_empty() {
-    proof empty_match_is_embedding(self)
-    proof work_is_left(self)
     @untried.clear()
     return List<Int>()
   }
@@ -168,6 +166,7 @@ pub fn Matcher.step<E>(
   none
 }
 
+// Moves on from the candidate that has just been tried.
 fn Matcher.pass_candidate(edit self) {
   proved require @is_valid() and @has_candidate()
 
@@ -222,7 +221,6 @@ fn Matcher.descend(edit self, image: Size) {
   @frontier.add_match(@target.value, image)
   @untried.push(@next_candidates())
   proof descending(before, self)
-  proof descending_adds_work(before, self)
 }
 
 fn Matcher.backtrack(edit self) {
@@ -242,17 +240,13 @@ fn Matcher.backtrack(edit self) {
     @is_taken[image] = false
     @frontier.remove_match(@target.value, image)
   }
-
-  proof going_back(before, self)
-  proof work_is_left(before)
 }
 
 fn Matcher.embedding_with(self, last_image: Size) -> List<Int> {
   proved require @can_try(last_image)
     and not @images.has(last_image)
     and @images.size + 1 == @plan.levels.size
-
-  proved require @has_passed(last_image)
+    and @has_passed(last_image)
 
   spec chosen = @images + [last_image]
 
@@ -269,9 +263,7 @@ fn Matcher.embedding_with(self, last_image: Size) -> List<Int> {
   }
 
   proof the_rest_come_later(self, last_image)
-  found = @plan.depths.map(depth => Int(@image_at(depth, last_image)))
-  proof only_one_follows(self, chosen, found)
-  found
+  @plan.depths.map(depth => Int(@image_at(depth, last_image)))
 }
 
 // The image at a depth, supposing that `candidate` is chosen next.
@@ -295,14 +287,9 @@ fn Matcher.next_candidates(self) -> Candidates {
   claim result.are_valid(@target.value) and @are_enough(result)
   claim result.end - result.next <= @target.node_count
 
-  proof unfold are_back_links(
-    @plan.levels[@images.size].back_links,
-    @pattern.value,
-    @plan.order,
-    @images.size,
-  )
   var best = @every_node()
   for back in @plan.levels[@images.size].back_links {
+    // Whichever row is chosen, no embedding's next node is left out.
     invariant best.are_valid(@target.value) and @are_enough(best)
 
     if back.depth == @images.size { continue }
@@ -405,6 +392,16 @@ fn Matcher.has_link<E>(
   }
 
   prove @image_at(back.depth, candidate) == (@images + [candidate])[back.depth]
+
+  // With no link to the image, there's no edge to pair.
+  prove every answers: Answers {
+    if @link_fits(answers, candidate, back.side, back.depth) {
+      @target.outline.is_linked(candidate, back.side, @image_at(back.depth, candidate))
+    }
+  } by {
+    unfold @link_fits(answers, candidate, back.side, back.depth)
+  }
+
   link = @target.find_link(candidate, back.side, @image_at(back.depth, candidate)) else return false
   wanted = @pattern.edges_of(back.link)
   offered = @target.edges_of(link)

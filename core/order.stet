@@ -21,9 +21,6 @@ pub spec fn is_lower_at(order: [Int], a: [Int], b: [Int], depth: Int) -> Bool {
 
 pub proof fn only_one_comes_first(order: [Int], a: [Int], b: [Int]) {
   claim not (comes_before(order, a, b) and comes_before(order, b, a))
-
-  unfold comes_before(order, a, b)
-  unfold comes_before(order, b, a)
 }
 
 pub spec fn are_in_order(order: [Int], embeddings: [List<Int>]) -> Bool {
@@ -48,9 +45,5 @@ pub proof fn only_one_start(order: [Int], a: [List<Int>], b: [List<Int>], size: 
   if size == 0 { return }
   only_one_start(order, a, b, size - 1)
   (x, y) = (a[size - 1], b[size - 1])
-  only_one_comes_first(order, x, x)
-  only_one_comes_first(order, y, y)
   only_one_comes_first(order, x, y)
-  prove x == y or comes_before(order, x, y)
-  prove x == y or comes_before(order, y, x)
 }

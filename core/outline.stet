@@ -86,9 +86,6 @@ pub proof fn between_has(graph: Outline, node: Int, side: Int, neighbor: Int) {
   claim every edge in 0..graph.ends.size {
     if graph.joins(edge, node, side, neighbor) { edges.has(edge) }
   }
-
-  unfold graph.between(node, side, neighbor)
-  filtered_range(graph.ends.size, edge => graph.joins(edge, node, side, neighbor))
 }
 
 pub proof fn neighbors_have(graph: Outline, node: Int, side: Int) {
@@ -98,7 +95,4 @@ pub proof fn neighbors_have(graph: Outline, node: Int, side: Int) {
   claim every other in 0..graph.node_count {
     if graph.is_linked(node, side, other) { neighbors.has(other) }
   }
-
-  unfold graph.neighbors(node, side)
-  filtered_range(graph.node_count, neighbor => graph.is_linked(node, side, neighbor))
 }

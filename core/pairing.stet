@@ -38,10 +38,7 @@ pub fn can_pair_all<E>(
   }
 
   match take propose(choices, offered.size) {
-    :paired(picks) if picks_apart(choices, picks, offered.size) => {
-      proof picks_pair(choices, wanted, offered, picks)
-      true
-    }
+    :paired(picks) if picks_apart(choices, picks, offered.size) => true
     :crowded(crowd) if crowd.lacks_room(choices, offered.size) => {
       proof crowd_cannot_pair(choices, wanted, offered, crowd)
       false
@@ -65,6 +62,7 @@ fn first_choices<E>(
 
   var found = List<Size>()
   for at, other in offered {
+    // What's found is just the items so far that fit.
     invariant every choice in found { choice < at and fits(item, offered[choice]) returns true }
     invariant every earlier in 0..at {
       found.has(earlier) or fits(item, offered[earlier]) returns false
@@ -131,9 +129,6 @@ fn picks_apart(choices: [List<Size>], picks: [Size], offered_count: Size) -> Boo
   if picks.size != choices.size { return false }
   var is_picked = List.filled(offered_count, false)
   for item, pick in picks {
-    invariant are_picks(choices[..item], picks[..item], offered_count)
-    invariant every earlier in picks[..item] { is_picked[earlier] }
-
     if not choices[item].has(pick) or is_picked[pick] { return false }
     is_picked[pick] = true
   }

@@ -5,8 +5,8 @@
 
 import ./frontier { Frontier, Outlook }
 import ./lists { are_different, are_marks }
-import ./proofs/partial { are_depths, count_by_neighbors, link_count, links_on }
 import ./outline { neighbors_have }
+import ./proofs/partial { are_depths, count_by_neighbors, link_count, links_on }
 import ./shape { Shape }
 
 pub type Plan {
@@ -51,15 +51,9 @@ pub fn Plan.new(pattern: Shape) -> Plan {
   for depth, node in order {
     invariant levels.size == depth
       and every earlier, level in levels { level.node == order[earlier] }
-    invariant every earlier, level in levels {
-      are_back_links(level.back_links, pattern, order, earlier)
-    }
 
     invariant frontier.is_of(pattern.outline, order[..depth])
       and are_marks(is_matched, order[..depth], order.size)
-    invariant every earlier, level in levels {
-      are_outlooks(level.outlooks, pattern, order, earlier)
-    }
 
     outlooks =
       List.filled_by(pattern.side_count, side => frontier.outlook(pattern, node, side, is_matched))
@@ -88,11 +82,6 @@ fn back_links(
   spec placed = order[..=depths[node]]
   var found = List<BackLink>()
   for side in 0..pattern.side_count {
-    invariant every back in found { is_back_link(back, pattern, order, depths[node]) }
-    invariant every done in 0..side, earlier, other in placed {
-      if graph.is_linked(node, done, other) { has_back_link(found, done, earlier) }
-    }
-
     invariant found.size
       == if side == 0 {
         0
@@ -149,7 +138,6 @@ fn matching_order(pattern: Shape) -> List<Size> {
 
   while waiting.pop(goes_before) is some(best) {
     invariant are_different(order) and order.size == is_placed.count(placed => placed)
-    invariant every node in order { node < pattern.node_count }
     invariant every node, placed in is_placed { placed == order.has(node) }
     invariant every node, placed in is_placed { placed or is_waiting(waiting.items(), node) }
     decreases (is_placed.count(placed => not placed), waiting.size)

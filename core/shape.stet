@@ -7,7 +7,7 @@
 
 part proofs/shape
 
-import ./lists { is_rising, rising_lists_are_equal }
+import ./lists { rising_lists_are_equal }
 import ./outline { Outline, between_has, neighbors_have }
 
 pub const outgoing = 0
@@ -55,8 +55,6 @@ pub fn Shape.new(node_count: Size, ends: [(Int, Int)], is_directed: Bool) -> Sha
   for at, half in halves {
     invariant link_of.size == at and are_grouped(halves, link_of, link_starts, neighbors)
     invariant are_row_starts(halves, link_starts, row_starts)
-    invariant if at > 0 { link_of[at - 1] == link_starts.size - 1 }
-    invariant every link in 0..link_starts.size { halves[link_starts[link]].row < row_starts.size }
     invariant at > 0 or (row_starts.is_empty() and neighbors.is_empty())
     invariant if at > 0 {
       row_starts.size == halves[at - 1].row + 1 and neighbors.last() == halves[at - 1].neighbor
@@ -162,11 +160,6 @@ pub fn Shape.edges_of(self, link: Size) -> [Size] {
 // A node's neighbors on all of its sides. One that's on both sides is listed twice.
 pub fn Shape.all_neighbors(self, node: Size) -> [Size] {
   claim if node < @node_count { result == @outline.all_neighbors(node) }
-
-  proof if node < @node_count {
-    row_is(self, node, outgoing)
-    row_is(self, node, @side_count - 1)
-  }
 
   @neighbors[@row_starts[node * @side_count]..@row_starts[(node + 1) * @side_count]]
 }

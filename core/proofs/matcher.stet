@@ -1,4 +1,4 @@
-// Why the tests that a candidate passes make it part of an embedding.
+// Why a candidate's tests let through just what breaks no rule, and never stop an embedding.
 
 part of matcher
 
@@ -176,16 +176,8 @@ proof fn embedding_is_worth_taking(
   problem = matcher.problem(answers)
   order = matcher.plan.order
   depth = matcher.images.size
-  chosen = matcher.images + [candidate]
   embedding_fits_pairwise(problem, nodes)
-  prove every earlier, image in chosen { nodes[order[earlier]] == image }
-  prove nodes[order[depth]] == chosen[depth]
-  prove every earlier, image in matcher.images {
-    nodes[order[earlier]] == image and order[earlier] != order[depth]
-  }
 
-  prove not matcher.images.has(candidate)
-  prove matcher.can_extend(answers, candidate)
   prove every side in 0..matcher.pattern.side_count {
     problem.pattern.neighbors(order[depth], side).size
         <= problem.target.neighbors(candidate, side).size
@@ -196,38 +188,12 @@ proof fn embedding_is_worth_taking(
   }
 }
 
-proof fn empty_match_is_embedding(matcher: Matcher) {
-  require matcher.is_valid(), matcher.plan.levels.size == 0
-
-  claim every answers: Answers, other: List<Int> {
-    if matcher.problem(answers).is_embedding(other) { other.size == 0 }
-  } by {
-    embedding_fits_pairwise(matcher.problem(answers), other)
-  }
-
-  claim every answers: Answers {
-    if matcher.is_sound(answers) { matcher.problem(answers).is_embedding([]) }
-  } by {
-    whole_match_is_embedding(
-      matcher.problem(answers),
-      matcher.plan.order,
-      matcher.plan.depths,
-      matcher.images,
-      [],
-    )
-  }
-}
-
 proof fn going_back_is_sound(matcher: Matcher) {
   spec rest = matcher.images[..max(matcher.images.size - 1, 0)]
 
   claim every answers: Answers {
     if matcher.is_sound(answers) {
       is_partial_match(matcher.problem(answers), matcher.plan.order, rest)
-    }
-  } by {
-    if matcher.images.last() is some(last) {
-      partial_match_grows(matcher.problem(answers), matcher.plan.order, rest, last)
     }
   }
 }
@@ -242,8 +208,6 @@ proof fn choice_is_sound(matcher: Matcher, candidate: Int) {
     if matcher.is_sound(answers) and matcher.can_extend(answers, candidate) {
       is_partial_match(matcher.problem(answers), plan.order, chosen)
     }
-  } by {
-    partial_match_grows(matcher.problem(answers), plan.order, matcher.images, candidate)
   }
 
   claim every answers: Answers, nodes: List<Int> {

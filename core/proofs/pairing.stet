@@ -56,16 +56,6 @@ proof fn plain_cases(wanted: [Int], offered: [Int]) {
   }
 }
 
-proof fn picks_pair(choices: [List<Size>], wanted: [Int], offered: [Int], picks: [Int]) {
-  require choices.size == wanted.size, are_picks(choices, picks, offered.size)
-
-  claim every table: Fits {
-    if are_choices(table, choices, wanted, offered) { table.can_pair(wanted, offered) }
-  } by {
-    prove table.is_pairing(wanted, offered, Numbers { items: picks }.items)
-  }
-}
-
 proof fn crowd_cannot_pair(choices: [List<Size>], wanted: [Int], offered: [Int], crowd: Crowd) {
   require choices.size == wanted.size, crowd.is_crowd(choices, offered.size)
 

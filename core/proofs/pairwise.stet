@@ -2,7 +2,7 @@
 // between them could be paired. This shows that that's the same as being an embedding.
 
 import ../fits { Numbers }
-import ../lists { is_one_to_one, one_to_one_fits, rising_lists_are_equal }
+import ../lists { is_one_to_one, one_to_one_fits }
 import ../outline { Outline, between_has }
 import ../rules { Problem }
 
@@ -31,10 +31,6 @@ pub proof fn seen_from_neighbor(graph: Outline, node: Int, side: Int, neighbor: 
 
   between_has(graph, node, side, neighbor)
   between_has(graph, neighbor, opposite, node)
-  rising_lists_are_equal(
-    graph.between(node, side, neighbor),
-    graph.between(neighbor, opposite, node),
-  )
 }
 
 pub proof fn links_are_kept(problem: Problem, a: Int, side: Int, b: Int, x: Int, y: Int) {
@@ -50,7 +46,6 @@ pub proof fn embedding_fits_pairwise(problem: Problem, nodes: [Int]) {
 
   claim fits_pairwise(problem, nodes)
 
-  unfold problem.is_embedding(nodes)
   prove every edges: Numbers, a, x in nodes, b, y in nodes, side in 0..problem.pattern.side_count() {
     if problem.is_occurrence(nodes, edges.items) { links_fit(problem, a, side, b, x, y) }
   } by {
@@ -69,23 +64,12 @@ proof fn occurrence_pairs(problem: Problem, nodes: [Int], edges: [Int], a: Int, 
   between_has(problem.pattern, a, side, b)
   between_has(problem.target, nodes[a], side, nodes[b])
   images = wanted.map(edge => edges.get(edge) else 0)
-  prove every image in images { offered.has(image) }
   picks = Numbers { items: images.map(image => offered.find(image) else 0) }
-  prove every at, pick in picks.items { 0 <= pick < offered.size and offered[pick] == images[at] }
+
+  // The occurrence's own edges are the pairing, and an induced one has used all that are offered.
   prove problem.answers.edges.is_pairing(wanted, offered, picks.items)
   one_to_one_fits(picks.items, wanted.size, offered.size)
-  if problem.is_induced {
-    prove every image in offered { images.has(image) } by {
-      prove edges.has(image)
-      if edges.find(image) is some(edge) {
-        prove problem.matches_edge(nodes, edge, image)
-        prove problem.pattern.joins(edge, a, side, b)
-        prove wanted.has(edge)
-      }
-    }
-
-    pigeonhole(offered, image => image, images)
-  }
+  if problem.is_induced { pigeonhole(offered, image => image, images) }
 }
 
 // From pairs to an embedding
@@ -108,8 +92,6 @@ pub proof fn pairwise_is_embedding(problem: Problem, nodes: [Int]) {
       }
     }
   }
-
-  unfold problem.is_embedding(nodes)
 }
 
 // Whether the first `size` pattern edges have target edges of their own.
@@ -124,16 +106,12 @@ proof fn can_choose_edges(problem: Problem, nodes: [Int], size: Int) {
 
   claim any edges: Numbers { are_chosen(problem, nodes, edges.items, size) }
 
-  if size == 0 {
-    prove are_chosen(problem, nodes, Numbers { items: [] }.items, 0)
-    return
-  }
+  if size == 0 { return }
 
   can_choose_edges(problem, nodes, size - 1)
   (a, b) = problem.pattern.ends[size - 1]
   wanted = problem.pattern.between(a, 0, b)
   offered = problem.target.between(nodes[a], 0, nodes[b])
-  prove links_fit(problem, a, 0, b, nodes[a], nodes[b])
   prove every edges: Numbers, picks: Numbers {
     if are_chosen(problem, nodes, edges.items, size - 1)
         and problem.answers.edges.is_pairing(wanted, offered, picks.items) {
@@ -178,11 +156,7 @@ proof fn choose_one_more(
     problem.pattern.leads(edge, a, b) == problem.target.leads(image, nodes[a], nodes[b])
   }
 
-  prove every later, image in more.items, earlier in 0..later { more.items[earlier] != image } by {
-    cases problem.pattern.leads(later, a, b)
-  }
-
-  prove are_chosen(problem, nodes, more.items, edges.size + 1)
+  prove every later, image in more.items, earlier in 0..later { more.items[earlier] != image }
 }
 
 // An induced match has as many edges between two nodes as the pattern does, so all are chosen.

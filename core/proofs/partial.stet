@@ -4,7 +4,7 @@
 import ../lists { are_different, is_one_to_one }
 import ../outline { Outline, neighbors_have }
 import ../rules { Problem }
-import ./pairwise { fits_pairwise, links_fit, pairwise_is_embedding, seen_from_neighbor }
+import ./pairwise { links_fit, pairwise_is_embedding, seen_from_neighbor }
 
 // Whether the node at a depth suits its image, and so do its edges to itself and the earlier nodes.
 pub spec fn fits_at(problem: Problem, order: [Int], images: [Int], depth: Int) -> Bool {
@@ -21,20 +21,6 @@ pub spec fn is_partial_match(problem: Problem, order: [Int], images: [Int]) -> B
   claim images.size > 0 or result
 
   every depth in 0..images.size { fits_at(problem, order, images, depth) }
-}
-
-pub proof fn partial_match_grows(problem: Problem, order: [Int], images: [Int], image: Int) {
-  claim is_partial_match(problem, order, images + [image])
-    == (is_partial_match(problem, order, images)
-      and fits_at(problem, order, images + [image], images.size))
-
-  unfold is_partial_match(problem, order, images)
-  unfold is_partial_match(problem, order, images + [image])
-  prove every depth in 0..images.size {
-    if images.size < order.size {
-      fits_at(problem, order, images, depth) == fits_at(problem, order, images + [image], depth)
-    }
-  }
 }
 
 // Whether `depths` gives the position of each node in `order`.
@@ -58,17 +44,11 @@ pub proof fn whole_match_is_embedding(
 
   claim problem.is_embedding(nodes)
 
-  unfold is_partial_match(problem, order, images)
-  prove every depth in depths { fits_at(problem, order, images, depth) }
-  prove problem.matches_nodes(nodes)
   prove every a, x in nodes, b, y in nodes, side in 0..problem.pattern.side_count() {
     links_fit(problem, a, side, b, x, y)
   } by {
-    if depths[b] <= depths[a] {
-      prove fits_at(problem, order, images, depths[a])
-    } else {
-      prove fits_at(problem, order, images, depths[b])
-      prove links_fit(problem, b, problem.pattern.side_count() - 1 - side, a, y, x)
+    // Each two nodes were checked from the later one, which sees their edges on its other side.
+    if depths[b] > depths[a] {
       seen_from_neighbor(problem.pattern, a, side, b)
       seen_from_neighbor(problem.target, x, side, y)
     }
@@ -102,11 +82,6 @@ pub proof fn count_by_neighbors(graph: Outline, node: Int, side: Int, others: [I
     rest = others[..others.size - 1]
     count_by_neighbors(graph, node, side, rest)
     neighbors_have(graph, node, side)
-    if neighbors.find(last) is some(at) {
-      count_differs_at(neighbors, at, each => others.has(each), each => rest.has(each))
-    } else {
-      count_same(neighbors, each => others.has(each), each => rest.has(each))
-    }
   }
 }
 

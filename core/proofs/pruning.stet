@@ -5,7 +5,7 @@ import ../fits { Numbers }
 import ../lists { marks_are_no_more, one_to_one_fits, weights_are_no_more }
 import ../outline { Outline, neighbors_have }
 import ../rules { Problem }
-import ./pairwise { embedding_fits_pairwise, fits_pairwise, links_are_kept, links_fit }
+import ./pairwise { embedding_fits_pairwise, fits_pairwise, links_are_kept }
 
 // An embedding takes neighbors to neighbors, and an induced one takes nothing else to them.
 pub proof fn neighbors_are_kept(problem: Problem, nodes: [Int], node: Int, side: Int) {
@@ -23,7 +23,6 @@ pub proof fn neighbors_are_kept(problem: Problem, nodes: [Int], node: Int, side:
       not (problem.is_induced and offered.has(image))
     }
   } by {
-    prove links_fit(problem, node, side, other, nodes[node], image)
     links_are_kept(problem, node, side, other, nodes[node], image)
     neighbors_have(problem.pattern, node, side)
     neighbors_have(problem.target, nodes[node], side)
@@ -53,9 +52,6 @@ proof fn has_as_many(
 
   neighbors_are_kept(problem, nodes, node, side)
   picks = wanted.map(other => offered.find(nodes.get(other) else 0) else 0)
-  prove every at, pick in picks {
-    0 <= pick < offered.size and offered[pick] == nodes[wanted[at]]
-  }
 
   marks_are_no_more(wanted.map(is_wanted), offered.map(is_offered), picks)
 }
@@ -188,6 +184,7 @@ pub proof fn embedding_has_room(
       other => is_outside(target, image, images, other),
     )
   } else {
+    // A neighbor from outside the frontier may land inside it, so only the totals compare.
     outlook_adds_up(pattern, node, placed, pattern.neighbors(node, side))
     outlook_adds_up(target, image, images, target.neighbors(image, side))
     has_as_many(
@@ -213,7 +210,6 @@ pub proof fn embedding_fits_in_size(problem: Problem, nodes: [Int]) {
   one_to_one_fits(nodes, pattern.node_count, target.node_count)
   prove every node, image in nodes { pattern.degree(node) <= target.degree(image) } by {
     has_as_many_neighbors(problem, nodes, node, 0)
-    has_as_many_neighbors(problem, nodes, node, pattern.side_count() - 1)
   }
 
   weights_are_no_more(
@@ -222,7 +218,6 @@ pub proof fn embedding_fits_in_size(problem: Problem, nodes: [Int]) {
     nodes,
   )
 
-  unfold problem.is_embedding(nodes)
   prove every edges: Numbers {
     if problem.is_occurrence(nodes, edges.items) {
       pattern.ends.size <= target.ends.size
@@ -230,11 +225,6 @@ pub proof fn embedding_fits_in_size(problem: Problem, nodes: [Int]) {
     }
   } by {
     one_to_one_fits(edges.items, pattern.ends.size, target.ends.size)
-    prove every edge, image in edges.items {
-      pattern.halves(pattern.ends[edge]) == target.halves(target.ends[image])
-    } by {
-      prove problem.matches_edge(nodes, edge, image)
-    }
 
     weights_are_no_more(
       pattern.ends.map(ends => pattern.halves(ends)),

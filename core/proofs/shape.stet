@@ -160,17 +160,6 @@ proof fn layout_is_right(
   claim has_rows(graph, row_starts, neighbors)
   claim has_links(graph, row_starts, neighbors, link_starts + [halves.size], edges)
 
-  prove every half in halves { half.row < row_count(graph) }
-  prove row_starts[0] == 0 by {
-    if link_starts.size > 0 { prove halves[link_starts[0]].row >= 0 }
-  }
-
-  prove row_starts[row_starts.size - 1] == neighbors.size by {
-    if link_starts.size > 0 {
-      prove halves[link_starts[link_starts.size - 1]].row < row_count(graph)
-    }
-  }
-
   prove every node in 0..graph.node_count, side in 0..graph.side_count() {
     is_span(
       row_starts,
@@ -189,9 +178,6 @@ proof fn layout_is_right(
   } by {
     link_is_right(graph, halves, link_of, link_starts, neighbors, node, side, link)
   }
-
-  unfold has_rows(graph, row_starts, neighbors)
-  unfold has_links(graph, row_starts, neighbors, link_starts + [halves.size], edges)
 }
 
 // An edge joins a node to a neighbor just if it has a half edge that says so.
@@ -237,21 +223,11 @@ proof fn link_is_right(
 
   start = link_starts[link]
   end = (link_starts + [halves.size])[link + 1]
-  prove start < end <= halves.size
   prove every at in 0..halves.size {
     (start <= at < end) == is_same_link(halves[at], halves[start])
-  } by {
-    prove is_same_link(halves[at], halves[link_starts[link_of[at]]])
-    cases link_of[at] < link, link_of[at] == link, link_of[at] == link + 1
   }
 
   halves_join(graph, halves, node, side, neighbors[link])
-  prove every edge in expected { edges[start..end].has(edge) } by {
-    if halves.find_where(half => is_same_link(half, halves[start]) and half.edge == edge)
-        is some(at) {
-      prove edges[start..end][at - start] == edge
-    }
-  }
 
   rising_lists_are_equal(edges[start..end], expected)
 }
@@ -275,26 +251,15 @@ proof fn row_is_right(
 
   start = row_starts[row]
   end = row_starts[row + 1]
-  prove start <= end by {
-    if end < start { prove halves[link_starts[end]].row < row }
-  }
-
-  prove every link in 0..link_starts.size {
-    (start <= link < end) == (halves[link_starts[link]].row == row)
-  }
+  prove start <= end
 
   neighbors_have(graph, node, side)
   prove every link in start..end { graph.neighbors(node, side).has(neighbors[link]) } by {
     halves_join(graph, halves, node, side, neighbors[link])
-    prove graph.has_node(halves[link_starts[link]].neighbor)
   }
 
   prove every neighbor in graph.neighbors(node, side) { neighbors[start..end].has(neighbor) } by {
     halves_join(graph, halves, node, side, neighbor)
-    prove graph.between(node, side, neighbor).has(graph.between(node, side, neighbor)[0])
-    if halves.find_where(half => half.row == row and half.neighbor == neighbor) is some(at) {
-      prove neighbors[start..end][link_of[at] - start] == neighbor
-    }
   }
 
   rising_lists_are_equal(neighbors[start..end], graph.neighbors(node, side))
@@ -312,9 +277,6 @@ proof fn row_is(shape: Shape, node: Int, side: Int) {
   claim every link in shape.row_starts[row]..shape.row_starts[row + 1] {
     shape.bundle(link) == graph.between(node, side, shape.neighbors[link])
   }
-
-  unfold has_rows(graph, shape.row_starts, shape.neighbors)
-  unfold has_links(graph, shape.row_starts, shape.neighbors, shape.link_starts, shape.edges)
 }
 
 // The rows of the first nodes have as many links as those nodes have neighbors.
@@ -329,9 +291,5 @@ proof fn rows_add_up(shape: Shape, node_count: Int) {
   claim if node_count == shape.node_count { shape.neighbors.size == total }
 
   unfold has_rows(graph, shape.row_starts, shape.neighbors)
-  if node_count > 0 {
-    rows_add_up(shape, node_count - 1)
-    row_is(shape, node_count - 1, outgoing)
-    row_is(shape, node_count - 1, shape.side_count - 1)
-  }
+  if node_count > 0 { rows_add_up(shape, node_count - 1) }
 }

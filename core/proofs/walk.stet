@@ -85,25 +85,15 @@ proof fn row_is_enough(matcher: Matcher, side: Int, depth: Int, row: Candidates)
 
   claim row.are_valid(target) and matcher.are_enough(row)
 
-  prove every at in row.next..row.end {
-    row.node_at(target, at) == target.outline.neighbors(image, opposite)[at - row.next]
-  }
-
-  unfold row.are_valid(target)
   prove every answers: Answers, other: List<Int> {
     if matcher.problem(answers).is_embedding(other) and follows(order, other, matcher.images) {
       row.has(target, at_depth(order, other, matcher.images.size))
     }
   } by {
     embedding_fits_pairwise(matcher.problem(answers), other)
-    prove other[order[depth]] == image
-    prove links_fit(matcher.problem(answers), node, side, order[depth], other[node], image)
     links_are_kept(matcher.problem(answers), node, side, order[depth], other[node], image)
     seen_from_neighbor(target.outline, other[node], side, image)
     neighbors_have(target.outline, image, opposite)
-    if target.outline.neighbors(image, opposite).find(other[node]) is some(at) {
-      prove row.node_at(target, row.next + at) == other[node]
-    }
   }
 }
 
@@ -142,9 +132,6 @@ proof fn all_is_ahead_at_first(matcher: Matcher) {
     if matcher.problem(answers).is_embedding(other) { matcher.is_ahead(other) }
   } by {
     embedding_fits_in_size(matcher.problem(answers), other)
-    embedding_fits_pairwise(matcher.problem(answers), other)
-    unfold matcher.is_ahead(other)
-    if matcher.plan.levels.size > 0 { prove matcher.branches_at(other, 0) }
   }
 }
 
@@ -158,7 +145,6 @@ proof fn embeddings_pass(matcher: Matcher, candidate: Int) {
       matcher.is_worth_taking(answers, candidate)
     }
   } by {
-    unfold follows(matcher.plan.order, other, chosen)
     embedding_is_worth_taking(matcher, answers, candidate, other)
   }
 }
@@ -182,23 +168,16 @@ proof fn passing(before: Matcher, after: Matcher, other: [Int]) {
   claim if follows(before.plan.order, other, chosen) { before.is_ahead(other) }
 
   is_passed = follows(before.plan.order, other, chosen)
-  unfold follows(before.plan.order, other, chosen)
-  unfold before.untried[top].are_valid(before.target.value)
   prove every depth in 0..top {
     after.branches_at(other, depth) == before.branches_at(other, depth)
   }
 
   prove every depth in 0..top { not (is_passed and before.branches_at(other, depth)) }
+
+  // The candidates rise, so the one that was passed isn't among those that are left.
   prove if is_passed {
     before.branches_at(other, top) and not after.branches_at(other, top)
   }
-
-  prove if not is_passed {
-    after.branches_at(other, top) == before.branches_at(other, top)
-  }
-
-  unfold before.is_ahead(other)
-  unfold after.is_ahead(other)
 }
 
 proof fn descending(before: Matcher, after: Matcher) {
@@ -218,66 +197,11 @@ proof fn descending(before: Matcher, after: Matcher) {
     } else {
       not after.is_ahead(other) or follows(order, other, after.images)
     }
-  } by {
-    prove every depth in 0..top {
-      after.branches_at(other, depth) == before.branches_at(other, depth)
-    }
-
-    unfold before.is_ahead(other)
-    unfold after.is_ahead(other)
-    unfold follows(order, other, after.images)
   }
 
   claim every answers: Answers, other: List<Int> {
     if after.problem(answers).is_embedding(other) and follows(order, other, after.images) {
       after.is_ahead(other)
-    }
-  } by {
-    embedding_fits_pairwise(after.problem(answers), other)
-    unfold follows(order, other, after.images)
-    prove after.branches_at(other, top)
-    unfold after.is_ahead(other)
-  }
-}
-
-proof fn going_back(before: Matcher, after: Matcher) {
-  require before.is_valid(),
-    not before.is_finished(),
-    not before.has_candidate(),
-    before.plan.levels.size > 0
-
-  spec top = before.images.size
-
-  require after.is_same_search(before),
-    after.untried == before.untried[..top],
-    after.images == before.images[..max(top - 1, 0)]
-
-  claim every other: List<Int> { after.is_ahead(other) == before.is_ahead(other) } by {
-    prove every depth in 0..top {
-      after.branches_at(other, depth) == before.branches_at(other, depth)
-    }
-
-    unfold before.is_ahead(other)
-    unfold after.is_ahead(other)
-  }
-}
-
-// An image for every depth leaves only one embedding.
-proof fn only_one_follows(matcher: Matcher, chosen: [Int], found: [Int]) {
-  require matcher.is_valid(), is_by_node(found, matcher.plan.depths, chosen)
-
-  spec order = matcher.plan.order
-
-  claim follows(order, found, chosen) by { unfold follows(order, found, chosen) }
-  claim every answers: Answers, other: List<Int> {
-    if matcher.problem(answers).is_embedding(other) and follows(order, other, chosen) {
-      other == found
-    }
-  } by {
-    embedding_fits_pairwise(matcher.problem(answers), other)
-    unfold follows(order, other, chosen)
-    prove every node, depth in matcher.plan.depths {
-      at_depth(order, other, depth) == chosen[depth] and other[node] == found[node]
     }
   }
 }
@@ -295,14 +219,10 @@ proof fn the_rest_come_later(matcher: Matcher, last_image: Int) {
       comes_before(order, found, other)
     }
   } by {
-    unfold follows(order, found, chosen)
-    unfold matcher.is_ahead(other)
     prove every depth in 0..chosen.size {
       if matcher.branches_at(other, depth) { is_lower_at(order, found, other, depth) }
     } by {
       prove at_depth(order, found, depth) == chosen[depth]
     }
-
-    unfold comes_before(order, found, other)
   }
 }

@@ -28,16 +28,6 @@ spec fn Matcher.candidate_cost(self) -> Int {
   cost(@plan.levels.size - @untried.size, @target.node_count)
 }
 
-proof fn work_is_left(matcher: Matcher) {
-  require not matcher.is_finished()
-
-  spec below = matcher.untried[..matcher.untried.size - 1]
-
-  claim matcher.max_steps_left() > work(below, matcher.plan.levels.size, matcher.target.node_count)
-
-  unfold work(matcher.untried, matcher.plan.levels.size, matcher.target.node_count)
-}
-
 proof fn passing_saves_work(before: Matcher, after: Matcher) {
   spec top = before.untried.size - 1
 
@@ -47,20 +37,4 @@ proof fn passing_saves_work(before: Matcher, after: Matcher) {
   require after.untried[top].next <= after.untried[top].end == before.untried[top].end
 
   claim after.max_steps_left() == before.max_steps_left() - before.candidate_cost()
-
-  unfold work(before.untried, before.plan.levels.size, before.target.node_count)
-  unfold work(after.untried, before.plan.levels.size, before.target.node_count)
-}
-
-proof fn descending_adds_work(before: Matcher, after: Matcher) {
-  spec top = before.untried.size
-
-  require after.is_same_search(before), top < before.plan.levels.size
-  require after.untried.size == top + 1, after.untried[..top] == before.untried
-  require after.untried[top].end - after.untried[top].next <= before.target.node_count
-
-  claim after.max_steps_left() < before.max_steps_left() + before.candidate_cost()
-
-  unfold work(after.untried, before.plan.levels.size, before.target.node_count)
-  unfold cost(before.plan.levels.size - top, before.target.node_count)
 }
