@@ -42,6 +42,17 @@ test "it agrees on larger lists, where a crowd can take several rounds to gather
     == can_pair_by_trying(wanted, offered, (item, other) => allowed[8 * item + other])
 }
 
+test "an item stops looking once it has a choice for every item" {
+  offered: List<Size> = List.filled_by(1000, other => other)
+  var asked = 0
+  can_pair = can_pair_all([0, 1, 2], offered, (_, _) => {
+    asked += 1
+    true
+  })
+
+  expect can_pair and asked == 3 * 3
+}
+
 test "wrong picks are refused" {
   choices: List<List<Size>> = [[0, 1], [1]]
   expect picks_apart(choices, [0, 1], 2)

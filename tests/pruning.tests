@@ -51,6 +51,19 @@ test "and at an induced square's second node that its next one would touch the f
   expect steps(ring(4), clique(4), is_induced: true) == 4 * (1 + 3 + 1) + 1
 }
 
+test "in a directed graph it looks at the edges that come in, as well as those that go out" {
+  // The pattern's node 1 shares a neighbor with node 0. Its image has one too, but not a shared
+  // one.
+  var pattern = plain(3, [(0, 1), (2, 0), (2, 1)]), target = plain(4, [(0, 1), (2, 0), (3, 1)])
+  if each(false, true) {
+    pattern = reversed(pattern)
+    target = reversed(target)
+  }
+
+  // Every node is tried first. Only node 0 will do, and its one candidate is ruled out.
+  expect steps_to_finish(Problem { pattern, target, is_directed: true }) == 4 + (1 + 1) + 1
+}
+
 test "looking ahead starts again once a hub is no longer matched" {
   // The parts add up, except that there's only one step to finish.
   apart = steps(ring(3), star(20)) + steps(ring(3), ring(8)) - 1
