@@ -83,6 +83,8 @@ type Evidence = paired(List<Size>) | crowded(Crowd)
 data Crowd { has_wanted: List<Bool>, has_offered: List<Bool> }
 
 fn propose(choices: [List<Size>], offered_count: Size) -> Evidence {
+  if first_free_picks(choices, offered_count) is some(picks) { return :paired(picks) }
+
   // In this network the wanted items come first, and then the offered ones.
   wanted_count = choices.size
   var ends = List<(Int, Int)>()
@@ -101,6 +103,18 @@ fn propose(choices: [List<Size>], offered_count: Size) -> Evidence {
   }
 
   :paired(picks)
+}
+
+// Gives each item its first choice that's still free. That usually works, and needs no network.
+fn first_free_picks(choices: [List<Size>], offered_count: Size) -> List<Size>? {
+  var picks = List<Size>(), is_picked = List.filled(offered_count, false)
+  for row in choices {
+    pick = try row.first_where(choice => not is_picked[choice])
+    is_picked[pick] = true
+    picks.push(pick)
+  }
+
+  picks
 }
 
 // Gathers an item that was left over, the items that hold its choices, those that hold theirs, and

@@ -42,6 +42,16 @@ test "it agrees on larger lists, where a crowd can take several rounds to gather
     == can_pair_by_trying(wanted, offered, (item, other) => allowed[8 * item + other])
 }
 
+test "one item can make 499 others move up, if there's room at the end" {
+  items: List<Size> = List.filled_by(500, item => item)
+  last_offer = each(498, 499)
+  can_pair = can_pair_all(items, items, (item, other) => {
+    if item == 499 { other == 0 } else { item <= other <= min(item + 1, last_offer) }
+  })
+
+  expect can_pair == (last_offer == 499)
+}
+
 test "an item stops looking once it has a choice for every item" {
   offered: List<Size> = List.filled_by(1000, other => other)
   var asked = 0
