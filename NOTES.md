@@ -14,6 +14,7 @@ SPEC.md leaves these open. Each has the answer that the package gives today.
 4. Pausing and resuming never changes the sequence.
 5. A call never takes more steps than its budget.
 6. Running out of steps is never mistaken for finishing, and a finished search stays finished.
+7. Every search ends, if its predicates do.
 
 ## Other rules
 - An empty pattern has exactly one embedding, the empty list, even in an empty target.

@@ -57,14 +57,29 @@ The pattern's best-connected node is matched first, and then the one with the mo
 On one core, building a grid of a million nodes takes about 0.3 s, and listing the 8 million embeddings of a square in it takes 1.6 s.
 
 ## What's proved
-- Each embedding gives every pattern node a target node of its own.
-- A search never gives the same embedding twice, whatever the budgets are and whatever the predicates answer.
-- A call never takes more steps than its budget.
-- `:out_of_steps` comes only when the whole budget was spent and the search has more to try. `:finished` comes only when it has nothing left to try, and then every later call says so too.
+core/rules.stet defines an embedding, on the lists of nodes and edges that you gave, and proved.stet states the main promises about a whole search.
 
-These are proved for any predicates on Int data, and for the demo's types and predicates. They're about calls that don't panic: indexes and counters are checked at run time.
+If your predicates keep to their answers, for graphs of any size:
+- Every answer is a real occurrence. Each pattern node has its own compatible node, each pattern edge has its own compatible edge, and an induced match has no extra edge.
+- A search that has finished has missed none. So no pruning rule loses an embedding.
+- Pausing never changes the sequence, and nor does copying a search or resuming after a predicate has failed.
+
+Whatever your predicates answer:
+- Each embedding gives every pattern node a target node of its own.
+- No embedding is given twice. They come sorted by the target node of the first pattern node to be matched, then by that of the second, and so on.
+- A search ends, as long as each call of a predicate does. The bound on its steps is exponential.
+- A call never takes more steps than its budget. `steps_taken` counts each step, except one whose predicate fails, which changes nothing.
+- `:out_of_steps` comes only when the whole budget was spent and the search has more to try. `:finished` comes only when it has nothing left to try, and then every later call says so too.
+- A pattern with more nodes or edges than the target is finished before its first step.
+- A graph is refused only if an edge names a node that isn't there, and a search only if its graphs' directions differ. A graph keeps its data as it was given, and `edges_between` lists just the edges that it should.
+
+### Where the proofs stop
+- They're about calls that don't panic. Indexes and counters are checked at run time.
+- They're for any predicates on Int data, and for the demo's types and predicates. The first three only cover predicates that have no effects, so not one that logs or counts its calls. Other types run the same code, and a claim on your own function can prove it for them.
+- Pairing parallel pattern edges is checked on every call. The code that looks for a pairing, which includes Stet's graph library, isn't proved. It has to show either a pairing or some edges that have too few choices among them. Proved code checks that, and panics if it's wrong. That it never is wrong is only tested. A pattern with no parallel edges doesn't rely on it.
 
 ## What's only tested
-- That an embedding's nodes and edges are compatible, that an induced one has no extra edge, and that a finished search has missed none. The tests compare the search with trying every assignment, on random graphs with loops and parallel edges, on every two simple graphs of four nodes, and on every two directed ones of three.
-- That pausing, copying a search or resuming after a predicate has failed never changes the sequence.
-- That a search ends, and how long it takes. test/large.stet runs graphs of a million nodes.
+- That a search doesn't panic. The tests also compare it with a separate model, which checks the definition of an embedding too. They try every assignment on small random graphs with loops and parallel edges, on every two simple graphs of four nodes, and on every two directed ones of three. For patterns of six to twelve nodes, the model goes node by node.
+- Which pattern node is matched first, and which next.
+- How many steps a search takes. It's proved that the tests on a candidate's neighbors and the look-ahead rule out just what they're meant to. But which nodes are hubs, and that the shortest list of candidates is chosen, are only tested, by counting steps in tests/pruning.tests.
+- That it copes with large graphs. test/large.stet runs graphs of a million nodes, with a limit on each search's steps. It prints the times, but nothing checks those, or the cost of a step.
