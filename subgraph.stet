@@ -201,6 +201,8 @@ pub fn Search.advance<PatternNode: Owned, PatternEdge: Owned, Node: Owned, Edge:
     @given == old @given
   }
 
+  claim @is_run_of(old self)
+
   // Nothing false is given and nothing is missed, as long as the predicates keep to their answers.
   claim every answers: Answers {
     if @agrees(answers, nodes_match, edges_match) and (old self).is_on_track(answers) {
@@ -291,6 +293,7 @@ pub fn Search.next<PatternNode: Owned, PatternEdge: Owned, Node: Owned, Edge: Ow
 
   claim @steps_taken + @max_steps_left() <= old @steps_taken + (old self).max_steps_left()
   claim if succeeds and result is not none { @steps_taken > old @steps_taken }
+  claim @is_run_of(old self)
   claim if succeeds and result is none { @is_finished() }
   claim if (old self).is_finished() { succeeds and result is none }
 
@@ -371,8 +374,13 @@ pub spec fn Search.is_on_track(self, answers: Answers) -> Bool {
 // A bound on the steps that the search can still take. It's exponential in the pattern's size.
 pub spec fn Search.max_steps_left(self) -> Int { @matcher.max_steps_left() }
 
-// The pattern's nodes, in the order that they're matched.
-pub spec fn Search.order(self) -> [Int] { @matcher.order() }
+// Whether both have the same graphs, mode and order, however far each has got.
+pub spec fn Search.is_run_of(self, other: Search<PatternNode, PatternEdge, Node, Edge>) -> Bool {
+  identical(@pattern, other.pattern)
+    and identical(@target, other.target)
+    and @is_induced == other.is_induced
+    and @matcher.order() == other.matcher.order()
+}
 
 // Two runs of one search, however they were paused, have given the same embeddings in the same
 // order, as far as both have got.
@@ -381,12 +389,11 @@ pub proof fn runs_agree<PatternNode: Owned, PatternEdge: Owned, Node: Owned, Edg
   b: Search<PatternNode, PatternEdge, Node, Edge>,
   answers: Answers,
 ) {
-  require a.problem(answers) == b.problem(answers), a.order() == b.order()
-  require a.is_on_track(answers), b.is_on_track(answers)
+  require a.is_run_of(b), a.is_on_track(answers), b.is_on_track(answers)
 
   claim a.given.is_prefix_of(b.given) or b.given.is_prefix_of(a.given)
   claim if a.is_finished() { b.given.is_prefix_of(a.given) }
 
-  only_one_start(a.order(), a.given, b.given, min(a.given.size, b.given.size))
+  only_one_start(a.matcher.order(), a.given, b.given, min(a.given.size, b.given.size))
   if a.is_finished() and a.given.size < b.given.size { prove a.given.has(b.given[a.given.size]) }
 }
