@@ -1,5 +1,6 @@
 // A budget only counts steps, so these test what one step costs when a link has many edges.
 
+import random
 import subgraph { Graph, Search }
 import tasks
 
@@ -11,4 +12,53 @@ test "thousands of parallel edges are paired in little memory" {
   })
 
   expect progress == :found([0, 1])
+}
+
+// Ways for a pattern edge's label to fit a target edge's. In each, a label fits itself.
+type Rule = anything | same_class | at_most | nearby | scattered
+
+fn Rule.allows(self, a: Int, b: Int) -> Bool {
+  match self {
+    :anything => true
+    :same_class => a % 3 == b % 3
+    :at_most => a <= b
+    :nearby => (a - b).abs() <= 2
+    :scattered => a == b or (a * a + 7 * b) % 97 == 0
+  }
+}
+
+// The labels from 0 up to `size`, in rising, falling or random order.
+fn labels(edit rng: random.Rng, size: Size) -> List<Int> {
+  var all = List.filled_by(size, label => Int(label))
+  if rng.chance(0.5) { all.reverse() }
+  if rng.chance(0.5) { rng.shuffle(edit all) }
+  all
+}
+
+// The nodes' data differ, so there's only one way to match them.
+fn bundle_of(edge_labels: [Int], end: Int, is_directed: Bool) -> Graph<Int, Int> {
+  edges = edge_labels.map(label => (0, end, label))
+  if is_directed { Graph.directed([0, 1], edges) } else { Graph.undirected([0, 1], edges) }
+}
+
+test "whichever parallel edges fit, a search's memory is in proportion to its graphs" (seed: u64) {
+  var rng = random.new(seed)
+  rule = Rule.all[rng.below(Rule.all.size)]
+  size = rng.between(200, 400)
+  (end, is_directed) = (rng.below(2), rng.chance(0.5))
+  spares = List.filled(if rng.chance(0.5) { 0 } else { rng.below(size) }, 0)
+  pattern = bundle_of(labels(edit rng, size), end, is_directed)
+  target = bundle_of(spares + labels(edit rng, size), end, is_directed)
+
+  // Each edge can have its twin, unless those from `cut` up have to share the ones above it.
+  can_pair = rng.chance(0.5)
+  cut = if can_pair { size } else { rng.below(size) }
+  memory = 100 * (pattern.edges().size + target.edges().size)
+  found = tasks.isolated(limits: tasks.Limits { memory }, () => {
+    var search =
+      Search.new(pattern, target, if spares.is_empty() { :induced } else { :non_induced })
+    search.next((a, b) => a == b, (a, b) => rule.allows(a, b) and (a < cut or b > cut))
+  })
+
+  expect (found is not none) == can_pair
 }
