@@ -50,7 +50,9 @@ An embedding is a `List<Int>`, whose item n is the target node for pattern node 
 - A predicate gets the pattern's data first and the target's second, and the two may have different types. It should give the same answers throughout a search. If it fails, the call fails, and the search can still be resumed.
 
 ## Time
-A search can take exponential time, so use `advance` on graphs that you don't control. A step tries one target node for one pattern node, or undoes one such choice. Apart from your predicates, its cost grows with the pattern's size, the logarithm of a target node's degree, and the number of parallel edges that it meets. The budget doesn't cover `Search.new`, which takes time in proportion to the target's nodes, and a little more than that for the pattern's nodes and edges.
+A search can take exponential time, so use `advance` on graphs that you don't control. A step tries one target node for one pattern node, or undoes one such choice. Apart from your predicates and parallel edges, its cost grows with the pattern's size and the logarithm of a target node's degree. The budget doesn't cover `Search.new`, which takes time in proportion to the target's nodes, and a little more than that for the pattern's nodes and edges.
+
+One step pairs all the parallel edges between two nodes, in memory that's in proportion to their number. For n in the pattern and m in the target, it usually asks `edges_match` up to n × m times, and at worst a few times √n × n × m. That can take seconds if n is in the thousands. To cut such a step short, have the predicate fail.
 
 The pattern's best-connected node is matched first, and then the one with the most neighbors that are matched already. Ties go to the one with more neighbors and then to the lower number, so give a node that seldom matches a low number.
 
@@ -76,10 +78,10 @@ Whatever your predicates answer:
 ### Where the proofs stop
 - They're about calls that don't panic. Indexes and counters are checked at run time.
 - They're for any predicates on Int data, and for the demo's types and predicates. The first three only cover predicates that have no effects, so not one that logs or counts its calls. Other types run the same code, and a claim on your own function can prove it for them.
-- Pairing parallel pattern edges is checked on every call. The code that looks for a pairing, which includes Stet's graph library, isn't proved. It has to show either a pairing or some edges that have too few choices among them. Proved code checks that, and panics if it's wrong. That it never is wrong is only tested. A pattern with no parallel edges doesn't rely on it.
 
 ## What's only tested
 - That a search doesn't panic. The tests also compare it with a separate model, which checks the definition of an embedding too. They try every assignment on small random graphs with loops and parallel edges, on every two simple graphs of four nodes, and on every two directed ones of three. For patterns of six to twelve nodes, the model goes node by node.
 - Which pattern node is matched first, and which next.
 - How many steps a search takes. It's proved that the tests on a candidate's neighbors and the look-ahead rule out just what they're meant to. But which nodes are hubs, and that the shortest list of candidates is chosen, are only tested, by counting steps in tests/pruning.tests.
-- That it copes with large graphs. test/large.stet runs graphs of a million nodes, with a limit on each search's steps. It prints the times, but nothing checks those, or the cost of a step.
+- That it copes with large graphs. test/large.stet runs graphs of a million nodes, with a limit on each search's steps. It prints the times, but nothing checks those.
+- The memory that parallel edges take, and how often the predicate is asked about them.

@@ -1,15 +1,36 @@
 // Decides whether parallel edges of the pattern can each have a target edge of their own.
 //
 // Giving each the first edge that fits isn't enough: a pattern edge that fits anything could take
-// the only edge that another one fits. So this is a bipartite matching. The library that finds one
-// doesn't claim that it's right, so each answer comes with evidence, which proved code checks.
+// the only edge that another one fits. So this is a bipartite matching, by Hopcroft and Karp's
+// method. A list of the pairs that fit could be the square of the graphs' size, so none is kept,
+// and the predicate is asked again instead.
+//
+// An *item* is a position in `wanted`, and an *offer* is a position in `offered`. In a *chain*, an
+// unpaired item takes an offer, whose holder takes another, and so on until one takes a free offer.
 
 part proofs/pairing
 
-import graph { Network }
-
 import ./fits { Fits, Numbers }
-import ./lists { is_one_to_one, marks_are_no_more, one_to_one_fits }
+import ./lists { are_different, filtered_range, is_one_to_one, one_to_one_fits }
+
+type Pairing {
+  wanted: [Size],
+  offered: [Size],
+
+  // The offer that each item holds, and the item that holds each offer.
+  picks: List<Size?>,
+  holders: List<Size?>,
+}
+  claim @picks.size == @wanted.size and @holders.size == @offered.size
+  claim are_mirrored(@picks, @holders) and are_mirrored(@holders, @picks)
+
+// One item of a chain, and the offer that it takes.
+data Move { item: Size, offer: Size }
+
+// When a chain may take an offer: never, after just so many moves, or at any time.
+type Gate = closed | open_after(Size) | open
+
+fn Gate.is_open_after(self, moves: Size) -> Bool { self is :open or self == :open_after(moves) }
 
 // Whether every item of `wanted` can be paired with a different item of `offered` that it fits.
 pub fn can_pair_all<E>(
@@ -25,140 +46,252 @@ pub fn can_pair_all<E>(
   if wanted.size > offered.size { return false }
   if wanted is [only] { return offered.any(other => fits(only, other)) }
 
-  var choices = List<List<Size>>()
-  for at, item in wanted {
-    invariant choices.size == at and every table: Fits {
-      if table.agrees_with(fits) { are_choices(table, choices, wanted, offered) }
-    }
-
-    // The other items can't use up this many choices, so more wouldn't change the answer.
-    found = first_choices(item, offered, wanted.size, fits)
-    if found.is_empty() { return false }
-    choices.push(found)
+  var pairing = Pairing {
+    wanted,
+    offered,
+    picks: List<Size?>.filled(wanted.size, none),
+    holders: List<Size?>.filled(offered.size, none),
   }
 
-  match take propose(choices, offered.size) {
-    :paired(picks) if picks_apart(choices, picks, offered.size) => true
-    :crowded(crowd) if crowd.lacks_room(choices, offered.size) => {
-      proof crowd_cannot_pair(choices, wanted, offered, crowd)
-      false
+  if not pairing.take_free_offers(fits) { return false }
+  while pairing.picks.find_where(pick => pick is none) is some(left_over) {
+    invariant pairing.wanted == wanted and pairing.offered == offered
+    invariant every table: Fits {
+      if table.agrees_with(fits) { pairing.is_sound(table) }
     }
-    else => panic("the matching of parallel edges is wrong")
+
+    decreases pairing.unpaired_count()
+
+    if pairing.pair_by_shortest_chains(fits) { continue }
+
+    // The shortest chains only save time. It takes a search of them all to say no.
+    var gates = List.filled(offered.size, Gate.open)
+    chain = pairing.find_chain(left_over, edit gates, fits) else return false
+    pairing.follow(chain)
   }
+
+  proof whole_pairing(pairing)
+  true
 }
 
-// The positions of the offered items that `item` fits, or the first `limit` of them.
-fn first_choices<E>(
-  item: Size,
-  offered: [Size],
-  limit: Size,
-  fits: fn(Size, Size) -> Bool fails E,
-) -> List<Size> fails E {
+// Gives each item the first free offer that it fits, which usually pairs them all. It returns false
+// if an item fits no offer at all.
+fn Pairing.take_free_offers<E>(edit self, fits: fn(Size, Size) -> Bool fails E) -> Bool fails E {
+  require @picks.all(pick => pick is none)
+
+  claim @wanted == old @wanted and @offered == old @offered
   claim every table: Fits {
     if succeeds and table.agrees_with(fits) {
-      are_first_choices(table, result, item, offered, limit)
+      if result { @is_sound(table) } else { not table.can_pair(@wanted, @offered) }
     }
   }
 
-  var found = List<Size>()
-  for at, other in offered {
-    // What's found is just the items so far that fit.
-    invariant every choice in found { choice < at and fits(item, offered[choice]) returns true }
-    invariant every earlier in 0..at {
-      found.has(earlier) or fits(item, offered[earlier]) returns false
+  var first_free = 0
+  for item in 0..@wanted.size {
+    invariant every later in item..@picks.size { @picks[later] is none }
+    invariant every table: Fits {
+      if table.agrees_with(fits) { @is_sound(table) }
     }
 
-    if not fits(item, other) { continue }
-    found.push(at)
-    if found.size == limit { break }
-  }
-
-  found
-}
-
-// Either a choice for each item, or a reason why there can't be one.
-type Evidence = paired(List<Size>) | crowded(Crowd)
-
-// Some wanted items, and a smaller number of offered ones that include all of their choices.
-data Crowd { has_wanted: List<Bool>, has_offered: List<Bool> }
-
-fn propose(choices: [List<Size>], offered_count: Size) -> Evidence {
-  if first_free_picks(choices, offered_count) is some(picks) { return :paired(picks) }
-
-  // In this network the wanted items come first, and then the offered ones.
-  wanted_count = choices.size
-  var ends = List<(Int, Int)>()
-  for item, row in choices {
-    for choice in row { ends.push((item, wanted_count + choice)) }
-  }
-
-  network = Network.from_edges(wanted_count + offered_count, ends)
-    else panic("there are too many parallel edges to pair")
-  partners = network.maximum_matching()
-  var picks = List<Size>()
-  for item in 0..wanted_count {
-    partner =
-      partners[item] else return :crowded(crowd_around(item, choices, partners[wanted_count..]))
-    picks.push(Int(partner) - wanted_count)
-  }
-
-  :paired(picks)
-}
-
-// Gives each item its first choice that's still free. That usually works, and needs no network.
-fn first_free_picks(choices: [List<Size>], offered_count: Size) -> List<Size>? {
-  var picks = List<Size>(), is_picked = List.filled(offered_count, false)
-  for row in choices {
-    pick = try row.first_where(choice => not is_picked[choice])
-    is_picked[pick] = true
-    picks.push(pick)
-  }
-
-  picks
-}
-
-// Gathers an item that was left over, the items that hold its choices, those that hold theirs, and
-// so on. If one of those choices were free, the matching could have been larger.
-fn crowd_around(left_over: Size, choices: [List<Size>], holders: [u32?]) -> Crowd {
-  var has_wanted = List.filled(choices.size, false), has_offered = List.filled(holders.size, false)
-  var waiting: List<Size> = [left_over]
-  while waiting.pop() is some(item) {
-    decreases waiting.size + has_offered.count(is_in => not is_in)
-
-    has_wanted[item] = true
-    for choice in choices[item] {
-      if has_offered[choice] { continue }
-      has_offered[choice] = true
-      if holders[choice] is some(holder) { waiting.push(holder) }
+    while first_free < @holders.size and @holders[first_free] is not none { first_free += 1 }
+    if @first_fit(item, first_free, offer => @holders[offer] is none, fits) is some(offer) {
+      @give(item, offer)
+    } else if not @offered.any(other => fits(@wanted[item], other)) {
+      return false
     }
-  }
-
-  Crowd { has_wanted, has_offered }
-}
-
-// Whether each item has picked one of its choices, and no two have picked the same.
-fn picks_apart(choices: [List<Size>], picks: [Size], offered_count: Size) -> Bool {
-  claim if result { are_picks(choices, picks, offered_count) }
-
-  if picks.size != choices.size { return false }
-  var is_picked = List.filled(offered_count, false)
-  for item, pick in picks {
-    if not choices[item].has(pick) or is_picked[pick] { return false }
-    is_picked[pick] = true
   }
 
   true
 }
 
-// Whether this really is a crowd. A list with a choice for every item may have been cut short.
-fn Crowd.lacks_room(self, choices: [List<Size>], offered_count: Size) -> Bool {
-  claim if result { @is_crowd(choices, offered_count) }
-
-  if @has_wanted.size != choices.size or @has_offered.size != offered_count { return false }
-  for item, row in choices {
-    if not @has_wanted[item] { continue }
-    if row.size == choices.size or not row.all(choice => @has_offered[choice]) { return false }
+// One round, which pairs as many items as it can by chains that share no offer and take no detour.
+// It returns whether it paired any. There are at most about 2√n rounds for n items.
+fn Pairing.pair_by_shortest_chains<E>(edit self, fits: fn(Size, Size) -> Bool fails E) -> Bool
+    fails E {
+  claim @wanted == old @wanted and @offered == old @offered
+  claim if succeeds {
+    if result { @unpaired_count() < (old self).unpaired_count() } else { @picks == old @picks }
   }
 
-  @has_offered.count(is_in => is_in) < @has_wanted.count(is_in => is_in)
+  claim every table: Fits {
+    if table.agrees_with(fits) and (old self).is_sound(table) { @is_sound(table) }
+  }
+
+  var gates = @shortest_ways(fits), has_paired = false
+  for item in 0..@wanted.size {
+    invariant if has_paired {
+      @unpaired_count() < (old self).unpaired_count()
+    } else {
+      @picks == old @picks
+    }
+
+    invariant every table: Fits {
+      if table.agrees_with(fits) and (old self).is_sound(table) { @is_sound(table) }
+    }
+
+    if @picks[item] is none and @find_chain(item, edit gates, fits) is some(chain) {
+      @follow(chain)
+      has_paired = true
+    }
+  }
+
+  has_paired
+}
+
+// Opens each offer only after the fewest moves that can lead to it.
+fn Pairing.shortest_ways<E>(self, fits: fn(Size, Size) -> Bool fails E) -> List<Gate> fails E {
+  claim if succeeds { result.size == @offered.size }
+
+  var gates = List.filled(@offered.size, Gate.closed), movers = List<Size>()
+  for item, pick in @picks {
+    if pick is none { movers.push(item) }
+  }
+
+  for moves in 0..@wanted.size {
+    var displaced = List<Size>()
+    for item in movers {
+      for offer, other in @offered {
+        if gates[offer] is not :closed or not fits(@wanted[item], other) { continue }
+        gates[offer] = :open_after(moves)
+        if @holders[offer] is some(holder) { displaced.push(holder) }
+      }
+    }
+
+    movers = displaced
+  }
+
+  gates
+}
+
+// Looks for a chain from an unpaired item, and closes each offer that it tries.
+fn Pairing.find_chain<E>(
+  self,
+  first: Size,
+  edit gates: [Gate],
+  fits: fn(Size, Size) -> Bool fails E,
+) -> List<Move>? fails E {
+  require first < @wanted.size, @picks[first] is none, gates.size == @offered.size
+
+  claim if succeeds and result is some(chain) { @is_chain(chain, none) }
+  claim every table: Fits {
+    if succeeds and table.agrees_with(fits) and result is some(chain) { @allows_all(table, chain) }
+  }
+
+  // If every offer was open, then there's no other way to pair them all.
+  claim every table: Fits {
+    if succeeds and table.agrees_with(fits) and result is none and are_open(old gates) {
+      not table.can_pair(@wanted, @offered)
+    }
+  }
+
+  var chain = List<Move>(), item = first, from: Size = 0
+  loop {
+    invariant item < @wanted.size
+      and @is_chain(chain, item)
+      and first == if chain.is_empty() { item } else { chain[0].item }
+    invariant every move in chain { gates[move.offer] is :closed }
+    invariant every table: Fits {
+      if table.agrees_with(fits) { @allows_all(table, chain) }
+    }
+
+    invariant if are_open(old gates) {
+      every offer, gate in gates {
+        gate is :open or (gate is :closed and @holders[offer] is not none)
+      }
+    }
+
+    // An item has no open offer left before the one that it has got to.
+    invariant every table: Fits {
+      if table.agrees_with(fits) and are_open(old gates) {
+        @has_tried(table, gates, item, from)
+          and (every move in chain { @has_tried(table, gates, move.item, move.offer + 1) })
+          and every offer, gate in gates {
+            if gate is :closed and @holders[offer] is some(holder) {
+              @has_tried(table, gates, holder, @offered.size)
+                or any move in chain { move.offer == offer }
+            }
+          }
+      }
+    }
+
+    decreases 2 * gates.count(gate => gate is not :closed) + chain.size
+
+    if @first_fit(item, from, offer => gates[offer].is_open_after(chain.size), fits)
+        is some(offer) {
+      gates[offer] = :closed
+      chain.push(Move { item, offer })
+      item = @holders[offer] else return chain
+      from = 0
+    } else if chain.pop() is some(last) {
+      item = last.item
+      from = last.offer + 1
+    } else {
+      proof dead_end(self, first, gates)
+      return none
+    }
+  }
+}
+
+// Makes a chain's moves, which pairs one more item.
+fn Pairing.follow(edit self, chain: [Move]) {
+  claim @wanted == old @wanted and @offered == old @offered
+  claim if (old self).is_chain(chain, none) { @unpaired_count() < (old self).unpaired_count() }
+  claim every table: Fits {
+    if (old self).is_sound(table) and (old self).allows_all(table, chain) { @is_sound(table) }
+  }
+
+  for at, move in chain {
+    invariant every table: Fits {
+      if (old self).is_sound(table) and (old self).allows_all(table, chain) { @is_sound(table) }
+    }
+
+    invariant if (old self).is_chain(chain, none) {
+      (every later in at..chain.size {
+        @holders[chain[later].offer] == (old @holders)[chain[later].offer]
+      }) and @unpaired_count() == (old self).unpaired_count() - Int(at == chain.size)
+    }
+
+    @give(move.item, move.offer)
+  }
+}
+
+// The first offer, starting at `from`, that's open and that the item fits.
+fn Pairing.first_fit<E>(
+  self,
+  item: Size,
+  from: Size,
+  is_open: pure fn(Size) -> Bool,
+  fits: fn(Size, Size) -> Bool fails E,
+) -> Size? fails E {
+  require item < @wanted.size
+
+  claim if succeeds and result is some(offer) { from <= offer < @offered.size and is_open(offer) }
+  claim every table: Fits {
+    if succeeds and table.agrees_with(fits) {
+      (every passed in from..(result else @offered.size) {
+        not (is_open(passed) and @allows(table, item, passed))
+      }) and if result is some(offer) { @allows(table, item, offer) }
+    }
+  }
+
+  for offer in from..@offered.size {
+    invariant every table: Fits {
+      if table.agrees_with(fits) {
+        every passed in from..offer { not (is_open(passed) and @allows(table, item, passed)) }
+      }
+    }
+
+    if is_open(offer) and fits(@wanted[item], @offered[offer]) { return offer }
+  }
+
+  none
+}
+
+// Gives an offer to an unpaired item. Whoever held it is left unpaired.
+fn Pairing.give(edit self, item: Size, offer: Size) {
+  require @picks[item] is none
+
+  if @holders[offer] is some(holder) { @picks[holder] = none }
+  @picks[item] = offer
+  @holders[offer] = item
 }

@@ -52,7 +52,7 @@ test "one item can make 499 others move up, if there's room at the end" {
   expect can_pair == (last_offer == 499)
 }
 
-test "an item stops looking once it has a choice for every item" {
+test "an item stops looking once it has a free offer" {
   offered: List<Size> = List.filled_by(1000, other => other)
   var asked = 0
   can_pair = can_pair_all([0, 1, 2], offered, (_, _) => {
@@ -60,21 +60,31 @@ test "an item stops looking once it has a choice for every item" {
     true
   })
 
-  expect can_pair and asked == 3 * 3
+  expect can_pair and asked == 3
 }
 
-test "wrong picks are refused" {
-  choices: List<List<Size>> = [[0, 1], [1]]
-  expect picks_apart(choices, [0, 1], 2)
-  expect not picks_apart(choices, [1, 1], 2)
-  expect not picks_apart(choices, [1, 0], 2)
-  expect not picks_apart(choices, [0], 2)
+test "the pairing takes few rounds, even if the first free offers are the worst ones" {
+  // Half of the items are left over. With detours, it would ask about each pair some 250 times.
+  items: List<Size> = List.filled_by(1000, item => item)
+  var asked = 0
+  can_pair = can_pair_all(items, items.reversed(), (item, other) => {
+    asked += 1
+    item <= other
+  })
+
+  expect can_pair and asked <= 5 * 1000 * 1000
 }
 
-test "a false crowd is refused" {
-  choices: List<List<Size>> = [[0], [0], [1]]
-  crowd = Crowd { has_wanted: [true, true, false], has_offered: [true, false, false] }
-  expect crowd.lacks_room(choices, 3)
-  expect not Crowd { ..crowd, has_wanted: [true, false, true] }.lacks_room(choices, 3)
-  expect not Crowd { ..crowd, has_offered: [true, true, false] }.lacks_room(choices, 3)
+test "a predicate that changes its mind still gets an answer" (seed: u64) {
+  var rng = random.new(seed)
+  items: List<Size> = List.filled_by(rng.between(2, 12), item => item)
+  density = rng.float()
+  var has_fitted = List.filled(items.size, false)
+  can_pair = can_pair_all(items, items, (item, _) => {
+    fits = rng.chance(density)
+    if fits { has_fitted[item] = true }
+    fits
+  })
+
+  expect not can_pair or not has_fitted.has(false)
 }

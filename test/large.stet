@@ -75,6 +75,7 @@ fn main() {
 
   bundle = directed(2, List.filled(million, (0, 1)))
   check("parallel edges", directed(2, List.filled(500, (0, 1))), bundle, :non_induced, 1, 5)
+  check("a million parallel edges in themselves", bundle, bundle, :induced, 1, 5)
 
   knot = tangle(200)
   check("a tangle in itself", knot, knot, :non_induced, 1, 1_887_109)

@@ -1,41 +1,105 @@
-// Why evidence that passes its check settles whether there's a pairing.
+// Why following chains settles whether there's a pairing.
 
 part of pairing
 
-// Whether `item` fits each of the choices, and nothing else unless there are `limit` of them.
-spec fn are_first_choices(
-  table: Fits,
-  found: [Int],
-  item: Int,
-  offered: [Int],
-  limit: Int,
-) -> Bool {
-  (every at in found { 0 <= at < offered.size and table.has(item, offered[at]) })
-    and (found.size == limit
-      or every at, other in offered { not table.has(item, other) or found.has(at) })
-}
-
-spec fn are_choices(table: Fits, choices: [List<Size>], wanted: [Int], offered: [Int]) -> Bool {
-  choices.size <= wanted.size and every at, found in choices {
-    are_first_choices(table, found, wanted[at], offered, wanted.size)
+// Whether each link from one side has a link back from the other.
+spec fn are_mirrored(links: [Size?], links_back: [Size?]) -> Bool {
+  every at, link in links {
+    if link is some(other) { other < links_back.size and links_back[other] == at }
   }
 }
 
-spec fn are_picks(choices: [List<Size>], picks: [Int], offered_count: Int) -> Bool {
-  is_one_to_one(picks, choices.size, offered_count)
-    and every item, pick in picks { choices[item].has(pick) }
+spec fn Pairing.allows(self, table: Fits, item: Int, offer: Int) -> Bool {
+  0 <= item < @wanted.size
+    and 0 <= offer < @offered.size
+    and table.has(@wanted[item], @offered[offer])
 }
 
-spec fn Crowd.is_crowd(self, choices: [List<Size>], offered_count: Int) -> Bool {
-  @has_wanted.size == choices.size
-    and @has_offered.size == offered_count
-    and @has_offered.count(is_in => is_in) < @has_wanted.count(is_in => is_in)
-    and every item, row in choices {
-      if @has_wanted[item] {
-        row.size != choices.size
-          and every choice in row { choice < offered_count and @has_offered[choice] }
-      }
+// Whether each item fits the offer that it holds.
+spec fn Pairing.is_sound(self, table: Fits) -> Bool {
+  every item, pick in @picks {
+    if pick is some(offer) { @allows(table, item, offer) }
+  }
+}
+
+spec fn Pairing.unpaired_count(self) -> Int { @picks.count(pick => pick is none) }
+
+spec fn Pairing.allows_all(self, table: Fits, chain: [Move]) -> Bool {
+  every move in chain { @allows(table, move.item, move.offer) }
+}
+
+// Whether the moves take different offers, and each displaces the next one's item. The last
+// displaces `left`, which is none if its offer is free.
+spec fn Pairing.is_chain(self, chain: [Move], left: Int?) -> Bool {
+  (chain.size > 0 or left is not none)
+    and chain.all_distinct(move => move.offer)
+    and every at, move in chain {
+      move.item < @wanted.size
+        and move.offer < @holders.size
+        and if at + 1 < chain.size {
+          @holders[move.offer] == chain[at + 1].item
+        } else {
+          @holders[move.offer] == left
+        }
     }
+}
+
+spec fn are_open(gates: [Gate]) -> Bool {
+  every gate in gates { gate is :open }
+}
+
+// Whether each offer before `end` that the item fits is closed.
+spec fn Pairing.has_tried(self, table: Fits, gates: [Gate], item: Int, end: Int) -> Bool {
+  every offer, gate in gates {
+    if offer < end and @allows(table, item, offer) { gate is :closed }
+  }
+}
+
+// Whether the closed offers are all held, and neither their holders nor `first` fit any other.
+spec fn Pairing.is_dead_end(self, table: Fits, first: Int, gates: [Gate]) -> Bool {
+  @has_tried(table, gates, first, @offered.size) and every offer, gate in gates {
+    if gate is :closed {
+      offer < @holders.size
+        and @holders[offer] is some(holder)
+        and @has_tried(table, gates, holder, @offered.size)
+    }
+  }
+}
+
+// Those items outnumber their offers by one.
+proof fn dead_end(pairing: Pairing, first: Size, gates: [Gate]) {
+  require first < pairing.wanted.size,
+    pairing.picks[first] is none,
+    gates.size == pairing.offered.size
+
+  claim every table: Fits, picks: Numbers {
+    if pairing.is_dead_end(table, first, gates) {
+      not table.is_pairing(pairing.wanted, pairing.offered, picks.items)
+    }
+  } by {
+    if table.is_pairing(pairing.wanted, pairing.offered, picks.items) {
+      spec closed = range_list(0, gates.size).filter(offer => gates.get(offer) is some(:closed))
+      filtered_range(gates.size, offer => gates.get(offer) is some(:closed))
+      prove every offer in closed {
+        pairing.holders[offer] is some(holder) and pairing.picks[holder] == offer
+      }
+
+      spec items = closed.map(offer => Int(pairing.holders[offer] else 0)) + [first]
+      prove every at, offer in closed {
+        pairing.holders[offer] == items[at] and pairing.picks[items[at]] == offer
+      }
+
+      prove every item in items {
+        0 <= item < pairing.wanted.size and pairing.has_tried(table, gates, item, gates.size)
+      }
+
+      prove are_different(items)
+      spec offers = items.map(item => picks.items[item])
+      prove are_different(offers)
+      prove every offer in offers { closed.has(offer) }
+      pigeonhole(offers, offer => offer, closed)
+    }
+  }
 }
 
 proof fn plain_cases(wanted: [Int], offered: [Int]) {
@@ -56,14 +120,16 @@ proof fn plain_cases(wanted: [Int], offered: [Int]) {
   }
 }
 
-proof fn crowd_cannot_pair(choices: [List<Size>], wanted: [Int], offered: [Int], crowd: Crowd) {
-  require choices.size == wanted.size, crowd.is_crowd(choices, offered.size)
+proof fn whole_pairing(pairing: Pairing) {
+  require every pick in pairing.picks { pick is not none }
 
-  claim every table: Fits, picks: Numbers {
-    if are_choices(table, choices, wanted, offered) {
-      not table.is_pairing(wanted, offered, picks.items)
-    }
+  claim every table: Fits {
+    if pairing.is_sound(table) { table.can_pair(pairing.wanted, pairing.offered) }
   } by {
-    marks_are_no_more(crowd.has_wanted, crowd.has_offered, picks.items)
+    prove table.is_pairing(
+      pairing.wanted,
+      pairing.offered,
+      Numbers { items: pairing.picks.map(pick => pick else 0) }.items,
+    )
   }
 }
