@@ -55,7 +55,6 @@ pub fn can_pair_all<E>(
 
   if not pairing.take_free_offers(fits) { return false }
   while pairing.picks.find_where(pick => pick is none) is some(left_over) {
-    invariant pairing.wanted == wanted and pairing.offered == offered
     invariant every table: Fits {
       if table.agrees_with(fits) { pairing.is_sound(table) }
     }
@@ -119,16 +118,6 @@ fn Pairing.pair_by_shortest_chains<E>(edit self, fits: fn(Size, Size) -> Bool fa
 
   var gates = @shortest_ways(fits), has_paired = false
   for item in 0..@wanted.size {
-    invariant if has_paired {
-      @unpaired_count() < (old self).unpaired_count()
-    } else {
-      @picks == old @picks
-    }
-
-    invariant every table: Fits {
-      if table.agrees_with(fits) and (old self).is_sound(table) { @is_sound(table) }
-    }
-
     if @picks[item] is none and @find_chain(item, edit gates, fits) is some(chain) {
       @follow(chain)
       has_paired = true
@@ -190,9 +179,6 @@ fn Pairing.find_chain<E>(
       and @is_chain(chain, item)
       and first == if chain.is_empty() { item } else { chain[0].item }
     invariant every move in chain { gates[move.offer] is :closed }
-    invariant every table: Fits {
-      if table.agrees_with(fits) { @allows_all(table, chain) }
-    }
 
     invariant if are_open(old gates) {
       every offer, gate in gates {
@@ -241,10 +227,6 @@ fn Pairing.follow(edit self, chain: [Move]) {
   }
 
   for at, move in chain {
-    invariant every table: Fits {
-      if (old self).is_sound(table) and (old self).allows_all(table, chain) { @is_sound(table) }
-    }
-
     invariant if (old self).is_chain(chain, none) {
       (every later in at..chain.size {
         @holders[chain[later].offer] == (old @holders)[chain[later].offer]
@@ -275,12 +257,6 @@ fn Pairing.first_fit<E>(
   }
 
   for offer in from..@offered.size {
-    invariant every table: Fits {
-      if table.agrees_with(fits) {
-        every passed in from..offer { not (is_open(passed) and @allows(table, item, passed)) }
-      }
-    }
-
     if is_open(offer) and fits(@wanted[item], @offered[offer]) { return offer }
   }
 

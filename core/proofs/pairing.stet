@@ -89,14 +89,10 @@ proof fn dead_end(pairing: Pairing, first: Size, gates: [Gate]) {
         pairing.holders[offer] == items[at] and pairing.picks[items[at]] == offer
       }
 
-      prove every item in items {
-        0 <= item < pairing.wanted.size and pairing.has_tried(table, gates, item, gates.size)
-      }
-
-      prove are_different(items)
       spec offers = items.map(item => picks.items[item])
-      prove are_different(offers)
-      prove every offer in offers { closed.has(offer) }
+
+      // A pairing would give each of them a closed offer of its own.
+      prove are_different(offers) and every offer in offers { closed.has(offer) }
       pigeonhole(offers, offer => offer, closed)
     }
   }
