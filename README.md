@@ -73,7 +73,7 @@ Whatever your predicates answer:
 - A call never takes more steps than its budget. `steps_taken` counts each step, except one whose predicate fails, which changes nothing.
 - `:out_of_steps` comes only when the whole budget was spent and the search has more to try. `:finished` comes only when it has nothing left to try, and then every later call says so too.
 - A pattern with more nodes or edges than the target is finished before its first step.
-- A graph is refused only if an edge names a node that isn't there, and a search only if its graphs' directions differ. A graph keeps its data as it was given, and `edges_between` lists just the edges that it should.
+- A graph is refused only if an edge names a node that isn't there, and the failure says which edge and node. A search is refused only if its graphs' directions differ. A graph keeps its data as it was given, and `edges_between` lists just the edges that it should.
 
 ### Where the proofs stop
 - They're about calls that don't panic. Indexes and counters are checked at run time.

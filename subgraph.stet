@@ -33,6 +33,7 @@ UnknownNode is Shown {
 pub fn Graph.directed(take nodes: List<N>, take edges: List<(Int, Int, E)>) -> Graph<N, E>
     fails UnknownNode {
   claim succeeds == are_within(edges, nodes.size)
+  claim if fails UnknownNode { edge, node } { is_stray_end(edges, nodes.size, edge, node) }
   claim if succeeds { result.is_made_of(nodes, edges) and result.is_directed }
 
   build_graph(nodes, edges, true)
@@ -43,6 +44,7 @@ pub fn Graph.directed(take nodes: List<N>, take edges: List<(Int, Int, E)>) -> G
 pub fn Graph.undirected(take nodes: List<N>, take edges: List<(Int, Int, E)>) -> Graph<N, E>
     fails UnknownNode {
   claim succeeds == are_within(edges, nodes.size)
+  claim if fails UnknownNode { edge, node } { is_stray_end(edges, nodes.size, edge, node) }
   claim if succeeds { result.is_made_of(nodes, edges) and not result.is_directed }
 
   build_graph(nodes, edges, false)
@@ -86,6 +88,18 @@ pub fn Graph.edges_between(self, source: Int, target: Int) -> List<Int> {
 
 spec fn are_within<E: Exact>(edges: [(Int, Int, E)], node_count: Int) -> Bool {
   every edge in edges { 0 <= edge.0 < node_count and 0 <= edge.1 < node_count }
+}
+
+// Whether `node` is an end of that edge, and isn't in the graph.
+spec fn is_stray_end<E: Exact>(
+  edges: [(Int, Int, E)],
+  node_count: Int,
+  edge: Int,
+  node: Int,
+) -> Bool {
+  0 <= edge < edges.size
+    and (node == edges[edge].0 or node == edges[edge].1)
+    and not 0 <= node < node_count
 }
 
 spec fn Graph.is_made_of(self, nodes: [N], edges: [(Int, Int, E)]) -> Bool {

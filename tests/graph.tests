@@ -11,7 +11,8 @@ test "an edge to a node that isn't there is refused" {
   stray = each(-1, 2, Int.min_value(), Int.max_value())
   expect Graph.directed([0, 0], [(0, 1, 0), (stray, 1, 0)]) fails UnknownNode { edge: 1, node }
     and node == stray
-  expect Graph.undirected([0, 0], [(1, stray, 0)]) fails UnknownNode { edge: 0, .. }
+  expect Graph.undirected([0, 0], [(1, stray, 0)]) fails UnknownNode { edge: 0, node }
+    and node == stray
 }
 
 type Node = Int where 0 <= it < 5
