@@ -54,6 +54,7 @@ pub fn pausing_never_changes_the_sequence(
 ) -> ProofOnly<Bool> {
   spec answers = answers_of(pattern, target, nodes_match, edges_match)
 
+  claim succeeds == (pattern.is_directed == target.is_directed)
   claim if succeeds { result }
 
   var whole = Search.new(pattern, target, mode), expected = List<Embedding>()

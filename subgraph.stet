@@ -306,6 +306,7 @@ pub fn Search.next<PatternNode: Owned, PatternEdge: Owned, Node: Owned, Edge: Ow
   }
 
   claim @steps_taken + @max_steps_left() <= old @steps_taken + (old self).max_steps_left()
+  claim Matcher.step.calls.size == @steps_taken - old @steps_taken + if fails { 1 } else { 0 }
   claim if succeeds and result is not none { @steps_taken > old @steps_taken }
   claim @is_run_of(old self)
   claim if succeeds and result is none { @is_finished() }
