@@ -54,7 +54,7 @@ A search can take exponential time, so use `advance` on graphs that you don't co
 
 One step pairs all the parallel edges between two nodes, in memory that's in proportion to their number. For n in the pattern and m in the target, it usually asks `edges_match` up to n × m times, and at worst a few times √n × n × m. That can take seconds if n is in the thousands. To cut such a step short, have the predicate fail.
 
-The pattern's best-connected node is matched first, and then the one with the most neighbors that are matched already. Ties go to the one with more neighbors and then to the lower number, so give a node that seldom matches a low number.
+The pattern's best-connected node is matched first, and then the one with the most neighbors that are matched already. Ties go to the one with more neighbors and then to the lower number, so give a node that seldom matches a low number. A node with a loop is its own neighbor, and in a directed graph a neighbor that's joined both ways counts twice. The order ignores your data, so a node that fits nothing may be found out last, after every way to match the others.
 
 On one core, building a grid of a million nodes takes about 0.3 s, and listing the 8 million embeddings of a square in it takes 1.6 s.
 

@@ -16,6 +16,14 @@ test "one component is finished before the next is begun" {
   expect order_of(7, [(1, 2), (2, 3), (4, 5), (5, 6)]) == [2, 1, 3, 5, 4, 6, 0]
 }
 
+test "a loop counts as a neighbor, and one that's joined both ways counts twice" {
+  expect order_of(2, [(0, 1), (1, 1)]) == [1, 0]
+
+  // Node 0 has two neighbors. Node 3 has only node 4 and itself, but each of them both ways.
+  ends = [(0, 1), (0, 2), (3, 4), (4, 3), (3, 3)]
+  expect matching_order(Shape.new(5, ends, true)) == [3, 4, 0, 1, 2]
+}
+
 type Node = Int where 0 <= it < 6
 
 test "a plan has each node once, and checks each edge" (
