@@ -1,28 +1,31 @@
 # Notes
 
 ## Open questions
-SPEC.md leaves these open. Each has the answer that the package gives today.
+This has the answer that the package gives today.
 
-- **Is an embedding a choice of nodes, or of edges too?** Of nodes, since the spec compares the search with trying every assignment of nodes. Parallel edges that could be paired in several ways still make one embedding.
-- **Does an induced match forbid an extra edge that the edge predicate would reject?** Yes. Any extra edge among the matched nodes rules it out, even a loop or a parallel edge.
-- **May a directed graph be matched against an undirected one?** No. Either reading would be a guess, so the search refuses to start.
-- **Should the budget also cover the pairing of parallel edges?** It doesn't. All the edges between two nodes are paired in one step, which can take seconds if the pattern has thousands there. Pausing inside it would make a step mean something else, and change `steps_taken`.
+- **What are the symmetries of a pattern whose data isn't equal to itself, such as a NaN?** To the letter it has none, not even the renumbering that moves nothing. So a node or an edge that stays in its place always counts as keeping its data. One with a NaN is never swapped with another, and the rest of the pattern keeps its symmetries.
 
 ## Rules that always hold
+These hold for plain and distinct searches, except where they name one. A *symmetry* is a renumbering of the pattern's nodes that leaves it the same graph, with equal data. Two embeddings are the same *occurrence* if a symmetry turns one into the other.
+
 1. Every answer is a real occurrence: each pattern node has its own compatible node, each pattern edge has its own compatible edge, and an induced match has no extra edge.
-2. No occurrence is missed: a finished search has given all that trying every one-to-one assignment would.
+2. No occurrence is missed. A finished plain search has given all that trying every one-to-one assignment would. A finished distinct search has given exactly one embedding of each occurrence, if the predicates answer alike for equal data.
 3. No embedding is given twice.
 4. Pausing and resuming never changes the sequence.
-5. A call never takes more steps than its budget.
+5. A call never takes more steps than its budget, and work on a pattern's symmetries counts as steps.
 6. Running out of steps is never mistaken for finishing, and a finished search stays finished.
 7. Every search ends, if its predicates do.
-8. A search's memory is in proportion to the size of its graphs.
+8. A search's memory is in proportion to the size of its graphs, however many symmetries the pattern has and however many embeddings it has given.
 
 ## Other rules
 - An empty pattern has exactly one embedding, the empty list, even in an empty target.
-- A pattern with more nodes or edges than the target is finished before its first step.
+- A pattern with more nodes or edges than the target is finished before its first step, and its symmetries aren't worked out.
 - The sequence depends only on the graphs, the mode and the predicates' answers. It's sorted by the target node of the first pattern node to be matched, then by that of the second, and so on.
 - A budget of 0 takes no step. A negative budget, or a node that isn't there in `edges_between`, is the caller's bug and panics.
 - A search that ends on its budget's last step reports `:finished`, unless that step found an embedding, which is reported first.
 - A step whose predicate fails isn't counted.
 - A predicate may be asked about the same pair many times, or never.
+- Of each occurrence, a distinct search gives the embedding that the plain search gives first, in the plain search's order. It skips the repeats without finding them.
+- Only the pattern decides what's a repeat, and never the target, the mode or the predicates. Working out its symmetries calls neither predicate.
+- Symmetries that have been worked out serve any target in either mode. A search that's given them takes no more steps to finish than the plain one.
+- A search that's given symmetries that are only partly worked out does the rest in its own steps, and leaves the caller's value as it was.
