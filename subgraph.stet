@@ -5,6 +5,7 @@ pub module
 import ./core/fits
 import ./core/lists { is_one_to_one }
 import ./core/matcher { Matcher }
+import ./core/orbits { Orbits }
 import ./core/order { are_in_order, comes_before, only_one_start }
 import ./core/outline
 import ./core/rules
@@ -132,6 +133,7 @@ pub type Search<PatternNode: Owned, PatternEdge: Owned, Node: Owned, Edge: Owned
   target: Graph<Node, Edge>,
   is_induced: ProofOnly<Bool>,
   matcher: Matcher,
+  orbits: Orbits = Orbits.ignored(),
 
   // The steps that all calls have taken, so that several calls can share one budget.
   pub readonly steps_taken: Int = 0,
@@ -277,6 +279,7 @@ fn Search.step<PatternNode: Owned, PatternEdge: Owned, Node: Owned, Edge: Owned,
   }
 
   found = @matcher.step(
+    @orbits,
     (wanted, offered) => nodes_match(@pattern.nodes()[wanted], @target.nodes()[offered]),
     (wanted, offered) => edges_match(@pattern.edges()[wanted].2, @target.edges()[offered].2),
   )

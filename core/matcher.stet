@@ -2,13 +2,15 @@
 // stop after any step.
 //
 // The target node that a pattern node is matched to is its *image*. At each depth the candidates
-// are tried in rising order, so no embedding comes twice.
+// are tried in rising order, so no embedding comes twice. A step is given the pattern's orbits, and
+// leaves out the candidates that they show could only lead to repeats.
 
 part proofs/matcher, proofs/walk, proofs/work
 
 import ./fits { Numbers }
 import ./frontier { Frontier, has_no_hub }
 import ./lists { are_different, are_marks, is_one_to_one }
+import ./orbits { Orbits }
 import ./order { at_depth, comes_before, is_lower_at }
 import ./outline { Outline, neighbors_have }
 import ./pairing { can_pair_all }
@@ -88,6 +90,7 @@ pub fn Matcher.is_finished(self) -> Bool { @untried.is_empty() }
 // returns the image of each pattern node.
 pub fn Matcher.step<E>(
   edit self,
+  orbits: Orbits,
   node_fits: fn(Size, Size) -> Bool fails E,
   edge_fits: fn(Size, Size) -> Bool fails E,
 ) -> List<Int>? fails E {
@@ -163,6 +166,7 @@ pub fn Matcher.step<E>(
   if not is_feasible { return none }
   if depth + 1 == @plan.levels.size { return @embedding_with(candidate) }
   @descend(candidate)
+  if orbits.floor(depth + 1) is some(floor) { @pass_up_to(@images[floor]) }
   none
 }
 
@@ -190,6 +194,12 @@ fn Matcher.pass_candidate(edit self) {
   } by {
     passing(before, self, other)
   }
+}
+
+// Moves on to the first candidate that's above a node.
+fn Matcher.pass_up_to(edit self, node: Size) {
+  edit candidates = @untried[@images.size]
+  candidates.next = candidates.first_above(@target.value, node)
 }
 
 fn Matcher.descend(edit self, image: Size) {
@@ -272,6 +282,12 @@ fn Matcher.image_at(self, depth: Size, candidate: Size) -> Size {
 }
 
 // Candidates
+
+// The position of the first candidate that's above a node, or else their end.
+fn Candidates.first_above(self, target: Shape, node: Size) -> Size {
+  if not @are_links { return (node + 1).clamp(@next, @end) }
+  @next + target.neighbors[@next..@end].partition_point(neighbor => neighbor <= node)
+}
 
 fn Matcher.every_node(self) -> Candidates {
   Candidates { next: 0, end: @target.node_count, are_links: false }

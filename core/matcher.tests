@@ -4,11 +4,20 @@ import random
 data Run { embeddings: List<List<Int>> = [], steps: Int = 0 }
 
 // Searches with the target nodes above `max_degree` as hubs. At 0, nothing is looked ahead to.
-fn run(pattern: Shape, target: Shape, is_induced: Bool, max_degree: Size) -> Run {
+fn run(
+  pattern: Shape,
+  target: Shape,
+  is_induced: Bool,
+  max_degree: Size,
+  orbits: Orbits = Orbits.ignored(),
+) -> Run {
   var matcher = Matcher.new(Frozen.of(pattern), Frozen.of(target), is_induced), seen = Run {}
   matcher.frontier = Frontier.new(target, max_degree)
   while not matcher.is_finished() {
-    if matcher.step((_, _) => true, (_, _) => true) is some(found) { seen.embeddings.push(found) }
+    if matcher.step(orbits, (_, _) => true, (_, _) => true) is some(found) {
+      seen.embeddings.push(found)
+    }
+
     seen.steps += 1
   }
 
@@ -49,4 +58,32 @@ test "embeddings come sorted by their images, in the plan's order" (seed: u64, i
   levels = Plan.new(pattern).levels
   embeddings = run(pattern, target, false, 99).embeddings
   expect embeddings.map(images => levels.map(level => images[level.node])).is_sorted()
+}
+
+// The orbits of a pattern whose nodes can be swapped in any way.
+fn all_peers(node_count: Size) -> Orbits {
+  var orbits = Orbits.unknown(node_count)
+  while not orbits.are_known() {
+    if orbits.known_from < node_count { orbits.add_peer(orbits.known_from) }
+    orbits.close_depth()
+  }
+
+  orbits
+}
+
+test "peers get rising images, whether the candidates are all the nodes or one node's neighbors" {
+  clique = Shape.new(4, [(0, 1), (0, 2), (0, 3), (1, 2), (1, 3), (2, 3)], false)
+  pattern = if each(false, true) { ring(3) } else { Shape.new(3, [], false) }
+  expect run(pattern, clique, false, 99, all_peers(3)).embeddings
+    == [[0, 1, 2], [0, 1, 3], [0, 2, 3], [1, 2, 3]]
+}
+
+test "an orbit limits nothing until it's complete" {
+  var orbits = Orbits.unknown(2)
+  orbits.close_depth()
+  orbits.add_peer(1)
+  pair = Shape.new(2, [], false)
+  expect run(pair, pair, false, 99, orbits).embeddings == [[0, 1], [1, 0]]
+  orbits.close_depth()
+  expect run(pair, pair, false, 99, orbits).embeddings == [[0, 1]]
 }
