@@ -33,7 +33,7 @@ const hub_factor = 4
 pub type Matcher {
   pattern: Frozen<Shape>,
   target: Frozen<Shape>,
-  plan: Plan,
+  pub readonly plan: Plan,
   is_induced: Bool,
 
   // The images that have been chosen so far, by depth, and which target nodes they are.
@@ -157,8 +157,7 @@ pub fn Matcher.step<E>(
   }
 
   // Nothing changes until the predicates have answered, so a step that fails can be taken again.
-  at = candidates.next
-  candidate = if candidates.are_links { @target.neighbor_of(at) } else { at }
+  candidate = candidates.node(@target.value, candidates.next)
   is_feasible = @is_feasible(candidate, node_fits, edge_fits)
   proof embeddings_pass(self, candidate)
   proof if is_feasible { choice_is_sound(self, candidate) }
@@ -171,7 +170,7 @@ pub fn Matcher.step<E>(
 }
 
 // Moves on from the candidate that has just been tried.
-fn Matcher.pass_candidate(edit self) {
+pub fn Matcher.pass_candidate(edit self) {
   proved require @is_valid() and @has_candidate()
 
   spec before = old self
@@ -281,7 +280,48 @@ fn Matcher.image_at(self, depth: Size, candidate: Size) -> Size {
   if depth == @images.size { candidate } else { @images[depth] }
 }
 
+// Steering, for a caller that only wants some of the embeddings
+
+// The number of images that have been chosen.
+pub fn Matcher.depth(self) -> Size { @images.size }
+
+// The candidate that's next at this depth, if any is left.
+pub fn Matcher.next_candidate(self) -> Size? {
+  candidates = @untried[@images.size]
+  if candidates.next >= candidates.end { return none }
+  candidates.node(@target.value, candidates.next)
+}
+
+// Chooses the next image without testing it, and leaves no other candidate at its depth.
+pub fn Matcher.pin(edit self, image: Size) {
+  @drop_candidates()
+  @descend(image)
+}
+
+// Undoes the last choice, and starts its depth again.
+pub fn Matcher.unpin(edit self) {
+  @backtrack()
+  @untried[@images.size] = @next_candidates()
+}
+
+// Undoes the choices from a depth on, and passes all the assignments that start with them.
+pub fn Matcher.back_up_to(edit self, depth: Size) {
+  while @images.size > depth {
+    @drop_candidates()
+    @backtrack()
+  }
+}
+
+fn Matcher.drop_candidates(edit self) {
+  edit candidates = @untried[@images.size]
+  candidates.next = candidates.end
+}
+
 // Candidates
+
+fn Candidates.node(self, target: Shape, at: Size) -> Size {
+  if @are_links { target.neighbor_of(at) } else { at }
+}
 
 // The position of the first candidate that's above a node, or else their end.
 fn Candidates.first_above(self, target: Shape, node: Size) -> Size {
