@@ -98,3 +98,50 @@ fn has_edge_for_each(wanted: [Int], offered: [Int]) -> Bool {
 
   false
 }
+
+// Repeats, from the ticket's words
+
+// The renumberings of the pattern's nodes that leave it the same graph. Each gives every node's new
+// number. They're built node by node, so that patterns of a dozen nodes are in reach.
+pub fn symmetries(pattern: Drawing, is_directed: Bool) -> List<List<Int>> {
+  var starts: List<List<Int>> = [[]]
+  for _ in pattern.nodes {
+    starts = starts.flat_map(
+      start => List
+        .filled_by(pattern.nodes.size, last => start + [last])
+        .filter(longer => keeps_last_node(pattern, is_directed, longer))
+    )
+  }
+
+  starts
+}
+
+fn keeps_last_node(pattern: Drawing, is_directed: Bool, numbers: [Int]) -> Bool {
+  node = numbers.size - 1
+  if numbers[..node].has(numbers[node]) or pattern.nodes[node] != pattern.nodes[numbers[node]] {
+    return false
+  }
+
+  for other in 0..=node {
+    for (a, b) in [(other, node), (node, other)] {
+      before = edges_between(pattern, a, b, is_directed)
+      after = edges_between(pattern, numbers[a], numbers[b], is_directed)
+      if before.sorted() != after.sorted() { return false }
+    }
+  }
+
+  true
+}
+
+// Drops each embedding that a symmetry makes out of an earlier one.
+pub fn without_repeats(problem: Problem, all: [List<Int>]) -> List<List<Int>> {
+  renumberings = symmetries(problem.pattern, problem.is_directed)
+  var firsts = List<List<Int>>(), repeats = Set<List<Int>>()
+  for images in all {
+    if repeats.has(images) { continue }
+    firsts.push(images)
+    for numbers in renumberings { repeats.add(numbers.map(node => images[node])) }
+  }
+
+  firsts
+}

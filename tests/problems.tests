@@ -21,6 +21,12 @@ pub fn start(problem: Problem) -> ColorSearch {
   Search.new(pattern, target, if problem.is_induced { :induced } else { :non_induced })
 }
 
+pub fn start_distinct(problem: Problem) -> ColorSearch {
+  pattern = graph_of(problem.pattern, problem.is_directed)
+  target = graph_of(problem.target, problem.is_directed)
+  Search.distinct(pattern, target, if problem.is_induced { :induced } else { :non_induced })
+}
+
 pub fn run_to_end(take search: ColorSearch) -> List<List<Int>> {
   var found = List<List<Int>>()
   while search.next(accepts, accepts) is some(embedding) { found.push(embedding) }
@@ -86,6 +92,46 @@ pub fn larger_problem(edit rng: random.Rng) -> Problem {
   if rng.chance(0.3) { problem.target.nodes[rng.below(size)] ^= 3 }
   if rng.chance(0.3) { problem.target.edges[rng.below(target.edges.size)].2 ^= 3 }
   problem
+}
+
+// A problem whose pattern has up to 7 nodes, and usually some symmetries. Each edge is added along
+// with all that one renumbering makes of it. The target is the pattern, shuffled, with a bit more.
+pub fn symmetric_problem(edit rng: random.Rng) -> Problem {
+  size = rng.between(2, 7)
+  turn = shuffled(edit rng, size)
+  var pattern = Drawing { nodes: List.filled(size, 3), edges: [] }
+  for _ in 0..rng.between(size / 4, 3) {
+    first = (rng.below(size), rng.below(size), widened(edit rng, 1))
+    var edge = first
+    loop {
+      pattern.edges.push(edge)
+      edge = (turn[edge.0], turn[edge.1], edge.2)
+      if edge == first { break }
+    }
+  }
+
+  // A flaw, which only some of the symmetries survive.
+  if rng.chance(0.3) { pattern.nodes[rng.below(size)] = 1 }
+  if rng.chance(0.2) { pattern.edges.push((rng.below(size), rng.below(size), 3)) }
+  rng.shuffle(edit pattern.edges)
+
+  places = shuffled(edit rng, min(size + rng.below(3), 7))
+  var target = Drawing {
+    nodes: places.map(_ => if rng.chance(0.85) { 1 } else { 2 }),
+    edges: pattern.edges.map(((a, b, _)) => (places[a], places[b], 1)),
+  }
+
+  for _ in 0..rng.below(3 * size) {
+    target.edges.push((rng.below(places.size), rng.below(places.size), color(edit rng)))
+  }
+
+  Problem { pattern, target, is_directed: rng.chance(0.5), is_induced: rng.chance(0.2) }
+}
+
+pub fn shuffled(edit rng: random.Rng, size: Size) -> List<Int> {
+  var numbers = List.filled_by(size, number => Int(number))
+  rng.shuffle(edit numbers)
+  numbers
 }
 
 fn cut_out(edit rng: random.Rng, target: Drawing, kept: [Int], drop_chance: F64) -> Problem {

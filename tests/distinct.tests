@@ -1,0 +1,166 @@
+// What a distinct search gives.
+
+import random
+import subgraph { Graph, MixedDirections, Mode, Search }
+
+import ./model { Drawing, Problem, without_repeats }
+import ./problems {
+  ColorSearch, clique, graph_of, larger_problem, path, plain, random_problem, ring, run_to_end,
+  start, start_distinct, symmetric_problem,
+}
+
+// Which of the pattern's data fit anything. The rest have to be equal.
+type Wild = nothing | edges | nodes_of_zero
+
+// Runs a search to its end, both with no pause and with a budget of 1 for each call.
+fn occurrences(problem: Problem, wild: Wild = :nothing) -> List<List<Int>> {
+  whole = run_by(start_distinct(problem), Int.max_value(), wild)
+  expect run_by(start_distinct(problem), 1, wild) == whole
+  whole
+}
+
+fn run_by(take search: ColorSearch, budget: Int, wild: Wild) -> List<List<Int>> {
+  var found = List<List<Int>>()
+  loop {
+    progress = search.advance(
+      budget,
+      (a, b) => a == b or (wild == :nodes_of_zero and a == 0),
+      (a, b) => a == b or wild == :edges,
+    )
+
+    match progress {
+      :found(embedding) => found.push(embedding)
+      :out_of_steps => {}
+      :finished => return found
+    }
+  }
+}
+
+fn undirected(pattern: Drawing, target: Drawing, is_induced: Bool = false) -> Problem {
+  Problem { pattern, target, is_directed: false, is_induced }
+}
+
+fn directed(pattern: Drawing, target: Drawing) -> Problem {
+  Problem { pattern, target, is_directed: true }
+}
+
+fn two_rings() -> Drawing {
+  var target = ring(10)
+  target.edges.push((4, 9, 1))
+  target
+}
+
+test "a ring is given once, and not 12 times" {
+  problem = undirected(ring(6), two_rings(), each(false, true))
+  expect occurrences(problem) == [[0, 1, 2, 3, 4, 9], [4, 5, 6, 7, 8, 9]]
+  expect run_to_end(start(problem)).size == 24
+}
+
+test "the pattern's edge data decide what's a repeat, even if the predicate ignores them" {
+  var pattern = ring(6)
+  for edge in [1, 3, 5] { pattern.edges[edge].2 = 2 }
+  expect occurrences(undirected(pattern, two_rings(), each(false, true)), :edges)
+    == [[0, 1, 2, 3, 4, 9], [0, 9, 4, 3, 2, 1], [4, 5, 6, 7, 8, 9], [4, 9, 8, 7, 6, 5]]
+}
+
+test "embeddings that cover the same nodes by other edges aren't repeats" {
+  expect occurrences(undirected(path(3), ring(3))) == [[1, 0, 2], [0, 1, 2], [0, 2, 1]]
+  expect occurrences(undirected(path(3), ring(3), is_induced: true)) == []
+}
+
+test "a pattern's equal parts can be swapped" {
+  expect occurrences(undirected(plain(4, [(0, 1), (2, 3)]), path(5)))
+    == [[0, 1, 2, 3], [0, 1, 3, 4], [1, 2, 3, 4]]
+}
+
+test "the empty pattern occurs once" {
+  expect occurrences(undirected(plain(0, []), each(plain(0, []), ring(3)))) == [[]]
+}
+
+test "nodes that play other roles aren't repeats" {
+  expect occurrences(undirected(path(2), path(2))) == [[0, 1]]
+  any_and_carbon = Drawing { ..path(2), nodes: [0, 1] }
+  expect occurrences(undirected(any_and_carbon, path(2)), :nodes_of_zero) == [[0, 1], [1, 0]]
+}
+
+test "a symmetry keeps the edges' directions" {
+  both_ways = plain(3, [(0, 1), (1, 0), (1, 2), (2, 1), (2, 0), (0, 2)])
+  expect occurrences(directed(ring(3), both_ways)) == [[0, 1, 2], [0, 2, 1]]
+}
+
+test "two operands can be swapped, unless their edges tell them apart" {
+  sum = plain(3, [(0, 2), (1, 2)])
+  expect occurrences(directed(sum, sum)) == [[0, 1, 2]]
+  difference = Drawing { ..sum, edges: [(0, 2, 1), (1, 2, 2)] }
+  expect occurrences(directed(difference, difference), :edges) == [[0, 1, 2], [1, 0, 2]]
+}
+
+// Three edges 0–1, and then three edges 1–2.
+fn two_bundles(labels: [Int]) -> Drawing {
+  Drawing { nodes: [1, 1, 1], edges: List.filled_by(6, at => (at / 3, at / 3 + 1, labels[at])) }
+}
+
+test "parallel edges are compared in any order, and by how many have each label" {
+  target = two_bundles([0, 0, 0, 0, 0, 0])
+  expect occurrences(undirected(two_bundles([1, 1, 2, 2, 1, 1]), target), :edges) == [[0, 1, 2]]
+  expect occurrences(undirected(two_bundles([1, 1, 2, 2, 2, 1]), target), :edges)
+    == [[0, 1, 2], [2, 1, 0]]
+}
+
+test "loops count" {
+  both = plain(2, [(0, 0), (1, 1)])
+  expect occurrences(undirected(both, both)) == [[0, 1]]
+  expect occurrences(undirected(plain(2, [(0, 0)]), both)) == [[0, 1], [1, 0]]
+}
+
+test "a NaN is never swapped, and the rest of its pattern still is" {
+  nan = 0.0 / 0.0
+  pattern = Graph<F64, F64>.undirected([nan, nan, 1.0, 1.0], [(0, 1, nan)])
+  var search = Search.distinct(pattern, pattern, :induced), found = List<List<Int>>()
+  while search.next((_, _) => true, (_, _) => true) is some(embedding) { found.push(embedding) }
+  expect found == [[0, 1, 2, 3], [1, 0, 2, 3]]
+}
+
+// This can be neither compared nor copied.
+unique type Token { id: Int }
+
+test "only a distinct search's pattern needs data that can be compared" {
+  tokens =
+    Graph<Token, Token>.undirected([Token { id: 0 }, Token { id: 1 }], [(0, 1, Token { id: 2 })])
+  var plain_search = Search.new(tokens, tokens, :induced)
+  expect plain_search.next((a, b) => a.id != b.id, (_, _) => true) == [1, 0]
+  var search = Search.distinct(graph_of(path(2), false), tokens, :induced)
+  expect search.next((_, _) => true, (_, _) => true) == [0, 1]
+  expect search.next((_, _) => true, (_, _) => true) is none
+}
+
+test "a distinct search refuses graphs whose directions differ" {
+  is_directed = each(false, true)
+  (pattern, target) = (graph_of(path(2), is_directed), graph_of(path(2), not is_directed))
+  expect Search.distinct(pattern, target, :induced) fails MixedDirections {}
+}
+
+fn expect_the_plain_firsts(problem: Problem) {
+  expect run_to_end(start_distinct(problem)) == without_repeats(problem, run_to_end(start(problem)))
+}
+
+test "it gives what the plain search does, less the repeats" (seed: u64) {
+  var rng = random.new(seed)
+  expect_the_plain_firsts(random_problem(edit rng))
+  expect_the_plain_firsts(symmetric_problem(edit rng))
+}
+
+test "so it does for patterns of six nodes and more" (seed: u64) {
+  var rng = random.new(seed)
+  expect_the_plain_firsts(larger_problem(edit rng))
+}
+
+test "and for every simple graph of five nodes, in a target that has all of its embeddings" {
+  all = clique(5)
+  for kept in 0..1 << all.edges.size {
+    edges = List.filled_by(all.edges.size, at => at).filter(at => (kept >> at) % 2 == 1)
+    expect_the_plain_firsts(
+      undirected(Drawing { ..all, edges: edges.map(at => all.edges[at]) }, all)
+    )
+  }
+}
