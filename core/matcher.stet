@@ -47,7 +47,15 @@ pub type Matcher {
 }
 
 // A range of target nodes, or else of target links, which stand for the nodes that they lead to.
-data Candidates { next: Size, end: Size, are_links: Bool }
+data Candidates {
+  next: Size,
+  end: Size,
+  are_links: Bool,
+
+  // Whether one of them has been chosen yet, and how many feasible ones are left to the peers.
+  was_chosen: Bool = false,
+  reserved: Size = 0,
+}
 
 pub fn Matcher.new(
   take pattern: Frozen<Shape>,
@@ -156,9 +164,20 @@ pub fn Matcher.step<E>(
     return none
   }
 
+  // A node's peers need higher images, which would all be feasible for the node itself. Unless
+  // enough are left to them, n peers would meet 2^n dead ends. That waits until one choice has been
+  // tried, so that it doesn't hold up the first embedding.
+  is_reserving = candidates.was_chosen and candidates.reserved < orbits.peer_count(depth)
+  at = if is_reserving { candidates.end - 1 } else { candidates.next }
+
   // Nothing changes until the predicates have answered, so a step that fails can be taken again.
-  candidate = candidates.node(@target.value, candidates.next)
+  candidate = candidates.node(@target.value, at)
   is_feasible = @is_feasible(candidate, node_fits, edge_fits)
+  if is_reserving {
+    @reserve_last(is_feasible)
+    return none
+  }
+
   proof embeddings_pass(self, candidate)
   proof if is_feasible { choice_is_sound(self, candidate) }
   @pass_candidate()
@@ -195,6 +214,13 @@ pub fn Matcher.pass_candidate(edit self) {
   }
 }
 
+// Leaves the last candidate to the node's peers.
+fn Matcher.reserve_last(edit self, is_feasible: Bool) {
+  edit candidates = @untried[@images.size]
+  candidates.end -= 1
+  if is_feasible { candidates.reserved += 1 }
+}
+
 // Moves on to the first candidate that's above a node.
 fn Matcher.pass_up_to(edit self, node: Size) {
   edit candidates = @untried[@images.size]
@@ -225,6 +251,7 @@ fn Matcher.descend(edit self, image: Size) {
     }
   }
 
+  @untried[@images.size].was_chosen = true
   @images.push(image)
   @is_taken[image] = true
   @frontier.add_match(@target.value, image)

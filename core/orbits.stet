@@ -11,6 +11,7 @@
 
 pub type Orbits {
   floors: List<Size?>,
+  peer_counts: List<Size>,
 
   // Orbits are worked out from the last depth to the first. Those from this depth on are complete,
   // and only those limit a search.
@@ -19,7 +20,11 @@ pub type Orbits {
 
 // For a pattern of this size, before any of the work.
 pub fn Orbits.unknown(node_count: Size) -> Orbits {
-  Orbits { floors: List<Size?>.filled(node_count, none), known_from: node_count }
+  Orbits {
+    floors: List<Size?>.filled(node_count, none),
+    peer_counts: List<Size>.filled(node_count, 0),
+    known_from: node_count,
+  }
 }
 
 // Orbits that limit nothing, whatever the pattern is. A plain search has these.
@@ -29,6 +34,11 @@ pub fn Orbits.ignored() -> Orbits { Orbits.unknown(0) }
 pub fn Orbits.floor(self, depth: Size) -> Size? {
   floor = try (try @floors.get(depth))
   if floor >= @known_from { floor } else { none }
+}
+
+// How many other images have to be above the one at this depth.
+pub fn Orbits.peer_count(self, depth: Size) -> Size {
+  if @known_from <= depth < @peer_counts.size { @peer_counts[depth] } else { 0 }
 }
 
 pub fn Orbits.are_known(self) -> Bool { @known_from == 0 }
@@ -46,6 +56,9 @@ pub fn Orbits.add_peer(edit self, peer: Size) {
   require @is_undecided(peer)
 
   @floors[peer] = @open_depth()
+
+  // Its own peers come with it.
+  @peer_counts[@open_depth()] += 1 + @peer_counts[peer]
 }
 
 // Says that the node at the open depth has no more peers.

@@ -61,6 +61,19 @@ pub fn clique(node_count: Size) -> Drawing {
   plain(node_count, ends)
 }
 
+// Node 0, with an edge to each of the others.
+pub fn star(leaf_count: Size) -> Drawing {
+  plain(leaf_count + 1, List.filled_by(leaf_count, leaf => (0, leaf + 1)))
+}
+
+pub fn side_by_side(first: Drawing, second: Drawing) -> Drawing {
+  shift = first.nodes.size
+  Drawing {
+    nodes: first.nodes + second.nodes,
+    edges: first.edges + second.edges.map(((a, b, colors)) => (a + shift, b + shift, colors)),
+  }
+}
+
 // A small problem, with loops and parallel edges. Unrelated graphs seldom match, so the pattern is
 // cut out of the target and then changed a little.
 pub fn random_problem(edit rng: random.Rng) -> Problem {

@@ -2,20 +2,7 @@
 // rules out every target node for its first pattern node takes a step for each, and one to finish.
 
 import ./model { Drawing, Problem }
-import ./problems { clique, path, plain, ring, steps_to_finish }
-
-// Node 0, with an edge to each of the others.
-fn star(leaf_count: Size) -> Drawing {
-  plain(leaf_count + 1, List.filled_by(leaf_count, leaf => (0, leaf + 1)))
-}
-
-fn side_by_side(first: Drawing, second: Drawing) -> Drawing {
-  shift = first.nodes.size
-  Drawing {
-    nodes: first.nodes + second.nodes,
-    edges: first.edges + second.edges.map(((a, b, colors)) => (a + shift, b + shift, colors)),
-  }
-}
+import ./problems { clique, path, plain, ring, side_by_side, star, steps_to_finish }
 
 fn reversed(drawing: Drawing) -> Drawing {
   Drawing { ..drawing, edges: drawing.edges.map(((a, b, colors)) => (b, a, colors)) }

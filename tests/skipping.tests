@@ -1,0 +1,96 @@
+// A distinct search has to skip the repeats without finding them, which only its steps can show.
+// The limits are not far above the steps that it takes today, which grow as the square of the size.
+
+import random
+
+import ./model { Drawing, Problem }
+import ./problems { clique, plain, ring, shuffled, side_by_side, star, start_distinct }
+
+const carbon = 1
+const hydrogen = 2
+const chlorine = 4
+
+// A chain of carbons, and then their hydrogens, along the chain.
+fn alkane(length: Size) -> Drawing {
+  var molecule = Drawing { nodes: List.filled(length, carbon), edges: [] }
+  for atom in 0..length {
+    if atom > 0 { molecule.edges.push((atom - 1, atom, 1)) }
+    for _ in 0..2 + Int(atom == 0) + Int(atom == length - 1) {
+      molecule.edges.push((atom, molecule.nodes.size, 1))
+      molecule.nodes.push(hydrogen)
+    }
+  }
+
+  molecule
+}
+
+fn renumbered(edit rng: random.Rng, drawing: Drawing) -> Drawing {
+  places = shuffled(edit rng, drawing.nodes.size)
+  var nodes = copy drawing.nodes
+  for node, place in places { nodes[place] = drawing.nodes[node] }
+  Drawing { nodes, edges: drawing.edges.map(((a, b, colors)) => (places[a], places[b], colors)) }
+}
+
+fn copies(drawing: Drawing, count: Size) -> Drawing {
+  var all = plain(0, [])
+  for _ in 0..count { all = side_by_side(all, drawing) }
+  all
+}
+
+// The occurrences, which have to be found within so many steps, counting those on the symmetries.
+fn within(
+  max_steps: Int,
+  pattern: Drawing,
+  target: Drawing,
+  budget: Int = Int.max_value(),
+) -> List<List<Int>> {
+  var search = start_distinct(Problem { pattern, target, is_directed: false })
+  var found = List<List<Int>>()
+  while not search.is_finished() {
+    expect search.steps_taken < max_steps
+    progress = search.advance(
+      min(budget, max_steps - search.steps_taken),
+      (a, b) => a == b,
+      (a, b) => a == b,
+    )
+    if progress is :found(embedding) { found.push(embedding) }
+  }
+
+  found
+}
+
+test "a chain of 30 carbons with their hydrogens is given once, and not 19 billion times" {
+  expect within(12_000, alkane(30), alkane(30), budget: each(1, Int.max_value()))
+    == [List.filled_by(92, atom => Int(atom))]
+}
+
+test "however its atoms are numbered" (seed: u64) {
+  var rng = random.new(seed)
+  expect within(20_000, renumbered(edit rng, alkane(30)), renumbered(edit rng, alkane(30))).size
+    == 1
+}
+
+test "or if it's nearly its own mirror image, which only shows after most of its hydrogens" {
+  var molecule = alkane(100)
+  molecule.nodes[199] = chlorine
+  expect within(130_000, molecule, molecule).size == 1
+}
+
+test "many peers don't meet a dead end for each way to leave one out" {
+  pattern = each(star(60), clique(60), plain(60, []), copies(star(1), 30), copies(ring(3), 20))
+  expect within(20_000, pattern, pattern).size == 1
+}
+
+test "not even among candidates that they don't fit" {
+  var target = star(120)
+  for leaf in 1..=120 by 2 { target.nodes[leaf] = chlorine }
+  expect within(20_000, star(60), target).size == 1
+  expect within(20_000, star(61), target).size == 0
+  expect within(200_000, star(59), target).size == 60
+}
+
+test "leaving candidates to the peers doesn't hold up the first embedding" {
+  target = side_by_side(ring(6), plain(10_000, []))
+  var search = start_distinct(Problem { pattern: ring(6), target, is_directed: false })
+  expect search.advance(200, (a, b) => a == b, (a, b) => a == b) == :found([0, 1, 2, 3, 4, 5])
+}
