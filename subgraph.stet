@@ -121,16 +121,21 @@ spec fn outline_of<E: Exact>(
 
 // The ways to renumber a pattern's nodes that leave it the same graph, with equal data. They're
 // worked out a step at a time, and take memory in proportion to the pattern, however many they are.
-type Symmetries<N: Owned, E: Owned> {
+// The value holds its pattern, and serves for any target in either mode.
+pub type Symmetries<N: Owned, E: Owned> {
   pattern: Graph<N, E>,
   finder: Finder,
 
   // These are just `==`. They're stored so that a Search's methods needn't ask for it of all data.
   same_node: fn(N, N) -> Bool,
   same_edge: fn(E, E) -> Bool,
+
+  // The steps that all calls have taken, so that several calls can share one budget.
+  pub readonly steps_taken: Int = 0,
 }
 
-fn Symmetries.new<N: Owned + Equal, E: Owned + Equal>(
+// Sets up the work on a pattern's symmetries, without taking any of its steps.
+pub fn Symmetries.new<N: Owned + Equal, E: Owned + Equal>(
   take pattern: Graph<N, E>,
 ) -> Symmetries<N, E> {
   Symmetries {
@@ -143,15 +148,34 @@ fn Symmetries.new<N: Owned + Equal, E: Owned + Equal>(
 
 fn are_equal<T: Equal>(a: T, b: T) -> Bool { a == b }
 
+// How a call of `Symmetries.advance` ended.
+pub type SymmetryProgress = out_of_steps | finished
+
+// Works until the symmetries are known, or it has taken `budget` steps. These are the steps that a
+// distinct search begins with, and there can be exponentially many.
+pub fn Symmetries.advance(edit self, budget: Int) -> SymmetryProgress {
+  require budget >= 0
+
+  for _ in 0..budget {
+    if @is_finished() { break }
+    @step()
+  }
+
+  if @is_finished() { :finished } else { :out_of_steps }
+}
+
 fn Symmetries.step(edit self) {
   // What stays in its place keeps its data, even if that's a NaN.
   @finder.step(
     (a, b) => a == b or @same_node(@pattern.nodes()[a], @pattern.nodes()[b]),
     (a, b) => a == b or @same_edge(@pattern.edges()[a].2, @pattern.edges()[b].2),
   )
+
+  @steps_taken += 1
 }
 
-fn Symmetries.is_finished(self) -> Bool { @finder.is_finished() }
+// Whether the symmetries have been worked out.
+pub fn Symmetries.is_finished(self) -> Bool { @finder.is_finished() }
 
 // A match of a pattern. Item n is the target node that pattern node n is matched to.
 pub type Embedding = List<Int>
@@ -235,9 +259,23 @@ pub fn Search.distinct<PatternNode: Owned + Equal, PatternEdge: Owned + Equal, N
   take target: Graph<Node, Edge>,
   mode: Mode,
 ) -> Search<PatternNode, PatternEdge, Node, Edge> fails MixedDirections {
-  var search = Search.new(pattern, target, mode)
-  symmetries = Symmetries.new(pattern)
-  if not symmetries.is_finished() { search.pending = symmetries }
+  Search.with_symmetries(Symmetries.new(pattern), target, mode)
+}
+
+// Sets up a distinct search for the pattern that the symmetries belong to. If they're finished, it
+// takes no more steps to finish than a plain search. If not, its first steps finish a copy of them.
+pub fn Search.with_symmetries(
+  symmetries: Symmetries<PatternNode, PatternEdge>,
+  take target: Graph<Node, Edge>,
+  mode: Mode,
+) -> Search<PatternNode, PatternEdge, Node, Edge> fails MixedDirections {
+  var search = Search.new(symmetries.pattern, target, mode)
+  if symmetries.is_finished() {
+    search.orbits = symmetries.finder.orbits
+  } else {
+    search.pending = symmetries
+  }
+
   search
 }
 

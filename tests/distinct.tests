@@ -6,7 +6,7 @@ import subgraph { Graph, MixedDirections, Mode, Search }
 import ./model { Drawing, Problem, without_repeats }
 import ./problems {
   ColorSearch, clique, graph_of, larger_problem, path, plain, random_problem, ring, run_to_end,
-  start, start_distinct, symmetric_problem,
+  start, start_distinct, symmetric_problem, two_rings,
 }
 
 // Which of the pattern's data fit anything. The rest have to be equal.
@@ -42,12 +42,6 @@ fn undirected(pattern: Drawing, target: Drawing, is_induced: Bool = false) -> Pr
 
 fn directed(pattern: Drawing, target: Drawing) -> Problem {
   Problem { pattern, target, is_directed: true }
-}
-
-fn two_rings() -> Drawing {
-  var target = ring(10)
-  target.edges.push((4, 9, 1))
-  target
 }
 
 test "a ring is given once, and not 12 times" {

@@ -61,6 +61,13 @@ pub fn clique(node_count: Size) -> Drawing {
   plain(node_count, ends)
 }
 
+// Two rings of six that share the edge 4–9.
+pub fn two_rings() -> Drawing {
+  var target = ring(10)
+  target.edges.push((4, 9, 1))
+  target
+}
+
 // Node 0, with an edge to each of the others.
 pub fn star(leaf_count: Size) -> Drawing {
   plain(leaf_count + 1, List.filled_by(leaf_count, leaf => (0, leaf + 1)))
