@@ -1,8 +1,10 @@
-// A budget only counts steps, so these test what one step costs when a link has many edges.
+// A budget only counts steps, so these test what else a search costs.
 
 import random
 import subgraph { Graph, Search }
 import tasks
+
+import ./problems { clique, graph_of, ring, star }
 
 test "thousands of parallel edges are paired in little memory" {
   bundle = Graph.directed([0, 0], List.filled(5000, (0, 1, 0)))
@@ -61,4 +63,22 @@ test "whichever parallel edges fit, a search's memory is in proportion to its gr
   })
 
   expect (found is not none) == can_pair
+}
+
+test "a distinct search's memory doesn't grow with the pairs of nodes that can be swapped" {
+  // There are 500! symmetries, and 124,750 such pairs.
+  pattern = graph_of(star(500), false)
+  expect count_within(1000 * 500, pattern, pattern) == 1
+}
+
+test "nor with the occurrences that it has given" {
+  expect count_within(20_000, graph_of(ring(4), false), graph_of(clique(30), false)) == 3 * 27_405
+}
+
+fn count_within(memory: Int, pattern: Graph<Int, Int>, target: Graph<Int, Int>) -> Int {
+  tasks.isolated(limits: tasks.Limits { memory }, () => {
+    var search = Search.distinct(pattern, target, :non_induced), count = 0
+    while search.next((a, b) => a == b, (a, b) => a == b) is not none { count += 1 }
+    count
+  })
 }

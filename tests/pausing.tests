@@ -1,11 +1,11 @@
 import random
-import subgraph { Mode, Search }
+import subgraph { Graph, Mode, Search }
 import tasks
 
 import ./model { Drawing, Problem, accepts }
 import ./problems {
   ColorSearch, clique, graph_of, path, plain, random_problem, ring, run_to_end, start,
-  steps_to_finish,
+  start_distinct, steps_to_finish, symmetric_problem,
 }
 
 fn search_for(pattern: Drawing, target: Drawing) -> ColorSearch {
@@ -154,4 +154,87 @@ test "searches that share their graphs don't disturb each other" {
 
     expect together == alone
   })
+}
+
+// Distinct searches
+
+// Each embedding with the steps that were taken by then, and last of all the steps to finish.
+fn timeline(take search: ColorSearch) -> List<(List<Int>?, Int)> {
+  var events = List<(List<Int>?, Int)>()
+  while search.next(accepts, accepts) is some(found) { events.push((found, search.steps_taken)) }
+  events + [(none, search.steps_taken)]
+}
+
+test "no pause or failure changes a distinct search's sequence or steps, or overspends" (
+  seed: u64,
+) {
+  var rng = random.new(seed)
+  problem = symmetric_problem(edit rng)
+  var search = start_distinct(problem), seen = List<(List<Int>?, Int)>()
+  loop {
+    (budget, nodes_up, edges_up) = (rng.below(5), rng.chance(0.7), rng.chance(0.7))
+    limit = search.steps_taken + budget
+    progress = search.advance(
+      budget,
+      (a, b) => accepts_if_up(nodes_up, a, b),
+      (a, b) => accepts_if_up(edges_up, a, b),
+    ) catch _ {
+      expect search.steps_taken < limit
+      continue
+    }
+
+    expect search.steps_taken <= limit
+    match progress {
+      :found(found) => seen.push((found, search.steps_taken))
+      :out_of_steps => expect search.steps_taken == limit and not search.is_finished()
+      :finished => break
+    }
+  }
+
+  expect search.advance(1, accepts, accepts) == :finished
+  expect seen + [(none, search.steps_taken)] == timeline(start_distinct(problem))
+}
+
+test "a distinct search can be copied after any step, even while it works on its symmetries" {
+  var search = start_distinct(Problem { pattern: ring(4), target: clique(5), is_directed: false })
+  var rest = timeline(search)
+  expect rest.size == 15 + 1
+  while not search.is_finished() {
+    if search.advance(1, accepts, accepts) is :found(_) { _ = rest.remove(0) }
+    expect timeline(search) == rest
+  }
+}
+
+test "a distinct search for a pattern that's too large is finished before its first step" {
+  (pattern, target) = each((ring(6), ring(5)), (clique(5), ring(6)))
+  var search = start_distinct(Problem { pattern, target, is_directed: false })
+  expect search.is_finished()
+  expect search.advance(each(0, 9), accepts, accepts) == :finished and search.steps_taken == 0
+}
+
+test "with erratic predicates, a distinct search ends and repeats no occurrence" (seed: u64) {
+  var rng = random.new(seed)
+  problem = symmetric_problem(edit rng)
+  var search = start_distinct(problem), left = Set.of(run_to_end(search))
+  while not search.is_finished() {
+    (nodes_willing, edges_willing) = (rng.chance(0.9), rng.chance(0.9))
+    progress = search.advance(
+      1,
+      (a, b) => nodes_willing and accepts(a, b),
+      (a, b) => edges_willing and accepts(a, b),
+    )
+    if progress is :found(embedding) { expect left.swap_remove(embedding) }
+  }
+}
+
+test "a predicate that tells equal data apart can only lose occurrences" {
+  // The two zeros are equal, so the nodes are peers, but only -0 fits the first target node.
+  pattern = Graph<F64, ()>.undirected([0.0, -0.0], [])
+  target = Graph<F64, ()>.undirected([-0.0, 0.0, -0.0], [])
+  var search = Search.distinct(pattern, target, :induced), found = List<List<Int>>()
+  while search.next((a, b) => a.bits() == b.bits(), (_, _) => true) is some(embedding) {
+    found.push(embedding)
+  }
+
+  expect found == [[1, 2]]
 }

@@ -1,0 +1,46 @@
+// Counts occurrences in large graphs, as large.stet counts embeddings. It's a program of its own
+// because its limits on memory and time make all of its code slower.
+
+import subgraph { Search }
+import tasks
+
+import ./graphs { Bare, directed, finish, grid, ring, tangle, undirected, wheel }
+
+data NotPaused {}
+
+fn check(name: Str, pattern: Bare, target: Bare, expected: Int, max_steps: Int) {
+  // That's what a search sets aside for each target node, and nothing for each occurrence.
+  memory = 9 * target.nodes().size + 1000 * (pattern.nodes().size + pattern.edges().size) + 100_000
+  start = Clock.monotonic()
+  tasks.isolated(limits: tasks.Limits { memory }, () => {
+    finish(name, start, Search.distinct(pattern, target, :non_induced), expected, max_steps)
+  })
+}
+
+fn check_pauses_within_a_second(name: Str, graph: Bare) {
+  start = Clock.monotonic()
+  progress = tasks.isolated(limits: tasks.Limits { cpu: :total(1s) }, () => {
+    var search = Search.distinct(graph, graph, :non_induced)
+    search.advance(1000, (_, _) => true, (_, _) => true)
+  })
+
+  Console.print("{name}: set up and paused in {Clock.monotonic() - start}")
+  if progress != :out_of_steps { fail NotPaused {} }
+}
+
+fn main() {
+  check_pauses_within_a_second("a long ring in itself", undirected(100_000, ring(100_000)))
+
+  million = 1_000_000
+  check("squares in a grid", undirected(4, ring(4)), grid(1000), 998_001, 8_995_009)
+  check("triangles in a wheel", undirected(3, ring(3)), wheel(million), million, 6_000_014)
+
+  bundle = directed(2, List.filled(million, (0, 1)))
+  check("a million parallel edges in themselves", bundle, bundle, 1, 10)
+
+  lone = undirected(1000, [])
+  check("a thousand lone nodes in themselves", lone, lone, 1, 2_501_499)
+
+  knot = tangle(200)
+  check("a tangle in itself", knot, knot, 1, 3_138_730)
+}
