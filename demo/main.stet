@@ -1,5 +1,5 @@
-// Two programs that use the package. One finds functional groups in a molecule, and the other finds
-// shapes to rewrite in a dataflow graph.
+// Two programs that use the package. One counts functional groups in a molecule, and the other
+// finds shapes to rewrite in a dataflow graph.
 
 import subgraph { Graph, Search }
 
@@ -18,16 +18,14 @@ fn aspirin() -> Molecule {
 }
 
 fn print_groups(name: Str, group: Molecule, molecule: Molecule) {
-  // A symmetric group matches the same atoms in several ways, so this counts by set of atoms.
-  var ways = Map<List<Int>, Int>()
-  var search = Search.new(group, molecule, :induced)
+  // A plain search would give a symmetric group several times, and a benzene ring 12 times.
+  var search = Search.distinct(group, molecule, :induced), count = 0
   while search.next((a, b) => a == b, (a, b) => a == b) is some(atoms) {
-    ways.increment(atoms.sorted())
+    Console.print("{name} at atoms {atoms}")
+    count += 1
   }
 
-  for atoms, count in ways {
-    Console.print("{name} at atoms {atoms}, in {count.with_noun("way", "ways")}")
-  }
+  Console.print("{name} occurs {count.with_noun("time", "times")}")
 }
 
 type Operation = input | add | multiply

@@ -5,9 +5,11 @@ test "the demo finds aspirin's groups, and the one square" {
   code = with Console = edit stdout, Log = FakeLog.new() { main() }
   expect code == 0
   expect stdout.out.utf8_lossy().lines() == [
-    "C(=O)O at atoms [6, 7, 8], in 1 way",
-    "C(=O)O at atoms [9, 10, 11], in 1 way",
-    "benzene ring at atoms [0, 1, 2, 3, 4, 5], in 12 ways",
+    "C(=O)O at atoms [6, 7, 8]",
+    "C(=O)O at atoms [10, 11, 9]",
+    "C(=O)O occurs 2 times",
+    "benzene ring at atoms [0, 1, 2, 3, 4, 5]",
+    "benzene ring occurs 1 time",
     "node 3 squares node 0",
     "paused after 7 steps",
     "paused after 11 steps",
