@@ -32,3 +32,18 @@ pub spec data Numbers { items: List<Int> }
 pub spec fn Fits.can_pair(self, wanted: [Int], offered: [Int]) -> Bool {
   any picks: Numbers { @is_pairing(wanted, offered, picks.items) }
 }
+
+// Whether the first `size` rows are the same, in their first `width` columns, wherever `equal`
+// pairs them.
+pub spec fn Fits.is_alike_for(self, equal: Fits, size: Int, width: Int) -> Bool {
+  every a in 0..size, b in 0..size, offered in 0..width {
+    if equal.has(a, b) and @has(b, offered) { @has(a, offered) }
+  }
+}
+
+// Whether it's reflexive, symmetric and transitive on the numbers below `size`.
+pub spec fn Fits.is_equivalence(self, size: Int) -> Bool {
+  (every a in 0..size { @has(a, a) })
+    and (every a in 0..size, b in 0..size { @has(a, b) == @has(b, a) })
+    and @is_alike_for(self, size, size)
+}
