@@ -35,7 +35,7 @@ pub fn Finder.step(
     }
 
     if not @orbits.is_undecided(@matcher.plan.depths[candidate]) {
-      @matcher.pass_candidate()
+      @matcher.pass_candidate(is_chosen: false)
       return
     }
   }

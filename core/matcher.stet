@@ -5,7 +5,7 @@
 // are tried in rising order, so no embedding comes twice. A step is given the pattern's orbits, and
 // leaves out the candidates that they show could only lead to repeats.
 
-part proofs/matcher, proofs/walk, proofs/work
+part proofs/matcher, proofs/skipping, proofs/walk, proofs/work
 
 import ./fits { Numbers }
 import ./frontier { Frontier, has_no_hub }
@@ -20,6 +20,7 @@ import ./proofs/partial {
   count_by_neighbors, extra_links_show, fits_at, is_partial_match, link_count, links_on,
   whole_match_is_embedding,
 }
+import ./proofs/peers { count_rivals, is_rival }
 import ./proofs/pruning {
   are_images, embedding_fits_in_size, embedding_has_room, has_as_many_neighbors, has_room,
 }
@@ -66,6 +67,8 @@ pub fn Matcher.new(
 
   claim result.is_valid() and result.is_for(old pattern.outline, old target.outline, is_induced)
   claim every answers: Answers { result.is_sound(answers) }
+  claim result.order() == Plan.new(old pattern.value).order and result.chosen() == []
+  claim result.is_finished() != (old pattern.outline).fits_in_size(old target.outline)
 
   // Every embedding is still to come.
   claim every answers: Answers, other: List<Int> {
@@ -89,6 +92,7 @@ pub fn Matcher.new(
   }
 
   proof all_is_ahead_at_first(matcher)
+  proof no_rival_is_lost_at_first(matcher)
   matcher
 }
 
@@ -124,11 +128,16 @@ pub fn Matcher.step<E>(
     }
   }
 
-  // No embedding is passed without being found.
+  claim if (old self).obeys(orbits) {
+    @obeys(orbits) and if succeeds and result is some(found) { orbits.allow(@order(), found) }
+  }
+
+  // No embedding that the orbits keep is passed without being found.
   claim every answers: Answers, other: List<Int> {
     if succeeds
         and answers.are_given_by(node_fits, edge_fits)
-        and @problem(answers).is_embedding(other)
+        and (old self).is_sound(answers)
+        and orbits.keep(@problem(answers), @order(), other)
         and (old self).is_ahead(other) {
       @is_ahead(other) or result == other
     }
@@ -150,6 +159,19 @@ pub fn Matcher.step<E>(
     }
   }
 
+  // It only ever chooses the next candidate, and only goes back if there's none.
+  claim if (old self).has_candidate() {
+    further = old @chosen() + [(old self).candidate()]
+    not @is_finished()
+      and (@chosen() == old @chosen() or @chosen() == further)
+      and if succeeds and result is some(found) { follows(@order(), found, further) }
+  } else if @order().size > 0 {
+    succeeds
+      and result is none
+      and @chosen() == (old @chosen())[..max((old @chosen()).size - 1, 0)]
+      and @is_finished() == ((old @chosen()).size == 0)
+  }
+
   // There's exactly one way to assign no nodes.
   if @plan.levels.is_empty() {
     @untried.clear()
@@ -159,7 +181,6 @@ pub fn Matcher.step<E>(
   depth = @images.size
   candidates = @untried[depth]
   if candidates.next >= candidates.end {
-    proof going_back_is_sound(self)
     @backtrack()
     return none
   }
@@ -174,28 +195,38 @@ pub fn Matcher.step<E>(
   candidate = candidates.node(@target.value, at)
   is_feasible = @is_feasible(candidate, node_fits, edge_fits)
   if is_reserving {
+    proof kept_have_rivals(self, orbits)
     @reserve_last(is_feasible)
     return none
   }
 
   proof embeddings_pass(self, candidate)
   proof if is_feasible { choice_is_sound(self, candidate) }
-  @pass_candidate()
+  proof if @obeys(orbits) { choice_is_allowed(self, orbits) }
+  @pass_candidate(is_feasible)
   if not is_feasible { return none }
   if depth + 1 == @plan.levels.size { return @embedding_with(candidate) }
   @descend(candidate)
-  if orbits.floor(depth + 1) is some(floor) { @pass_up_to(@images[floor]) }
+  @pass_up_to_floor(orbits)
   none
 }
 
 // Moves on from the candidate that has just been tried.
-pub fn Matcher.pass_candidate(edit self) {
+pub fn Matcher.pass_candidate(edit self, is_chosen: Bool) {
   proved require @is_valid() and @has_candidate()
 
   spec before = old self
   spec chosen = before.images + [before.candidate()]
 
-  claim @is_valid() and @has_passed(before.candidate())
+  claim @is_narrowed_from(before) and @has_passed(before.candidate())
+  claim every answers: Answers {
+    if before.is_sound(answers) { @is_sound(answers) }
+  }
+
+  claim every orbits: Orbits {
+    if before.obeys(orbits) { @obeys(orbits) }
+  }
+
   claim @max_steps_left() == before.max_steps_left() - before.candidate_cost()
 
   // All that's passed is the assignments that start this way.
@@ -205,6 +236,9 @@ pub fn Matcher.pass_candidate(edit self) {
   }
 
   @untried[@images.size].next += 1
+  if is_chosen { @untried[@images.size].was_chosen = true }
+  proof narrowing(before, self)
+  proof passing_loses_no_rival(before, self)
   proof passing_saves_work(before, self)
   prove every other: List<Int> {
     @is_ahead(other) == (before.is_ahead(other) and not follows(@plan.order, other, chosen))
@@ -216,15 +250,84 @@ pub fn Matcher.pass_candidate(edit self) {
 
 // Leaves the last candidate to the node's peers.
 fn Matcher.reserve_last(edit self, is_feasible: Bool) {
-  edit candidates = @untried[@images.size]
-  candidates.end -= 1
-  if is_feasible { candidates.reserved += 1 }
+  proved require @is_valid() and @has_candidate()
+
+  spec before = old self
+  spec top = before.untried[before.images.size]
+
+  claim @is_narrowed_from(before) and @max_steps_left() < before.max_steps_left()
+  claim every orbits: Orbits {
+    if before.obeys(orbits) { @obeys(orbits) }
+  }
+
+  claim every other: List<Int> {
+    if @is_ahead(other) { before.is_ahead(other) }
+  }
+
+  claim every answers: Answers {
+    if before.is_sound(answers)
+        and (is_feasible or not before.is_worth_taking(answers, before.last_candidate())) {
+      @is_sound(answers)
+    }
+  }
+
+  // An embedding that takes the last candidate has no more rivals than were reserved before it.
+  claim every answers: Answers, other: List<Int> {
+    if before.is_sound(answers)
+        and before.is_ahead(other)
+        and top.reserved < count_rivals(@problem(answers), @plan.order, other, @images.size) {
+      @is_ahead(other)
+    }
+  }
+
+  @untried[@images.size].end -= 1
+  if is_feasible { @untried[@images.size].reserved += 1 }
+  proof narrowing(before, self)
+  proof reserving(before, self, is_feasible)
 }
 
-// Moves on to the first candidate that's above a node.
-fn Matcher.pass_up_to(edit self, node: Size) {
-  edit candidates = @untried[@images.size]
-  candidates.next = candidates.first_above(@target.value, node)
+// Moves on to the first candidate that's above the image of the next node's floor.
+fn Matcher.pass_up_to_floor(edit self, orbits: Orbits) {
+  proved require @is_valid() and not @is_finished() and @plan.levels.size > 0
+
+  spec before = old self
+
+  claim @is_narrowed_from(before) and @max_steps_left() <= before.max_steps_left()
+  claim every answers: Answers {
+    if before.is_sound(answers) { @is_sound(answers) }
+  }
+
+  claim if before.obeys_up_to(orbits, @images.size) { @obeys(orbits) }
+  claim every other: List<Int> {
+    if before.is_ahead(other) {
+      @is_ahead(other) or not orbits.allow(@plan.order, other)
+    } else {
+      not @is_ahead(other)
+    }
+  }
+
+  floor = orbits.floor(@images.size) else return
+  @pass_to(@untried[@images.size].first_above(@target.value, @images[floor]))
+}
+
+// Moves on to the candidate at a position, or to their end.
+fn Matcher.pass_to(edit self, at: Size) {
+  proved require @is_valid() and not @is_finished() and @plan.levels.size > 0
+  proved require @untried[@images.size].next <= at <= @untried[@images.size].end
+
+  spec before = old self
+
+  claim @is_narrowed_from(before) and @max_steps_left() <= before.max_steps_left()
+  claim @untried[@images.size] == Candidates { ..before.untried[@images.size], next: at }
+  claim every answers: Answers {
+    if before.is_sound(answers) { @is_sound(answers) }
+  }
+
+  claim every other: List<Int> { @has_only_dropped(before, other) }
+
+  @untried[@images.size].next = at
+  proof narrowing(before, self)
+  proof passing_loses_no_rival(before, self)
 }
 
 fn Matcher.descend(edit self, image: Size) {
@@ -234,7 +337,11 @@ fn Matcher.descend(edit self, image: Size) {
   spec before = old self
 
   claim @is_valid() and @images == before.images + [image]
+  claim @untried.size == before.untried.size + 1 and before.untried.is_prefix_of(@untried)
   claim @max_steps_left() < before.max_steps_left() + before.candidate_cost()
+  claim every answers: Answers {
+    if before.is_sound(answers) and before.can_extend(answers, image) { @is_sound(answers) }
+  }
 
   // Some of the assignments that start this way are ahead again, and all of the embeddings are.
   claim every other: List<Int> {
@@ -251,12 +358,13 @@ fn Matcher.descend(edit self, image: Size) {
     }
   }
 
-  @untried[@images.size].was_chosen = true
   @images.push(image)
   @is_taken[image] = true
   @frontier.add_match(@target.value, image)
   @untried.push(@next_candidates())
   proof descending(before, self)
+  proof choice_is_sound(before, image)
+  proof fresh_candidates_lose_no_rival(before, self)
 }
 
 fn Matcher.backtrack(edit self) {
@@ -269,8 +377,17 @@ fn Matcher.backtrack(edit self) {
 
   claim @is_valid() and @images == before.images[..max(before.images.size - 1, 0)]
   claim every other: List<Int> { @is_ahead(other) == before.is_ahead(other) }
+  claim @untried == before.untried[..before.images.size]
   claim @max_steps_left() < before.max_steps_left()
+  claim every answers: Answers {
+    if before.is_sound(answers) { @is_sound(answers) }
+  }
 
+  claim every orbits: Orbits {
+    if before.obeys(orbits) { @obeys(orbits) }
+  }
+
+  proof going_back_is_sound(self)
   _ = @untried.pop()
   if @images.pop() is some(image) {
     @is_taken[image] = false
@@ -314,6 +431,18 @@ pub fn Matcher.depth(self) -> Size { @images.size }
 
 // The candidate that's next at this depth, if any is left.
 pub fn Matcher.next_candidate(self) -> Size? {
+  proved require @is_valid() and not @is_finished() and @order().size > 0
+
+  claim if result is some(node) {
+    @has_candidate() and node == @candidate()
+  } else {
+    not @has_candidate()
+  }
+
+  claim every other: List<Int> {
+    if result is none and follows(@order(), other, @chosen()) { not @is_ahead(other) }
+  }
+
   candidates = @untried[@images.size]
   if candidates.next >= candidates.end { return none }
   candidates.node(@target.value, candidates.next)
@@ -321,27 +450,92 @@ pub fn Matcher.next_candidate(self) -> Size? {
 
 // Chooses the next image without testing it, and leaves no other candidate at its depth.
 pub fn Matcher.pin(edit self, image: Size) {
-  @drop_candidates()
+  proved require @can_try(image) and not @is_finished() and not @chosen().has(image)
+  proved require @chosen().size + 1 < @order().size
+
+  spec before = old self
+
+  claim @is_valid()
+    and @is_same_search(before)
+    and not @is_finished()
+    and @chosen() == before.chosen() + [image]
+  claim every answers: Answers, other: List<Int> {
+    if @problem(answers).is_embedding(other) and follows(@order(), other, @chosen()) {
+      @is_ahead(other) and (@is_sound(answers) or not before.is_sound(answers))
+    }
+  }
+
+  @pass_to(@untried[@images.size].end)
+  proof embeddings_pass(self, image)
   @descend(image)
 }
 
-// Undoes the last choice, and starts its depth again.
+// Undoes the last choice, which has no candidate left after it, and starts its depth again.
 pub fn Matcher.unpin(edit self) {
+  proved require @is_valid() and not @is_finished() and not @has_candidate() and @chosen().size > 0
+
+  spec before = old self
+
+  claim @is_valid()
+    and @is_same_search(before)
+    and not @is_finished()
+    and @chosen() == before.chosen()[..before.chosen().size - 1]
+  claim @max_steps_left() < before.max_steps_left() + @max_steps_at(@chosen().size)
+  claim every answers: Answers {
+    if before.is_sound(answers) { @is_sound(answers) }
+  }
+
+  claim every answers: Answers, other: List<Int> {
+    if @problem(answers).is_embedding(other) and follows(@order(), other, @chosen()) {
+      @is_ahead(other)
+    }
+  }
+
   @backtrack()
+  spec middle = self
   @untried[@images.size] = @next_candidates()
+  proof fresh_candidates_lose_no_rival(middle, self)
+  proof starting_again(middle, self)
 }
 
 // Undoes the choices from a depth on, and passes all the assignments that start with them.
 pub fn Matcher.back_up_to(edit self, depth: Size) {
+  proved require @is_valid() and not @is_finished() and depth <= @chosen().size
+
+  spec before = old self
+
+  claim @is_valid()
+    and @is_same_search(before)
+    and not @is_finished()
+    and @chosen() == before.chosen()[..depth]
+  claim @max_steps_left() <= before.max_steps_left()
+  claim every answers: Answers {
+    if before.is_sound(answers) { @is_sound(answers) }
+  }
+
+  claim every other: List<Int> {
+    if before.is_ahead(other) and not @is_ahead(other) {
+      before.chosen().get(depth) == at_depth(@order(), other, depth)
+    }
+  }
+
   while @images.size > depth {
-    @drop_candidates()
+    invariant @is_valid() and @is_same_search(before) and not @is_finished()
+    invariant depth <= @images.size and @images.is_prefix_of(before.images)
+    invariant @max_steps_left() <= before.max_steps_left()
+    invariant every answers: Answers {
+      if before.is_sound(answers) { @is_sound(answers) }
+    }
+
+    invariant every other: List<Int> {
+      if before.is_ahead(other) and not @is_ahead(other) {
+        before.chosen().get(depth) == at_depth(@order(), other, depth)
+      }
+    }
+
+    @pass_to(@untried[@images.size].end)
     @backtrack()
   }
-}
-
-fn Matcher.drop_candidates(edit self) {
-  edit candidates = @untried[@images.size]
-  candidates.next = candidates.end
 }
 
 // Candidates
@@ -352,6 +546,12 @@ fn Candidates.node(self, target: Shape, at: Size) -> Size {
 
 // The position of the first candidate that's above a node, or else their end.
 fn Candidates.first_above(self, target: Shape, node: Size) -> Size {
+  proved require @are_valid(target)
+
+  claim @next <= result <= @end
+  claim every at in @next..@end { (at >= result) == (@node_at(target, at) > node) }
+
+  proof unfold @are_valid(target)
   if not @are_links { return (node + 1).clamp(@next, @end) }
   @next + target.neighbors[@next..@end].partition_point(neighbor => neighbor <= node)
 }
@@ -603,7 +803,24 @@ pub spec fn Matcher.problem(self, answers: Answers) -> Problem {
   Problem { pattern: @pattern.outline, target: @target.outline, is_induced: @is_induced, answers }
 }
 
-// Whether the images that have been chosen so far break no rule.
+// The images that have been chosen so far.
+pub spec fn Matcher.chosen(self) -> [Int] { @images }
+
+// Whether those break no rule, and the candidates that were left to peers have been counted right.
 pub spec fn Matcher.is_sound(self, answers: Answers) -> Bool {
+  opaque
+
   is_partial_match(@problem(answers), @plan.order, @images)
+    and every depth, candidates in @untried {
+      depth <= @images.size
+        and candidates.are_short_by_reserved(
+          @problem(answers),
+          @target.value,
+          @plan.order,
+          @images[..depth],
+        )
+    }
 }
+
+// Whether each image and each candidate is above its floor's image.
+pub spec fn Matcher.obeys(self, orbits: Orbits) -> Bool { @obeys_up_to(orbits, @untried.size) }

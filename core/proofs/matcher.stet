@@ -2,7 +2,7 @@
 
 part of matcher
 
-spec fn Matcher.can_try(self, candidate: Int) -> Bool {
+pub spec fn Matcher.can_try(self, candidate: Int) -> Bool {
   @is_valid() and @images.size < @plan.levels.size and 0 <= candidate < @target.node_count
 }
 

@@ -26,14 +26,14 @@ spec fn Candidates.are_above(self, target: Shape, node: Int) -> Bool {
   every at in @next..@end { node < @node_at(target, at) }
 }
 
-spec fn Matcher.has_candidate(self) -> Bool {
+pub spec fn Matcher.has_candidate(self) -> Bool {
   @images.size < @plan.levels.size
     and @images.size < @untried.size
     and @untried[@images.size].next < @untried[@images.size].end
 }
 
 // The node that will be tried next.
-spec fn Matcher.candidate(self) -> Int {
+pub spec fn Matcher.candidate(self) -> Int {
   candidates = @untried.get(@images.size) else return -1
   candidates.node_at(@target.value, candidates.next)
 }
@@ -100,7 +100,7 @@ proof fn row_is_enough(matcher: Matcher, side: Int, depth: Int, row: Candidates)
 // Assignments
 
 // Whether an assignment starts with these images.
-spec fn follows(order: [Int], assignment: [Int], images: [Int]) -> Bool {
+pub spec fn follows(order: [Int], assignment: [Int], images: [Int]) -> Bool {
   opaque
 
   every depth, image in images { at_depth(order, assignment, depth) == image }
@@ -115,7 +115,7 @@ spec fn Matcher.branches_at(self, assignment: [Int], depth: Int) -> Bool {
     }
 }
 
-spec fn Matcher.is_same_search(self, other: Matcher) -> Bool {
+pub spec fn Matcher.is_same_search(self, other: Matcher) -> Bool {
   identical(@pattern, other.pattern)
     and identical(@target, other.target)
     and identical(@plan, other.plan)

@@ -38,3 +38,23 @@ proof fn passing_saves_work(before: Matcher, after: Matcher) {
 
   claim after.max_steps_left() == before.max_steps_left() - before.candidate_cost()
 }
+
+// The most steps that all the candidates at a depth can lead to.
+pub spec fn Matcher.max_steps_at(self, depth: Int) -> Int {
+  claim result >= 0
+
+  @target.node_count * cost(@plan.levels.size - depth - 1, @target.node_count)
+}
+
+// Says what it costs to put other candidates in place of the deepest ones.
+proof fn replacing_changes_work(before: Matcher, after: Matcher) {
+  spec top = before.untried.size - 1
+
+  require after.is_same_search(before), top >= 0, after.untried.size == top + 1
+  require after.untried[..top] == before.untried[..top]
+
+  spec had = max(before.untried[top].end - before.untried[top].next, 0)
+  spec has = max(after.untried[top].end - after.untried[top].next, 0)
+
+  claim after.max_steps_left() == before.max_steps_left() + (has - had) * before.candidate_cost()
+}
