@@ -2,6 +2,8 @@
 
 pub module
 
+part distinct
+
 import ./core/finder { Finder }
 import ./core/fits
 import ./core/lists { is_one_to_one }
@@ -119,64 +121,6 @@ spec fn outline_of<E: Exact>(
   Outline { node_count, ends: edges.map(edge => (edge.0, edge.1)), is_directed }
 }
 
-// The ways to renumber a pattern's nodes that leave it the same graph, with equal data. They're
-// worked out a step at a time, and take memory in proportion to the pattern, however many they are.
-// The value holds its pattern, and serves for any target in either mode.
-pub type Symmetries<N: Owned, E: Owned> {
-  pattern: Graph<N, E>,
-  finder: Finder,
-
-  // These are just `==`. They're stored so that a Search's methods needn't ask for it of all data.
-  same_node: fn(N, N) -> Bool,
-  same_edge: fn(E, E) -> Bool,
-
-  // The steps that all calls have taken, so that several calls can share one budget.
-  pub readonly steps_taken: Int = 0,
-}
-
-// Sets up the work on a pattern's symmetries, without taking any of its steps.
-pub fn Symmetries.new<N: Owned + Equal, E: Owned + Equal>(
-  take pattern: Graph<N, E>,
-) -> Symmetries<N, E> {
-  Symmetries {
-    finder: Finder.new(pattern.shape),
-    pattern,
-    same_node: are_equal<N>,
-    same_edge: are_equal<E>,
-  }
-}
-
-fn are_equal<T: Equal>(a: T, b: T) -> Bool { a == b }
-
-// How a call of `Symmetries.advance` ended.
-pub type SymmetryProgress = out_of_steps | finished
-
-// Works until the symmetries are known, or it has taken `budget` steps. These are the steps that a
-// distinct search begins with, and there can be exponentially many.
-pub fn Symmetries.advance(edit self, budget: Int) -> SymmetryProgress {
-  require budget >= 0
-
-  for _ in 0..budget {
-    if @is_finished() { break }
-    @step()
-  }
-
-  if @is_finished() { :finished } else { :out_of_steps }
-}
-
-fn Symmetries.step(edit self) {
-  // What stays in its place keeps its data, even if that's a NaN.
-  @finder.step(
-    (a, b) => a == b or @same_node(@pattern.nodes()[a], @pattern.nodes()[b]),
-    (a, b) => a == b or @same_edge(@pattern.edges()[a].2, @pattern.edges()[b].2),
-  )
-
-  @steps_taken += 1
-}
-
-// Whether the symmetries have been worked out.
-pub fn Symmetries.is_finished(self) -> Bool { @finder.is_finished() }
-
 // A match of a pattern. Item n is the target node that pattern node n is matched to.
 pub type Embedding = List<Int>
 
@@ -193,8 +137,7 @@ pub type Search<PatternNode: Owned, PatternEdge: Owned, Node: Owned, Edge: Owned
   is_induced: ProofOnly<Bool>,
   matcher: Matcher,
 
-  // A distinct search's first steps finish working out these, and then it keeps just their orbits.
-  pending: Symmetries<PatternNode, PatternEdge>? = none,
+  // These only limit the search that's inside a DistinctSearch.
   orbits: Orbits = Orbits.ignored(),
 
   // The steps that all calls have taken, so that several calls can share one budget.
@@ -223,7 +166,7 @@ MixedDirections is Shown {
   }
 }
 
-// Sets up a plain search, which gives every embedding, without taking any of its steps.
+// Sets up a search, without taking any of its steps.
 pub fn Search.new(
   take pattern: Graph<PatternNode, PatternEdge>,
   take target: Graph<Node, Edge>,
@@ -247,36 +190,6 @@ pub fn Search.new(
   if pattern.is_directed != target.is_directed { fail MixedDirections {} }
   matcher = Matcher.new(pattern.shape, target.shape, mode == :induced)
   Search { pattern, target, is_induced: proof_only(mode == :induced), matcher }
-}
-
-// Sets up a distinct search, which gives each occurrence once. Two embeddings are the same
-// occurrence if one of the pattern's symmetries turns one into the other, and the search gives the
-// one that a plain search gives first. Its first steps work out those symmetries.
-//
-// The predicates should answer alike for equal data of the pattern, or occurrences may be missed.
-pub fn Search.distinct<PatternNode: Owned + Equal, PatternEdge: Owned + Equal, Node: Owned, Edge: Owned>(
-  take pattern: Graph<PatternNode, PatternEdge>,
-  take target: Graph<Node, Edge>,
-  mode: Mode,
-) -> Search<PatternNode, PatternEdge, Node, Edge> fails MixedDirections {
-  Search.with_symmetries(Symmetries.new(pattern), target, mode)
-}
-
-// Sets up a distinct search for the pattern that the symmetries belong to. If they're finished, it
-// takes no more steps to finish than a plain search. If not, its first steps finish a copy of them.
-pub fn Search.with_symmetries(
-  symmetries: Symmetries<PatternNode, PatternEdge>,
-  take target: Graph<Node, Edge>,
-  mode: Mode,
-) -> Search<PatternNode, PatternEdge, Node, Edge> fails MixedDirections {
-  var search = Search.new(symmetries.pattern, target, mode)
-  if symmetries.is_finished() {
-    search.orbits = symmetries.finder.orbits
-  } else {
-    search.pending = symmetries
-  }
-
-  search
 }
 
 // How a call of `advance` ended. After :out_of_steps there may or may not be more embeddings.
@@ -368,17 +281,6 @@ fn Search.step<PatternNode: Owned, PatternEdge: Owned, Node: Owned, Edge: Owned,
     if @agrees(answers, nodes_match, edges_match) and (old self).is_on_track(answers) {
       @is_on_track(answers)
     }
-  }
-
-  if edit @pending is some(symmetries) {
-    symmetries.step()
-    @steps_taken += 1
-    if symmetries.is_finished() {
-      @orbits = symmetries.finder.orbits
-      @pending = none
-    }
-
-    return none
   }
 
   found = @matcher.step(

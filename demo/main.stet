@@ -1,7 +1,7 @@
 // Two programs that use the package. One counts functional groups in a molecule, and the other
 // finds shapes to rewrite in a dataflow graph.
 
-import subgraph { Graph, Search }
+import subgraph { DistinctSearch, Graph, Search }
 
 type Element = carbon | oxygen
 type Bond = single | double | aromatic
@@ -19,7 +19,7 @@ fn aspirin() -> Molecule {
 
 fn print_groups(name: Str, group: Molecule, molecule: Molecule) {
   // A plain search would give a symmetric group several times, and a benzene ring 12 times.
-  var search = Search.distinct(group, molecule, :induced), count = 0
+  var search = DistinctSearch.new(group, molecule, :induced), count = 0
   while search.next((a, b) => a == b, (a, b) => a == b) is some(atoms) {
     Console.print("{name} at atoms {atoms}")
     count += 1

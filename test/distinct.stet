@@ -1,10 +1,10 @@
 // Counts occurrences in large graphs, as large.stet counts embeddings. It's a program of its own
 // because its limits on memory and time make all of its code slower.
 
-import subgraph { Search }
+import subgraph { DistinctSearch, Search }
 import tasks
 
-import ./graphs { Bare, directed, finish, grid, ring, tangle, undirected, wheel }
+import ./graphs { Bare, directed, grid, report, ring, tangle, undirected, wheel }
 
 data NotPaused {}
 
@@ -13,14 +13,16 @@ fn check(name: Str, pattern: Bare, target: Bare, expected: Int, max_steps: Int) 
   memory = 9 * target.nodes().size + 1000 * (pattern.nodes().size + pattern.edges().size) + 100_000
   start = Clock.monotonic()
   tasks.isolated(limits: tasks.Limits { memory }, () => {
-    finish(name, start, Search.distinct(pattern, target, :non_induced), expected, max_steps)
+    var search = DistinctSearch.new(pattern, target, :non_induced), found = 0
+    while search.next((_, _) => true, (_, _) => true) is not none { found += 1 }
+    report(name, start, found, search.steps_taken, expected, max_steps)
   })
 }
 
 fn check_pauses_within_a_second(name: Str, graph: Bare) {
   start = Clock.monotonic()
   progress = tasks.isolated(limits: tasks.Limits { cpu: :total(1s) }, () => {
-    var search = Search.distinct(graph, graph, :non_induced)
+    var search = DistinctSearch.new(graph, graph, :non_induced)
     search.advance(1000, (_, _) => true, (_, _) => true)
   })
 

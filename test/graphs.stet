@@ -1,7 +1,7 @@
 // Large graphs for the scripts, and a check of what a search finds in them.
 
 import random
-import subgraph { Graph, Search }
+import subgraph { Graph }
 
 pub type Bare = Graph<(), ()>
 
@@ -43,18 +43,17 @@ pub fn tangle(size: Size) -> Bare {
   undirected(size, ring(size) + List.filled_by(size / 2, at => (nodes[2 * at], nodes[2 * at + 1])))
 }
 
-// Runs a search to its end, and prints the time since `start`.
-pub fn finish(
+// Prints what a search found and the time since `start`, and fails if it was wrong or took too many
+// steps.
+pub fn report(
   name: Str,
   start: MonotonicTime,
-  take search: Search<(), (), (), ()>,
+  found: Int,
+  steps: Int,
   expected: Int,
   max_steps: Int,
 ) {
-  var found = 0
-  while search.next((_, _) => true, (_, _) => true) is not none { found += 1 }
-  Console.print("{name}: {found} in {search.steps_taken} steps, {Clock.monotonic() - start}")
+  Console.print("{name}: {found} in {steps} steps, {Clock.monotonic() - start}")
   if found != expected { fail WrongCount { name, expected, found } }
-  steps = search.steps_taken
   if steps > max_steps { fail TooManySteps { name, max_steps, steps } }
 }

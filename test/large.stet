@@ -4,11 +4,13 @@
 
 import subgraph { Mode, Search }
 
-import ./graphs { Bare, directed, finish, grid, ring, tangle, undirected, wheel }
+import ./graphs { Bare, directed, grid, report, ring, tangle, undirected, wheel }
 
 fn check(name: Str, pattern: Bare, target: Bare, mode: Mode, expected: Int, max_steps: Int) {
   start = Clock.monotonic()
-  finish(name, start, Search.new(pattern, target, mode), expected, max_steps)
+  var search = Search.new(pattern, target, mode), found = 0
+  while search.next((_, _) => true, (_, _) => true) is not none { found += 1 }
+  report(name, start, found, search.steps_taken, expected, max_steps)
 }
 
 fn main() {

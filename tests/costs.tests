@@ -1,7 +1,7 @@
 // A budget only counts steps, so these test what else a search costs.
 
 import random
-import subgraph { Graph, Search }
+import subgraph { DistinctSearch, Graph, Search }
 import tasks
 
 import ./problems { clique, graph_of, ring, star }
@@ -77,7 +77,7 @@ test "nor with the occurrences that it has given" {
 
 fn count_within(memory: Int, pattern: Graph<Int, Int>, target: Graph<Int, Int>) -> Int {
   tasks.isolated(limits: tasks.Limits { memory }, () => {
-    var search = Search.distinct(pattern, target, :non_induced), count = 0
+    var search = DistinctSearch.new(pattern, target, :non_induced), count = 0
     while search.next((a, b) => a == b, (a, b) => a == b) is not none { count += 1 }
     count
   })

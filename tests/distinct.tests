@@ -1,12 +1,12 @@
 // What a distinct search gives.
 
 import random
-import subgraph { Graph, MixedDirections, Mode, Search }
+import subgraph { DistinctSearch, Graph, MixedDirections, Mode, Search }
 
 import ./model { Drawing, Problem, without_repeats }
 import ./problems {
-  ColorSearch, clique, graph_of, larger_problem, path, plain, random_problem, ring, run_to_end,
-  start, start_distinct, symmetric_problem, two_rings,
+  DistinctColorSearch, clique, graph_of, larger_problem, path, plain, random_problem, ring,
+  run_distinct, run_to_end, start, start_distinct, symmetric_problem, two_rings,
 }
 
 // Which of the pattern's data fit anything. The rest have to be equal.
@@ -19,7 +19,7 @@ fn occurrences(problem: Problem, wild: Wild = :nothing) -> List<List<Int>> {
   whole
 }
 
-fn run_by(take search: ColorSearch, budget: Int, wild: Wild) -> List<List<Int>> {
+fn run_by(take search: DistinctColorSearch, budget: Int, wild: Wild) -> List<List<Int>> {
   var found = List<List<Int>>()
   loop {
     progress = search.advance(
@@ -110,7 +110,7 @@ test "loops count" {
 test "a NaN is never swapped, and the rest of its pattern still is" {
   nan = 0.0 / 0.0
   pattern = Graph<F64, F64>.undirected([nan, nan, 1.0, 1.0], [(0, 1, nan)])
-  var search = Search.distinct(pattern, pattern, :induced), found = List<List<Int>>()
+  var search = DistinctSearch.new(pattern, pattern, :induced), found = List<List<Int>>()
   while search.next((_, _) => true, (_, _) => true) is some(embedding) { found.push(embedding) }
   expect found == [[0, 1, 2, 3], [1, 0, 2, 3]]
 }
@@ -123,7 +123,7 @@ test "only a distinct search's pattern needs data that can be compared" {
     Graph<Token, Token>.undirected([Token { id: 0 }, Token { id: 1 }], [(0, 1, Token { id: 2 })])
   var plain_search = Search.new(tokens, tokens, :induced)
   expect plain_search.next((a, b) => a.id != b.id, (_, _) => true) == [1, 0]
-  var search = Search.distinct(graph_of(path(2), false), tokens, :induced)
+  var search = DistinctSearch.new(graph_of(path(2), false), tokens, :induced)
   expect search.next((_, _) => true, (_, _) => true) == [0, 1]
   expect search.next((_, _) => true, (_, _) => true) is none
 }
@@ -131,11 +131,12 @@ test "only a distinct search's pattern needs data that can be compared" {
 test "a distinct search refuses graphs whose directions differ" {
   is_directed = each(false, true)
   (pattern, target) = (graph_of(path(2), is_directed), graph_of(path(2), not is_directed))
-  expect Search.distinct(pattern, target, :induced) fails MixedDirections {}
+  expect DistinctSearch.new(pattern, target, :induced) fails MixedDirections {}
 }
 
 fn expect_the_plain_firsts(problem: Problem) {
-  expect run_to_end(start_distinct(problem)) == without_repeats(problem, run_to_end(start(problem)))
+  expect run_distinct(start_distinct(problem))
+    == without_repeats(problem, run_to_end(start(problem)))
 }
 
 test "it gives what the plain search does, less the repeats" (seed: u64) {

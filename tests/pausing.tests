@@ -1,11 +1,11 @@
 import random
-import subgraph { Graph, Mode, Search }
+import subgraph { DistinctSearch, Graph, Mode, Search }
 import tasks
 
 import ./model { Drawing, Problem, accepts }
 import ./problems {
-  ColorSearch, clique, graph_of, path, plain, random_problem, ring, run_to_end, start,
-  start_distinct, steps_to_finish, symmetric_problem,
+  ColorSearch, DistinctColorSearch, clique, graph_of, path, plain, random_problem, ring,
+  run_distinct, run_to_end, start, start_distinct, steps_to_finish, symmetric_problem,
 }
 
 fn search_for(pattern: Drawing, target: Drawing) -> ColorSearch {
@@ -159,7 +159,7 @@ test "searches that share their graphs don't disturb each other" {
 // Distinct searches
 
 // Each embedding with the steps that were taken by then, and last of all the steps to finish.
-fn timeline(take search: ColorSearch) -> List<(List<Int>?, Int)> {
+fn timeline(take search: DistinctColorSearch) -> List<(List<Int>?, Int)> {
   var events = List<(List<Int>?, Int)>()
   while search.next(accepts, accepts) is some(found) { events.push((found, search.steps_taken)) }
   events + [(none, search.steps_taken)]
@@ -215,7 +215,7 @@ test "a distinct search for a pattern that's too large is finished before its fi
 test "with erratic predicates, a distinct search ends and repeats no occurrence" (seed: u64) {
   var rng = random.new(seed)
   problem = symmetric_problem(edit rng)
-  var search = start_distinct(problem), left = Set.of(run_to_end(search))
+  var search = start_distinct(problem), left = Set.of(run_distinct(search))
   while not search.is_finished() {
     (nodes_willing, edges_willing) = (rng.chance(0.9), rng.chance(0.9))
     progress = search.advance(
@@ -231,7 +231,7 @@ test "a predicate that tells equal data apart can only lose occurrences" {
   // The two zeros are equal, so the nodes are peers, but only -0 fits the first target node.
   pattern = Graph<F64, ()>.undirected([0.0, -0.0], [])
   target = Graph<F64, ()>.undirected([-0.0, 0.0, -0.0], [])
-  var search = Search.distinct(pattern, target, :induced), found = List<List<Int>>()
+  var search = DistinctSearch.new(pattern, target, :induced), found = List<List<Int>>()
   while search.next((a, b) => a.bits() == b.bits(), (_, _) => true) is some(embedding) {
     found.push(embedding)
   }

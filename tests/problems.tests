@@ -1,11 +1,12 @@
 // Makes problems, and gives them to the package.
 
 import random
-import subgraph { Graph, Search }
+import subgraph { DistinctSearch, Graph, Search }
 
 import ./model { Drawing, Problem, accepts }
 
 pub type ColorSearch = Search<Int, Int, Int, Int>
+pub type DistinctColorSearch = DistinctSearch<Int, Int, Int, Int>
 
 pub fn graph_of(drawing: Drawing, is_directed: Bool) -> Graph<Int, Int> {
   if is_directed {
@@ -21,13 +22,19 @@ pub fn start(problem: Problem) -> ColorSearch {
   Search.new(pattern, target, if problem.is_induced { :induced } else { :non_induced })
 }
 
-pub fn start_distinct(problem: Problem) -> ColorSearch {
+pub fn start_distinct(problem: Problem) -> DistinctColorSearch {
   pattern = graph_of(problem.pattern, problem.is_directed)
   target = graph_of(problem.target, problem.is_directed)
-  Search.distinct(pattern, target, if problem.is_induced { :induced } else { :non_induced })
+  DistinctSearch.new(pattern, target, if problem.is_induced { :induced } else { :non_induced })
 }
 
 pub fn run_to_end(take search: ColorSearch) -> List<List<Int>> {
+  var found = List<List<Int>>()
+  while search.next(accepts, accepts) is some(embedding) { found.push(embedding) }
+  found
+}
+
+pub fn run_distinct(take search: DistinctColorSearch) -> List<List<Int>> {
   var found = List<List<Int>>()
   while search.next(accepts, accepts) is some(embedding) { found.push(embedding) }
   found

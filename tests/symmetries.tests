@@ -1,13 +1,13 @@
 // Symmetries that are worked out once, for many targets.
 
 import random
-import subgraph { MixedDirections, Mode, Search, Symmetries }
+import subgraph { DistinctSearch, MixedDirections, Mode, Search, Symmetries }
 import tasks
 
 import ./model { Drawing, Problem, accepts }
 import ./problems {
-  ColorSearch, graph_of, plain, random_problem, ring, run_to_end, start, start_distinct,
-  steps_to_finish, symmetric_problem, two_rings,
+  DistinctColorSearch, graph_of, plain, random_problem, ring, run_distinct, run_to_end, start,
+  start_distinct, steps_to_finish, symmetric_problem, two_rings,
 }
 
 fn worked_out(
@@ -20,9 +20,9 @@ fn worked_out(
   symmetries
 }
 
-fn start_with(symmetries: Symmetries<Int, Int>, problem: Problem) -> ColorSearch {
+fn start_with(symmetries: Symmetries<Int, Int>, problem: Problem) -> DistinctColorSearch {
   target = graph_of(problem.target, problem.is_directed)
-  Search.with_symmetries(
+  DistinctSearch.with_symmetries(
     symmetries,
     target,
     if problem.is_induced { :induced } else { :non_induced },
@@ -31,7 +31,7 @@ fn start_with(symmetries: Symmetries<Int, Int>, problem: Problem) -> ColorSearch
 
 data Run { embeddings: List<List<Int>> = [], steps: Int = 0 }
 
-fn run(take search: ColorSearch, budget: Int = Int.max_value()) -> Run {
+fn run(take search: DistinctColorSearch, budget: Int = Int.max_value()) -> Run {
   var embeddings = List<List<Int>>()
   while not search.is_finished() {
     if search.advance(budget, accepts, accepts) is :found(embedding) { embeddings.push(embedding) }
@@ -74,7 +74,7 @@ test "the empty pattern's symmetries need no step" {
 }
 
 test "symmetries can't be used on a target whose direction differs" {
-  expect Search.with_symmetries(
+  expect DistinctSearch.with_symmetries(
     worked_out(ring(3)),
     graph_of(ring(3), true),
     :induced,
@@ -87,7 +87,7 @@ test "with its symmetries known, a search gives the same answers in no more step
   var rng = random.new(seed)
   for problem in [random_problem(edit rng), symmetric_problem(edit rng)] {
     prepared = run(start_with(worked_out(problem.pattern, problem.is_directed), problem))
-    expect prepared.embeddings == run_to_end(start_distinct(problem))
+    expect prepared.embeddings == run_distinct(start_distinct(problem))
     expect prepared.steps <= steps_to_finish(problem)
   }
 }
@@ -108,7 +108,7 @@ test "searches that share their symmetries don't disturb each other" {
   var symmetries = Symmetries.new(graph_of(ring(6), false))
   _ = symmetries.advance(each(10, Int.max_value()))
   problems = [ring_in(two_rings()), ring_in(ring(6)), ring_in(two_rings(), is_induced: true)]
-  alone = problems.map(problem => run_to_end(start_distinct(problem)))
+  alone = problems.map(problem => run_distinct(start_distinct(problem)))
   simulate(only: [], () => {
     together = tasks.map(problems, problem => {
       var search = start_with(symmetries, problem), seen = List<List<Int>>()
