@@ -12,9 +12,13 @@ pub type Symmetries<N: Owned + Equal, E: Owned + Equal> {
   // The steps that all calls have taken, so that several calls can share one budget.
   pub readonly steps_taken: Int = 0,
 }
+  claim @finder.order() == @pattern.matching_order()
+  claim if @pattern.as_pattern().is_valid() { @finder.is_on_track(@pattern.as_pattern()) }
 
 // Sets up the work on a pattern's symmetries, without taking any of its steps.
 pub fn Symmetries.new(take pattern: Graph<N, E>) -> Symmetries<N, E> {
+  claim result.is_for(pattern) and result.steps_taken == 0
+
   Symmetries { finder: Finder.new(pattern.shape), pattern }
 }
 
@@ -25,6 +29,13 @@ pub type SymmetryProgress = out_of_steps | finished
 // distinct search begins with, and there can be exponentially many.
 pub fn Symmetries.advance(edit self, budget: Int) -> SymmetryProgress {
   require budget >= 0
+
+  claim @is_for(old @pattern)
+  claim Finder.step.calls.size == @steps_taken - old @steps_taken <= budget
+  claim @steps_taken + @max_steps_left() <= old @steps_taken + (old self).max_steps_left()
+  claim (result is :finished) == @is_finished()
+  claim if result is :out_of_steps { @steps_taken == old @steps_taken + budget }
+  claim if (old self).is_finished() { identical(self, old self) }
 
   for _ in 0..budget {
     if @is_finished() { break }
@@ -37,10 +48,14 @@ pub fn Symmetries.advance(edit self, budget: Int) -> SymmetryProgress {
 fn Symmetries.step(edit self) {
   require not @is_finished()
 
+  claim Finder.step.calls.size == 1 and Matcher.step.calls.size <= 1
+  claim @steps_taken == old @steps_taken + 1 and @max_steps_left() < (old self).max_steps_left()
+  claim @is_for(old @pattern) and @finder.order() == (old @finder).order()
+
   // What stays in its place keeps its data, even if that's a NaN.
   @finder.step(
-    (a, b) => a == b or @pattern.nodes()[a] == @pattern.nodes()[b],
-    (a, b) => a == b or @pattern.edges()[a].2 == @pattern.edges()[b].2,
+    (a, b) => @pattern.nodes()[a] == @pattern.nodes()[b] or a == b,
+    (a, b) => @pattern.edges()[a].2 == @pattern.edges()[b].2 or a == b,
   )
 
   @steps_taken += 1
@@ -57,11 +72,31 @@ pub fn Symmetries.is_finished(self) -> Bool { @finder.is_finished() }
 pub type DistinctSearch<PatternNode: Owned + Equal, PatternEdge: Owned + Equal, Node: Owned, Edge: Owned> {
   // The first steps finish these, and then the search keeps just their orbits.
   pending: Symmetries<PatternNode, PatternEdge>?,
+  orbits: Orbits,
   search: Search<PatternNode, PatternEdge, Node, Edge>,
 
   // The steps that all calls have taken, counting those on the symmetries.
   pub readonly steps_taken: Int = 0,
 }
+  // The search doesn't start until the orbits are known.
+  claim if @pending is some(symmetries) {
+    @search.given == []
+      and @search.matcher.chosen() == []
+      and @orbits.size() == 0
+      and not symmetries.is_finished()
+      and symmetries.is_for(@search.pattern)
+      and symmetries.finder.order() == @search.matcher.order()
+  } else {
+    @search.matcher.obeys(@orbits)
+      and are_orbits_of(@orbits, @search.pattern.as_pattern(), @search.matcher.order())
+  }
+
+  // Whatever the predicates answer, it only gives the first of an occurrence.
+  claim every embedding in @search.given {
+    if @search.pattern.as_pattern().is_valid() {
+      @search.pattern.as_pattern().is_first(@search.matcher.order(), embedding)
+    }
+  }
 
 // Sets up a distinct search, without taking any of its steps.
 pub fn DistinctSearch.new(
@@ -69,6 +104,9 @@ pub fn DistinctSearch.new(
   take target: Graph<Node, Edge>,
   mode: Mode,
 ) -> DistinctSearch<PatternNode, PatternEdge, Node, Edge> fails MixedDirections {
+  claim succeeds == (pattern.is_directed == target.is_directed)
+  claim if succeeds { result.is_for(pattern, target, mode) and result.is_new() }
+
   DistinctSearch.with_symmetries(Symmetries.new(pattern), target, mode)
 }
 
@@ -79,9 +117,17 @@ pub fn DistinctSearch.with_symmetries(
   take target: Graph<Node, Edge>,
   mode: Mode,
 ) -> DistinctSearch<PatternNode, PatternEdge, Node, Edge> fails MixedDirections {
-  var search = Search.new(symmetries.pattern, target, mode)
-  search.orbits = symmetries.finder.orbits
-  DistinctSearch { pending: if symmetries.is_finished() { none } else { symmetries }, search }
+  claim succeeds == (symmetries.pattern.is_directed == target.is_directed)
+  claim if succeeds {
+    result.is_for(symmetries.pattern, target, mode) and result.is_new()
+  }
+
+  search = Search.new(symmetries.pattern, target, mode)
+  if symmetries.is_finished() {
+    DistinctSearch { pending: none, orbits: symmetries.finder.orbits, search }
+  } else {
+    DistinctSearch { pending: symmetries, orbits: Orbits.ignored(), search }
+  }
 }
 
 // As `Search.advance`. The budget also covers the work on the symmetries, which calls neither
@@ -94,7 +140,42 @@ pub fn DistinctSearch.advance<PatternNode: Owned + Equal, PatternEdge: Owned + E
 ) -> Progress fails E {
   require budget >= 0
 
+  claim 0 <= @steps_taken - old @steps_taken <= budget
+  claim Matcher.step.calls.size <= budget and Finder.step.calls.size <= budget
+  claim DistinctSearch.step.calls.size
+    == @steps_taken - old @steps_taken + if fails { 1 } else { 0 }
+  claim @steps_taken + @max_steps_left() <= old @steps_taken + (old self).max_steps_left()
+  claim @is_run_of(old self)
+  claim if succeeds and result is :found(embedding) {
+    @search.has_just_given(embedding, old @given())
+  } else {
+    @given() == old @given()
+  }
+
+  claim every answers: Answers {
+    if @agrees(answers, nodes_match, edges_match) and (old self).is_on_track(answers) {
+      @is_on_track(answers)
+    }
+  }
+
+  claim if succeeds and result is :out_of_steps {
+    @steps_taken == old @steps_taken + budget and not @is_finished()
+  }
+
+  claim if succeeds and result is :found(_) { @steps_taken > old @steps_taken }
+  claim if succeeds and result is :finished { @is_finished() }
+  claim if (old self).is_finished() {
+    succeeds and result is :finished and identical(self, old self)
+  }
+
   for _ in 0..budget {
+    invariant @is_run_of(old self)
+    invariant every answers: Answers {
+      if @agrees(answers, nodes_match, edges_match) and (old self).is_on_track(answers) {
+        @is_on_track(answers)
+      }
+    }
+
     if @is_finished() { break }
     if @step(nodes_match, edges_match) is some(embedding) { return :found(embedding) }
   }
@@ -110,18 +191,39 @@ fn DistinctSearch.step<PatternNode: Owned + Equal, PatternEdge: Owned + Equal, N
 ) -> Embedding? fails E {
   require not @is_finished()
 
+  claim Finder.step.calls.size + Search.step.calls.size == 1 and Matcher.step.calls.size <= 1
+  claim @steps_taken + @max_steps_left() <= old @steps_taken + (old self).max_steps_left()
+  claim if fails { identical(self, old self) } else { @steps_taken == old @steps_taken + 1 }
+  claim @is_run_of(old self)
+  claim if succeeds and result is some(embedding) {
+    @search.has_just_given(embedding, old @given())
+  } else {
+    @given() == old @given()
+  }
+
+  claim every answers: Answers {
+    if @agrees(answers, nodes_match, edges_match) and (old self).is_on_track(answers) {
+      @is_on_track(answers)
+    }
+  }
+
   if edit @pending is some(symmetries) {
     symmetries.step()
     @steps_taken += 1
     if symmetries.is_finished() {
-      @search.orbits = symmetries.finder.orbits
+      @orbits = symmetries.finder.orbits
       @pending = none
     }
 
     return none
   }
 
-  found = @search.step(nodes_match, edges_match)
+  found = @search.step(@orbits, nodes_match, edges_match)
+  spec pattern = @search.pattern.as_pattern()
+  proof if found is some(embedding) and pattern.is_valid() {
+    allowed_is_first(@orbits, pattern, @search.matcher.order(), embedding)
+  }
+
   @steps_taken += 1
   found
 }
@@ -133,7 +235,29 @@ pub fn DistinctSearch.next<PatternNode: Owned + Equal, PatternEdge: Owned + Equa
   nodes_match: fn(PatternNode, Node) -> Bool fails E,
   edges_match: fn(PatternEdge, Edge) -> Bool fails E,
 ) -> Embedding? fails E {
+  claim if succeeds and result is some(embedding) {
+    @search.has_just_given(embedding, old @given())
+  } else {
+    @given() == old @given()
+  }
+
+  claim every answers: Answers {
+    if @agrees(answers, nodes_match, edges_match) and (old self).is_on_track(answers) {
+      @is_on_track(answers)
+    }
+  }
+
+  claim @steps_taken + @max_steps_left() <= old @steps_taken + (old self).max_steps_left()
+  claim DistinctSearch.step.calls.size
+    == @steps_taken - old @steps_taken + if fails { 1 } else { 0 }
+  claim if succeeds and result is not none { @steps_taken > old @steps_taken }
+  claim @is_run_of(old self)
+  claim if succeeds and result is none { @is_finished() }
+  claim if (old self).is_finished() { succeeds and result is none }
+
   loop {
+    decreases @max_steps_left()
+
     match take @advance(Int.max_value(), nodes_match, edges_match) {
       :found(embedding) => return embedding
       :finished => return none
@@ -145,3 +269,118 @@ pub fn DistinctSearch.next<PatternNode: Owned + Equal, PatternEdge: Owned + Equa
 // Whether the search has nothing left to try. If the pattern is too large, that's so from the
 // start.
 pub fn DistinctSearch.is_finished(self) -> Bool { @search.is_finished() }
+
+// Terms for claims, most of which are as a Search's. core/repeats.stet says what a repeat is.
+
+pub spec fn Symmetries.is_for(self, pattern: Graph<N, E>) -> Bool { identical(@pattern, pattern) }
+
+pub spec fn Symmetries.max_steps_left(self) -> Int { @finder.max_steps_left() }
+
+spec fn are_orbits_of(orbits: Orbits, pattern: Pattern, order: [Int]) -> Bool {
+  orbits.known_from == 0
+    and if pattern.is_valid() {
+      is_order_of(order, pattern) and orbits.are_right(pattern, order)
+    }
+}
+
+pub spec fn DistinctSearch.given(self) -> [Embedding] { @search.given }
+
+pub spec fn DistinctSearch.agrees<PatternNode: Owned + Equal, PatternEdge: Owned + Equal, Node: Owned, Edge: Owned, E>(
+  self,
+  answers: Answers,
+  nodes_match: fn(PatternNode, Node) -> Bool fails E,
+  edges_match: fn(PatternEdge, Edge) -> Bool fails E,
+) -> Bool {
+  @search.agrees(answers, nodes_match, edges_match)
+}
+
+pub spec fn DistinctSearch.is_for(
+  self,
+  pattern: Graph<PatternNode, PatternEdge>,
+  target: Graph<Node, Edge>,
+  mode: Mode,
+) -> Bool {
+  @search.is_for(pattern, target, mode) and @search.matcher.order() == pattern.matching_order()
+}
+
+pub spec fn DistinctSearch.is_run_of(
+  self,
+  other: DistinctSearch<PatternNode, PatternEdge, Node, Edge>,
+) -> Bool {
+  @search.is_run_of(other.search)
+}
+
+pub spec fn DistinctSearch.is_on_track(self, answers: Answers) -> Bool {
+  if @pending is none {
+    @search.is_on_track_for(@orbits, answers)
+  } else {
+    @search.is_on_track(answers)
+  }
+}
+
+pub spec fn DistinctSearch.max_steps_left(self) -> Int {
+  @search.max_steps_left()
+    + if @pending is some(symmetries) { symmetries.max_steps_left() } else { 0 }
+}
+
+// Whether it's on track and has taken no step. If its pattern is too large, it needs none.
+spec fn DistinctSearch.is_new(self) -> Bool {
+  (pattern, target) = (@search.pattern, @search.target)
+  @steps_taken == 0
+    and @given() == []
+    and (every answers: Answers { @is_on_track(answers) })
+    and if pattern.nodes().size > target.nodes().size
+        or pattern.edges().size > target.edges().size {
+          @is_finished()
+        }
+}
+
+// Whether the predicates answer alike for the pattern's equal data.
+pub spec fn DistinctSearch.suits(self, answers: Answers) -> Bool {
+  @search.pattern.as_pattern().suits(@search.problem(answers))
+}
+
+// A search that's on track has given only embeddings. It has given the first of each occurrence, or
+// will.
+pub proof fn no_first_is_lost<PatternNode: Owned + Equal, PatternEdge: Owned + Equal, Node: Owned, Edge: Owned>(
+  distinct: DistinctSearch<PatternNode, PatternEdge, Node, Edge>,
+  answers: Answers,
+) {
+  require distinct.is_on_track(answers)
+
+  spec search = distinct.search
+  spec problem = search.problem(answers)
+  spec pattern = search.pattern.as_pattern()
+  spec order = search.matcher.order()
+
+  claim every embedding in search.given { problem.is_embedding(embedding) }
+  claim every nodes: Embedding {
+    if distinct.suits(answers) and problem.is_embedding(nodes) and pattern.is_first(order, nodes) {
+      search.given.has(nodes) or search.matcher.is_ahead(nodes)
+    }
+  } by {
+    if distinct.pending is none {
+      embedding_is_one_to_one(problem, nodes)
+      first_is_lowest(pattern, order, nodes)
+      lowest_is_kept(distinct.orbits, pattern, problem, order, nodes)
+    }
+  }
+}
+
+// As `runs_agree`, for two runs of one distinct search.
+pub proof fn distinct_runs_agree<PatternNode: Owned + Equal, PatternEdge: Owned + Equal, Node: Owned, Edge: Owned>(
+  a: DistinctSearch<PatternNode, PatternEdge, Node, Edge>,
+  b: DistinctSearch<PatternNode, PatternEdge, Node, Edge>,
+  answers: Answers,
+) {
+  require a.is_run_of(b), a.suits(answers), a.is_on_track(answers), b.is_on_track(answers)
+
+  claim a.given().is_prefix_of(b.given()) or b.given().is_prefix_of(a.given())
+  claim if a.is_finished() { b.given().is_prefix_of(a.given()) }
+
+  no_first_is_lost(a, answers)
+  no_first_is_lost(b, answers)
+  (first, second) = (a.given(), b.given())
+  only_one_start(a.search.matcher.order(), first, second, min(first.size, second.size))
+  if a.is_finished() and first.size < second.size { prove first.has(second[first.size]) }
+}

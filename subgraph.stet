@@ -8,9 +8,13 @@ import ./core/finder { Finder }
 import ./core/fits
 import ./core/lists { is_one_to_one }
 import ./core/matcher { Matcher }
-import ./core/orbits { Orbits }
+import ./core/orbits { Orbits, allowed_is_first, ignored_keep_all, lowest_is_kept }
 import ./core/order { are_in_order, comes_before, only_one_start }
 import ./core/outline
+import ./core/plan { Plan }
+import ./core/proofs/peers { first_is_lowest, is_order_of }
+import ./core/proofs/symmetry { embedding_is_one_to_one }
+import ./core/repeats
 import ./core/rules
 import ./core/shape { Shape, outgoing }
 
@@ -113,6 +117,23 @@ spec fn Graph.is_made_of(self, nodes: [N], edges: [(Int, Int, E)]) -> Bool {
 // The graph without its data.
 pub spec fn Graph.outline(self) -> Outline { outline_of(@nodes().size, @edges(), @is_directed) }
 
+// The graph, and which of its nodes and edges have equal data. Each counts as equal to itself.
+pub spec fn Graph.as_pattern<N: Owned + Equal, E: Owned + Equal>(self) -> Pattern {
+  (nodes, edges) = (range_list(0, @nodes().size), range_list(0, @edges().size))
+  Pattern {
+    outline: @outline(),
+    equal: Answers {
+      nodes: Fits { rows: nodes.map(a => nodes.map(b => a == b or @nodes()[a] == @nodes()[b])) },
+      edges: Fits {
+        rows: edges.map(a => edges.map(b => a == b or @edges()[a].2 == @edges()[b].2)),
+      },
+    },
+  }
+}
+
+// Its nodes, in the order that a search for it matches them.
+pub spec fn Graph.matching_order(self) -> [Int] { Plan.new(@shape.value).order }
+
 spec fn outline_of<E: Exact>(
   node_count: Int,
   edges: [(Int, Int, E)],
@@ -136,9 +157,6 @@ pub type Search<PatternNode: Owned, PatternEdge: Owned, Node: Owned, Edge: Owned
   target: Graph<Node, Edge>,
   is_induced: ProofOnly<Bool>,
   matcher: Matcher,
-
-  // These only limit the search that's inside a DistinctSearch.
-  orbits: Orbits = Orbits.ignored(),
 
   // The steps that all calls have taken, so that several calls can share one budget.
   pub readonly steps_taken: Int = 0,
@@ -186,6 +204,9 @@ pub fn Search.new(
   }
 
   claim if succeeds { result.steps_taken == 0 }
+  claim if succeeds {
+    result.matcher.order() == pattern.matching_order() and result.matcher.chosen() == []
+  }
 
   if pattern.is_directed != target.is_directed { fail MixedDirections {} }
   matcher = Matcher.new(pattern.shape, target.shape, mode == :induced)
@@ -245,6 +266,7 @@ pub fn Search.advance<PatternNode: Owned, PatternEdge: Owned, Node: Owned, Edge:
     succeeds and result is :finished and identical(self, old self)
   }
 
+  orbits = Orbits.ignored()
   for _ in 0..budget {
     // A call can stop after any step, so each one has to leave the search on track.
     invariant every answers: Answers {
@@ -254,15 +276,16 @@ pub fn Search.advance<PatternNode: Owned, PatternEdge: Owned, Node: Owned, Edge:
     }
 
     if @is_finished() { break }
-    if @step(nodes_match, edges_match) is some(embedding) { return :found(embedding) }
+    if @step(orbits, nodes_match, edges_match) is some(embedding) { return :found(embedding) }
   }
 
   if @is_finished() { :finished } else { :out_of_steps }
 }
 
-// Takes one step, and counts it unless a predicate fails.
+// Takes one step, and counts it unless a predicate fails. A DistinctSearch passes its own orbits.
 fn Search.step<PatternNode: Owned, PatternEdge: Owned, Node: Owned, Edge: Owned, E>(
   edit self,
+  orbits: Orbits,
   nodes_match: fn(PatternNode, Node) -> Bool fails E,
   edges_match: fn(PatternEdge, Edge) -> Bool fails E,
 ) -> Embedding? fails E {
@@ -278,13 +301,27 @@ fn Search.step<PatternNode: Owned, PatternEdge: Owned, Node: Owned, Edge: Owned,
   }
 
   claim every answers: Answers {
-    if @agrees(answers, nodes_match, edges_match) and (old self).is_on_track(answers) {
-      @is_on_track(answers)
+    if @agrees(answers, nodes_match, edges_match) {
+      (if orbits.size() == 0 and (old self).is_on_track(answers) { @is_on_track(answers) })
+        and if (old self).is_on_track_for(orbits, answers) { @is_on_track_for(orbits, answers) }
     }
   }
 
+  claim if (old @matcher).obeys(orbits) {
+    @matcher.obeys(orbits)
+      and if succeeds and result is some(embedding) { orbits.allow(@matcher.order(), embedding) }
+  }
+
+  prove every answers: Answers, nodes: List<Int> {
+    if orbits.size() == 0 and @problem(answers).is_embedding(nodes) {
+      orbits.keep(@problem(answers), @matcher.order(), nodes)
+    }
+  } by {
+    ignored_keep_all(orbits, @problem(answers), @matcher.order(), nodes)
+  }
+
   found = @matcher.step(
-    @orbits,
+    orbits,
     (wanted, offered) => nodes_match(@pattern.nodes()[wanted], @target.nodes()[offered]),
     (wanted, offered) => edges_match(@pattern.edges()[wanted].2, @target.edges()[offered].2),
   )
@@ -341,6 +378,7 @@ pub fn Search.is_finished(self) -> Bool { @matcher.is_finished() }
 pub type Answers = rules.Answers
 pub type Fits = fits.Fits
 pub type Outline = outline.Outline
+pub type Pattern = repeats.Pattern
 pub type Problem = rules.Problem
 
 // Whether `embedding` is one-to-one, wasn't among those given `earlier`, and now follows them.
@@ -391,6 +429,19 @@ pub spec fn Search.is_on_track(self, answers: Answers) -> Bool {
     and (every embedding in @given { @problem(answers).is_embedding(embedding) })
     and every other: Embedding {
       if @problem(answers).is_embedding(other) { @given.has(other) or @matcher.is_ahead(other) }
+    }
+}
+
+// The same, except that only those that the orbits keep have to come.
+spec fn Search.is_on_track_for(self, orbits: Orbits, answers: Answers) -> Bool {
+  opaque
+
+  @matcher.is_sound(answers)
+    and (every embedding in @given { @problem(answers).is_embedding(embedding) })
+    and every other: Embedding {
+      if orbits.keep(@problem(answers), @matcher.order(), other) {
+        @given.has(other) or @matcher.is_ahead(other)
+      }
     }
 }
 
