@@ -342,7 +342,7 @@ pub spec fn DistinctSearch.suits(self, answers: Answers) -> Bool {
 
 // A search that's on track has given only embeddings. It has given the first of each occurrence, or
 // will.
-pub proof fn no_first_is_lost<PatternNode: Owned + Equal, PatternEdge: Owned + Equal, Node: Owned, Edge: Owned>(
+proof fn no_first_is_lost<PatternNode: Owned + Equal, PatternEdge: Owned + Equal, Node: Owned, Edge: Owned>(
   distinct: DistinctSearch<PatternNode, PatternEdge, Node, Edge>,
   answers: Answers,
 ) {
@@ -365,6 +365,79 @@ pub proof fn no_first_is_lost<PatternNode: Owned + Equal, PatternEdge: Owned + E
       lowest_is_kept(distinct.orbits, pattern, problem, order, nodes)
     }
   }
+}
+
+// A finished search has given exactly one embedding of each occurrence.
+pub proof fn each_occurrence_is_given_once<PatternNode: Owned + Equal, PatternEdge: Owned + Equal, Node: Owned, Edge: Owned>(
+  distinct: DistinctSearch<PatternNode, PatternEdge, Node, Edge>,
+  answers: Answers,
+) {
+  require distinct.is_finished(), distinct.is_on_track(answers), distinct.suits(answers)
+
+  spec given = distinct.given()
+  spec problem = distinct.search.problem(answers)
+  spec pattern = distinct.search.pattern.as_pattern()
+  spec order = distinct.search.matcher.order()
+
+  claim every embedding in given { problem.is_embedding(embedding) }
+  claim every nodes: Embedding {
+    if problem.is_embedding(nodes) {
+      any first in given { pattern.is_repeat(first, nodes) }
+    }
+  } by {
+    has_a_first(pattern, problem, order, nodes)
+    prove every first: Numbers {
+      if problem.is_embedding(first.items) and pattern.is_first(order, first.items) {
+        any same in given { same == first.items }
+      }
+    } by {
+      embedding_is_one_to_one(problem, first.items)
+    }
+  }
+
+  claim every later in 0..given.size, earlier in 0..later {
+    not pattern.is_repeat(given[earlier], given[later])
+  } by {
+    first_follows_no_repeat(pattern, order, given[earlier], given[later])
+  }
+
+  no_first_is_lost(distinct, answers)
+}
+
+// It has given just those of a plain search's embeddings that repeat no earlier one, and in the
+// same order.
+pub proof fn only_repeats_are_left_out<PatternNode: Owned + Equal, PatternEdge: Owned + Equal, Node: Owned, Edge: Owned>(
+  distinct: DistinctSearch<PatternNode, PatternEdge, Node, Edge>,
+  plain: Search<PatternNode, PatternEdge, Node, Edge>,
+  answers: Answers,
+) {
+  require distinct.is_finished(), distinct.is_on_track(answers), distinct.suits(answers)
+  require plain.is_finished(), plain.is_on_track(answers), plain.is_run_of(distinct.search)
+
+  spec problem = plain.problem(answers)
+  spec pattern = plain.pattern.as_pattern()
+  spec order = plain.matcher.order()
+  spec all = plain.given
+  spec given = distinct.given()
+
+  claim every embedding in given { all.has(embedding) }
+  claim every at, nodes in all {
+    given.has(nodes) == every earlier in 0..at { not pattern.is_repeat(all[earlier], nodes) }
+  }
+
+  claim every later in 0..given.size, earlier in 0..later, a, x in all, b, y in all {
+    if x == given[earlier] and y == given[later] { a < b }
+  } by {
+    only_one_comes_first(order, x, y)
+  }
+
+  no_first_is_lost(distinct, answers)
+  prove every nodes in all { problem.is_embedding(nodes) }
+  prove every nodes: List<Int> {
+    if problem.is_embedding(nodes) { all.has(nodes) }
+  }
+
+  firsts_are_earliest(pattern, problem, order, Found { items: all })
 }
 
 // As `runs_agree`, for two runs of one distinct search.

@@ -5,14 +5,16 @@ pub module
 part distinct
 
 import ./core/finder { Finder }
-import ./core/fits
+import ./core/fits { Numbers }
 import ./core/lists { is_one_to_one }
 import ./core/matcher { Matcher }
 import ./core/orbits { Orbits, allowed_is_first, ignored_keep_all, lowest_is_kept }
-import ./core/order { are_in_order, comes_before, only_one_start }
+import ./core/order { are_in_order, comes_before, only_one_comes_first, only_one_start }
 import ./core/outline
 import ./core/plan { Plan }
-import ./core/proofs/peers { first_is_lowest, is_order_of }
+import ./core/proofs/peers {
+  Found, first_follows_no_repeat, first_is_lowest, firsts_are_earliest, has_a_first, is_order_of,
+}
 import ./core/proofs/symmetry { embedding_is_one_to_one }
 import ./core/repeats
 import ./core/rules

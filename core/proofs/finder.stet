@@ -42,7 +42,9 @@ proof fn pinning_is_possible(matcher: Matcher, outline: Outline, depth: Int) {
 
 // Each peer is shown by a symmetry that the search doesn't skip.
 proof fn peer_is_shown(pattern: Pattern, order: [Int], depth: Int, peer: Int) {
-  require is_order_of(order, pattern), is_peer(pattern, order, depth, peer), order.size <= 1 << 48
+  require is_order_of(order, pattern),
+    is_peer(pattern, order, depth, peer),
+    order.size <= Size.max_items()
 
   claim any numbers: List<Int> { shows_lowest(pattern, order, numbers, depth, peer) }
 

@@ -3,7 +3,7 @@
 
 import ../fits { Numbers }
 import ../lists { are_different, is_one_to_one, marks_are_no_more }
-import ../order { at_depth, comes_before, is_lower_at }
+import ../order { are_in_order, at_depth, comes_before, is_lower_at, only_one_comes_first }
 import ../repeats { Pattern, renumbered }
 import ../rules { Problem }
 import ./symmetry {
@@ -309,6 +309,64 @@ pub proof fn has_a_first(pattern: Pattern, problem: Problem, order: [Int], nodes
     repeats_go_both_ways(pattern, nodes, lowest.items)
   }
 }
+
+pub proof fn first_follows_no_repeat(pattern: Pattern, order: [Int], earlier: [Int], later: [Int]) {
+  require pattern.is_valid(), earlier.size == pattern.outline.node_count
+  require pattern.is_first(order, later), comes_before(order, earlier, later)
+
+  claim not pattern.is_repeat(earlier, later)
+
+  if pattern.is_repeat(earlier, later) {
+    repeats_go_both_ways(pattern, earlier, later)
+    other = Numbers { items: earlier }
+    prove not pattern.is_repeat(later, other.items)
+  }
+}
+
+// Embeddings, with no limit on their size.
+pub spec data Found { items: List<List<Int>> }
+
+// In a sorted list of all the embeddings, the first of an occurrence is the one that repeats no
+// earlier one.
+pub proof fn firsts_are_earliest(pattern: Pattern, problem: Problem, order: [Int], found: Found) {
+  spec all = found.items
+
+  require pattern.suits(problem), are_in_order(order, all)
+  require max(problem.pattern.node_count, problem.target.node_count) <= Size.max_items()
+  require every nodes in all { problem.is_embedding(nodes) }
+  require every nodes: List<Int> {
+    if problem.is_embedding(nodes) { all.has(nodes) }
+  }
+
+  claim every at, nodes in all {
+    pattern.is_first(order, nodes)
+      == every earlier in 0..at { not pattern.is_repeat(all[earlier], nodes) }
+  } by {
+    embedding_is_one_to_one(problem, nodes)
+    if pattern.is_first(order, nodes) {
+      prove every earlier in 0..at { not pattern.is_repeat(all[earlier], nodes) } by {
+        embedding_is_one_to_one(problem, all[earlier])
+        first_follows_no_repeat(pattern, order, all[earlier], nodes)
+      }
+    } else {
+      prove every numbers: Numbers {
+        if pattern.is_symmetry(numbers.items)
+            and comes_before(order, renumbered(nodes, numbers.items), nodes) {
+          any earlier in 0..at { pattern.is_repeat(all[earlier], nodes) }
+        }
+      } by {
+        other = renumbered(nodes, numbers.items)
+        repeat_is_embedding(pattern, problem, nodes, numbers.items)
+        embedding_is_one_to_one(problem, other)
+        repeats_go_both_ways(pattern, nodes, other)
+        only_one_comes_first(order, other, nodes)
+        prove any same in all { same == other }
+      }
+    }
+  }
+}
+
+// Rivals
 
 // Whether some embedding starts as this one does, and then has a higher image at a depth.
 pub spec fn is_rival(problem: Problem, order: [Int], nodes: [Int], depth: Int, image: Int) -> Bool {
