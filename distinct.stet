@@ -360,7 +360,6 @@ proof fn no_first_is_lost<PatternNode: Owned + Equal, PatternEdge: Owned + Equal
     }
   } by {
     if distinct.pending is none {
-      embedding_is_one_to_one(problem, nodes)
       first_is_lowest(pattern, order, nodes)
       lowest_is_kept(distinct.orbits, pattern, problem, order, nodes)
     }
@@ -390,8 +389,6 @@ pub proof fn each_occurrence_is_given_once<PatternNode: Owned + Equal, PatternEd
       if problem.is_embedding(first.items) and pattern.is_first(order, first.items) {
         any same in given { same == first.items }
       }
-    } by {
-      embedding_is_one_to_one(problem, first.items)
     }
   }
 
@@ -432,10 +429,6 @@ pub proof fn only_repeats_are_left_out<PatternNode: Owned + Equal, PatternEdge: 
   }
 
   no_first_is_lost(distinct, answers)
-  prove every nodes in all { problem.is_embedding(nodes) }
-  prove every nodes: List<Int> {
-    if problem.is_embedding(nodes) { all.has(nodes) }
-  }
 
   firsts_are_earliest(pattern, problem, order, Found { items: all })
 }

@@ -15,7 +15,6 @@ import ./core/plan { Plan }
 import ./core/proofs/peers {
   Found, first_follows_no_repeat, first_is_lowest, firsts_are_earliest, has_a_first, is_order_of,
 }
-import ./core/proofs/symmetry { embedding_is_one_to_one }
 import ./core/repeats
 import ./core/rules
 import ./core/shape { Shape, outgoing }

@@ -12,12 +12,8 @@ import ./orbits { Orbits, lowest_is_kept }
 import ./order { at_depth }
 import ./outline { Outline }
 import ./plan { Plan }
-import ./proofs/peers {
-  has_lowest, is_lowest, is_order_of, is_peer, lowers, moves, pins, shows_a_peer,
-}
-import ./proofs/symmetry {
-  embedding_is_one_to_one, staying_is_symmetry, suits_itself, symmetries_combine,
-}
+import ./proofs/peers { has_lowest, is_lowest, is_order_of, is_peer, lowers, moves, pins }
+import ./proofs/symmetry { staying_is_symmetry, symmetries_combine }
 import ./repeats { Pattern, renumbered }
 import ./shape { Shape }
 

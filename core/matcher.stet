@@ -92,7 +92,6 @@ pub fn Matcher.new(
   }
 
   proof all_is_ahead_at_first(matcher)
-  proof no_rival_is_lost_at_first(matcher)
   matcher
 }
 
@@ -239,7 +238,6 @@ pub fn Matcher.pass_candidate(edit self, is_chosen: Bool) {
   if is_chosen { @untried[@images.size].was_chosen = true }
   proof narrowing(before, self)
   proof passing_loses_no_rival(before, self)
-  proof passing_saves_work(before, self)
   prove every other: List<Int> {
     @is_ahead(other) == (before.is_ahead(other) and not follows(@plan.order, other, chosen))
       and if follows(@plan.order, other, chosen) { before.is_ahead(other) }
@@ -326,7 +324,6 @@ fn Matcher.pass_to(edit self, at: Size) {
   claim every other: List<Int> { @has_only_dropped(before, other) }
 
   @untried[@images.size].next = at
-  proof narrowing(before, self)
   proof passing_loses_no_rival(before, self)
 }
 
@@ -363,7 +360,6 @@ fn Matcher.descend(edit self, image: Size) {
   @frontier.add_match(@target.value, image)
   @untried.push(@next_candidates())
   proof descending(before, self)
-  proof choice_is_sound(before, image)
   proof fresh_candidates_lose_no_rival(before, self)
 }
 
@@ -387,7 +383,6 @@ fn Matcher.backtrack(edit self) {
     if before.obeys(orbits) { @obeys(orbits) }
   }
 
-  proof going_back_is_sound(self)
   _ = @untried.pop()
   if @images.pop() is some(image) {
     @is_taken[image] = false
@@ -522,16 +517,6 @@ pub fn Matcher.back_up_to(edit self, depth: Size) {
   while @images.size > depth {
     invariant @is_valid() and @is_same_search(before) and not @is_finished()
     invariant depth <= @images.size and @images.is_prefix_of(before.images)
-    invariant @max_steps_left() <= before.max_steps_left()
-    invariant every answers: Answers {
-      if before.is_sound(answers) { @is_sound(answers) }
-    }
-
-    invariant every other: List<Int> {
-      if before.is_ahead(other) and not @is_ahead(other) {
-        before.chosen().get(depth) == at_depth(@order(), other, depth)
-      }
-    }
 
     @pass_to(@untried[@images.size].end)
     @backtrack()
@@ -551,7 +536,6 @@ fn Candidates.first_above(self, target: Shape, node: Size) -> Size {
   claim @next <= result <= @end
   claim every at in @next..@end { (at >= result) == (@node_at(target, at) > node) }
 
-  proof unfold @are_valid(target)
   if not @are_links { return (node + 1).clamp(@next, @end) }
   @next + target.neighbors[@next..@end].partition_point(neighbor => neighbor <= node)
 }

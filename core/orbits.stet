@@ -15,10 +15,9 @@ import ./fits { Numbers }
 import ./lists { are_different }
 import ./order { at_depth }
 import ./proofs/peers {
-  count_peers, count_rivals, first_is_lowest, is_lowest, is_order_of, is_peer, lowest_is_first,
-  peers_chain, peers_have_rivals, peers_meet,
+  count_peers, count_rivals, is_lowest, is_order_of, is_peer, lowest_is_first, peers_chain,
+  peers_have_rivals, peers_meet,
 }
-import ./proofs/symmetry { embedding_is_one_to_one }
 import ./repeats { Pattern }
 import ./rules { Problem }
 

@@ -1,7 +1,7 @@
 // Counts occurrences in large graphs, as large.stet counts embeddings. It's a program of its own
 // because its limits on memory and time make all of its code slower.
 
-import subgraph { DistinctSearch, Search }
+import subgraph { DistinctSearch }
 import tasks
 
 import ./graphs { Bare, directed, grid, report, ring, tangle, undirected, wheel }

@@ -1,7 +1,7 @@
 // What a distinct search gives.
 
 import random
-import subgraph { DistinctSearch, Graph, MixedDirections, Mode, Search }
+import subgraph { DistinctSearch, Graph, MixedDirections, Search }
 
 import ./model { Drawing, Problem, without_repeats }
 import ./problems {

@@ -1,13 +1,13 @@
 // Symmetries that are worked out once, for many targets.
 
 import random
-import subgraph { DistinctSearch, MixedDirections, Mode, Search, Symmetries }
+import subgraph { DistinctSearch, MixedDirections, Symmetries }
 import tasks
 
 import ./model { Drawing, Problem, accepts }
 import ./problems {
-  DistinctColorSearch, graph_of, plain, random_problem, ring, run_distinct, run_to_end, start,
-  start_distinct, steps_to_finish, symmetric_problem, two_rings,
+  DistinctColorSearch, graph_of, plain, random_problem, ring, run_distinct, start_distinct,
+  steps_to_finish, symmetric_problem, two_rings,
 }
 
 fn worked_out(

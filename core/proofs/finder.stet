@@ -36,7 +36,6 @@ proof fn pinning_is_possible(matcher: Matcher, outline: Outline, depth: Int) {
     }
   } by {
     staying_is_symmetry(pattern)
-    prove follows(matcher.order(), range_list(0, outline.node_count), matcher.order()[..depth])
   }
 }
 
@@ -53,7 +52,6 @@ proof fn peer_is_shown(pattern: Pattern, order: [Int], depth: Int, peer: Int) {
       any numbers: List<Int> { shows_lowest(pattern, order, numbers, depth, peer) }
     }
   } by {
-    embedding_is_one_to_one(pattern.in_itself(), shift.items)
     has_lowest(pattern, order, shift.items, order.size, depth + 1)
     prove every rest: Numbers {
       if lowers(pattern, order, shift.items, rest.items, depth + 1) {
@@ -61,9 +59,7 @@ proof fn peer_is_shown(pattern: Pattern, order: [Int], depth: Int, peer: Int) {
       }
     } by {
       both = renumbered(shift.items, rest.items)
-      embedding_is_one_to_one(pattern.in_itself(), rest.items)
       symmetries_combine(pattern, shift.items, rest.items)
-      embedding_is_one_to_one(pattern.in_itself(), both)
       prove shows_lowest(pattern, order, both, depth, peer)
     }
   }
@@ -99,7 +95,6 @@ proof fn lowest_are_kept(finder: Finder) {
       finder.orbits.keep(finder.matcher.problem(pattern.equal), finder.order(), numbers)
     }
   } by {
-    suits_itself(pattern)
     lowest_is_kept(finder.orbits, pattern, pattern.in_itself(), finder.order(), numbers)
   }
 }
@@ -114,7 +109,5 @@ proof fn finding_a_peer(finder: Finder, numbers: [Int]) {
     if pattern.is_symmetry(numbers) and at_depth(order, numbers, depth) == order[peer] {
       is_peer(pattern, order, depth, peer)
     }
-  } by {
-    shows_a_peer(pattern, order, numbers, depth, peer)
   }
 }

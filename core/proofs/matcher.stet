@@ -188,16 +188,6 @@ proof fn embedding_is_worth_taking(
   }
 }
 
-proof fn going_back_is_sound(matcher: Matcher) {
-  spec rest = matcher.images[..max(matcher.images.size - 1, 0)]
-
-  claim every answers: Answers {
-    if matcher.is_sound(answers) {
-      is_partial_match(matcher.problem(answers), matcher.plan.order, rest)
-    }
-  }
-}
-
 proof fn choice_is_sound(matcher: Matcher, candidate: Int) {
   require matcher.can_try(candidate), not matcher.images.has(candidate)
 

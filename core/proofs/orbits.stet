@@ -19,7 +19,6 @@ proof fn adding_a_peer(before: Orbits, after: Orbits, pattern: Pattern, order: [
 
   claim after.are_right(pattern, order)
 
-  unfold before.are_right(pattern, order)
   prove every other, root in after.roots {
     root == other or is_peer(pattern, order, root, other)
   } by {
@@ -74,8 +73,6 @@ pub proof fn lowest_is_kept(
 
   claim orbits.keep(problem, order, nodes)
 
-  unfold orbits.are_right(pattern, order)
-  prove orbits.allow(order, nodes)
   prove every depth in orbits.known_from..order.size {
     count_peers(pattern, order, depth) <= count_rivals(problem, order, nodes, depth)
   } by {
@@ -115,7 +112,6 @@ proof fn floors_lead_down(
 
   claim at_depth(order, nodes, depth) < at_depth(order, nodes, peer)
 
-  unfold orbits.are_right(pattern, order)
   if orbits.floor_of(peer) is some(floor) and floor > depth {
     peers_meet(pattern, order, depth, floor, peer)
     floors_lead_down(orbits, pattern, order, nodes, depth, floor)

@@ -7,8 +7,8 @@ import ../order { are_in_order, at_depth, comes_before, is_lower_at, only_one_co
 import ../repeats { Pattern, renumbered }
 import ../rules { Problem }
 import ./symmetry {
-  embedding_is_one_to_one, inverse, inverse_is_symmetry, inverse_undoes, is_onto,
-  repeat_is_embedding, repeats_go_both_ways, staying_is_symmetry, symmetries_combine,
+  inverse, inverse_is_symmetry, inverse_undoes, is_onto, repeat_is_embedding, repeats_go_both_ways,
+  staying_is_symmetry, symmetries_combine,
 }
 
 pub spec fn is_order_of(order: [Int], pattern: Pattern) -> Bool {
@@ -57,9 +57,6 @@ pub proof fn shows_a_peer(pattern: Pattern, order: [Int], numbers: [Int], depth:
   require moves(pattern, order, numbers, depth, peer)
 
   claim is_peer(pattern, order, depth, peer)
-
-  witness = Numbers { items: numbers }
-  prove moves(pattern, order, witness.items, depth, peer)
 }
 
 // The peer of a peer is a peer.
@@ -73,8 +70,6 @@ pub proof fn peers_chain(pattern: Pattern, order: [Int], a: Int, b: Int, c: Int)
       is_peer(pattern, order, a, c)
     }
   } by {
-    embedding_is_one_to_one(pattern.in_itself(), first.items)
-    embedding_is_one_to_one(pattern.in_itself(), second.items)
     symmetries_combine(pattern, second.items, first.items)
     shows_a_peer(pattern, order, renumbered(second.items, first.items), a, c)
   }
@@ -94,11 +89,11 @@ pub proof fn peers_meet(pattern: Pattern, order: [Int], a: Int, b: Int, c: Int) 
       is_peer(pattern, order, a, b)
     }
   } by {
-    embedding_is_one_to_one(pattern.in_itself(), first.items)
-    embedding_is_one_to_one(pattern.in_itself(), second.items)
     inverse_is_symmetry(pattern, second.items)
     inverse_undoes(second.items)
     symmetries_combine(pattern, inverse(second.items), first.items)
+
+    // One symmetry moves a to c, and undoing the other moves c to b.
     shows_a_peer(pattern, order, renumbered(inverse(second.items), first.items), a, b)
   }
 }
@@ -111,7 +106,6 @@ proof fn moves_later(pattern: Pattern, order: [Int], numbers: [Int], depth: Int,
 
   claim any later in depth..order.size { at_depth(order, numbers, other) == order[later] }
 
-  embedding_is_one_to_one(pattern.in_itself(), numbers)
   is_onto(order)
   prove order.has(numbers[order[other]])
 }
@@ -128,16 +122,7 @@ pub proof fn lowest_is_first(pattern: Pattern, order: [Int], nodes: [Int]) {
       false
     }
   } by {
-    embedding_is_one_to_one(pattern.in_itself(), numbers.items)
-    prove every earlier in 0..depth { numbers.items[order[earlier]] == order[earlier] } by {
-      prove at_depth(order, renumbered(nodes, numbers.items), earlier)
-        == at_depth(order, nodes, earlier)
-    }
-
     moves_later(pattern, order, numbers.items, depth, depth)
-    if order.find(numbers.items[order[depth]]) is some(peer) {
-      shows_a_peer(pattern, order, numbers.items, depth, peer)
-    }
   }
 }
 
@@ -152,11 +137,8 @@ pub proof fn first_is_lowest(pattern: Pattern, order: [Int], nodes: [Int]) {
       at_depth(order, nodes, depth) < at_depth(order, nodes, peer)
     }
   } by {
-    embedding_is_one_to_one(pattern.in_itself(), numbers.items)
     other = Numbers { items: renumbered(nodes, numbers.items) }
-    prove pattern.is_repeat(nodes, other.items)
     prove not comes_before(order, other.items, nodes)
-    prove not is_lower_at(order, other.items, nodes, depth)
   }
 }
 
@@ -190,8 +172,6 @@ pub proof fn has_lowest(pattern: Pattern, order: [Int], nodes: [Int], limit: Int
 
   if from == order.size {
     staying_is_symmetry(pattern)
-    staying = Numbers { items: range_list(0, order.size) }
-    prove lowers(pattern, order, nodes, staying.items, from)
     return
   }
 
@@ -207,7 +187,6 @@ pub proof fn has_lowest(pattern: Pattern, order: [Int], nodes: [Int], limit: Int
         can_lower(pattern, order, nodes, from)
       }
     } by {
-      embedding_is_one_to_one(pattern.in_itself(), shift.items)
       has_lowest(pattern, order, renumbered(nodes, shift.items), limit, from)
       lowering_after(pattern, order, nodes, shift.items, from)
     }
@@ -218,7 +197,6 @@ pub proof fn has_lowest(pattern: Pattern, order: [Int], nodes: [Int], limit: Int
         lowers(pattern, order, nodes, numbers.items, from)
       }
     } by {
-      embedding_is_one_to_one(pattern.in_itself(), numbers.items)
       lower = renumbered(nodes, numbers.items)
       prove every peer in 0..order.size {
         if is_peer(pattern, order, from, peer) {
@@ -245,8 +223,6 @@ proof fn lowering_after(pattern: Pattern, order: [Int], nodes: [Int], shift: [In
       can_lower(pattern, order, nodes, from)
     }
   } by {
-    embedding_is_one_to_one(pattern.in_itself(), shift)
-    embedding_is_one_to_one(pattern.in_itself(), rest.items)
     symmetries_combine(pattern, shift, rest.items)
     both = Numbers { items: renumbered(shift, rest.items) }
     prove renumbered(nodes, both.items) == renumbered(renumbered(nodes, shift), rest.items)
@@ -272,10 +248,7 @@ proof fn peers_stay_peers(
   prove every shift: Numbers {
     if moves(pattern, order, shift.items, depth, peer) { is_peer(pattern, order, depth, other) }
   } by {
-    embedding_is_one_to_one(pattern.in_itself(), numbers)
-    embedding_is_one_to_one(pattern.in_itself(), shift.items)
     symmetries_combine(pattern, numbers, shift.items)
-    shows_a_peer(pattern, order, renumbered(numbers, shift.items), depth, other)
   }
 }
 
@@ -291,7 +264,6 @@ pub proof fn has_a_first(pattern: Pattern, problem: Problem, order: [Int], nodes
       and pattern.is_repeat(first.items, nodes)
   }
 
-  embedding_is_one_to_one(problem, nodes)
   has_lowest(pattern, order, nodes, problem.target.node_count, 0)
   prove every numbers: Numbers {
     if lowers(pattern, order, nodes, numbers.items, 0) {
@@ -304,7 +276,6 @@ pub proof fn has_a_first(pattern: Pattern, problem: Problem, order: [Int], nodes
   } by {
     lowest = Numbers { items: renumbered(nodes, numbers.items) }
     repeat_is_embedding(pattern, problem, nodes, numbers.items)
-    embedding_is_one_to_one(problem, lowest.items)
     lowest_is_first(pattern, order, lowest.items)
     repeats_go_both_ways(pattern, nodes, lowest.items)
   }
@@ -316,11 +287,7 @@ pub proof fn first_follows_no_repeat(pattern: Pattern, order: [Int], earlier: [I
 
   claim not pattern.is_repeat(earlier, later)
 
-  if pattern.is_repeat(earlier, later) {
-    repeats_go_both_ways(pattern, earlier, later)
-    other = Numbers { items: earlier }
-    prove not pattern.is_repeat(later, other.items)
-  }
+  if pattern.is_repeat(earlier, later) { repeats_go_both_ways(pattern, earlier, later) }
 }
 
 // Embeddings, with no limit on their size.
@@ -342,13 +309,7 @@ pub proof fn firsts_are_earliest(pattern: Pattern, problem: Problem, order: [Int
     pattern.is_first(order, nodes)
       == every earlier in 0..at { not pattern.is_repeat(all[earlier], nodes) }
   } by {
-    embedding_is_one_to_one(problem, nodes)
-    if pattern.is_first(order, nodes) {
-      prove every earlier in 0..at { not pattern.is_repeat(all[earlier], nodes) } by {
-        embedding_is_one_to_one(problem, all[earlier])
-        first_follows_no_repeat(pattern, order, all[earlier], nodes)
-      }
-    } else {
+    if not pattern.is_first(order, nodes) {
       prove every numbers: Numbers {
         if pattern.is_symmetry(numbers.items)
             and comes_before(order, renumbered(nodes, numbers.items), nodes) {
@@ -357,10 +318,8 @@ pub proof fn firsts_are_earliest(pattern: Pattern, problem: Problem, order: [Int
       } by {
         other = renumbered(nodes, numbers.items)
         repeat_is_embedding(pattern, problem, nodes, numbers.items)
-        embedding_is_one_to_one(problem, other)
         repeats_go_both_ways(pattern, nodes, other)
         only_one_comes_first(order, other, nodes)
-        prove any same in all { same == other }
       }
     }
   }
@@ -399,17 +358,16 @@ pub proof fn peers_have_rivals(
 
   claim count_peers(pattern, order, depth) <= count_rivals(problem, order, nodes, depth)
 
-  embedding_is_one_to_one(problem, nodes)
   prove every peer in 0..order.size, shift: Numbers {
     if moves(pattern, order, shift.items, depth, peer) {
       is_rival(problem, order, nodes, depth, at_depth(order, nodes, peer))
     }
   } by {
     shows_a_peer(pattern, order, shift.items, depth, peer)
-    embedding_is_one_to_one(pattern.in_itself(), shift.items)
     repeat_is_embedding(pattern, problem, nodes, shift.items)
-    other = Numbers { items: renumbered(nodes, shift.items) }
-    prove is_lower_at(order, nodes, other.items, depth)
+
+    // That repeat starts the same way, and then takes the peer's image.
+    prove is_lower_at(order, nodes, renumbered(nodes, shift.items), depth)
   }
 
   marks_are_no_more(

@@ -55,7 +55,6 @@ proof fn narrowing(before: Matcher, after: Matcher) {
 
   replacing_changes_work(before, after)
   unfold before.untried[top].are_valid(before.target.value)
-  prove after.untried[top].are_valid(before.target.value)
   prove every other: List<Int> {
     every depth in 0..top {
       after.branches_at(other, depth) == before.branches_at(other, depth)
@@ -77,9 +76,6 @@ proof fn starting_again(before: Matcher, after: Matcher) {
         and follows(after.plan.order, other, after.images) {
       after.is_ahead(other)
     }
-  } by {
-    embedding_fits_pairwise(after.problem(answers), other)
-    prove after.branches_at(other, top)
   }
 
   replacing_changes_work(before, after)
@@ -169,17 +165,6 @@ proof fn rival_is_next(matcher: Matcher, answers: Answers, nodes: [Int], image: 
       and follows(order, other, matcher.images)
       and at_depth(order, other, matcher.images.size) == image
   }
-
-  unfold is_rival(problem, order, nodes, matcher.images.size, image)
-  prove every other: Numbers {
-    if problem.is_embedding(other.items)
-        and is_lower_at(order, nodes, other.items, matcher.images.size) {
-      any same: List<Int> { same == other.items and follows(order, same, matcher.images) }
-    }
-  } by {
-    embedding_fits_pairwise(problem, other.items)
-    prove follows(order, other.items, matcher.images)
-  }
 }
 
 proof fn enough_lose_no_rival(matcher: Matcher, answers: Answers, candidates: Candidates) {
@@ -200,15 +185,6 @@ proof fn enough_lose_no_rival(matcher: Matcher, answers: Answers, candidates: Ca
     } by {
       rival_is_next(matcher, answers, nodes, image)
     }
-  }
-}
-
-proof fn no_rival_is_lost_at_first(matcher: Matcher) {
-  require matcher.is_valid(), matcher.images.size == 0
-  require matcher.is_finished() or matcher.untried == [matcher.every_node()]
-
-  claim every answers: Answers { matcher.is_sound(answers) } by {
-    enough_lose_no_rival(matcher, answers, matcher.every_node())
   }
 }
 
@@ -233,7 +209,6 @@ proof fn fresh_candidates_lose_no_rival(before: Matcher, after: Matcher) {
     }
   } by {
     enough_lose_no_rival(after, answers, after.untried[top])
-    stays_sound(before, after, answers)
   }
 }
 
@@ -251,18 +226,12 @@ proof fn stays_sound(before: Matcher, after: Matcher, answers: Answers) {
     or is_partial_match(after.problem(answers), after.plan.order, after.images)
 
   claim after.is_sound(answers)
-
-  unfold before.is_sound(answers)
-  prove every depth in 0..top { after.images[..depth] == before.images[..depth] }
-  prove after.images[..top] == after.images
 }
 
 proof fn sound_counts_rivals(matcher: Matcher, answers: Answers) {
   require matcher.is_sound(answers), matcher.images.size < matcher.untried.size
 
   claim matcher.counts_rivals(answers, matcher.untried[matcher.images.size])
-
-  prove matcher.images[..matcher.images.size] == matcher.images
 }
 
 // The candidates that are passed are below those that are left, so they aren't their rivals.
@@ -279,7 +248,6 @@ proof fn passing_loses_no_rival(before: Matcher, after: Matcher) {
     (problem, target, order) = (before.problem(answers), before.target.value, before.plan.order)
     (had, left) = (before.untried[top], after.untried[top])
     sound_counts_rivals(before, answers)
-    unfold had.are_valid(target)
     prove every nodes: List<Int> {
       if left.has(target, at_depth(order, nodes, top)) {
         had.has(target, at_depth(order, nodes, top))
@@ -293,8 +261,6 @@ proof fn passing_loses_no_rival(before: Matcher, after: Matcher) {
         image => is_rival(problem, order, nodes, top, image) and not had.has(target, image),
       )
     }
-
-    stays_sound(before, after, answers)
   }
 }
 

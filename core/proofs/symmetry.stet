@@ -31,12 +31,6 @@ pub proof fn inverse_undoes(numbers: [Int]) {
   is_onto(numbers)
 }
 
-pub proof fn embedding_is_one_to_one(problem: Problem, nodes: [Int]) {
-  require problem.is_embedding(nodes)
-
-  claim is_one_to_one(nodes, problem.pattern.node_count, problem.target.node_count)
-}
-
 pub proof fn staying_is_symmetry(pattern: Pattern) {
   require pattern.is_valid()
 
@@ -81,16 +75,10 @@ proof fn repeat_is_occurrence(
   is_onto(swaps)
   moved = renumbered(nodes, numbers)
   moved_edges = Numbers { items: renumbered(edges, swaps) }
-  prove problem.matches_nodes(moved)
   prove is_one_to_one(moved_edges.items, problem.pattern.ends.size, problem.target.ends.size)
-  prove every edge, image in moved_edges.items { problem.matches_edge(moved, edge, image) } by {
-    prove pattern.in_itself().matches_edge(numbers, edge, swaps[edge])
-    prove problem.matches_edge(nodes, swaps[edge], image)
-  }
+  prove every edge, image in moved_edges.items { problem.matches_edge(moved, edge, image) }
 
   prove every edge in edges { moved_edges.items.has(edge) }
-  prove every node in moved { nodes.has(node) }
-  prove problem.is_occurrence(moved, moved_edges.items)
 }
 
 pub proof fn symmetries_combine(pattern: Pattern, first: [Int], second: [Int]) {
@@ -98,14 +86,7 @@ pub proof fn symmetries_combine(pattern: Pattern, first: [Int], second: [Int]) {
 
   claim pattern.is_symmetry(renumbered(first, second))
 
-  suits_itself(pattern)
   repeat_is_embedding(pattern, pattern.in_itself(), first, second)
-}
-
-pub proof fn suits_itself(pattern: Pattern) {
-  require pattern.is_valid()
-
-  claim pattern.suits(pattern.in_itself())
 }
 
 pub proof fn inverse_is_symmetry(pattern: Pattern, numbers: [Int]) {
@@ -117,19 +98,10 @@ pub proof fn inverse_is_symmetry(pattern: Pattern, numbers: [Int]) {
   prove every swaps: Numbers {
     if problem.is_occurrence(numbers, swaps.items) { pattern.is_symmetry(inverse(numbers)) }
   } by {
-    unfold pattern.is_valid()
     inverse_undoes(numbers)
     inverse_undoes(swaps.items)
     back = Numbers { items: inverse(swaps.items) }
-    prove problem.matches_nodes(inverse(numbers))
-    prove every edge, image in back.items {
-      problem.matches_edge(inverse(numbers), edge, image)
-    } by {
-      prove problem.matches_edge(numbers, image, edge)
-    }
-
-    is_onto(back.items)
-    prove problem.is_occurrence(inverse(numbers), back.items)
+    prove every edge, image in back.items { problem.matches_edge(inverse(numbers), edge, image) }
   }
 }
 
@@ -147,10 +119,7 @@ pub proof fn repeats_go_both_ways(pattern: Pattern, nodes: [Int], other: [Int]) 
       pattern.is_repeat(other, nodes)
     }
   } by {
-    embedding_is_one_to_one(pattern.in_itself(), numbers.items)
     inverse_is_symmetry(pattern, numbers.items)
     inverse_undoes(numbers.items)
-    back = Numbers { items: inverse(numbers.items) }
-    prove nodes == renumbered(other, back.items)
   }
 }

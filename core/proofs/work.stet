@@ -28,17 +28,6 @@ spec fn Matcher.candidate_cost(self) -> Int {
   cost(@plan.levels.size - @untried.size, @target.node_count)
 }
 
-proof fn passing_saves_work(before: Matcher, after: Matcher) {
-  spec top = before.untried.size - 1
-
-  require after.is_same_search(before), top >= 0, after.untried.size == top + 1
-  require after.untried[..top] == before.untried[..top]
-  require after.untried[top].next == before.untried[top].next + 1
-  require after.untried[top].next <= after.untried[top].end == before.untried[top].end
-
-  claim after.max_steps_left() == before.max_steps_left() - before.candidate_cost()
-}
-
 // The most steps that all the candidates at a depth can lead to.
 pub spec fn Matcher.max_steps_at(self, depth: Int) -> Int {
   claim result >= 0
