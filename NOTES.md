@@ -25,7 +25,4 @@ These hold for plain and distinct searches, except where they name one. A *symme
 - A search that ends on its budget's last step reports `:finished`, unless that step found an embedding, which is reported first.
 - A step whose predicate fails isn't counted.
 - A predicate may be asked about the same pair many times, or never.
-- Of each occurrence, a distinct search gives the embedding that the plain search gives first, in the plain search's order. It skips the repeats without finding them.
-- Only the pattern decides what's a repeat, and never the target, the mode or the predicates. Working out its symmetries calls neither predicate.
-- Symmetries that have been worked out serve any target in either mode. A search that's given them takes no more steps to finish than the plain one.
-- A search that's given symmetries that are only partly worked out does the rest in its own steps, and leaves the caller's value as it was.
+- Working out a pattern's symmetries calls neither predicate.

@@ -27,7 +27,7 @@ fn main() {
 }
 ```
 
-That prints `C is atom 1, and O is atom 2`. demo/main.stet goes on to find the groups in aspirin, and `x * x` in a dataflow graph. Run it with `stet run demo/main.stet`.
+That prints `C is atom 1, and O is atom 2`. demo/main.stet goes on to count the groups in aspirin, each once, and to find `x * x` in a dataflow graph. Run it with `stet run demo/main.stet`.
 
 ## Calls
 
@@ -40,14 +40,50 @@ That prints `C is atom 1, and O is atom 2`. demo/main.stet goes on to find the g
 | `search.advance(budget, nodes_match, edges_match)` | Takes at most `budget` steps, and returns `:found(embedding)`, `:out_of_steps` or `:finished`. |
 | `search.next(nodes_match, edges_match)` | Returns the next embedding or none, with no budget. |
 | `search.steps_taken`, `search.is_finished()` | Says how far it has got. For one budget over many calls, pass `total - search.steps_taken`. |
+| `DistinctSearch.new(pattern, target, mode)` | Sets up a search that gives each occurrence once. It has all of a Search's calls, and needs pattern data that `==` can compare. |
+| `Symmetries.new(pattern)` | Sets up the work on a pattern's symmetries, to be done once for many targets. |
+| `symmetries.advance(budget)` | Takes at most `budget` steps of it, and returns `:out_of_steps` or `:finished`. It has `steps_taken` and `is_finished()` too. |
+| `DistinctSearch.with_symmetries(symmetries, target, mode)` | Sets up a distinct search for their pattern. If they aren't finished, its first steps finish a copy of them. |
 
 An embedding is a `List<Int>`, whose item n is the target node for pattern node n. A search is an ordinary value, which you can store, or copy to come back to.
 
 ## What counts as a match
 - Each pattern node gets its own target node, and each pattern edge gets its own target edge between those nodes. So two parallel edges in the pattern need two in the target, and a loop needs a loop.
 - An induced match leaves no other edge among the matched nodes, whatever its data or direction.
-- An embedding is a choice of nodes. A symmetric pattern matches the same nodes in several ways, but several ways to pair parallel edges are one embedding.
+- An embedding is a choice of nodes. A symmetric pattern matches the same nodes in several ways, unless the search is distinct. But several ways to pair parallel edges are one embedding.
 - A predicate gets the pattern's data first and the target's second, and the two may have different types. It should give the same answers throughout a search. If it fails, the call fails, and the search can still be resumed.
+
+## What counts as a repeat
+A *symmetry* is a renumbering of the pattern's nodes that leaves it the same graph. Each node keeps equal data, and between any two nodes there are as many edges as before, in the same directions and with equal data. Loops count, and the order in which edges were listed doesn't. Two embeddings are the same *occurrence* if a symmetry turns one into the other.
+
+A plain `Search` gives them all, so it finds a benzene ring 12 times: turned six ways, and each of those flipped. A `DistinctSearch` gives only the one that the plain search gives first, and keeps the plain search's order.
+
+```stet
+import local/subgraph { DistinctSearch, Graph, Symmetries }
+
+fn main() {
+  // Swapping this chain's ends is a symmetry, so [0, 1, 2] and [2, 1, 0] are one occurrence.
+  chain = Graph<Text, Int>.undirected(["C", "C", "C"], [(0, 1, 1), (1, 2, 1)])
+  ring = Graph<Text, Int>.undirected(["C", "C", "C"], [(0, 1, 1), (1, 2, 1), (2, 0, 1)])
+
+  // For just one target, DistinctSearch.new(chain, ring, :non_induced) would do.
+  var symmetries = Symmetries.new(chain)
+  if symmetries.advance(100_000) is :out_of_steps { return }
+
+  for molecule in [chain, ring] {
+    var search = DistinctSearch.with_symmetries(symmetries, molecule, :non_induced)
+    var found = List<List<Int>>()
+    while search.next((a, b) => a == b, (a, b) => a == b) is some(atoms) { found.push(atoms) }
+    Console.print("{found}")
+  }
+}
+```
+
+That prints `[[0, 1, 2]]`, and then `[[1, 0, 2], [0, 1, 2], [0, 2, 1]]`.
+
+- Covering the same nodes isn't enough to be a repeat. Those last three each leave out a different bond of the ring.
+- Only the pattern decides, and never the target or the predicates. So carbon–carbon occurs once in two joined carbons, but any–carbon occurs twice, even though "any" matches a carbon.
+- Your predicates should answer alike for equal data. If they don't, occurrences may be missed, but the search still ends and gives nothing twice.
 
 ## Time
 A search can take exponential time, so use `advance` on graphs that you don't control. A step tries one target node for one pattern node, or undoes one such choice. Apart from your predicates and parallel edges, its cost grows with the pattern's size and the logarithm of a target node's degree. The budget doesn't cover `Search.new`, which takes time in proportion to the target's nodes, and a little more than that for the pattern's nodes and edges.
@@ -56,32 +92,37 @@ One step pairs all the parallel edges between two nodes, in memory that's in pro
 
 The pattern's best-connected node is matched first, and then the one with the most neighbors that are matched already. Ties go to the one with more neighbors and then to the lower number, so give a node that seldom matches a low number. A node with a loop is its own neighbor, and in a directed graph a neighbor that's joined both ways counts twice. The order ignores your data, so a node that fits nothing may be found out last, after every way to match the others.
 
-On one core, building a grid of a million nodes takes about 0.3 s, and listing the 8 million embeddings of a square in it takes 1.6 s.
+A distinct search skips the repeats without finding them. Its first steps work out the symmetries, by matching the pattern with itself, and `steps_taken` and the budget count those. For most molecules, rings and stars they grow as the square of the pattern's size: a chain of 30 carbons with its hydrogens has 19 billion symmetries, and is found once in itself in under 12,000 steps. But they can be exponentially many, as when the pattern has dozens of unequal parts that start alike. Once the symmetries are known, a distinct search takes no more steps to finish than a plain one. Setting up `Symmetries` takes about as long as setting up a search for the pattern in itself, and memory stays in proportion to the graphs.
+
+On one core, building a grid of a million nodes takes about 0.3 s, and listing the 8 million embeddings of a square in it takes 1.6 s. Listing each of its million squares once is about five times as fast.
 
 ## What's proved
-core/rules.stet defines an embedding, on the lists of nodes and edges that you gave, and proved.stet states the main promises about a whole search.
+core/rules.stet defines an embedding, on the lists of nodes and edges that you gave, and core/repeats.stet defines a repeat. proved.stet states the main promises about a whole search. What follows holds for plain and distinct searches, except where it names one.
 
 If your predicates keep to their answers, for graphs of any size:
 - Every answer is a real occurrence. Each pattern node has its own compatible node, each pattern edge has its own compatible edge, and an induced match has no extra edge.
-- A search that has finished has missed none. So no pruning rule loses an embedding.
+- A plain search that has finished has missed none. So no pruning rule loses an embedding.
+- A distinct search that has finished has given exactly one embedding of each occurrence. It has given what the plain search does, in the same order, less each embedding that repeats an earlier one. It doesn't matter how far its symmetries were worked out beforehand.
 - Pausing never changes the sequence, and nor does copying a search or resuming after a predicate has failed.
 
 Whatever your predicates answer:
 - Each embedding gives every pattern node a target node of its own.
 - No embedding is given twice. They come sorted by the target node of the first pattern node to be matched, then by that of the second, and so on.
-- A search ends, as long as each call of a predicate does. The bound on its steps is exponential.
-- A call never takes more steps than its budget. `steps_taken` counts each step, except one whose predicate fails, which changes nothing.
+- A search ends, as long as each call of a predicate does, and so does the work on a pattern's symmetries. The bound on their steps is exponential.
+- A call never takes more steps than its budget, counting those on the symmetries. `steps_taken` counts each step, except one whose predicate fails, which changes nothing.
 - `:out_of_steps` comes only when the whole budget was spent and the search has more to try. `:finished` comes only when it has nothing left to try, and then every later call says so too.
 - A pattern with more nodes or edges than the target is finished before its first step.
 - A graph is refused only if an edge names a node that isn't there, and the failure says which edge and node. A search is refused only if its graphs' directions differ. A graph keeps its data as it was given, and `edges_between` lists just the edges that it should.
 
 ### Where the proofs stop
 - They're about calls that don't panic. Indexes and counters are checked at run time.
-- They're for any predicates on Int data, and for the demo's types and predicates. The first three only cover predicates that have no effects, so not one that logs or counts its calls. Other types run the same code, and a claim on your own function can prove it for them.
+- They're for any predicates on Int data, and for the demo's types and predicates. The first four only cover predicates that have no effects, so not one that logs or counts its calls. Other types run the same code, and a claim on your own function can prove it for them.
+- That a distinct search misses nothing, and that pausing doesn't change it, are for predicates that answer alike for equal data. All that's proved of repeats takes `==` on the pattern's data to be symmetric and transitive. Both are proved for Int data.
 
 ## What's only tested
-- That a search doesn't panic. The tests also compare it with a separate model, which checks the definition of an embedding too. They try every assignment on small random graphs with loops and parallel edges, on every two simple graphs of four nodes, and on every two directed ones of three. For patterns of six to twelve nodes, the model goes node by node.
+- That a search doesn't panic. The tests also compare it with a separate model, which checks the definition of an embedding too. They try every assignment on small random graphs with loops and parallel edges, on every two simple graphs of four nodes, and on every two directed ones of three. For patterns of six to twelve nodes, the model goes node by node. Distinct searches are compared with plain ones whose repeats the model removes.
 - Which pattern node is matched first, and which next.
 - How many steps a search takes. It's proved that the tests on a candidate's neighbors and the look-ahead rule out just what they're meant to. But which nodes are hubs, and that the shortest list of candidates is chosen, are only tested, by counting steps in tests/pruning.tests.
-- That it copes with large graphs. test/large.stet runs graphs of a million nodes, with a limit on each search's steps. It prints the times, but nothing checks those.
-- The memory that parallel edges take, and how often the predicate is asked about them.
+- That a distinct search saves steps, in tests/skipping.tests, and that with its symmetries known it takes no more than a plain one.
+- That it copes with large graphs. test/large.stet runs graphs of a million nodes, with a limit on each search's steps. It prints the times, but nothing checks those. test/distinct.stet does the same for distinct searches, with a limit on their memory too, and a second for setting up a large one.
+- The memory that parallel edges and symmetries take, and how often the predicate is asked about parallel edges.
