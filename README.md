@@ -124,5 +124,6 @@ Whatever your predicates answer:
 - Which pattern node is matched first, and which next.
 - How many steps a search takes. It's proved that the tests on a candidate's neighbors and the look-ahead rule out just what they're meant to. But which nodes are hubs, and that the shortest list of candidates is chosen, are only tested, by counting steps in tests/pruning.tests.
 - That a distinct search saves steps, in tests/skipping.tests, and that with its symmetries known it takes no more than a plain one.
+- That a distinct search doesn't panic if `==` breaks its usual laws, in test/odd_data.stet.
 - That it copes with large graphs. test/large.stet runs graphs of a million nodes, with a limit on each search's steps. It prints the times, but nothing checks those. test/distinct.stet does the same for distinct searches, with a limit on their memory too, and a second for setting up a large one.
 - The memory that parallel edges and symmetries take, and how often the predicate is asked about parallel edges.

@@ -54,8 +54,8 @@ fn Symmetries.step(edit self) {
 
   // What stays in its place keeps its data, even if that's a NaN.
   @finder.step(
-    (a, b) => @pattern.nodes()[a] == @pattern.nodes()[b] or a == b,
-    (a, b) => @pattern.edges()[a].2 == @pattern.edges()[b].2 or a == b,
+    (a, b) => are_equal(@pattern.nodes()[a], @pattern.nodes()[b]) or a == b,
+    (a, b) => are_equal(@pattern.edges()[a].2, @pattern.edges()[b].2) or a == b,
   )
 
   @steps_taken += 1

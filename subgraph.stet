@@ -124,13 +124,24 @@ pub spec fn Graph.as_pattern<N: Owned + Equal, E: Owned + Equal>(self) -> Patter
   Pattern {
     outline: @outline(),
     equal: Answers {
-      nodes: Fits { rows: nodes.map(a => nodes.map(b => a == b or @nodes()[a] == @nodes()[b])) },
+      nodes: Fits {
+        rows: nodes.map(a => nodes.map(b => a == b or is_found_equal(@nodes()[a], @nodes()[b]))),
+      },
       edges: Fits {
-        rows: edges.map(a => edges.map(b => a == b or @edges()[a].2 == @edges()[b].2)),
+        rows: edges.map(
+          a => edges.map(b => a == b or is_found_equal(@edges()[a].2, @edges()[b].2))
+        ),
       },
     },
   }
 }
+
+// A type's own `equals` may panic, and a term has to have a value even then, which here is true.
+spec fn is_found_equal<T: Equal>(a: T, b: T) -> Bool {
+  if are_equal(a, b) returns answer { answer }
+}
+
+fn are_equal<T: Equal>(a: T, b: T) -> Bool { a == b }
 
 // Its nodes, in the order that a search for it matches them.
 pub spec fn Graph.matching_order(self) -> [Int] { Plan.new(@shape.value).order }
