@@ -117,7 +117,7 @@ Whatever your predicates answer:
 ### Where the proofs stop
 - They're about calls that don't panic. Indexes and counters are checked at run time.
 - They're for any predicates on Int data, and for the demo's types and predicates. The first four only cover predicates that have no effects, so not one that logs or counts its calls. Other types run the same code, and a claim on your own function can prove it for them.
-- That a distinct search misses nothing, and that pausing doesn't change it, are for predicates that answer alike for equal data. All that's proved of repeats takes `==` on the pattern's data to be symmetric and transitive. Both are proved for Int data.
+- That a distinct search misses nothing, and that pausing doesn't change it, are for predicates that answer alike for equal data. All that's proved of repeats takes `==` on the pattern's data to be symmetric and transitive. It's proved that Int data always meets those conditions.
 
 ## What's only tested
 - That a search doesn't panic. The tests also compare it with a separate model, which checks the definition of an embedding too. They try every assignment on small random graphs with loops and parallel edges, on every two simple graphs of four nodes, and on every two directed ones of three. For patterns of six to twelve nodes, the model goes node by node. Distinct searches are compared with plain ones whose repeats the model removes.
