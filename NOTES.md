@@ -3,10 +3,10 @@
 ## Open questions
 This has the answer that the package gives today.
 
-- **What are the symmetries of a pattern whose data isn't equal to itself, such as a NaN?** To the letter it has none, not even the renumbering that moves nothing. So a node or an edge that stays in its place always counts as keeping its data. One with a NaN is never swapped with another, and the rest of the pattern keeps its symmetries.
+- **Should symmetries that were worked out with no anchor spare an anchored search that work?** What's kept of them depends on the order in which nodes are matched, and an anchor changes that. Keeping enough for every anchor would break rule 8 or rule 10. So symmetries are worked out for one anchored pattern node, or for none, and then serve any target and target node. A search that's given others has the same answers, but its first steps work out its own, so it may take more steps than a plain one.
 
 ## Rules that always hold
-These hold for plain and distinct searches, except where they name one. A *symmetry* is a renumbering of the pattern's nodes that leaves it the same graph, with equal data. Two embeddings are the same *occurrence* if a symmetry turns one into the other.
+These hold for plain and distinct searches, with or without an anchor, except where they name one. An anchored search counts only the embeddings that have the anchor's pattern node on its target node. A *symmetry* is a renumbering of the pattern's nodes that leaves it the same graph, with equal data. Two embeddings are the same *occurrence* if a symmetry turns one into the other.
 
 1. Every answer is a real occurrence: each pattern node has its own compatible node, each pattern edge has its own compatible edge, and an induced match has no extra edge.
 2. No occurrence is missed. A finished plain search has given all that trying every one-to-one assignment would. A finished distinct search has given exactly one embedding of each occurrence, if the predicates answer alike for equal data.
@@ -16,6 +16,8 @@ These hold for plain and distinct searches, except where they name one. A *symme
 6. Running out of steps is never mistaken for finishing, and a finished search stays finished.
 7. Every search ends, if its predicates do.
 8. A search's memory is in proportion to the size of its graphs, however many symmetries the pattern has and however many embeddings it has given.
+9. Every answer of an anchored search has the anchored pattern node on the anchored target node.
+10. Anchors change nothing for a search that has none: not its interface, its answers or its steps.
 
 ## Other rules
 - An empty pattern has exactly one embedding, the empty list, even in an empty target.
@@ -26,3 +28,6 @@ These hold for plain and distinct searches, except where they name one. A *symme
 - A step whose predicate fails isn't counted.
 - A predicate may be asked about the same pair many times, or never.
 - Working out a pattern's symmetries calls neither predicate.
+- A node or an edge that stays in its place always counts as keeping its data, even if that isn't equal to itself. So one with a NaN is never swapped with another, and the rest of the pattern keeps its symmetries.
+- An anchored distinct search gives what the anchored plain search does, less the repeats. So an occurrence is given if any of its embeddings meets the anchor, even if that isn't the one that's given with no anchor.
+- An anchor that names a missing node is refused even if the pattern is too large for the target.
