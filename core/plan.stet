@@ -1,7 +1,7 @@
 // The order in which a search matches the pattern's nodes, and what it has to check for each.
 //
-// The order depends only on the pattern's shape, so it's worked out once. A node's position in it
-// is its *depth*.
+// The order depends only on the pattern's shape, and on which node is anchored, so it's worked out
+// once. A node's position in it is its *depth*.
 
 import ./frontier { Frontier, Outlook }
 import ./lists { are_different, are_marks }
@@ -35,10 +35,11 @@ pub data Level {
 // itself.
 pub data BackLink { side: Size, link: Size, depth: Size }
 
-pub fn Plan.new(pattern: Shape) -> Plan {
+pub fn Plan.new(pattern: Shape, anchored: Int? = none) -> Plan {
   claim result.is_for(pattern)
+  claim if anchored is some(node) { result.order.first() == node }
 
-  order = matching_order(pattern)
+  order = matching_order(pattern, anchored)
   var depths = List<Size>.filled(order.size, 0)
   for depth, node in order {
     invariant every earlier in 0..depth { depths[order[earlier]] == earlier }
@@ -122,7 +123,9 @@ fn goes_before(a: Waiting, b: Waiting) -> Bool {
 
 // Puts the most constrained node first, so that a wrong choice shows early. That's the one with the
 // most links to the nodes before it, then the one with the most links, and then the lowest number.
-fn matching_order(pattern: Shape) -> List<Size> {
+// An anchored node goes before them all.
+fn matching_order(pattern: Shape, anchored: Int? = none) -> List<Size> {
+  claim if anchored is some(node) { result.first() == node }
   claim result.size == pattern.node_count and are_different(result)
   claim every node in result { node < pattern.node_count }
   claim every node in 0..pattern.node_count { result.has(node) }
@@ -136,17 +139,24 @@ fn matching_order(pattern: Shape) -> List<Size> {
     waiting.push(Waiting { node, placed_links: 0, degree: pattern.degree(node) }, goes_before)
   }
 
-  while waiting.pop(goes_before) is some(best) {
+  loop {
+    invariant if anchored is some(node) { order.is_empty() or order[0] == node }
     invariant are_different(order) and order.size == is_placed.count(placed => placed)
     invariant every node, placed in is_placed { placed == order.has(node) }
     invariant every node, placed in is_placed { placed or is_waiting(waiting.items(), node) }
     decreases (is_placed.count(placed => not placed), waiting.size)
 
+    best: Size = if order.is_empty() and anchored is some(node) {
+      node
+    } else {
+      (waiting.pop(goes_before) else break).node
+    }
+
     // A node is pushed again whenever it gains a link, and its older entries come out later.
-    if is_placed[best.node] { continue }
-    is_placed[best.node] = true
-    order.push(best.node)
-    for node in pattern.all_neighbors(best.node) {
+    if is_placed[best] { continue }
+    is_placed[best] = true
+    order.push(best)
+    for node in pattern.all_neighbors(best) {
       placed_links[node] += 1
       entry = Waiting { node, placed_links: placed_links[node], degree: pattern.degree(node) }
       if not is_placed[node] { waiting.push(entry, goes_before) }

@@ -1,5 +1,5 @@
-fn order_of(node_count: Size, ends: [(Int, Int)]) -> List<Size> {
-  matching_order(Shape.new(node_count, ends, false))
+fn order_of(node_count: Size, ends: [(Int, Int)], anchored: Int? = none) -> List<Size> {
+  matching_order(Shape.new(node_count, ends, false), anchored)
 }
 
 test "the busiest node goes first, and ties go to the lowest number" {
@@ -24,14 +24,24 @@ test "a loop counts as a neighbor, and one that's joined both ways counts twice"
   expect matching_order(Shape.new(5, ends, true)) == [3, 4, 0, 1, 2]
 }
 
+test "an anchored node goes first, and the others follow from it by the same rule" {
+  expect order_of(4, [(0, 2), (1, 2), (2, 3)], anchored: 3) == [3, 2, 0, 1]
+  expect order_of(5, [(0, 1), (1, 2), (2, 3), (3, 4)], anchored: 3) == [3, 2, 1, 0, 4]
+
+  ends = [(1, 2), (2, 3), (4, 5), (5, 6)]
+  expect order_of(7, ends, anchored: 6) == [6, 5, 4, 2, 1, 3, 0]
+  expect order_of(7, ends, anchored: 0) == [0, 2, 1, 3, 5, 4, 6]
+}
+
 type Node = Int where 0 <= it < 6
 
 test "a plan has each node once, and checks each edge" (
   edges: List<(Node, Node)>,
   is_directed: Bool,
+  anchored: Node?,
 ) {
   pattern = Shape.new(6, edges.map(((a, b)) => (Int(a), Int(b))), is_directed)
-  plan = Plan.new(pattern)
+  plan = Plan.new(pattern, anchored.map(node => Int(node)))
   expect plan.levels.size == 6
   for node in 0..6 { expect plan.levels[plan.depths[node]].node == node }
 
