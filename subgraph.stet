@@ -4,6 +4,7 @@ pub module
 
 part distinct
 
+import ./core/anchor as anchors
 import ./core/finder { Finder }
 import ./core/fits { Numbers }
 import ./core/lists { is_one_to_one }
@@ -84,6 +85,8 @@ pub fn Graph.nodes(self) -> [N] { @node_list.value }
 // The edges, as they were given.
 pub fn Graph.edges(self) -> [(Int, Int, E)] { @edge_list.value }
 
+fn Graph.has_node(self, node: Int) -> Bool { 0 <= node < @nodes().size }
+
 // The numbers of the edges that lead from one node to another, in rising order. In an undirected
 // graph, the two nodes may be given either way round.
 pub fn Graph.edges_between(self, source: Int, target: Int) -> List<Int> {
@@ -144,7 +147,11 @@ spec fn is_found_equal<T: Equal>(a: T, b: T) -> Bool {
 fn are_equal<T: Equal>(a: T, b: T) -> Bool { a == b }
 
 // Its nodes, in the order that a search for it matches them.
-pub spec fn Graph.matching_order(self) -> [Int] { Plan.new(@shape.value).order }
+pub spec fn Graph.matching_order(self) -> [Int] { @matching_order_at(none) }
+
+pub spec fn Graph.matching_order_at(self, anchor: Anchor?) -> [Int] {
+  Plan.new(@shape.value, anchor?.pattern_node).order
+}
 
 spec fn outline_of<E: Exact>(
   node_count: Int,
@@ -161,6 +168,9 @@ pub type Embedding = List<Int>
 // no other edge among the matched nodes, not even a loop or a parallel edge.
 pub type Mode = induced | non_induced
 
+// A `pattern_node`, and the `target_node` that it has to be matched to.
+pub type Anchor = anchors.Anchor
+
 // A search for a pattern's embeddings in a target. The two graphs may carry different types of
 // data. A search holds its own graphs, so it can be stored, and a copy carries on from the same
 // place.
@@ -168,6 +178,7 @@ pub type Search<PatternNode: Owned, PatternEdge: Owned, Node: Owned, Edge: Owned
   pattern: Graph<PatternNode, PatternEdge>,
   target: Graph<Node, Edge>,
   is_induced: ProofOnly<Bool>,
+  anchor: ProofOnly<Anchor?>,
   matcher: Matcher,
 
   // The steps that all calls have taken, so that several calls can share one budget.
@@ -185,7 +196,8 @@ pub type Search<PatternNode: Owned, PatternEdge: Owned, Node: Owned, Edge: Owned
   claim every embedding in @given, other: Embedding {
     if @matcher.is_ahead(other) { comes_before(@matcher.order(), embedding, other) }
   }
-  claim @matcher.is_valid() and @matcher.is_for(@pattern.outline(), @target.outline(), @is_induced)
+  claim @matcher.is_valid()
+    and @matcher.is_for(@pattern.outline(), @target.outline(), @is_induced, @anchor)
 
 // One graph is directed and the other isn't. Either way of reading that would be a guess.
 pub data MixedDirections {}
@@ -203,26 +215,67 @@ pub fn Search.new(
   mode: Mode,
 ) -> Search<PatternNode, PatternEdge, Node, Edge> fails MixedDirections {
   claim succeeds == (pattern.is_directed == target.is_directed)
-  claim if succeeds { result.is_for(pattern, target, mode) and result.given == [] }
-  claim every answers: Answers {
-    if succeeds { result.is_on_track(answers) }
-  }
+  claim if succeeds { result.is_for(pattern, target, mode) and result.is_new() }
 
-  // A pattern that's too large needs no step.
-  claim if succeeds
-      and (pattern.nodes().size > target.nodes().size
-        or pattern.edges().size > target.edges().size) {
-    result.is_finished()
-  }
+  if pattern.is_directed != target.is_directed { fail MixedDirections {} }
+  Search.set_up(pattern, target, mode, none)
+}
 
-  claim if succeeds { result.steps_taken == 0 }
-  claim if succeeds {
-    result.matcher.order() == pattern.matching_order() and result.matcher.chosen() == []
+// An anchor names a node that its graph doesn't have.
+pub type UnknownAnchor = pattern_node(Int) | target_node(Int)
+
+UnknownAnchor is Shown {
+  fn text(self) -> Text {
+    match self {
+      :pattern_node(node) => "the anchor names node {node}, which isn't in the pattern"
+      :target_node(node) => "the anchor names node {node}, which isn't in the target"
+    }
+  }
+}
+
+// Sets up a search for just the embeddings that have the anchor's pattern node on its target node.
+// That node is matched first, so a connected pattern is only looked for near the anchor.
+pub fn Search.anchored(
+  take pattern: Graph<PatternNode, PatternEdge>,
+  take target: Graph<Node, Edge>,
+  mode: Mode,
+  anchor: Anchor,
+) -> Search<PatternNode, PatternEdge, Node, Edge> fails MixedDirections | UnknownAnchor {
+  claim if pattern.is_directed != target.is_directed {
+    fails MixedDirections {}
+  } else if not 0 <= anchor.pattern_node < pattern.nodes().size {
+    fails UnknownAnchor.pattern_node(node) and node == anchor.pattern_node
+  } else if not 0 <= anchor.target_node < target.nodes().size {
+    fails UnknownAnchor.target_node(node) and node == anchor.target_node
+  } else {
+    succeeds and result.is_at(pattern, target, mode, anchor) and result.is_new()
   }
 
   if pattern.is_directed != target.is_directed { fail MixedDirections {} }
-  matcher = Matcher.new(pattern.shape, target.shape, mode == :induced)
-  Search { pattern, target, is_induced: proof_only(mode == :induced), matcher }
+  if not pattern.has_node(anchor.pattern_node) {
+    fail UnknownAnchor.pattern_node(anchor.pattern_node)
+  }
+
+  if not target.has_node(anchor.target_node) { fail UnknownAnchor.target_node(anchor.target_node) }
+  Search.set_up(pattern, target, mode, anchor)
+}
+
+fn Search.set_up(
+  take pattern: Graph<PatternNode, PatternEdge>,
+  take target: Graph<Node, Edge>,
+  mode: Mode,
+  anchor: Anchor?,
+) -> Search<PatternNode, PatternEdge, Node, Edge> {
+  claim result.is_at(pattern, target, mode, anchor) and result.is_new()
+
+  matcher = Matcher.new(pattern.shape, target.shape, mode == :induced, anchor)
+  Search {
+    pattern,
+    target,
+    is_induced: proof_only(mode == :induced),
+    anchor: proof_only(anchor),
+    matcher,
+  }
 }
 
 // How a call of `advance` ended. After :out_of_steps there may or may not be more embeddings.
@@ -393,9 +446,24 @@ pub type Outline = outline.Outline
 pub type Pattern = repeats.Pattern
 pub type Problem = rules.Problem
 
-// Whether `embedding` is one-to-one, wasn't among those given `earlier`, and now follows them.
+// Whether it's on track and has taken no step. If its pattern is too large, it needs none.
+spec fn Search.is_new(self) -> Bool {
+  @steps_taken == 0
+    and @given == []
+    and @matcher.order() == @pattern.matching_order_at(@anchor)
+    and @matcher.chosen() == []
+    and (every answers: Answers { @is_on_track(answers) })
+    and if @pattern.nodes().size > @target.nodes().size
+        or @pattern.edges().size > @target.edges().size {
+          @is_finished()
+        }
+}
+
+// Whether `embedding` is one-to-one, meets any anchor, wasn't among those given `earlier`, and now
+// follows them.
 spec fn Search.has_just_given(self, embedding: [Int], earlier: [Embedding]) -> Bool {
   is_one_to_one(embedding, @pattern.nodes().size, @target.nodes().size)
+    and (if @anchor is some(anchor) { anchor.is_met_by(embedding) })
     and not earlier.has(embedding)
     and @given == earlier + [embedding]
 }
@@ -421,7 +489,21 @@ pub spec fn Search.is_for(
   target: Graph<Node, Edge>,
   mode: Mode,
 ) -> Bool {
-  identical(@pattern, pattern) and identical(@target, target) and @is_induced == (mode == :induced)
+  @is_at(pattern, target, mode, none)
+}
+
+// The same, for a search that may have an anchor.
+pub spec fn Search.is_at(
+  self,
+  pattern: Graph<PatternNode, PatternEdge>,
+  target: Graph<Node, Edge>,
+  mode: Mode,
+  anchor: Anchor?,
+) -> Bool {
+  identical(@pattern, pattern)
+    and identical(@target, target)
+    and @is_induced == (mode == :induced)
+    and @anchor == anchor
 }
 
 pub spec fn Search.problem(self, answers: Answers) -> Problem {
@@ -430,6 +512,7 @@ pub spec fn Search.problem(self, answers: Answers) -> Problem {
     target: @target.outline(),
     is_induced: @is_induced,
     answers,
+    anchor: @anchor,
   }
 }
 
@@ -460,11 +543,12 @@ spec fn Search.is_on_track_for(self, orbits: Orbits, answers: Answers) -> Bool {
 // A bound on the steps that the search can still take. It's exponential in the pattern's size.
 pub spec fn Search.max_steps_left(self) -> Int { @matcher.max_steps_left() }
 
-// Whether both have the same graphs, mode and order, however far each has got.
+// Whether both have the same graphs, mode, anchor and order, however far each has got.
 pub spec fn Search.is_run_of(self, other: Search<PatternNode, PatternEdge, Node, Edge>) -> Bool {
   identical(@pattern, other.pattern)
     and identical(@target, other.target)
     and @is_induced == other.is_induced
+    and @anchor == other.anchor
     and @matcher.order() == other.matcher.order()
 }
 

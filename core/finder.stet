@@ -99,7 +99,7 @@ pub fn Finder.step(
 // Terms for claims
 
 pub spec fn Finder.is_for(self, pattern: Outline) -> Bool {
-  @matcher.is_for(pattern, pattern, true)
+  @matcher.is_for(pattern, pattern, true, none)
 }
 
 pub spec fn Finder.order(self) -> [Int] { @matcher.order() }

@@ -7,6 +7,7 @@
 
 part proofs/matcher, proofs/skipping, proofs/walk, proofs/work
 
+import ./anchor { Anchor }
 import ./fits { Numbers }
 import ./frontier { Frontier, has_no_hub }
 import ./lists { are_different, are_marks, is_one_to_one }
@@ -36,6 +37,7 @@ pub type Matcher {
   target: Frozen<Shape>,
   pub readonly plan: Plan,
   is_induced: Bool,
+  anchor: Anchor?,
 
   // The images that have been chosen so far, by depth, and which target nodes they are.
   images: List<Size>,
@@ -62,12 +64,16 @@ pub fn Matcher.new(
   take pattern: Frozen<Shape>,
   take target: Frozen<Shape>,
   is_induced: Bool,
+  anchor: Anchor? = none,
 ) -> Matcher {
   require pattern.side_count == target.side_count
+  require if anchor is some(pair) { 0 <= pair.target_node < target.node_count }
 
-  claim result.is_valid() and result.is_for(old pattern.outline, old target.outline, is_induced)
+  claim result.is_valid()
+    and result.is_for(old pattern.outline, old target.outline, is_induced, anchor)
   claim every answers: Answers { result.is_sound(answers) }
-  claim result.order() == Plan.new(old pattern.value).order and result.chosen() == []
+  claim result.order() == Plan.new(old pattern.value, anchor?.pattern_node).order
+    and result.chosen() == []
   claim result.is_finished() != (old pattern.outline).fits_in_size(old target.outline)
 
   // Every embedding is still to come.
@@ -76,8 +82,9 @@ pub fn Matcher.new(
   }
 
   var matcher = Matcher {
-    plan: Plan.new(pattern.value),
+    plan: Plan.new(pattern.value, anchor?.pattern_node),
     is_induced,
+    anchor,
     images: [],
     is_taken: List.filled(target.node_count, false),
     frontier: Frontier.new(target.value, hub_factor * pattern.max_degree()),
@@ -88,7 +95,7 @@ pub fn Matcher.new(
 
   // Searching could take exponential time to find out that the pattern is simply too large.
   if matcher.pattern.fits_in_size(matcher.target.value) {
-    matcher.untried.push(matcher.every_node())
+    matcher.untried.push(matcher.allowed_nodes())
   }
 
   proof all_is_ahead_at_first(matcher)
@@ -117,6 +124,7 @@ pub fn Matcher.step<E>(
 
   claim if succeeds and result is some(found) {
     is_one_to_one(found, @pattern.node_count, @target.node_count)
+      and if @anchor is some(anchor) { anchor.is_met_by(found) }
   }
 
   // What's found is a real embedding.
@@ -540,7 +548,12 @@ fn Candidates.first_above(self, target: Shape, node: Size) -> Size {
   @next + target.neighbors[@next..@end].partition_point(neighbor => neighbor <= node)
 }
 
-fn Matcher.every_node(self) -> Candidates {
+// The next node may have any image, unless it's the anchored one.
+fn Matcher.allowed_nodes(self) -> Candidates {
+  if @images.is_empty() and @anchor is some(anchor) {
+    return Candidates { next: anchor.target_node, end: anchor.target_node + 1, are_links: false }
+  }
+
   Candidates { next: 0, end: @target.node_count, are_links: false }
 }
 
@@ -554,7 +567,7 @@ fn Matcher.next_candidates(self) -> Candidates {
   claim result.are_valid(@target.value) and @are_enough(result)
   claim result.end - result.next <= @target.node_count
 
-  var best = @every_node()
+  var best = @allowed_nodes()
   for back in @plan.levels[@images.size].back_links {
     // Whichever row is chosen, no embedding's next node is left out.
     invariant best.are_valid(@target.value) and @are_enough(best)
@@ -779,12 +792,27 @@ pub spec fn Matcher.max_steps_left(self) -> Int {
 // The pattern's nodes, in the order that they're matched.
 pub spec fn Matcher.order(self) -> [Int] { @plan.order }
 
-pub spec fn Matcher.is_for(self, pattern: Outline, target: Outline, is_induced: Bool) -> Bool {
-  @pattern.outline == pattern and @target.outline == target and @is_induced == is_induced
+pub spec fn Matcher.is_for(
+  self,
+  pattern: Outline,
+  target: Outline,
+  is_induced: Bool,
+  anchor: Anchor?,
+) -> Bool {
+  @pattern.outline == pattern
+    and @target.outline == target
+    and @is_induced == is_induced
+    and @anchor == anchor
 }
 
 pub spec fn Matcher.problem(self, answers: Answers) -> Problem {
-  Problem { pattern: @pattern.outline, target: @target.outline, is_induced: @is_induced, answers }
+  Problem {
+    pattern: @pattern.outline,
+    target: @target.outline,
+    is_induced: @is_induced,
+    answers,
+    anchor: @anchor,
+  }
 }
 
 // The images that have been chosen so far.

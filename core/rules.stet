@@ -1,6 +1,7 @@
 // What an embedding is. This is the definition that the search is proved against, so it's written
 // from SPEC.md and NOTES.md, and uses none of the search's code. Only proofs use it.
 
+import ./anchor { Anchor }
 import ./fits { Fits, Numbers }
 import ./lists { is_one_to_one }
 import ./outline { Outline }
@@ -16,7 +17,13 @@ pub spec fn Answers.are_given_by<E>(
   @nodes.agrees_with(node_fits) and @edges.agrees_with(edge_fits)
 }
 
-pub spec data Problem { pattern: Outline, target: Outline, is_induced: Bool, answers: Answers }
+pub spec data Problem {
+  pattern: Outline,
+  target: Outline,
+  is_induced: Bool,
+  answers: Answers,
+  anchor: Anchor? = none,
+}
 
 // Whether giving pattern node n the target node nodes[n] is an embedding.
 pub spec fn Problem.is_embedding(self, nodes: [Int]) -> Bool {
@@ -26,7 +33,8 @@ pub spec fn Problem.is_embedding(self, nodes: [Int]) -> Bool {
 }
 
 // Whether each pattern node has its own compatible node, each pattern edge has its own compatible
-// edge between those nodes, and an induced match leaves no other edge among them.
+// edge between those nodes, an induced match leaves no other edge among them, and any anchor is
+// met.
 pub spec fn Problem.is_occurrence(self, nodes: [Int], edges: [Int]) -> Bool {
   @matches_nodes(nodes)
     and is_one_to_one(edges, @pattern.ends.size, @target.ends.size)
@@ -40,7 +48,8 @@ pub spec fn Problem.is_occurrence(self, nodes: [Int], edges: [Int]) -> Bool {
 
 pub spec fn Problem.matches_nodes(self, nodes: [Int]) -> Bool {
   is_one_to_one(nodes, @pattern.node_count, @target.node_count)
-    and every node, image in nodes { @answers.nodes.has(node, image) }
+    and (every node, image in nodes { @answers.nodes.has(node, image) })
+    and if @anchor is some(anchor) { anchor.is_met_by(nodes) }
 }
 
 pub spec fn Problem.matches_edge(self, nodes: [Int], edge: Int, image: Int) -> Bool {

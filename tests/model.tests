@@ -4,7 +4,15 @@
 // A graph as plain lists. Its data are sets of colors, with a bit for each color.
 pub data Drawing { nodes: List<Int>, edges: List<(Int, Int, Int)> }
 
-pub data Problem { pattern: Drawing, target: Drawing, is_directed: Bool, is_induced: Bool = false }
+pub data Problem {
+  pattern: Drawing,
+  target: Drawing,
+  is_directed: Bool,
+  is_induced: Bool = false,
+
+  // A pattern node, and the target node that it has to be on.
+  anchor: (Int, Int)? = none,
+}
 
 // The pattern accepts a target item if it lists all of that item's colors. This is neither
 // symmetric nor an equivalence, so it shows swapped arguments and a greedy choice of edges.
@@ -50,6 +58,10 @@ pub fn embeddings_node_by_node(problem: Problem) -> List<List<Int>> {
 fn can_add(problem: Problem, start: [Int], last: Int) -> Bool {
   node = start.size
   if not accepts(problem.pattern.nodes[node], problem.target.nodes[last]) { return false }
+  if problem.anchor is some((anchored, image)) and anchored == node and image != last {
+    return false
+  }
+
   images = start + [last]
   for other in 0..=node {
     if not (has_edges(problem, images, other, node) and has_edges(problem, images, node, other)) {
@@ -61,6 +73,7 @@ fn can_add(problem: Problem, start: [Int], last: Int) -> Bool {
 }
 
 pub fn is_embedding(problem: Problem, images: [Int]) -> Bool {
+  if problem.anchor is some((node, image)) and images[node] != image { return false }
   for node, image in images {
     if not accepts(problem.pattern.nodes[node], problem.target.nodes[image]) { return false }
   }
@@ -97,6 +110,32 @@ fn has_edge_for_each(wanted: [Int], offered: [Int]) -> Bool {
   }
 
   false
+}
+
+// The order of answers, from README.md's words
+
+// Sorts embeddings by the target node of the first pattern node to be matched, and so on.
+pub fn in_order(problem: Problem, all: [List<Int>]) -> List<List<Int>> {
+  nodes = List.filled_by(problem.pattern.nodes.size, node => Int(node))
+  var order = List<Int>()
+  if problem.anchor is some((node, _)) { order.push(node) }
+  while order.size < nodes.size {
+    waiting = nodes.filter(node => not order.has(node))
+    best = waiting.max_by(
+      node => (neighbors_among(problem, node, order), neighbors_among(problem, node, nodes), -node)
+    )
+    order.push(best else panic("a node is waiting"))
+  }
+
+  all.sorted_by(images => order.map(node => images[node]))
+}
+
+fn neighbors_among(problem: Problem, node: Int, others: [Int]) -> Int {
+  (pattern, is_directed) = (problem.pattern, problem.is_directed)
+  others.count(other => not edges_between(pattern, node, other, is_directed).is_empty())
+    + others.count(
+      other => is_directed and not edges_between(pattern, other, node, true).is_empty()
+    )
 }
 
 // Repeats, from the ticket's words

@@ -1,7 +1,7 @@
 // Makes problems, and gives them to the package.
 
 import random
-import subgraph { DistinctSearch, Graph, Search }
+import subgraph { Anchor, DistinctSearch, Graph, Mode, Search }
 
 import ./model { Drawing, Problem, accepts }
 
@@ -16,10 +16,20 @@ pub fn graph_of(drawing: Drawing, is_directed: Bool) -> Graph<Int, Int> {
   }
 }
 
+pub fn mode_of(problem: Problem) -> Mode {
+  if problem.is_induced { :induced } else { :non_induced }
+}
+
+pub fn anchor_of(problem: Problem) -> Anchor? {
+  (pattern_node, target_node) = try problem.anchor
+  Anchor { pattern_node, target_node }
+}
+
 pub fn start(problem: Problem) -> ColorSearch {
   pattern = graph_of(problem.pattern, problem.is_directed)
   target = graph_of(problem.target, problem.is_directed)
-  Search.new(pattern, target, if problem.is_induced { :induced } else { :non_induced })
+  anchor = anchor_of(problem) else return Search.new(pattern, target, mode_of(problem))
+  Search.anchored(pattern, target, mode_of(problem), anchor)
 }
 
 pub fn start_distinct(problem: Problem) -> DistinctColorSearch {
@@ -153,6 +163,15 @@ pub fn symmetric_problem(edit rng: random.Rng) -> Problem {
   }
 
   Problem { pattern, target, is_directed: rng.chance(0.5), is_induced: rng.chance(0.2) }
+}
+
+// Anchors a problem. Most anchors have no answers, so it usually takes one from an embedding.
+pub fn with_anchor(edit rng: random.Rng, problem: Problem) -> Problem {
+  node = rng.below(problem.pattern.nodes.size)
+  var image = Int(rng.below(problem.target.nodes.size))
+  all = run_to_end(start(problem))
+  if rng.chance(0.8) and rng.choice(all) is some(images) { image = images[node] }
+  Problem { ..problem, anchor: (node, image) }
 }
 
 pub fn shuffled(edit rng: random.Rng, size: Size) -> List<Int> {

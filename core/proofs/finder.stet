@@ -24,7 +24,7 @@ spec fn shows_lowest(
 // The symmetry that moves nothing has these pins.
 proof fn pinning_is_possible(matcher: Matcher, outline: Outline, depth: Int) {
   require matcher.is_valid(),
-    matcher.is_for(outline, outline, true),
+    matcher.is_for(outline, outline, true, none),
     0 <= depth <= matcher.order().size
 
   claim every pattern: Pattern {

@@ -120,12 +120,13 @@ pub spec fn Matcher.is_same_search(self, other: Matcher) -> Bool {
     and identical(@target, other.target)
     and identical(@plan, other.plan)
     and @is_induced == other.is_induced
+    and @anchor == other.anchor
 }
 
 proof fn all_is_ahead_at_first(matcher: Matcher) {
   require matcher.is_valid(), matcher.images.size == 0
   require if matcher.pattern.outline.fits_in_size(matcher.target.outline) {
-    matcher.untried == [matcher.every_node()]
+    matcher.untried == [matcher.allowed_nodes()]
   }
 
   claim every answers: Answers, other: List<Int> {

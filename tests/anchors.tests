@@ -1,0 +1,176 @@
+// Searches at one node.
+
+import random
+import subgraph { Anchor, MixedDirections, Search, UnknownAnchor }
+
+import ./model { Drawing, Problem, accepts, in_order }
+import ./problems {
+  anchor_of, graph_of, larger_problem, path, plain, random_problem, ring, run_to_end, side_by_side,
+  start, steps_to_finish, with_anchor,
+}
+
+const anything = 0
+const carbon = 1
+const nitrogen = 2
+const oxygen = 3
+const sulfur = 4
+
+fn is_same(wanted: Int, offered: Int) -> Bool { wanted == anything or wanted == offered }
+
+// Runs a search to its end in under 1,000 steps, both with no pause and with a budget of 1.
+fn answers(problem: Problem) -> List<List<Int>> {
+  whole = run_by(problem, Int.max_value())
+  expect run_by(problem, 1) == whole
+  whole
+}
+
+fn run_by(problem: Problem, budget: Int) -> List<List<Int>> {
+  var search = start(problem), found = List<List<Int>>()
+  while not search.is_finished() {
+    if search.advance(budget, is_same, is_same) is :found(embedding) { found.push(embedding) }
+  }
+
+  expect search.steps_taken < 1000
+  found
+}
+
+fn undirected(pattern: Drawing, target: Drawing) -> Problem {
+  Problem { pattern, target, is_directed: false }
+}
+
+fn Problem.at(self, pattern_node: Int, target_node: Int) -> Problem {
+  Problem { ..self, anchor: (pattern_node, target_node) }
+}
+
+test "an optimizer asks whether (x * c) / c is at one node" {
+  (input, constant, multiply, divide) = (1, 2, 3, 4)
+  (left, right) = (1, 2)
+  pattern = Drawing {
+    nodes: [anything, constant, multiply, divide],
+    edges: [(0, 2, left), (2, 3, left), (1, 2, right), (1, 3, right)],
+  }
+
+  var target = Drawing {
+    nodes: [input, constant, multiply, divide, multiply, divide],
+    edges: [(0, 2, left), (2, 3, left), (3, 4, left), (4, 5, left)],
+  }
+
+  for node in 2..=5 { target.edges.push((1, node, right)) }
+  problem = Problem { pattern, target, is_directed: true }
+  expect answers(problem.at(3, 3)) == [[0, 1, 2, 3]]
+  expect answers(problem.at(3, 5)) == [[3, 1, 4, 5]]
+  expect answers(problem.at(3, 4)) == []
+  expect answers(problem.at(1, 1)) == [[0, 1, 2, 3], [3, 1, 4, 5]]
+}
+
+test "answers are sorted by an order of nodes that begins at the anchor" {
+  pattern = Drawing { ..path(4), nodes: [oxygen, carbon, nitrogen, sulfur] }
+  var target = plain(6, [(0, 1), (0, 2), (1, 4), (2, 3), (3, 5), (4, 5)])
+  target.nodes = [sulfur, nitrogen, nitrogen, carbon, carbon, oxygen]
+  problem = undirected(pattern, target)
+  expect answers(problem) == [[5, 3, 2, 0], [5, 4, 1, 0]]
+  expect answers(problem.at(0, 5)) == [[5, 3, 2, 0], [5, 4, 1, 0]]
+  expect answers(problem.at(3, 0)) == [[5, 4, 1, 0], [5, 3, 2, 0]]
+}
+
+test "the mode and the node predicate still apply" {
+  nodes: List<Int> = [oxygen, carbon, nitrogen]
+  problem = undirected(Drawing { ..path(3), nodes }, Drawing { ..ring(3), nodes })
+  expect answers(problem.at(0, 0)) == [[0, 1, 2]]
+  expect answers(Problem { ..problem.at(0, 0), is_induced: true }) == []
+  expect answers(problem.at(0, 1)) == []
+}
+
+fn lone_atoms() -> Problem {
+  undirected(
+    Drawing { nodes: [oxygen, carbon], edges: [] },
+    Drawing { nodes: [carbon, oxygen, carbon, oxygen], edges: [] },
+  )
+}
+
+test "a part of the pattern that isn't joined to the anchor can be anywhere" {
+  expect answers(lone_atoms().at(0, 3)) == [[3, 0], [3, 2]]
+  expect answers(lone_atoms().at(1, 2)) == [[1, 2], [3, 2]]
+}
+
+test "an anchor's missing node is refused, and the pattern's is named first" {
+  problem = lone_atoms()
+  expect answers(problem.at(2, 0)) fails UnknownAnchor.pattern_node(2)
+  expect answers(problem.at(0, 4)) fails UnknownAnchor.target_node(4)
+  expect answers(problem.at(0, -1)) fails UnknownAnchor.target_node(-1)
+  expect answers(problem.at(2, 4)) fails UnknownAnchor.pattern_node(2)
+  expect answers(
+    undirected(plain(0, []), problem.target).at(0, 0)
+  ) fails UnknownAnchor.pattern_node(0)
+
+  far = each(-1, Int.min_value(), Int.max_value())
+  expect answers(problem.at(far, 0)) fails UnknownAnchor.pattern_node(_)
+  expect answers(problem.at(0, far)) fails UnknownAnchor.target_node(_)
+}
+
+test "the failure says which node and which graph" {
+  expect "{UnknownAnchor.pattern_node(2)}" == "the anchor names node 2, which isn't in the pattern"
+  expect "{UnknownAnchor.target_node(-1)}" == "the anchor names node -1, which isn't in the target"
+}
+
+test "a pattern that's too large needs no step, but its anchor is still checked" {
+  swapped = undirected(lone_atoms().target, lone_atoms().pattern)
+  search = start(swapped.at(0, 0))
+  expect search.is_finished() and search.steps_taken == 0
+  expect answers(swapped.at(0, 2)) fails UnknownAnchor.target_node(2)
+}
+
+test "mixed directions are reported before a missing node" {
+  is_directed = each(false, true)
+  (pattern, target) = (graph_of(path(2), is_directed), graph_of(path(2), not is_directed))
+  anchor = Anchor { pattern_node: each(0, 2), target_node: each(0, 2) }
+  expect Search.anchored(pattern, target, :induced, anchor) fails MixedDirections {}
+}
+
+test "a group in a chain of 200,000 atoms takes under 1,000 steps" {
+  var pattern = path(6), target = path(200_000)
+  pattern.nodes[0] = sulfur
+  target.nodes[199_999] = sulfur
+  expect answers(undirected(pattern, target).at(5, 199_994))
+    == [[199_999, 199_998, 199_997, 199_996, 199_995, 199_994]]
+  expect answers(undirected(pattern, target).at(5, 100_000)) == []
+}
+
+test "distant parts of the target cost no steps, wherever the anchor is in a connected pattern" (
+  seed: u64,
+) {
+  var rng = random.new(seed)
+  var problem = with_anchor(edit rng, random_problem(edit rng))
+  for node in 1..problem.pattern.nodes.size {
+    other = rng.below(node)
+    problem.pattern.edges.push(if rng.chance(0.5) { (node, other, 3) } else { (other, node, 3) })
+  }
+
+  // Both targets are large enough for the pattern, so that neither search is finished at once.
+  smaller = Problem { ..problem, target: side_by_side(problem.target, ring(30)) }
+  larger = Problem { ..problem, target: side_by_side(problem.target, ring(300)) }
+  expect steps_to_finish(larger) == steps_to_finish(smaller)
+}
+
+test "an anchored search finds what trying every assignment does, in order" (seed: u64) {
+  var rng = random.new(seed)
+  for _ in 0..5 {
+    problem = with_anchor(edit rng, random_problem(edit rng))
+    expect run_to_end(start(problem)) == in_order(problem, model.embeddings(problem))
+  }
+}
+
+test "so it does for patterns of six to twelve nodes" (seed: u64) {
+  var rng = random.new(seed)
+  problem = with_anchor(edit rng, larger_problem(edit rng))
+  expect run_to_end(start(problem)) == in_order(problem, model.embeddings_node_by_node(problem))
+}
+
+test "one pattern node at each target node in turn gives what no anchor does" (seed: u64) {
+  var rng = random.new(seed)
+  problem = random_problem(edit rng)
+  node = rng.below(problem.pattern.nodes.size)
+  var found = List<List<Int>>()
+  for image in 0..problem.target.nodes.size { found += run_to_end(start(problem.at(node, image))) }
+  expect in_order(problem, found) == run_to_end(start(problem))
+}
