@@ -7,19 +7,34 @@ part of subgraph
 // The value holds its pattern, and serves for any target in either mode.
 pub type Symmetries<N: Owned + Equal, E: Owned + Equal> {
   pattern: Graph<N, E>,
+
+  // A node that they have to leave in place, if they're for anchored searches.
+  anchor: Anchor?,
   finder: Finder,
 
   // The steps that all calls have taken, so that several calls can share one budget.
   pub readonly steps_taken: Int = 0,
 }
-  claim @finder.order() == @pattern.matching_order()
-  claim if @pattern.as_pattern().is_valid() { @finder.is_on_track(@pattern.as_pattern()) }
+  claim @finder.order() == @pattern.matching_order_at(@anchor)
+  claim if @pattern.as_pattern_at(@anchor).is_valid() {
+    @finder.is_on_track(@pattern.as_pattern_at(@anchor))
+  }
 
 // Sets up the work on a pattern's symmetries, without taking any of its steps.
 pub fn Symmetries.new(take pattern: Graph<N, E>) -> Symmetries<N, E> {
-  claim result.is_for(pattern) and result.steps_taken == 0
+  claim result.is_at(pattern, none) and result.steps_taken == 0
 
-  Symmetries { finder: Finder.new(pattern.shape), pattern }
+  Symmetries.set_up(pattern, none)
+}
+
+fn Symmetries.set_up(take pattern: Graph<N, E>, anchor: Anchor?) -> Symmetries<N, E> {
+  claim result.is_at(pattern, anchor) and result.steps_taken == 0
+
+  Symmetries {
+    finder: Finder.new(pattern.shape, in_place(anchor)),
+    pattern,
+    anchor: in_place(anchor),
+  }
 }
 
 // How a call of `Symmetries.advance` ended.
@@ -30,7 +45,7 @@ pub type SymmetryProgress = out_of_steps | finished
 pub fn Symmetries.advance(edit self, budget: Int) -> SymmetryProgress {
   require budget >= 0
 
-  claim @is_for(old @pattern)
+  claim @is_for(old @pattern) and @anchor == old @anchor
   claim Finder.step.calls.size == @steps_taken - old @steps_taken <= budget
   claim @steps_taken + @max_steps_left() <= old @steps_taken + (old self).max_steps_left()
   claim (result is :finished) == @is_finished()
@@ -84,17 +99,17 @@ pub type DistinctSearch<PatternNode: Owned + Equal, PatternEdge: Owned + Equal, 
       and @search.matcher.chosen() == []
       and @orbits.size() == 0
       and not symmetries.is_finished()
-      and symmetries.is_for(@search.pattern)
+      and symmetries.is_at(@search.pattern, @search.anchor)
       and symmetries.finder.order() == @search.matcher.order()
   } else {
     @search.matcher.obeys(@orbits)
-      and are_orbits_of(@orbits, @search.pattern.as_pattern(), @search.matcher.order())
+      and are_orbits_of(@orbits, @search.as_pattern(), @search.matcher.order())
   }
 
   // Whatever the predicates answer, it only gives the first of an occurrence.
   claim every embedding in @search.given {
-    if @search.pattern.as_pattern().is_valid() {
-      @search.pattern.as_pattern().is_first(@search.matcher.order(), embedding)
+    if @search.as_pattern().is_valid() {
+      @search.as_pattern().is_first(@search.matcher.order(), embedding)
     }
   }
 
@@ -122,7 +137,39 @@ pub fn DistinctSearch.with_symmetries(
     result.is_for(symmetries.pattern, target, mode) and result.is_new()
   }
 
-  search = Search.new(symmetries.pattern, target, mode)
+  DistinctSearch.set_up(Search.new(symmetries.pattern, target, mode), symmetries)
+}
+
+// Sets up a distinct search that gives what `Search.anchored` does, less the repeats. So it gives
+// each occurrence that has any embedding with the anchor's pattern node on its target node.
+pub fn DistinctSearch.anchored(
+  take pattern: Graph<PatternNode, PatternEdge>,
+  take target: Graph<Node, Edge>,
+  mode: Mode,
+  anchor: Anchor,
+) -> DistinctSearch<PatternNode, PatternEdge, Node, Edge> fails MixedDirections | UnknownAnchor {
+  claim if pattern.is_directed != target.is_directed {
+    fails MixedDirections {}
+  } else if not 0 <= anchor.pattern_node < pattern.nodes().size {
+    fails UnknownAnchor.pattern_node(node) and node == anchor.pattern_node
+  } else if not 0 <= anchor.target_node < target.nodes().size {
+    fails UnknownAnchor.target_node(node) and node == anchor.target_node
+  } else {
+    succeeds and result.is_at(pattern, target, mode, anchor) and result.is_new()
+  }
+
+  search = Search.anchored(pattern, target, mode, anchor)
+  DistinctSearch.set_up(search, Symmetries.set_up(pattern, anchor))
+}
+
+fn DistinctSearch.set_up(
+  take search: Search<PatternNode, PatternEdge, Node, Edge>,
+  symmetries: Symmetries<PatternNode, PatternEdge>,
+) -> DistinctSearch<PatternNode, PatternEdge, Node, Edge> {
+  proved require search.is_new() and symmetries.is_at(search.pattern, search.anchor)
+
+  claim identical(result.search, search) and result.is_new()
+
   if symmetries.is_finished() {
     DistinctSearch { pending: none, orbits: symmetries.finder.orbits, search }
   } else {
@@ -219,7 +266,7 @@ fn DistinctSearch.step<PatternNode: Owned + Equal, PatternEdge: Owned + Equal, N
   }
 
   found = @search.step(@orbits, nodes_match, edges_match)
-  spec pattern = @search.pattern.as_pattern()
+  spec pattern = @search.as_pattern()
   proof if found is some(embedding) and pattern.is_valid() {
     allowed_is_first(@orbits, pattern, @search.matcher.order(), embedding)
   }
@@ -274,7 +321,18 @@ pub fn DistinctSearch.is_finished(self) -> Bool { @search.is_finished() }
 
 pub spec fn Symmetries.is_for(self, pattern: Graph<N, E>) -> Bool { identical(@pattern, pattern) }
 
+// Whether they also serve searches with this anchor, or with none.
+pub spec fn Symmetries.is_at(self, pattern: Graph<N, E>, anchor: Anchor?) -> Bool {
+  @is_for(pattern) and @anchor == in_place(anchor)
+}
+
 pub spec fn Symmetries.max_steps_left(self) -> Int { @finder.max_steps_left() }
+
+spec fn Search.as_pattern<PatternNode: Owned + Equal, PatternEdge: Owned + Equal, Node: Owned, Edge: Owned>(
+  self,
+) -> Pattern {
+  @pattern.as_pattern_at(@anchor)
+}
 
 spec fn are_orbits_of(orbits: Orbits, pattern: Pattern, order: [Int]) -> Bool {
   orbits.known_from == 0
@@ -300,7 +358,18 @@ pub spec fn DistinctSearch.is_for(
   target: Graph<Node, Edge>,
   mode: Mode,
 ) -> Bool {
-  @search.is_for(pattern, target, mode) and @search.matcher.order() == pattern.matching_order()
+  @is_at(pattern, target, mode, none)
+}
+
+pub spec fn DistinctSearch.is_at(
+  self,
+  pattern: Graph<PatternNode, PatternEdge>,
+  target: Graph<Node, Edge>,
+  mode: Mode,
+  anchor: Anchor?,
+) -> Bool {
+  @search.is_at(pattern, target, mode, anchor)
+    and @search.matcher.order() == pattern.matching_order_at(anchor)
 }
 
 pub spec fn DistinctSearch.is_run_of(
@@ -337,7 +406,7 @@ spec fn DistinctSearch.is_new(self) -> Bool {
 
 // Whether the predicates answer alike for the pattern's equal data.
 pub spec fn DistinctSearch.suits(self, answers: Answers) -> Bool {
-  @search.pattern.as_pattern().suits(@search.problem(answers))
+  @search.as_pattern().suits(@search.problem(answers))
 }
 
 // A search that's on track has given only embeddings. It has given the first of each occurrence, or
@@ -350,7 +419,7 @@ proof fn no_first_is_lost<PatternNode: Owned + Equal, PatternEdge: Owned + Equal
 
   spec search = distinct.search
   spec problem = search.problem(answers)
-  spec pattern = search.pattern.as_pattern()
+  spec pattern = search.as_pattern()
   spec order = search.matcher.order()
 
   claim every embedding in search.given { problem.is_embedding(embedding) }
@@ -375,7 +444,7 @@ pub proof fn each_occurrence_is_given_once<PatternNode: Owned + Equal, PatternEd
 
   spec given = distinct.given()
   spec problem = distinct.search.problem(answers)
-  spec pattern = distinct.search.pattern.as_pattern()
+  spec pattern = distinct.search.as_pattern()
   spec order = distinct.search.matcher.order()
 
   claim every embedding in given { problem.is_embedding(embedding) }
@@ -412,7 +481,7 @@ pub proof fn only_repeats_are_left_out<PatternNode: Owned + Equal, PatternEdge: 
   require plain.is_finished(), plain.is_on_track(answers), plain.is_run_of(distinct.search)
 
   spec problem = plain.problem(answers)
-  spec pattern = plain.pattern.as_pattern()
+  spec pattern = plain.as_pattern()
   spec order = plain.matcher.order()
   spec all = plain.given
   spec given = distinct.given()

@@ -4,7 +4,7 @@ pub module
 
 part distinct
 
-import ./core/anchor as anchors
+import ./core/anchor as anchors { in_place }
 import ./core/finder { Finder }
 import ./core/fits { Numbers }
 import ./core/lists { is_one_to_one }
@@ -123,6 +123,14 @@ pub spec fn Graph.outline(self) -> Outline { outline_of(@nodes().size, @edges(),
 
 // The graph, and which of its nodes and edges have equal data. Each counts as equal to itself.
 pub spec fn Graph.as_pattern<N: Owned + Equal, E: Owned + Equal>(self) -> Pattern {
+  @as_pattern_at(none)
+}
+
+// The same, with just the symmetries that leave an anchor's pattern node in place.
+pub spec fn Graph.as_pattern_at<N: Owned + Equal, E: Owned + Equal>(
+  self,
+  anchor: Anchor?,
+) -> Pattern {
   (nodes, edges) = (range_list(0, @nodes().size), range_list(0, @edges().size))
   Pattern {
     outline: @outline(),
@@ -136,6 +144,7 @@ pub spec fn Graph.as_pattern<N: Owned + Equal, E: Owned + Equal>(self) -> Patter
         ),
       },
     },
+    anchor: in_place(anchor),
   }
 }
 

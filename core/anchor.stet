@@ -3,6 +3,13 @@
 // A pattern node, and the target node that it has to be matched to.
 pub data Anchor { pattern_node: Int, target_node: Int }
 
+// The anchor for a pattern's symmetries. Two embeddings that meet an anchor can only be repeats by
+// a symmetry that leaves its pattern node in place.
+pub fn in_place(anchor: Anchor?) -> Anchor? {
+  node = (try anchor).pattern_node
+  Anchor { pattern_node: node, target_node: node }
+}
+
 // Terms for claims
 
 pub spec fn Anchor.is_met_by(self, nodes: [Int]) -> Bool {

@@ -6,6 +6,7 @@
 
 part proofs/finder
 
+import ./anchor { Anchor }
 import ./fits { Numbers }
 import ./matcher { Matcher, follows }
 import ./orbits { Orbits, lowest_is_kept }
@@ -24,28 +25,34 @@ pub type Finder { matcher: Matcher, pub readonly orbits: Orbits }
       and @matcher.order()[..@orbits.known_from - 1].is_prefix_of(@matcher.chosen())
   }
 
-pub fn Finder.new(pattern: Frozen<Shape>) -> Finder {
-  claim result.is_for(pattern.outline) and result.order() == Plan.new(pattern.value).order
+// An anchor holds a node in its place, so that node has no peers.
+pub fn Finder.new(pattern: Frozen<Shape>, anchor: Anchor? = none) -> Finder {
+  require if anchor is some(pair) { pair.target_node == pair.pattern_node }
+
+  claim result.is_for(pattern.outline, anchor)
+    and result.order() == Plan.new(pattern.value, anchor?.pattern_node).order
   claim every known: Pattern {
-    if known.is_valid() and known.outline == pattern.outline { result.is_on_track(known) }
+    if known.is_valid() and result.is_for(known.outline, known.anchor) { result.is_on_track(known) }
   }
 
-  var matcher = Matcher.new(pattern, pattern, true)
+  var matcher = Matcher.new(pattern, pattern, true, anchor)
   spec first = matcher
   for depth in 1..pattern.node_count {
     invariant matcher.is_valid() and matcher.is_same_search(first) and not matcher.is_finished()
     invariant matcher.chosen() == matcher.order()[..depth - 1]
     invariant every known: Pattern {
-      if known.is_valid() and known.outline == pattern.outline { matcher.is_sound(known.equal) }
+      if known.is_valid() and known.outline == pattern.outline and known.anchor == anchor {
+        matcher.is_sound(known.equal)
+      }
     }
 
-    proof pinning_is_possible(matcher, pattern.outline, depth)
+    proof pinning_is_possible(matcher, pattern.outline, anchor, depth)
     matcher.pin(matcher.plan.levels[depth - 1].node)
   }
 
   finder = Finder { matcher, orbits: Orbits.unknown(pattern.node_count) }
   prove every known: Pattern {
-    if known.is_valid() and known.outline == pattern.outline { finder.is_on_track(known) }
+    if known.is_valid() and finder.is_for(known.outline, known.anchor) { finder.is_on_track(known) }
   }
 
   finder
@@ -98,8 +105,8 @@ pub fn Finder.step(
 
 // Terms for claims
 
-pub spec fn Finder.is_for(self, pattern: Outline) -> Bool {
-  @matcher.is_for(pattern, pattern, true, none)
+pub spec fn Finder.is_for(self, pattern: Outline, anchor: Anchor?) -> Bool {
+  @matcher.is_for(pattern, pattern, true, anchor)
 }
 
 pub spec fn Finder.order(self) -> [Int] { @matcher.order() }
@@ -122,7 +129,7 @@ pub spec fn Finder.is_on_track(self, pattern: Pattern) -> Bool {
   }
 
   is_order_of(@order(), pattern)
-    and @is_for(pattern.outline)
+    and @is_for(pattern.outline, pattern.anchor)
     and @matcher.is_sound(pattern.equal)
     and @orbits.are_right(pattern, @order())
     and every peer in 0..@order().size, numbers: List<Int> {

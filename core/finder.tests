@@ -1,6 +1,11 @@
 // Each node's floor, by node and not by depth. The nodes' data are their colors.
-fn floors_of(colors: [Int], ends: [(Int, Int)], is_directed: Bool = false) -> List<Int?> {
-  var finder = Finder.new(Frozen.of(Shape.new(colors.size, ends, is_directed)))
+fn floors_of(
+  colors: [Int],
+  ends: [(Int, Int)],
+  is_directed: Bool = false,
+  anchor: Anchor? = none,
+) -> List<Int?> {
+  var finder = Finder.new(Frozen.of(Shape.new(colors.size, ends, is_directed)), anchor)
   while not finder.is_finished() {
     finder.step((a, b) => colors[a] == colors[b], (_, _) => true)
   }
@@ -33,4 +38,10 @@ test "nodes that only look alike from close by aren't peers" {
   // A triangle and a square, side by side.
   ends = ring(3) + [(3, 4), (4, 5), (5, 6), (6, 3)]
   expect floors_of(List.filled(7, 0), ends) == [none, 0, 1, none, 3, 3, 4]
+}
+
+test "an anchored ring can only be flipped, and an anchored leaf isn't swapped with the others" {
+  anchor = Anchor { pattern_node: 2, target_node: 2 }
+  expect floors_of([0, 0, 0, 0, 0], ring(5), anchor: anchor) == [none, none, none, 1, none]
+  expect floors_of([0, 0, 0, 0], [(0, 1), (0, 2), (0, 3)], anchor: anchor) == [none, none, none, 1]
 }

@@ -2,13 +2,15 @@
 // search is proved against, so it's written from NOTES.md, and uses none of the search's code. Only
 // proofs use it.
 
+import ./anchor { Anchor, in_place }
 import ./fits { Numbers }
 import ./order { comes_before }
 import ./outline { Outline }
 import ./rules { Answers, Problem }
 
-// A pattern, and which of its nodes and edges have equal data.
-pub spec data Pattern { outline: Outline, equal: Answers }
+// A pattern, and which of its nodes and edges have equal data. If it has an anchor, then only the
+// symmetries that leave that node in place count.
+pub spec data Pattern { outline: Outline, equal: Answers, anchor: Anchor? = none }
 
 // Whether its equality behaves as one should.
 pub spec fn Pattern.is_valid(self) -> Bool {
@@ -19,10 +21,19 @@ pub spec fn Pattern.is_valid(self) -> Bool {
   @outline.is_valid()
     and @equal.nodes.is_equivalence(@outline.node_count)
     and @equal.edges.is_equivalence(@outline.ends.size)
+    and if @anchor is some(anchor) {
+      @outline.has_node(anchor.pattern_node) and anchor.target_node == anchor.pattern_node
+    }
 }
 
 pub spec fn Pattern.in_itself(self) -> Problem {
-  Problem { pattern: @outline, target: @outline, is_induced: true, answers: @equal }
+  Problem {
+    pattern: @outline,
+    target: @outline,
+    is_induced: true,
+    answers: @equal,
+    anchor: @anchor,
+  }
 }
 
 // Whether giving node n the number numbers[n] leaves the same graph. Each node keeps equal data,
@@ -68,6 +79,7 @@ pub spec fn Pattern.suits(self, problem: Problem) -> Bool {
   @is_valid()
     and problem.is_valid()
     and problem.pattern == @outline
+    and in_place(problem.anchor) == @anchor
     and problem.answers.nodes.is_alike_for(
       @equal.nodes, @outline.node_count, problem.target.node_count,
     )

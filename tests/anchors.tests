@@ -1,12 +1,12 @@
 // Searches at one node.
 
 import random
-import subgraph { Anchor, MixedDirections, Search, UnknownAnchor }
+import subgraph { Anchor, DistinctSearch, MixedDirections, Search, UnknownAnchor }
 
-import ./model { Drawing, Problem, accepts, in_order }
+import ./model { Drawing, Problem, in_order }
 import ./problems {
-  anchor_of, graph_of, larger_problem, path, plain, random_problem, ring, run_to_end, side_by_side,
-  start, steps_to_finish, with_anchor,
+  graph_of, larger_problem, path, plain, random_problem, ring, run_to_end, side_by_side, start,
+  start_distinct, steps_to_finish, with_anchor,
 }
 
 const anything = 0
@@ -17,15 +17,27 @@ const sulfur = 4
 
 fn is_same(wanted: Int, offered: Int) -> Bool { wanted == anything or wanted == offered }
 
-// Runs a search to its end in under 1,000 steps, both with no pause and with a budget of 1.
+// Runs a search to its end in under 1,000 steps, both with no pause and with a budget of 1. These
+// patterns have no symmetries, so a distinct search gives the same answers.
 fn answers(problem: Problem) -> List<List<Int>> {
-  whole = run_by(problem, Int.max_value())
-  expect run_by(problem, 1) == whole
+  whole = plain_run(problem, Int.max_value())
+  expect plain_run(problem, 1) == whole
+  expect distinct_run(problem, Int.max_value()) == whole and distinct_run(problem, 1) == whole
   whole
 }
 
-fn run_by(problem: Problem, budget: Int) -> List<List<Int>> {
+fn plain_run(problem: Problem, budget: Int) -> List<List<Int>> {
   var search = start(problem), found = List<List<Int>>()
+  while not search.is_finished() {
+    if search.advance(budget, is_same, is_same) is :found(embedding) { found.push(embedding) }
+  }
+
+  expect search.steps_taken < 1000
+  found
+}
+
+fn distinct_run(problem: Problem, budget: Int) -> List<List<Int>> {
+  var search = start_distinct(problem), found = List<List<Int>>()
   while not search.is_finished() {
     if search.advance(budget, is_same, is_same) is :found(embedding) { found.push(embedding) }
   }
@@ -36,10 +48,6 @@ fn run_by(problem: Problem, budget: Int) -> List<List<Int>> {
 
 fn undirected(pattern: Drawing, target: Drawing) -> Problem {
   Problem { pattern, target, is_directed: false }
-}
-
-fn Problem.at(self, pattern_node: Int, target_node: Int) -> Problem {
-  Problem { ..self, anchor: (pattern_node, target_node) }
 }
 
 test "an optimizer asks whether (x * c) / c is at one node" {
@@ -93,19 +101,22 @@ test "a part of the pattern that isn't joined to the anchor can be anywhere" {
   expect answers(lone_atoms().at(1, 2)) == [[1, 2], [3, 2]]
 }
 
+fn set_up(problem: Problem, is_distinct: Bool) {
+  if is_distinct { _ = start_distinct(problem) } else { _ = start(problem) }
+}
+
 test "an anchor's missing node is refused, and the pattern's is named first" {
-  problem = lone_atoms()
-  expect answers(problem.at(2, 0)) fails UnknownAnchor.pattern_node(2)
-  expect answers(problem.at(0, 4)) fails UnknownAnchor.target_node(4)
-  expect answers(problem.at(0, -1)) fails UnknownAnchor.target_node(-1)
-  expect answers(problem.at(2, 4)) fails UnknownAnchor.pattern_node(2)
-  expect answers(
-    undirected(plain(0, []), problem.target).at(0, 0)
-  ) fails UnknownAnchor.pattern_node(0)
+  (problem, is_distinct) = (lone_atoms(), each(false, true))
+  expect set_up(problem.at(2, 0), is_distinct) fails UnknownAnchor.pattern_node(2)
+  expect set_up(problem.at(0, 4), is_distinct) fails UnknownAnchor.target_node(4)
+  expect set_up(problem.at(0, -1), is_distinct) fails UnknownAnchor.target_node(-1)
+  expect set_up(problem.at(2, 4), is_distinct) fails UnknownAnchor.pattern_node(2)
+  empty = undirected(plain(0, []), problem.target)
+  expect set_up(empty.at(0, 0), is_distinct) fails UnknownAnchor.pattern_node(0)
 
   far = each(-1, Int.min_value(), Int.max_value())
-  expect answers(problem.at(far, 0)) fails UnknownAnchor.pattern_node(_)
-  expect answers(problem.at(0, far)) fails UnknownAnchor.target_node(_)
+  expect set_up(problem.at(far, 0), is_distinct) fails UnknownAnchor.pattern_node(_)
+  expect set_up(problem.at(0, far), is_distinct) fails UnknownAnchor.target_node(_)
 }
 
 test "the failure says which node and which graph" {
@@ -115,9 +126,8 @@ test "the failure says which node and which graph" {
 
 test "a pattern that's too large needs no step, but its anchor is still checked" {
   swapped = undirected(lone_atoms().target, lone_atoms().pattern)
-  search = start(swapped.at(0, 0))
-  expect search.is_finished() and search.steps_taken == 0
-  expect answers(swapped.at(0, 2)) fails UnknownAnchor.target_node(2)
+  expect start(swapped.at(0, 0)).is_finished() and start_distinct(swapped.at(0, 0)).is_finished()
+  expect set_up(swapped.at(0, 2), each(false, true)) fails UnknownAnchor.target_node(2)
 }
 
 test "mixed directions are reported before a missing node" {
@@ -125,6 +135,7 @@ test "mixed directions are reported before a missing node" {
   (pattern, target) = (graph_of(path(2), is_directed), graph_of(path(2), not is_directed))
   anchor = Anchor { pattern_node: each(0, 2), target_node: each(0, 2) }
   expect Search.anchored(pattern, target, :induced, anchor) fails MixedDirections {}
+  expect DistinctSearch.anchored(pattern, target, :induced, anchor) fails MixedDirections {}
 }
 
 test "a group in a chain of 200,000 atoms takes under 1,000 steps" {

@@ -6,7 +6,7 @@ import subgraph { DistinctSearch, Graph, MixedDirections, Search }
 import ./model { Drawing, Problem, without_repeats }
 import ./problems {
   DistinctColorSearch, clique, graph_of, larger_problem, path, plain, random_problem, ring,
-  run_distinct, run_to_end, start, start_distinct, symmetric_problem, two_rings,
+  run_distinct, run_to_end, start, start_distinct, symmetric_problem, two_rings, with_anchor,
 }
 
 // Which of the pattern's data fit anything. The rest have to be equal.
@@ -157,5 +157,40 @@ test "and for every simple graph of five nodes, in a target that has all of its 
     expect_the_plain_firsts(
       undirected(Drawing { ..all, edges: edges.map(at => all.edges[at]) }, all)
     )
+  }
+}
+
+// Anchors
+
+test "an anchored ring is given at each of its atoms, and not just at its lowest" {
+  problem = undirected(ring(6), two_rings(), each(false, true))
+  expect occurrences(problem.at(0, 3)) == [[3, 2, 1, 0, 9, 4]]
+  expect occurrences(problem.at(2, 9)) == [[1, 0, 9, 4, 3, 2], [5, 4, 9, 8, 7, 6]]
+}
+
+test "either end of a chain can be anchored at either end of the target" {
+  problem = undirected(path(3), path(3))
+  expect occurrences(problem.at(0, 0)) == [[0, 1, 2]]
+    and occurrences(problem.at(2, 2)) == [[0, 1, 2]]
+  expect occurrences(problem.at(0, 2)) == [[2, 1, 0]]
+    and occurrences(problem.at(2, 0)) == [[2, 1, 0]]
+  expect occurrences(problem.at(1, 1)) == [[0, 1, 2]] and occurrences(problem.at(1, 0)) == []
+}
+
+test "with an anchor, it gives what the anchored plain search does, less the repeats" (seed: u64) {
+  var rng = random.new(seed)
+  for problem in [random_problem(edit rng), symmetric_problem(edit rng), larger_problem(edit rng)] {
+    expect_the_plain_firsts(with_anchor(edit rng, problem))
+  }
+}
+
+test "and so for each anchored node of every simple graph of four nodes" {
+  all = clique(4)
+  for kept in 0..1 << all.edges.size {
+    edges = List.filled_by(all.edges.size, at => at).filter(at => (kept >> at) % 2 == 1)
+    problem = undirected(Drawing { ..all, edges: edges.map(at => all.edges[at]) }, clique(5))
+    for node in 0..4 {
+      for image in [0, 2, 4] { expect_the_plain_firsts(problem.at(node, image)) }
+    }
   }
 }

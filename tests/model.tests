@@ -14,6 +14,10 @@ pub data Problem {
   anchor: (Int, Int)? = none,
 }
 
+pub fn Problem.at(self, pattern_node: Int, target_node: Int) -> Problem {
+  Problem { ..self, anchor: (pattern_node, target_node) }
+}
+
 // The pattern accepts a target item if it lists all of that item's colors. This is neither
 // symmetric nor an equivalence, so it shows swapped arguments and a greedy choice of edges.
 pub fn accepts(wanted: Int, offered: Int) -> Bool { (wanted & offered) == offered }

@@ -5,7 +5,7 @@ import tasks
 import ./model { Drawing, Problem, accepts }
 import ./problems {
   ColorSearch, DistinctColorSearch, clique, graph_of, path, plain, random_problem, ring,
-  run_distinct, run_to_end, start, start_distinct, steps_to_finish, symmetric_problem,
+  run_distinct, run_to_end, start, start_distinct, steps_to_finish, symmetric_problem, with_anchor,
 }
 
 fn search_for(pattern: Drawing, target: Drawing) -> ColorSearch {
@@ -48,7 +48,8 @@ test "a hopeless search comes back when its budget is spent" {
 
 test "pausing never changes the sequence, or overspends a budget" (seed: u64) {
   var rng = random.new(seed)
-  problem = random_problem(edit rng)
+  var problem = random_problem(edit rng)
+  if each(false, true) { problem = with_anchor(edit rng, problem) }
   var whole = start(problem), expected = List<(List<Int>, Int)>()
   while whole.next(accepts, accepts) is some(found) { expected.push((found, whole.steps_taken)) }
 
@@ -106,7 +107,8 @@ test "a step whose predicate fails isn't counted, but those before it are" {
 
 test "a predicate that fails costs no embedding, and no step" (seed: u64) {
   var rng = random.new(seed)
-  problem = random_problem(edit rng)
+  var problem = random_problem(edit rng)
+  if each(false, true) { problem = with_anchor(edit rng, problem) }
   var search = start(problem), seen = List<List<Int>>()
   while not search.is_finished() {
     (nodes_up, edges_up) = (rng.chance(0.7), rng.chance(0.7))
@@ -169,7 +171,8 @@ test "no pause or failure changes a distinct search's sequence or steps, or over
   seed: u64,
 ) {
   var rng = random.new(seed)
-  problem = symmetric_problem(edit rng)
+  var problem = symmetric_problem(edit rng)
+  if each(false, true) { problem = with_anchor(edit rng, problem) }
   var search = start_distinct(problem), seen = List<(List<Int>?, Int)>()
   loop {
     (budget, nodes_up, edges_up) = (rng.below(5), rng.chance(0.7), rng.chance(0.7))

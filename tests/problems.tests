@@ -35,7 +35,8 @@ pub fn start(problem: Problem) -> ColorSearch {
 pub fn start_distinct(problem: Problem) -> DistinctColorSearch {
   pattern = graph_of(problem.pattern, problem.is_directed)
   target = graph_of(problem.target, problem.is_directed)
-  DistinctSearch.new(pattern, target, if problem.is_induced { :induced } else { :non_induced })
+  anchor = anchor_of(problem) else return DistinctSearch.new(pattern, target, mode_of(problem))
+  DistinctSearch.anchored(pattern, target, mode_of(problem), anchor)
 }
 
 pub fn run_to_end(take search: ColorSearch) -> List<List<Int>> {

@@ -43,8 +43,9 @@ fn within(
   pattern: Drawing,
   target: Drawing,
   budget: Int = Int.max_value(),
+  anchor: (Int, Int)? = none,
 ) -> List<List<Int>> {
-  var search = start_distinct(Problem { pattern, target, is_directed: false })
+  var search = start_distinct(Problem { pattern, target, is_directed: false, anchor })
   var found = List<List<Int>>()
   while not search.is_finished() {
     expect search.steps_taken < max_steps
@@ -93,4 +94,10 @@ test "leaving candidates to the peers doesn't hold up the first embedding" {
   target = side_by_side(ring(6), plain(10_000, []))
   var search = start_distinct(Problem { pattern: ring(6), target, is_directed: false })
   expect search.advance(200, (a, b) => a == b, (a, b) => a == b) == :found([0, 1, 2, 3, 4, 5])
+}
+
+test "an anchored search skips the repeats too" {
+  // Atom 30 is a hydrogen at one end of the chain, and atom 91 is one at the other.
+  expect within(12_000, alkane(30), alkane(30), anchor: each((30, 91), (14, 15))).size == 1
+  expect within(10_000, star(60), star(60), anchor: each((0, 0), (1, 60), (60, 1))).size == 1
 }

@@ -22,13 +22,13 @@ spec fn shows_lowest(
 }
 
 // The symmetry that moves nothing has these pins.
-proof fn pinning_is_possible(matcher: Matcher, outline: Outline, depth: Int) {
+proof fn pinning_is_possible(matcher: Matcher, outline: Outline, anchor: Anchor?, depth: Int) {
   require matcher.is_valid(),
-    matcher.is_for(outline, outline, true, none),
+    matcher.is_for(outline, outline, true, anchor),
     0 <= depth <= matcher.order().size
 
   claim every pattern: Pattern {
-    if pattern.is_valid() and pattern.outline == outline {
+    if pattern.is_valid() and pattern.outline == outline and pattern.anchor == anchor {
       any staying: List<Int> {
         matcher.problem(pattern.equal).is_embedding(staying)
           and follows(matcher.order(), staying, matcher.order()[..depth])
