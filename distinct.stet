@@ -27,6 +27,22 @@ pub fn Symmetries.new(take pattern: Graph<N, E>) -> Symmetries<N, E> {
   Symmetries.set_up(pattern, none)
 }
 
+// The same, for searches that anchor this pattern node, on any target node. An anchor changes the
+// order of nodes, and the symmetries are worked out for one order.
+pub fn Symmetries.anchored(take pattern: Graph<N, E>, pattern_node: Int) -> Symmetries<N, E>
+    fails UnknownAnchor {
+  claim if 0 <= pattern_node < pattern.nodes().size {
+    succeeds
+      and result.steps_taken == 0
+      and result.is_at(pattern, Anchor { pattern_node, target_node: pattern_node })
+  } else {
+    fails UnknownAnchor.pattern_node(node) and node == pattern_node
+  }
+
+  if not pattern.has_node(pattern_node) { fail UnknownAnchor.pattern_node(pattern_node) }
+  Symmetries.set_up(pattern, Anchor { pattern_node, target_node: pattern_node })
+}
+
 fn Symmetries.set_up(take pattern: Graph<N, E>, anchor: Anchor?) -> Symmetries<N, E> {
   claim result.is_at(pattern, anchor) and result.steps_taken == 0
 
@@ -126,7 +142,8 @@ pub fn DistinctSearch.new(
 }
 
 // The same, for the pattern that the symmetries belong to. If they're finished, it takes no more
-// steps to finish than a Search. If not, its first steps finish a copy of them.
+// steps to finish than a Search. If not, its first steps finish a copy of them. Anchored symmetries
+// don't serve it, so with those its first steps work out its own.
 pub fn DistinctSearch.with_symmetries(
   symmetries: Symmetries<PatternNode, PatternEdge>,
   take target: Graph<Node, Edge>,
@@ -137,7 +154,9 @@ pub fn DistinctSearch.with_symmetries(
     result.is_for(symmetries.pattern, target, mode) and result.is_new()
   }
 
-  DistinctSearch.set_up(Search.new(symmetries.pattern, target, mode), symmetries)
+  search = Search.new(symmetries.pattern, target, mode)
+  if symmetries.anchor is none { return DistinctSearch.set_up(search, symmetries) }
+  DistinctSearch.set_up(search, Symmetries.new(symmetries.pattern))
 }
 
 // Sets up a distinct search that gives what `Search.anchored` does, less the repeats. So it gives
@@ -160,6 +179,34 @@ pub fn DistinctSearch.anchored(
 
   search = Search.anchored(pattern, target, mode, anchor)
   DistinctSearch.set_up(search, Symmetries.set_up(pattern, anchor))
+}
+
+// The same, for the pattern that the symmetries belong to. If they're from `Symmetries.anchored`
+// for the anchor's pattern node, they save it steps as in `with_symmetries`. With any others, its
+// first steps work out its own.
+pub fn DistinctSearch.anchored_with_symmetries(
+  symmetries: Symmetries<PatternNode, PatternEdge>,
+  take target: Graph<Node, Edge>,
+  mode: Mode,
+  anchor: Anchor,
+) -> DistinctSearch<PatternNode, PatternEdge, Node, Edge> fails MixedDirections | UnknownAnchor {
+  spec pattern = symmetries.pattern
+
+  claim if pattern.is_directed != target.is_directed {
+    fails MixedDirections {}
+  } else if not 0 <= anchor.pattern_node < pattern.nodes().size {
+    fails UnknownAnchor.pattern_node(node) and node == anchor.pattern_node
+  } else if not 0 <= anchor.target_node < target.nodes().size {
+    fails UnknownAnchor.target_node(node) and node == anchor.target_node
+  } else {
+    succeeds and result.is_at(pattern, target, mode, anchor) and result.is_new()
+  }
+
+  if symmetries.anchor != in_place(anchor) {
+    return DistinctSearch.anchored(symmetries.pattern, target, mode, anchor)
+  }
+
+  DistinctSearch.set_up(Search.anchored(symmetries.pattern, target, mode, anchor), symmetries)
 }
 
 fn DistinctSearch.set_up(

@@ -1,13 +1,13 @@
 // Symmetries that are worked out once, for many targets.
 
 import random
-import subgraph { DistinctSearch, MixedDirections, Symmetries }
+import subgraph { DistinctSearch, MixedDirections, Symmetries, UnknownAnchor }
 import tasks
 
 import ./model { Drawing, Problem, accepts }
 import ./problems {
-  DistinctColorSearch, graph_of, plain, random_problem, ring, run_distinct, start_distinct,
-  steps_to_finish, symmetric_problem, two_rings,
+  DistinctColorSearch, anchor_of, graph_of, mode_of, plain, random_problem, ring, run_distinct,
+  start_distinct, steps_to_finish, symmetric_problem, two_rings, with_anchor,
 }
 
 fn worked_out(
@@ -22,11 +22,9 @@ fn worked_out(
 
 fn start_with(symmetries: Symmetries<Int, Int>, problem: Problem) -> DistinctColorSearch {
   target = graph_of(problem.target, problem.is_directed)
-  DistinctSearch.with_symmetries(
-    symmetries,
-    target,
-    if problem.is_induced { :induced } else { :non_induced },
-  )
+  mode = mode_of(problem)
+  anchor = anchor_of(problem) else return DistinctSearch.with_symmetries(symmetries, target, mode)
+  DistinctSearch.anchored_with_symmetries(symmetries, target, mode, anchor)
 }
 
 data Run { embeddings: List<List<Int>> = [], steps: Int = 0 }
@@ -122,4 +120,69 @@ test "searches that share their symmetries don't disturb each other" {
 
     expect together == alone
   })
+}
+
+// Anchors
+
+fn worked_out_at(
+  problem: Problem,
+  pattern_node: Int,
+  budget: Int = Int.max_value(),
+) -> Symmetries<Int, Int> {
+  var symmetries = Symmetries.anchored(graph_of(problem.pattern, problem.is_directed), pattern_node)
+  _ = symmetries.advance(budget)
+  symmetries
+}
+
+test "symmetries for a pattern node serve each target node, in no more steps than a plain search" (
+  seed: u64,
+) {
+  var rng = random.new(seed)
+  problem = symmetric_problem(edit rng)
+  node = rng.below(problem.pattern.nodes.size)
+  symmetries = worked_out_at(problem, node)
+  for image in 0..problem.target.nodes.size {
+    prepared = run(start_with(symmetries, problem.at(node, image)), budget: 1)
+    expect prepared.embeddings == run_distinct(start_distinct(problem.at(node, image)))
+    expect prepared.steps <= steps_to_finish(problem.at(node, image))
+  }
+}
+
+test "any of a pattern's symmetries give the same answers, and save steps if they're for that node" (
+  seed: u64,
+) {
+  var rng = random.new(seed)
+  bare = symmetric_problem(edit rng)
+  problem = if each(false, true) { with_anchor(edit rng, bare) } else { bare }
+  whole = run(start_distinct(problem))
+  for node in 0..problem.pattern.nodes.size {
+    symmetries =
+      worked_out_at(problem, node, if rng.chance(0.5) { rng.below(40) } else { Int.max_value() })
+    saved = if anchor_of(problem)?.pattern_node == node { symmetries.steps_taken } else { 0 }
+    expect run(start_with(symmetries, problem)) == Run { ..whole, steps: whole.steps - saved }
+  }
+
+  expect run(start_with(worked_out(problem.pattern, problem.is_directed), problem)).embeddings
+    == whole.embeddings
+}
+
+test "symmetries that were worked out with no anchor lose no anchored occurrence" {
+  expect run(
+    start_with(worked_out(ring(6)), ring_in(two_rings()).at(2, 9)),
+    each(1, Int.max_value()),
+  ).embeddings == [[1, 0, 9, 4, 3, 2], [5, 4, 9, 8, 7, 6]]
+}
+
+test "a bad anchor is refused in the same way with symmetries" {
+  problem = ring_in(two_rings())
+  expect worked_out_at(problem, 6) fails UnknownAnchor.pattern_node(6)
+  expect worked_out_at(problem, -1) fails UnknownAnchor.pattern_node(-1)
+
+  symmetries = each(worked_out(ring(6)), worked_out_at(problem, 0))
+  expect start_with(symmetries, problem.at(6, 10)) fails UnknownAnchor.pattern_node(6)
+  expect start_with(symmetries, problem.at(0, 10)) fails UnknownAnchor.target_node(10)
+  expect start_with(symmetries, Problem {
+    ..problem.at(each(0, 6), 10),
+    is_directed: true,
+  }) fails MixedDirections {}
 }
