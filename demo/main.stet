@@ -1,7 +1,7 @@
 // Two programs that use the package. One counts functional groups in a molecule, and the other
 // finds shapes to rewrite in a dataflow graph.
 
-import subgraph { DistinctSearch, Graph, Search }
+import subgraph { Anchor, DistinctSearch, Graph, Search }
 
 type Element = carbon | oxygen
 type Bond = single | double | aromatic
@@ -44,6 +44,18 @@ fn print_squares(program: Graph<Operation, Int>) {
   }
 }
 
+// Asks whether one node adds two products, and looks at no more of the program than that takes.
+fn print_sum_of_products(program: Graph<Operation, Int>, node: Int) {
+  sum = Graph<Operation, Int>.directed([:multiply, :multiply, :add], [(0, 2, 0), (1, 2, 1)])
+  var search =
+    Search.anchored(sum, program, :non_induced, Anchor { pattern_node: 2, target_node: node })
+  if search.next((a, b) => a == b, (a, b) => a == b) is some(nodes) {
+    Console.print("node {node} adds the products at nodes {nodes[0]} and {nodes[1]}")
+  } else {
+    Console.print("node {node} isn't a sum of products")
+  }
+}
+
 fn main() {
   carboxyl = Molecule.undirected([:carbon, :oxygen, :oxygen], [(0, 1, :double), (0, 2, :single)])
   ring_bonds = List.filled_by(6, atom => (Int(atom), (atom + 1) % 6, Bond.aromatic))
@@ -61,5 +73,7 @@ fn main() {
     (2, 4, 0),
     (3, 4, 1),
   ]
-  print_squares(Graph.directed(operations, operands))
+  program = Graph.directed(operations, operands)
+  print_squares(program)
+  print_sum_of_products(program, 4)
 }

@@ -1,6 +1,6 @@
 import system { FakeLog, FakeStdout }
 
-test "the demo finds aspirin's groups, and the one square" {
+test "the demo finds aspirin's groups, the one square, and the sum that it asks about" {
   var stdout = FakeStdout.new()
   code = with Console = edit stdout, Log = FakeLog.new() { main() }
   expect code == 0
@@ -13,5 +13,6 @@ test "the demo finds aspirin's groups, and the one square" {
     "node 3 squares node 0",
     "paused after 7 steps",
     "paused after 11 steps",
+    "node 4 adds the products at nodes 2 and 3",
   ]
 }
