@@ -4,7 +4,7 @@ pub module
 
 part distinct
 
-import ./core/anchor as anchors { in_place }
+import ./core/anchor as anchors { in_place, meets }
 import ./core/finder { Finder }
 import ./core/fits { Numbers }
 import ./core/lists { is_one_to_one }
@@ -472,7 +472,7 @@ spec fn Search.is_new(self) -> Bool {
 // follows them.
 spec fn Search.has_just_given(self, embedding: [Int], earlier: [Embedding]) -> Bool {
   is_one_to_one(embedding, @pattern.nodes().size, @target.nodes().size)
-    and (if @anchor is some(anchor) { anchor.is_met_by(embedding) })
+    and meets(embedding, @anchor)
     and not earlier.has(embedding)
     and @given == earlier + [embedding]
 }

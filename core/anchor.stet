@@ -12,6 +12,9 @@ pub fn in_place(anchor: Anchor?) -> Anchor? {
 
 // Terms for claims
 
-pub spec fn Anchor.is_met_by(self, nodes: [Int]) -> Bool {
-  0 <= @pattern_node < nodes.size and nodes[@pattern_node] == @target_node
+// Whether an assignment has the anchor's pattern node on its target node, if there's an anchor.
+pub spec fn meets(nodes: [Int], anchor: Anchor?) -> Bool {
+  if anchor is some(pair) {
+    0 <= pair.pattern_node < nodes.size and nodes[pair.pattern_node] == pair.target_node
+  }
 }

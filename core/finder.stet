@@ -100,6 +100,23 @@ pub fn Finder.step(
     proof finding_a_peer(before, symmetry)
     @orbits.add_peer(@matcher.plan.depths[peer])
     @matcher.back_up_to(depth)
+    prove every pattern: Pattern {
+      if pattern.equal.are_given_by(same_node, same_edge) and before.is_on_track(pattern) {
+        @is_on_track(pattern)
+      }
+    } by {
+      prove before.matcher.problem(pattern.equal) == pattern.in_itself()
+      prove pattern.is_symmetry(symmetry)
+      prove every other in 0..@order().size, numbers: List<Int> {
+        if @is_looked_for(pattern, numbers, other) and not @orbits.has_floor(other) {
+          @matcher.is_ahead(numbers)
+        }
+      } by {
+        prove before.matcher.is_ahead(numbers)
+        prove at_depth(@order(), numbers, depth) != peer
+        prove numbers != symmetry
+      }
+    }
   }
 }
 

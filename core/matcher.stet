@@ -7,7 +7,7 @@
 
 part proofs/matcher, proofs/skipping, proofs/walk, proofs/work
 
-import ./anchor { Anchor }
+import ./anchor { Anchor, meets }
 import ./fits { Numbers }
 import ./frontier { Frontier, has_no_hub }
 import ./lists { are_different, are_marks, is_one_to_one }
@@ -123,8 +123,7 @@ pub fn Matcher.step<E>(
   }
 
   claim if succeeds and result is some(found) {
-    is_one_to_one(found, @pattern.node_count, @target.node_count)
-      and if @anchor is some(anchor) { anchor.is_met_by(found) }
+    is_one_to_one(found, @pattern.node_count, @target.node_count) and meets(found, @anchor)
   }
 
   // What's found is a real embedding.
@@ -407,7 +406,7 @@ fn Matcher.embedding_with(self, last_image: Size) -> List<Int> {
   spec chosen = @images + [last_image]
 
   claim is_by_node(result, @plan.depths, chosen) and follows(@plan.order, result, chosen)
-  claim is_one_to_one(result, @pattern.node_count, @target.node_count)
+  claim is_one_to_one(result, @pattern.node_count, @target.node_count) and meets(result, @anchor)
   claim every other: List<Int> {
     if @is_ahead(other) { comes_before(@plan.order, result, other) }
   }
@@ -563,14 +562,16 @@ fn Matcher.next_candidates(self) -> Candidates {
   proved require @plan.is_for(@pattern.value) and @pattern.side_count == @target.side_count
   proved require @images.size < @plan.levels.size
     and every image in @images { image < @target.node_count }
+  proved require @keeps_to_anchor()
 
   claim result.are_valid(@target.value) and @are_enough(result)
+  claim @suit_anchor(result)
   claim result.end - result.next <= @target.node_count
 
   var best = @allowed_nodes()
   for back in @plan.levels[@images.size].back_links {
     // Whichever row is chosen, no embedding's next node is left out.
-    invariant best.are_valid(@target.value) and @are_enough(best)
+    invariant best.are_valid(@target.value) and @are_enough(best) and @suit_anchor(best)
 
     if back.depth == @images.size { continue }
     links = @target.links(@images[back.depth], @target.opposite(back.side))
@@ -766,9 +767,20 @@ pub spec fn Matcher.is_valid(self) -> Bool {
     and are_different(@images)
     and (every image in @images { image < @target.node_count })
     and (every candidates in @untried { candidates.are_valid(@target.value) })
+    and @keeps_to_anchor()
     and every depth, image in @images {
       depth < @untried.size and @untried[depth].are_above(@target.value, image)
     }
+}
+
+// Whether an anchored node comes first, and has no image or candidate but its target node.
+spec fn Matcher.keeps_to_anchor(self) -> Bool {
+  if @anchor is some(anchor) {
+    @plan.order.first() == anchor.pattern_node
+      and 0 <= anchor.target_node < @target.node_count
+      and (@images.size == 0 or @images[0] == anchor.target_node)
+      and (@untried.size == 0 or @untried[0].are_only(anchor.target_node))
+  }
 }
 
 // Whether the search has yet to pass an assignment. It follows the images down to some depth, and

@@ -1,7 +1,7 @@
 // What an embedding is. This is the definition that the search is proved against, so it's written
 // from SPEC.md and NOTES.md, and uses none of the search's code. Only proofs use it.
 
-import ./anchor { Anchor }
+import ./anchor { Anchor, meets }
 import ./fits { Fits, Numbers }
 import ./lists { is_one_to_one }
 import ./outline { Outline }
@@ -49,7 +49,7 @@ pub spec fn Problem.is_occurrence(self, nodes: [Int], edges: [Int]) -> Bool {
 pub spec fn Problem.matches_nodes(self, nodes: [Int]) -> Bool {
   is_one_to_one(nodes, @pattern.node_count, @target.node_count)
     and (every node, image in nodes { @answers.nodes.has(node, image) })
-    and if @anchor is some(anchor) { anchor.is_met_by(nodes) }
+    and meets(nodes, @anchor)
 }
 
 pub spec fn Problem.matches_edge(self, nodes: [Int], edge: Int, image: Int) -> Bool {

@@ -3,7 +3,10 @@
 part of matcher
 
 pub spec fn Matcher.can_try(self, candidate: Int) -> Bool {
-  @is_valid() and @images.size < @plan.levels.size and 0 <= candidate < @target.node_count
+  @is_valid()
+    and @images.size < @plan.levels.size
+    and 0 <= candidate < @target.node_count
+    and if @images.size == 0 and @anchor is some(anchor) { candidate == anchor.target_node }
 }
 
 // Whether matching the next node to `candidate` would break no rule.

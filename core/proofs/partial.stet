@@ -1,6 +1,7 @@
 // Partial matches. `order` lists the pattern's nodes by depth, and `images` has the target nodes
 // that the first few of them are matched to.
 
+import ../anchor { meets }
 import ../lists { are_different, is_one_to_one }
 import ../outline { Outline, neighbors_have }
 import ../rules { Problem }
@@ -39,7 +40,7 @@ pub proof fn whole_match_is_embedding(
 ) {
   require problem.is_valid(), are_depths(depths, order), order.size == problem.pattern.node_count
   require is_one_to_one(images, order.size, problem.target.node_count)
-  require is_partial_match(problem, order, images)
+  require is_partial_match(problem, order, images), meets(nodes, problem.anchor)
   require nodes.size == depths.size, every node, image in nodes { image == images[depths[node]] }
 
   claim problem.is_embedding(nodes)

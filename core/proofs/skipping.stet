@@ -68,6 +68,7 @@ proof fn starting_again(before: Matcher, after: Matcher) {
   require before.is_valid(), after.has_same_start(before), before.plan.levels.size > 0
   require after.untried[top].are_valid(after.target.value), after.are_enough(after.untried[top])
   require after.untried[top].end - after.untried[top].next <= after.target.node_count
+  require after.keeps_to_anchor()
 
   claim after.is_valid()
   claim after.max_steps_left() <= before.max_steps_left() + after.max_steps_at(top)

@@ -26,6 +26,15 @@ spec fn Candidates.are_above(self, target: Shape, node: Int) -> Bool {
   every at in @next..@end { node < @node_at(target, at) }
 }
 
+spec fn Candidates.are_only(self, node: Int) -> Bool {
+  not @are_links and node <= @next and @end <= node + 1
+}
+
+// Whether these would do as the next node's candidates, if it's the anchored one.
+spec fn Matcher.suit_anchor(self, candidates: Candidates) -> Bool {
+  if @images.size == 0 and @anchor is some(anchor) { candidates.are_only(anchor.target_node) }
+}
+
 pub spec fn Matcher.has_candidate(self) -> Bool {
   @images.size < @plan.levels.size
     and @images.size < @untried.size
@@ -44,13 +53,16 @@ spec fn Matcher.has_passed(self, node: Int) -> Bool {
 
 // Whether the candidates include the next node of each embedding that starts with the images.
 spec fn Matcher.are_enough(self, candidates: Candidates) -> Bool {
-  includes_next(@pattern.outline, @target.value, @is_induced, @plan.order, @images, candidates)
+  includes_next(
+    @pattern.outline, @target.value, @is_induced, @anchor, @plan.order, @images, candidates,
+  )
 }
 
 spec fn includes_next(
   pattern: Outline,
   target: Shape,
   is_induced: Bool,
+  anchor: Anchor?,
   order: [Int],
   images: [Int],
   candidates: Candidates,
@@ -60,7 +72,7 @@ spec fn includes_next(
   }
 
   every answers: Answers, other: List<Int> {
-    problem = Problem { pattern, target: target.outline, is_induced, answers }
+    problem = Problem { pattern, target: target.outline, is_induced, answers, anchor }
     if problem.is_embedding(other) and follows(order, other, images) {
       candidates.has(target, at_depth(order, other, images.size))
     }
@@ -126,7 +138,7 @@ pub spec fn Matcher.is_same_search(self, other: Matcher) -> Bool {
 proof fn all_is_ahead_at_first(matcher: Matcher) {
   require matcher.is_valid(), matcher.images.size == 0
   require if matcher.pattern.outline.fits_in_size(matcher.target.outline) {
-    matcher.untried == [matcher.allowed_nodes()]
+    matcher.untried.size == 1 and matcher.are_enough(matcher.untried[0])
   }
 
   claim every answers: Answers, other: List<Int> {
