@@ -566,3 +566,21 @@ pub proof fn distinct_runs_agree<PatternNode: Owned + Equal, PatternEdge: Owned 
   only_one_start(a.search.matcher.order(), first, second, min(first.size, second.size))
   if a.is_finished() and first.size < second.size { prove first.has(second[first.size]) }
 }
+
+// Among the embeddings that meet an anchor, the symmetries that leave its node in place make just
+// the same repeats as all of them do.
+pub proof fn anchor_keeps_repeats<N: Owned + Equal, E: Owned + Equal>(
+  pattern: Graph<N, E>,
+  problem: Problem,
+) {
+  require problem.pattern == pattern.outline()
+
+  claim every nodes: Embedding, other: Embedding {
+    if problem.is_embedding(nodes) and problem.is_embedding(other) {
+      pattern.as_pattern_at(problem.anchor).is_repeat(nodes, other)
+        == pattern.as_pattern().is_repeat(nodes, other)
+    }
+  } by {
+    anchored_is_repeat(pattern.as_pattern(), problem.anchor, nodes, other)
+  }
+}

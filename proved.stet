@@ -1,18 +1,22 @@
 // The promises of SPEC.md and NOTES.md, as claims about whole searches that use only what a caller
-// can. Nothing calls these. They're proved for any predicates that always give the same answers.
+// can. Nothing calls these. They're proved for any predicates that always give the same answers,
+// and for any anchor or none. Embeddings and repeats are those of the graphs, without the anchor.
 
 import ./subgraph {
-  Answers, DistinctSearch, Embedding, Fits, Graph, Mode, Problem, Search, Symmetries,
-  distinct_runs_agree, each_occurrence_is_given_once, only_repeats_are_left_out, runs_agree,
+  Anchor, Answers, DistinctSearch, Embedding, Fits, Graph, Mode, Problem, Search, Symmetries,
+  anchor_keeps_repeats, anchor_only_narrows, distinct_runs_agree, each_occurrence_is_given_once,
+  only_repeats_are_left_out, runs_agree,
 }
 
 type IntGraph = Graph<Int, Int>
 
-// A search comes to an end, and by then it has given exactly the embeddings, and each of them once.
+// A search comes to an end, and by then it has given exactly the embeddings that are at its anchor,
+// and each of them once.
 pub fn gives_every_embedding_once(
   pattern: IntGraph,
   target: IntGraph,
   mode: Mode,
+  anchor: Anchor?,
   nodes_match: pure fn(Int, Int) -> Bool,
   edges_match: pure fn(Int, Int) -> Bool,
 ) -> List<Embedding> {
@@ -25,23 +29,26 @@ pub fn gives_every_embedding_once(
   }
 
   claim terminates
-  claim succeeds == (pattern.is_directed == target.is_directed)
+  claim succeeds == can_start(pattern, target, anchor)
   claim every nodes: List<Int> {
-    if succeeds { result.has(nodes) == problem.is_embedding(nodes) }
+    if succeeds {
+      result.has(nodes) == (problem.is_embedding(nodes) and is_at(nodes, anchor))
+    }
   }
 
   claim if succeeds { result.all_distinct(nodes => nodes) }
 
-  var search = Search.new(pattern, target, mode), found = List<Embedding>()
+  var search = start(pattern, target, mode, anchor), found = List<Embedding>()
   prove search.agrees(answers, nodes_match, edges_match)
   while search.next(nodes_match, edges_match) is some(embedding) {
-    invariant search.is_for(pattern, target, mode) and search.is_on_track(answers)
+    invariant search.is_at(pattern, target, mode, anchor) and search.is_on_track(answers)
     invariant found == search.given and found.all_distinct(nodes => nodes)
     decreases search.max_steps_left()
 
     found.push(embedding)
   }
 
+  proof anchor_only_narrows(problem, anchor)
   found
 }
 
@@ -51,16 +58,17 @@ pub fn pausing_never_changes_the_sequence(
   pattern: IntGraph,
   target: IntGraph,
   mode: Mode,
+  anchor: Anchor?,
   budgets: [Size],
   nodes_match: pure fn(Int, Int) -> Bool,
   edges_match: pure fn(Int, Int) -> Bool,
 ) -> ProofOnly<Bool> {
   spec answers = answers_of(pattern, target, nodes_match, edges_match)
 
-  claim succeeds == (pattern.is_directed == target.is_directed)
+  claim succeeds == can_start(pattern, target, anchor)
   claim if succeeds { result }
 
-  var whole = Search.new(pattern, target, mode), expected = List<Embedding>()
+  var whole = start(pattern, target, mode, anchor), expected = List<Embedding>()
   var paused = copy whole, seen = List<Embedding>(), has_finished = false
   prove whole.agrees(answers, nodes_match, edges_match)
   while whole.next(nodes_match, edges_match) is some(embedding) {
@@ -86,11 +94,12 @@ pub fn pausing_never_changes_the_sequence(
 }
 
 // A distinct search comes to an end, and by then it has given exactly one embedding of each
-// occurrence. It has lost none, and repeated none.
+// occurrence that has any at its anchor. It has lost none, and repeated none.
 pub fn gives_every_occurrence_once(
   pattern: IntGraph,
   target: IntGraph,
   mode: Mode,
+  anchor: Anchor?,
   nodes_match: pure fn(Int, Int) -> Bool,
   edges_match: pure fn(Int, Int) -> Bool,
 ) -> List<Embedding> {
@@ -103,13 +112,13 @@ pub fn gives_every_occurrence_once(
   }
 
   claim terminates
-  claim succeeds == (pattern.is_directed == target.is_directed)
+  claim succeeds == can_start(pattern, target, anchor)
   claim if succeeds {
-    every nodes in result { problem.is_embedding(nodes) }
+    every nodes in result { problem.is_embedding(nodes) and is_at(nodes, anchor) }
   }
 
   claim every nodes: List<Int> {
-    if succeeds and problem.is_embedding(nodes) {
+    if succeeds and problem.is_embedding(nodes) and is_at(nodes, anchor) {
       any given in result { pattern.as_pattern().is_repeat(given, nodes) }
     }
   }
@@ -120,11 +129,11 @@ pub fn gives_every_occurrence_once(
     }
   }
 
-  var search = DistinctSearch.new(pattern, target, mode), found = List<Embedding>()
+  var search = start_distinct(pattern, target, mode, anchor), found = List<Embedding>()
   prove search.agrees(answers, nodes_match, edges_match)
-  proof numbers_suit(pattern, target, mode, nodes_match, edges_match)
+  proof numbers_suit(pattern, target, mode, anchor, nodes_match, edges_match)
   while search.next(nodes_match, edges_match) is some(embedding) {
-    invariant search.is_for(pattern, target, mode)
+    invariant search.is_at(pattern, target, mode, anchor)
       and search.is_on_track(answers)
       and found == search.given()
     decreases search.max_steps_left()
@@ -133,6 +142,8 @@ pub fn gives_every_occurrence_once(
   }
 
   proof each_occurrence_is_given_once(search, answers)
+  proof anchor_only_narrows(problem, anchor)
+  proof anchor_keeps_repeats(pattern, Problem { ..problem, anchor })
   found
 }
 
@@ -142,12 +153,13 @@ pub fn leaves_out_just_the_repeats(
   pattern: IntGraph,
   target: IntGraph,
   mode: Mode,
+  anchor: Anchor?,
   nodes_match: pure fn(Int, Int) -> Bool,
   edges_match: pure fn(Int, Int) -> Bool,
 ) -> (List<Embedding>, List<Embedding>) {
   spec answers = answers_of(pattern, target, nodes_match, edges_match)
 
-  claim succeeds == (pattern.is_directed == target.is_directed)
+  claim succeeds == can_start(pattern, target, anchor)
   claim if succeeds {
     (all, kept) = result
     (every nodes in kept { all.has(nodes) })
@@ -160,11 +172,11 @@ pub fn leaves_out_just_the_repeats(
       }
   }
 
-  var plain = Search.new(pattern, target, mode), embeddings = List<Embedding>()
-  var distinct = DistinctSearch.new(pattern, target, mode), firsts = List<Embedding>()
+  var plain = start(pattern, target, mode, anchor), embeddings = List<Embedding>()
+  var distinct = start_distinct(pattern, target, mode, anchor), firsts = List<Embedding>()
   prove plain.agrees(answers, nodes_match, edges_match)
     and distinct.agrees(answers, nodes_match, edges_match)
-  proof numbers_suit(pattern, target, mode, nodes_match, edges_match)
+  proof numbers_suit(pattern, target, mode, anchor, nodes_match, edges_match)
   spec first_plain = plain
   while plain.next(nodes_match, edges_match) is some(embedding) {
     invariant plain.is_run_of(first_plain)
@@ -175,7 +187,7 @@ pub fn leaves_out_just_the_repeats(
   }
 
   while distinct.next(nodes_match, edges_match) is some(embedding) {
-    invariant distinct.is_for(pattern, target, mode)
+    invariant distinct.is_at(pattern, target, mode, anchor)
       and distinct.is_on_track(answers)
       and firsts == distinct.given()
 
@@ -183,14 +195,18 @@ pub fn leaves_out_just_the_repeats(
   }
 
   proof only_repeats_are_left_out(distinct, plain, answers)
+  proof anchor_keeps_repeats(pattern, plain.problem(answers))
   (embeddings, firsts)
 }
 
-// Nor do its answers depend on its pauses, or on how far its symmetries were worked out before.
+// Nor do its answers depend on its pauses, or on how far its symmetries were worked out before, or
+// for which node.
 pub fn pausing_never_changes_a_distinct_sequence(
   pattern: IntGraph,
   target: IntGraph,
   mode: Mode,
+  anchor: Anchor?,
+  symmetry_node: Int?,
   symmetry_budgets: [Size],
   budgets: [Size],
   nodes_match: pure fn(Int, Int) -> Bool,
@@ -198,26 +214,38 @@ pub fn pausing_never_changes_a_distinct_sequence(
 ) -> ProofOnly<Bool> {
   spec answers = answers_of(pattern, target, nodes_match, edges_match)
 
-  claim succeeds == (pattern.is_directed == target.is_directed)
+  claim succeeds
+    == (can_start(pattern, target, anchor)
+      and if symmetry_node is some(node) { 0 <= node < pattern.nodes().size })
   claim if succeeds { result }
 
-  var whole = DistinctSearch.new(pattern, target, mode), expected = List<Embedding>()
+  var whole = start_distinct(pattern, target, mode, anchor), expected = List<Embedding>()
   prove whole.agrees(answers, nodes_match, edges_match)
-  proof numbers_suit(pattern, target, mode, nodes_match, edges_match)
+  proof numbers_suit(pattern, target, mode, anchor, nodes_match, edges_match)
   while whole.next(nodes_match, edges_match) is some(embedding) {
-    invariant whole.is_for(pattern, target, mode)
+    invariant whole.is_at(pattern, target, mode, anchor)
       and whole.is_on_track(answers)
       and expected == whole.given()
 
     expected.push(embedding)
   }
 
-  var symmetries = Symmetries.new(pattern)
+  var symmetries = if symmetry_node is some(node) {
+    Symmetries.anchored(pattern, node)
+  } else {
+    Symmetries.new(pattern)
+  }
+
   for budget in symmetry_budgets { _ = symmetries.advance(budget) }
-  var paused = DistinctSearch.with_symmetries(symmetries, target, mode)
+  var paused = if anchor is some(pair) {
+    DistinctSearch.anchored_with_symmetries(symmetries, target, mode, pair)
+  } else {
+    DistinctSearch.with_symmetries(symmetries, target, mode)
+  }
+
   var seen = List<Embedding>(), has_finished = false
   for budget in budgets {
-    invariant paused.is_for(pattern, target, mode)
+    invariant paused.is_at(pattern, target, mode, anchor)
       and paused.is_on_track(answers)
       and seen == paused.given()
     invariant if has_finished { paused.is_finished() }
@@ -234,15 +262,47 @@ pub fn pausing_never_changes_a_distinct_sequence(
   proof_only(seen.is_prefix_of(expected) and if has_finished { seen == expected })
 }
 
+fn start(
+  pattern: IntGraph,
+  target: IntGraph,
+  mode: Mode,
+  anchor: Anchor?,
+) -> Search<Int, Int, Int, Int> {
+  pair = anchor else return Search.new(pattern, target, mode)
+  Search.anchored(pattern, target, mode, pair)
+}
+
+fn start_distinct(
+  pattern: IntGraph,
+  target: IntGraph,
+  mode: Mode,
+  anchor: Anchor?,
+) -> DistinctSearch<Int, Int, Int, Int> {
+  pair = anchor else return DistinctSearch.new(pattern, target, mode)
+  DistinctSearch.anchored(pattern, target, mode, pair)
+}
+
+spec fn can_start(pattern: IntGraph, target: IntGraph, anchor: Anchor?) -> Bool {
+  pattern.is_directed == target.is_directed
+    and if anchor is some(pair) {
+      0 <= pair.pattern_node < pattern.nodes().size and 0 <= pair.target_node < target.nodes().size
+    }
+}
+
+spec fn is_at(nodes: [Int], anchor: Anchor?) -> Bool {
+  if anchor is some(pair) { nodes.get(pair.pattern_node) == pair.target_node }
+}
+
 // Equal numbers are the same number, so any predicates answer alike for them.
 proof fn numbers_suit(
   pattern: IntGraph,
   target: IntGraph,
   mode: Mode,
+  anchor: Anchor?,
   nodes_match: pure fn(Int, Int) -> Bool,
   edges_match: pure fn(Int, Int) -> Bool,
 ) {
-  require pattern.is_directed == target.is_directed
+  require can_start(pattern, target, anchor)
 
   spec answers = answers_of(pattern, target, nodes_match, edges_match)
   spec problem = Problem {
@@ -250,11 +310,12 @@ proof fn numbers_suit(
     target: target.outline(),
     is_induced: mode == :induced,
     answers,
+    anchor,
   }
 
-  claim pattern.as_pattern().suits(problem)
+  claim pattern.as_pattern_at(anchor).suits(problem)
 
-  prove pattern.as_pattern().is_valid()
+  prove pattern.as_pattern_at(anchor).is_valid()
 }
 
 spec fn answers_of(

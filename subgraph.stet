@@ -13,6 +13,7 @@ import ./core/orbits { Orbits, allowed_is_first, ignored_keep_all, lowest_is_kep
 import ./core/order { are_in_order, comes_before, only_one_comes_first, only_one_start }
 import ./core/outline
 import ./core/plan { Plan }
+import ./core/proofs/anchoring { anchored_is_embedding, anchored_is_repeat }
 import ./core/proofs/peers {
   Found, first_follows_no_repeat, first_is_lowest, firsts_are_earliest, has_a_first, is_order_of,
 }
@@ -575,4 +576,16 @@ pub proof fn runs_agree<PatternNode: Owned, PatternEdge: Owned, Node: Owned, Edg
 
   only_one_start(a.matcher.order(), a.given, b.given, min(a.given.size, b.given.size))
   if a.is_finished() and a.given.size < b.given.size { prove a.given.has(b.given[a.given.size]) }
+}
+
+// An anchor rules out just the embeddings that don't meet it.
+pub proof fn anchor_only_narrows(problem: Problem, anchor: Anchor?) {
+  require problem.anchor is none
+
+  claim every nodes: Embedding {
+    Problem { ..problem, anchor }.is_embedding(nodes)
+      == (problem.is_embedding(nodes) and meets(nodes, anchor))
+  } by {
+    anchored_is_embedding(problem, anchor, nodes)
+  }
 }
