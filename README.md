@@ -27,7 +27,7 @@ fn main() {
 }
 ```
 
-That prints `C is atom 1, and O is atom 2`. demo/main.stet goes on to count the groups in aspirin, each once, and to find `x * x` in a dataflow graph. Run it with `stet run demo/main.stet`.
+That prints `C is atom 1, and O is atom 2`. demo/main.stet goes on to count the groups in aspirin, each once, to find `x * x` in a dataflow graph, and to ask about one of its nodes. Run it with `stet run demo/main.stet`.
 
 ## Calls
 
@@ -44,6 +44,9 @@ That prints `C is atom 1, and O is atom 2`. demo/main.stet goes on to count the 
 | `Symmetries.new(pattern)` | Sets up the work on a pattern's symmetries, to be done once for many targets. |
 | `symmetries.advance(budget)` | Takes at most `budget` steps of it, and returns `:out_of_steps` or `:finished`. It has `steps_taken` and `is_finished()` too. |
 | `DistinctSearch.with_symmetries(symmetries, target, mode)` | Sets up a distinct search for their pattern. If they aren't finished, its first steps finish a copy of them. |
+| `Search.anchored(pattern, target, mode, anchor)`, `DistinctSearch.anchored(pattern, target, mode, anchor)` | Sets up a search at one node. It also fails with `UnknownAnchor` if the anchor names a node that isn't there. |
+| `Symmetries.anchored(pattern, pattern_node)` | Sets up the work on symmetries for searches that anchor that pattern node. It fails with `UnknownAnchor` if there's no such node. |
+| `DistinctSearch.anchored_with_symmetries(symmetries, target, mode, anchor)` | Sets up a distinct search for their pattern, at one node. |
 
 An embedding is a `List<Int>`, whose item n is the target node for pattern node n. A search is an ordinary value, which you can store, or copy to come back to.
 
@@ -85,34 +88,70 @@ That prints `[[0, 1, 2]]`, and then `[[1, 0, 2], [0, 1, 2], [0, 2, 1]]`.
 - Only the pattern decides, and never the target or the predicates. So carbon–carbon occurs once in two joined carbons, but any–carbon occurs twice, even though "any" matches a carbon.
 - Your predicates should answer alike for equal data. If they don't, occurrences may be missed, but the search still ends and gives nothing twice.
 
+## Searching at one node
+An *anchor* is a pattern node and a target node. An anchored search finds the pattern wherever it occurs with that pattern node on that target node, and nowhere else.
+
+```stet
+import local/subgraph { Anchor, Graph, Search }
+
+fn main() {
+  carbonyl = Graph<Text, Int>.undirected(["C", "O"], [(0, 1, 2)])
+  glyoxal = Graph<Text, Int>.undirected(["O", "C", "C", "O"], [(0, 1, 2), (1, 2, 1), (2, 3, 2)])
+
+  // Is the atom that was clicked the carbon of a carbonyl?
+  for clicked in [2, 3, 4] {
+    anchor = Anchor { pattern_node: 0, target_node: clicked }
+    var search = Search.anchored(carbonyl, glyoxal, :non_induced, anchor) catch e {
+      Console.print("{e}")
+      continue
+    }
+
+    while search.next((a, b) => a == b, (a, b) => a == b) is some(atoms) {
+      Console.print("{atoms}")
+    }
+  }
+}
+```
+
+That prints `[2, 3]` for atom 2, nothing for atom 3, and then `the anchor names node 4, which isn't in the target`.
+
+- The anchored pair still has to pass `nodes_match`. If it doesn't, the search finishes with no answers.
+- The anchored node is matched first, so answers may come in another order than with no anchor. Item n is still the target node for pattern node n.
+- With a connected pattern, the search looks only near the anchor, and distant parts of the target cost no steps. Setting it up still takes time in proportion to the target's nodes, which is about a millisecond for a million.
+- `UnknownAnchor` is `:pattern_node(n)` or `:target_node(n)`. If both nodes are missing it's the pattern's, and `MixedDirections` comes before either.
+- A distinct search gives what the anchored plain one does, less the repeats. So it finds a benzene ring once at each of its six atoms.
+- To ask at many target nodes, work the symmetries out once with `Symmetries.anchored`. They save steps only for searches that anchor the same pattern node, and those from `Symmetries.new` only for searches with no anchor. A search that's given any others has the same answers, but its first steps work out its own.
+
 ## Time
 A search can take exponential time, so use `advance` on graphs that you don't control. A step tries one target node for one pattern node, or undoes one such choice. Apart from your predicates and parallel edges, its cost grows with the pattern's size and the logarithm of a target node's degree. The budget doesn't cover `Search.new`, which takes time in proportion to the target's nodes, and a little more than that for the pattern's nodes and edges.
 
 One step pairs all the parallel edges between two nodes, in memory that's in proportion to their number. For n in the pattern and m in the target, it usually asks `edges_match` up to n × m times, and at worst a few times √n × n × m. That can take seconds if n is in the thousands. To cut such a step short, have the predicate fail.
 
-The pattern's best-connected node is matched first, and then the one with the most neighbors that are matched already. Ties go to the one with more neighbors and then to the lower number, so give a node that seldom matches a low number. A node with a loop is its own neighbor, and in a directed graph a neighbor that's joined both ways counts twice. The order ignores your data, so a node that fits nothing may be found out last, after every way to match the others.
+The anchored node is matched first, or with no anchor the pattern's best-connected node, and then the one with the most neighbors that are matched already. Ties go to the one with more neighbors and then to the lower number, so give a node that seldom matches a low number. A node with a loop is its own neighbor, and in a directed graph a neighbor that's joined both ways counts twice. The order ignores your data, so a node that fits nothing may be found out last, after every way to match the others.
 
-A distinct search skips the repeats without finding them. Its first steps work out the symmetries, by matching the pattern with itself, and `steps_taken` and the budget count those. For most molecules, rings and stars they grow as the square of the pattern's size: a chain of 30 carbons with its hydrogens has 19 billion symmetries, and is found once in itself in under 12,000 steps. But they can be exponentially many, as when the pattern has dozens of unequal parts that start alike. Once the symmetries are known, a distinct search takes no more steps to finish than a plain one. Setting up `Symmetries` takes about as long as setting up a search for the pattern in itself, and memory stays in proportion to the graphs.
+A distinct search skips the repeats without finding them. Its first steps work out the symmetries, by matching the pattern with itself, and `steps_taken` and the budget count those. For most molecules, rings and stars they grow as the square of the pattern's size: a chain of 30 carbons with its hydrogens has 19 billion symmetries, and is found once in itself in under 12,000 steps. But they can be exponentially many, as when the pattern has dozens of unequal parts that start alike. Once the symmetries are known, for its anchored node if it has one, a distinct search takes no more steps to finish than a plain one. Setting up `Symmetries` takes about as long as setting up a search for the pattern in itself, and memory stays in proportion to the graphs.
 
 On one core, building a grid of a million nodes takes about 0.3 s, and listing the 8 million embeddings of a square in it takes 1.6 s. Listing each of its million squares once is about five times as fast.
 
 ## What's proved
-core/rules.stet defines an embedding, on the lists of nodes and edges that you gave, and core/repeats.stet defines a repeat. proved.stet states the main promises about a whole search. What follows holds for plain and distinct searches, except where it names one.
+core/rules.stet defines an embedding, on the lists of nodes and edges that you gave, and core/repeats.stet defines a repeat. proved.stet states the main promises about a whole search. What follows holds for plain and distinct searches, except where it names one. It holds with an anchor too, of the embeddings that have its pattern node on its target node.
 
 If your predicates keep to their answers, for graphs of any size:
 - Every answer is a real occurrence. Each pattern node has its own compatible node, each pattern edge has its own compatible edge, and an induced match has no extra edge.
 - A plain search that has finished has missed none. So no pruning rule loses an embedding.
-- A distinct search that has finished has given exactly one embedding of each occurrence. It has given what the plain search does, in the same order, less each embedding that repeats an earlier one. It doesn't matter how far its symmetries were worked out beforehand.
+- A distinct search that has finished has given exactly one embedding of each occurrence. It has given what the plain search does, in the same order, less each embedding that repeats an earlier one. It doesn't matter how far its symmetries were worked out beforehand, or for which node.
 - Pausing never changes the sequence, and nor does copying a search or resuming after a predicate has failed.
 
 Whatever your predicates answer:
 - Each embedding gives every pattern node a target node of its own.
+- Every answer of an anchored search has the anchored pattern node on the anchored target node.
 - No embedding is given twice. They come sorted by the target node of the first pattern node to be matched, then by that of the second, and so on.
 - A search ends, as long as each call of a predicate does, and so does the work on a pattern's symmetries. The bound on their steps is exponential.
 - A call never takes more steps than its budget, counting those on the symmetries. `steps_taken` counts each step, except one whose predicate fails, which changes nothing.
 - `:out_of_steps` comes only when the whole budget was spent and the search has more to try. `:finished` comes only when it has nothing left to try, and then every later call says so too.
 - A pattern with more nodes or edges than the target is finished before its first step.
-- A graph is refused only if an edge names a node that isn't there, and the failure says which edge and node. A search is refused only if its graphs' directions differ. A graph keeps its data as it was given, and `edges_between` lists just the edges that it should.
+- A graph is refused only if an edge names a node that isn't there, and the failure says which edge and node. A graph keeps its data as it was given, and `edges_between` lists just the edges that it should.
+- A search is refused just if its graphs' directions differ, its anchor's pattern node is missing, or its anchor's target node is. With an anchor, the failure is the first of those that applies, and names the missing node.
 
 ### Where the proofs stop
 - They're about calls that don't panic. Indexes and counters are checked at run time.
@@ -122,6 +161,8 @@ Whatever your predicates answer:
 ## What's only tested
 - That a search doesn't panic. The tests also compare it with a separate model, which checks the definition of an embedding too. They try every assignment on small random graphs with loops and parallel edges, on every two simple graphs of four nodes, and on every two directed ones of three. For patterns of six to twelve nodes, the model goes node by node. Distinct searches are compared with plain ones whose repeats the model removes.
 - Which pattern node is matched first, and which next.
+- That distant parts of the target cost an anchored search no steps, in tests/anchors.tests.
+- That a search with no anchor gives the same answers in the same steps as before there were anchors. tests/unanchored.tests has a record of 900 random problems.
 - How many steps a search takes. It's proved that the tests on a candidate's neighbors and the look-ahead rule out just what they're meant to. But which nodes are hubs, and that the shortest list of candidates is chosen, are only tested, by counting steps in tests/pruning.tests.
 - That a distinct search saves steps, in tests/skipping.tests, and that with its symmetries known it takes no more than a plain one.
 - That a distinct search doesn't panic if `==` breaks its usual laws, in test/odd_data.stet.
