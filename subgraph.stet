@@ -13,10 +13,10 @@ import ./core/orbits { Orbits, allowed_is_first, ignored_keep_all, lowest_is_kep
 import ./core/order { are_in_order, comes_before, only_one_comes_first, only_one_start }
 import ./core/outline
 import ./core/plan { Plan }
-import ./core/proofs/anchoring { anchored_is_embedding, anchored_is_repeat }
 import ./core/proofs/peers {
   Found, first_follows_no_repeat, first_is_lowest, firsts_are_earliest, has_a_first, is_order_of,
 }
+import ./core/proofs/symmetry { anchored_is_repeat }
 import ./core/repeats
 import ./core/rules
 import ./core/shape { Shape, outgoing }
@@ -585,7 +585,5 @@ pub proof fn anchor_only_narrows(problem: Problem, anchor: Anchor?) {
   claim every nodes: Embedding {
     Problem { ..problem, anchor }.is_embedding(nodes)
       == (problem.is_embedding(nodes) and meets(nodes, anchor))
-  } by {
-    anchored_is_embedding(problem, anchor, nodes)
   }
 }

@@ -100,6 +100,9 @@ pub fn Finder.step(
     proof finding_a_peer(before, symmetry)
     @orbits.add_peer(@matcher.plan.depths[peer])
     @matcher.back_up_to(depth)
+
+    // Backing up passes only the symmetries that show this peer, so those for the others are still
+    // to come.
     prove every pattern: Pattern {
       if pattern.equal.are_given_by(same_node, same_edge) and before.is_on_track(pattern) {
         @is_on_track(pattern)

@@ -140,7 +140,6 @@ fn matching_order(pattern: Shape, anchored: Int? = none) -> List<Size> {
   }
 
   loop {
-    invariant if anchored is some(node) { order.is_empty() or order[0] == node }
     invariant are_different(order) and order.size == is_placed.count(placed => placed)
     invariant every node, placed in is_placed { placed == order.has(node) }
     invariant every node, placed in is_placed { placed or is_waiting(waiting.items(), node) }

@@ -1,7 +1,8 @@
 // A symmetry turns an embedding into an embedding, and symmetries can be combined and undone.
 
+import ../anchor { Anchor, in_place, meets }
 import ../fits { Numbers }
-import ../lists { is_one_to_one }
+import ../lists { are_different, is_one_to_one }
 import ../repeats { Pattern, renumbered }
 import ../rules { Problem }
 
@@ -122,4 +123,15 @@ pub proof fn repeats_go_both_ways(pattern: Pattern, nodes: [Int], other: [Int]) 
     inverse_is_symmetry(pattern, numbers.items)
     inverse_undoes(numbers.items)
   }
+}
+
+// Only the anchored node has the anchor's target node, so a symmetry between two embeddings that
+// meet the anchor leaves that node in place.
+pub proof fn anchored_is_repeat(pattern: Pattern, anchor: Anchor?, nodes: [Int], other: [Int]) {
+  require pattern.anchor is none, nodes.size == pattern.outline.node_count, are_different(nodes)
+  require meets(nodes, anchor), meets(other, anchor)
+
+  spec anchored = Pattern { ..pattern, anchor: in_place(anchor) }
+
+  claim anchored.is_repeat(nodes, other) == pattern.is_repeat(nodes, other)
 }
