@@ -134,36 +134,41 @@ A distinct search skips the repeats without finding them. Its first steps work o
 On one core, building a grid of a million nodes takes about 0.3 s, and listing the 8 million embeddings of a square in it takes 1.6 s. Listing each of its million squares once is about five times as fast.
 
 ## What's proved
-core/rules.stet defines an embedding, on the lists of nodes and edges that you gave, and core/repeats.stet defines a repeat. proved.stet states the main promises about a whole search. What follows holds for plain and distinct searches, except where it names one. It holds with an anchor too, of the embeddings that have its pattern node on its target node.
+These rules are proved for graphs of any size, and for both plain and distinct searches unless a rule names one. With an anchor, only the embeddings that have the anchored pattern node on the anchored target node count. proved.stet states the main rules, core/rules.stet defines an embedding, and core/repeats.stet defines a repeat.
 
-If your predicates keep to their answers, for graphs of any size:
+If your predicates give the same answers throughout a search:
 - Every answer is a real occurrence. Each pattern node has its own compatible node, each pattern edge has its own compatible edge, and an induced match has no extra edge.
 - A plain search that has finished has missed none. So no pruning rule loses an embedding.
 - A distinct search that has finished has given exactly one embedding of each occurrence. It has given what the plain search does, in the same order, less each embedding that repeats an earlier one. It doesn't matter how far its symmetries were worked out beforehand, or for which node.
 - Pausing never changes the sequence, and nor does copying a search or resuming after a predicate has failed.
 
-Whatever your predicates answer:
+Even if you pass different predicates from one call to the next:
 - Each embedding gives every pattern node a target node of its own.
 - Every answer of an anchored search has the anchored pattern node on the anchored target node.
 - No embedding is given twice. They come sorted by the target node of the first pattern node to be matched, then by that of the second, and so on.
 - A search ends, as long as each call of a predicate does, and so does the work on a pattern's symmetries. The bound on their steps is exponential.
 - A call never takes more steps than its budget, counting those on the symmetries. `steps_taken` counts each step, except one whose predicate fails, which changes nothing.
-- `:out_of_steps` comes only when the whole budget was spent and the search has more to try. `:finished` comes only when it has nothing left to try, and then every later call says so too.
-- A pattern with more nodes or edges than the target is finished before its first step.
+- `:out_of_steps` comes only when the whole budget was spent and the search has more to try, though it may find nothing more. `:finished` comes only when it has nothing left to try, and then every later call says so too.
+
+When you set up a graph or a search:
 - A graph is refused only if an edge names a node that isn't there, and the failure says which edge and node. A graph keeps its data as it was given, and `edges_between` lists just the edges that it should.
-- A search is refused just if its graphs' directions differ, its anchor's pattern node is missing, or its anchor's target node is. With an anchor, the failure is the first of those that applies, and names the missing node.
+- A search is refused for three reasons and no others: only one graph is directed, the anchor's pattern node is missing, or the anchor's target node is missing. The failure gives the first reason that applies, and names the node if one is missing.
+- A search for a pattern with more nodes or edges than the target is finished before its first step.
 
 ### Where the proofs stop
 - They're about calls that don't panic. Indexes and counters are checked at run time.
-- They're for any predicates on Int data, and for the demo's types and predicates. The first four only cover predicates that have no effects, so not one that logs or counts its calls. Other types run the same code, and a claim on your own function can prove it for them.
-- That a distinct search misses nothing, and that pausing doesn't change it, are for predicates that answer alike for equal data. All that's proved of repeats takes `==` on the pattern's data to be symmetric and transitive. It's proved that Int data always meets those conditions.
+- They're for predicates that only answer or fail. One that also logs, counts its calls or answers at random runs the same code, but the rules above aren't all proved for it.
+- They're for Int data, and for the demo's types with the demo's predicates. Other types run the same code, and a claim on your own function can prove the rules for them.
+- The rules about repeats assume that `==` on the pattern's data is symmetric and transitive. A distinct search is only proved to miss nothing, and to be unchanged by pausing, if your predicates also answer alike for equal data. Int data is proved to meet both conditions.
 
 ## What's only tested
-- That a search doesn't panic. The tests also compare it with a separate model, which checks the definition of an embedding too. They try every assignment on small random graphs with loops and parallel edges, on every two simple graphs of four nodes, and on every two directed ones of three. For patterns of six to twelve nodes, the model goes node by node. Distinct searches are compared with plain ones whose repeats the model removes.
-- Which pattern node is matched first, and which next.
+- That a search doesn't panic.
+- That the proofs' definitions of an embedding and a repeat are the right ones. The tests compare searches with a separate model, which tries every assignment on small random graphs with loops and parallel edges, on every two simple graphs of four nodes, and on every two directed ones of three. For patterns of six to twelve nodes, the model goes node by node. Distinct searches are compared with plain ones whose repeats the model removes.
+- That a distinct search whose predicates answer at random still ends, and gives nothing twice.
+- The order in which the pattern's nodes are matched, except that an anchored node is proved to come first.
 - That distant parts of the target cost an anchored search no steps, in tests/anchors.tests.
 - That a search with no anchor gives the same answers in the same steps as before there were anchors. tests/unanchored.tests has a record of 900 random problems.
-- How many steps a search takes. It's proved that the tests on a candidate's neighbors and the look-ahead rule out just what they're meant to. But which nodes are hubs, and that the shortest list of candidates is chosen, are only tested, by counting steps in tests/pruning.tests.
+- That the search's shortcuts save steps, which tests/pruning.tests counts.
 - That a distinct search saves steps, in tests/skipping.tests, and that with its symmetries known it takes no more than a plain one.
 - That a distinct search doesn't panic if `==` breaks its usual laws, in test/odd_data.stet.
 - That it copes with large graphs. test/large.stet runs graphs of a million nodes, with a limit on each search's steps. It prints the times, but nothing checks those. test/distinct.stet does the same for distinct searches, with a limit on their memory too, and a second for setting up a large one.
