@@ -1,9 +1,7 @@
 # Notes
 
 ## Open questions
-This has the answer that the package gives today.
-
-- **Should symmetries that were worked out with no anchor spare an anchored search that work?** What's kept of them depends on the order in which nodes are matched, and an anchor changes that. Keeping enough for every anchor would break rule 8 or rule 10. So symmetries are worked out for one anchored pattern node, or for none, and then serve any target and target node. A search that's given others has the same answers, but its first steps work out its own, so it may take more steps than a plain one.
+None.
 
 ## Rules that always hold
 These hold for plain and distinct searches, with or without an anchor, except where they name one. An anchored search counts only the embeddings that have the anchor's pattern node on its target node. A *symmetry* is a renumbering of the pattern's nodes that leaves it the same graph, with equal data. Two embeddings are the same *occurrence* if a symmetry turns one into the other.
@@ -17,7 +15,8 @@ These hold for plain and distinct searches, with or without an anchor, except wh
 7. Every search ends, if its predicates do.
 8. A search's memory is in proportion to the size of its graphs, however many symmetries the pattern has and however many embeddings it has given.
 9. Every answer of an anchored search has the anchored pattern node on the anchored target node.
-10. Anchors change nothing for a search that has none: not its interface, its answers or its steps.
+10. Anchors change nothing for a search that has none: not its interface or its answers.
+11. No shortcut changes an undirected search's answers, or their order.
 
 ## Other rules
 - An empty pattern has exactly one embedding, the empty list, even in an empty target.

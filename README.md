@@ -167,7 +167,7 @@ When you set up a graph or a search:
 - That a distinct search whose predicates answer at random still ends, and gives nothing twice.
 - The order in which the pattern's nodes are matched, except that an anchored node is proved to come first.
 - That distant parts of the target cost an anchored search no steps, in tests/anchors.tests.
-- That a search with no anchor gives the same answers in the same steps as before there were anchors. tests/unanchored.tests has a record of 900 random problems.
+- That undirected searches keep their answers, in the same order, from one version to the next. tests/recorded.tests has a record of 900 random problems, with an anchor and without.
 - That the search's shortcuts save steps, which tests/pruning.tests counts.
 - That a distinct search saves steps, in tests/skipping.tests, and that with its symmetries known it takes no more than a plain one.
 - That a distinct search doesn't panic if `==` breaks its usual laws, in test/odd_data.stet.
