@@ -3,48 +3,19 @@
 import random
 import subgraph { Anchor, DistinctSearch, MixedDirections, Search, UnknownAnchor }
 
+import ./limits { answers_within, anything }
 import ./model { Drawing, Problem, in_order }
 import ./problems {
   graph_of, larger_problem, path, plain, random_problem, ring, run_to_end, side_by_side, start,
   start_distinct, steps_to_finish, with_anchor,
 }
 
-const anything = 0
 const carbon = 1
 const nitrogen = 2
 const oxygen = 3
 const sulfur = 4
 
-fn is_same(wanted: Int, offered: Int) -> Bool { wanted == anything or wanted == offered }
-
-// Runs a search to its end in under 1,000 steps, both with no pause and with a budget of 1. These
-// patterns have no symmetries, so a distinct search gives the same answers.
-fn answers(problem: Problem) -> List<List<Int>> {
-  whole = plain_run(problem, Int.max_value())
-  expect plain_run(problem, 1) == whole
-  expect distinct_run(problem, Int.max_value()) == whole and distinct_run(problem, 1) == whole
-  whole
-}
-
-fn plain_run(problem: Problem, budget: Int) -> List<List<Int>> {
-  var search = start(problem), found = List<List<Int>>()
-  while not search.is_finished() {
-    if search.advance(budget, is_same, is_same) is :found(embedding) { found.push(embedding) }
-  }
-
-  expect search.steps_taken < 1000
-  found
-}
-
-fn distinct_run(problem: Problem, budget: Int) -> List<List<Int>> {
-  var search = start_distinct(problem), found = List<List<Int>>()
-  while not search.is_finished() {
-    if search.advance(budget, is_same, is_same) is :found(embedding) { found.push(embedding) }
-  }
-
-  expect search.steps_taken < 1000
-  found
-}
+fn answers(problem: Problem) -> List<List<Int>> { answers_within(1000, problem) }
 
 fn undirected(pattern: Drawing, target: Drawing) -> Problem {
   Problem { pattern, target, is_directed: false }

@@ -99,6 +99,27 @@ pub fn side_by_side(first: Drawing, second: Drawing) -> Drawing {
   }
 }
 
+pub fn copies(drawing: Drawing, count: Size) -> Drawing {
+  var all = plain(0, [])
+  for _ in 0..count { all = side_by_side(all, drawing) }
+  all
+}
+
+// Gives node n the number places[n].
+pub fn numbered_by(drawing: Drawing, places: [Int]) -> Drawing {
+  var nodes = copy drawing.nodes
+  for node, place in places { nodes[place] = drawing.nodes[node] }
+  Drawing { nodes, edges: drawing.edges.map(((a, b, colors)) => (places[a], places[b], colors)) }
+}
+
+pub fn renumbered(edit rng: random.Rng, drawing: Drawing) -> Drawing {
+  numbered_by(drawing, shuffled(edit rng, drawing.nodes.size))
+}
+
+pub fn reversed(drawing: Drawing) -> Drawing {
+  Drawing { ..drawing, edges: drawing.edges.map(((a, b, colors)) => (b, a, colors)) }
+}
+
 // A small problem, with loops and parallel edges. Unrelated graphs seldom match, so the pattern is
 // cut out of the target and then changed a little.
 pub fn random_problem(edit rng: random.Rng) -> Problem {

@@ -2,11 +2,7 @@
 // rules out every target node for its first pattern node takes a step for each, and one to finish.
 
 import ./model { Drawing, Problem }
-import ./problems { clique, path, plain, ring, side_by_side, star, steps_to_finish }
-
-fn reversed(drawing: Drawing) -> Drawing {
-  Drawing { ..drawing, edges: drawing.edges.map(((a, b, colors)) => (b, a, colors)) }
-}
+import ./problems { clique, path, plain, reversed, ring, side_by_side, star, steps_to_finish }
 
 fn steps(pattern: Drawing, target: Drawing, is_induced: Bool = false) -> Int {
   steps_to_finish(Problem { pattern, target, is_directed: false, is_induced })

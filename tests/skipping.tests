@@ -4,7 +4,7 @@
 import random
 
 import ./model { Drawing, Problem }
-import ./problems { clique, plain, ring, shuffled, side_by_side, star, start_distinct }
+import ./problems { clique, copies, plain, renumbered, ring, side_by_side, star, start_distinct }
 
 const carbon = 1
 const hydrogen = 2
@@ -22,19 +22,6 @@ fn alkane(length: Size) -> Drawing {
   }
 
   molecule
-}
-
-fn renumbered(edit rng: random.Rng, drawing: Drawing) -> Drawing {
-  places = shuffled(edit rng, drawing.nodes.size)
-  var nodes = copy drawing.nodes
-  for node, place in places { nodes[place] = drawing.nodes[node] }
-  Drawing { nodes, edges: drawing.edges.map(((a, b, colors)) => (places[a], places[b], colors)) }
-}
-
-fn copies(drawing: Drawing, count: Size) -> Drawing {
-  var all = plain(0, [])
-  for _ in 0..count { all = side_by_side(all, drawing) }
-  all
 }
 
 // The occurrences, which have to be found within so many steps, counting those on the symmetries.
