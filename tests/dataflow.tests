@@ -1,8 +1,10 @@
 // Expressions in dataflow graphs, where one constant may have thousands of users.
 
-import ./limits { answers_within, anything }
+import random
+
+import ./limits { answers_within, anything, embeddings_within }
 import ./model { Drawing, Problem }
-import ./problems { numbered_by, plain }
+import ./problems { numbered_by, plain, renumbered, reversed }
 
 const input = 1
 const constant = 2
@@ -56,5 +58,63 @@ test "it's as quick in each of its 720 numberings" {
   for places in numberings {
     pattern = numbered_by(problem.pattern, places)
     expect answers_within(40_000, Problem { ..problem, pattern }).size == 200
+  }
+}
+
+// An expression with one result, whose values may be used many times. Each operation is of its own
+// kind, and has at most one constant operand.
+fn random_expression(edit rng: random.Rng) -> Drawing {
+  constant_count = rng.between(1, 2)
+  var graph = Drawing { nodes: List.filled(constant_count, constant), edges: [] }
+  var unused = List<Int>(), left_to_add = rng.between(2, 7)
+  for _ in 0..rng.between(1, 4) {
+    unused.push(graph.nodes.size)
+    graph.nodes.push(anything)
+  }
+
+  first_operation = graph.nodes.size
+  while left_to_add > 0 or unused.size > 1 {
+    node = graph.nodes.size
+    var operands: List<Int> = [unused[rng.below(unused.size)]]
+    if node - first_operation < constant_count {
+      operands.push(node - first_operation)
+    } else if rng.chance(0.4) {
+      operands.push(rng.below(constant_count))
+    } else if rng.chance(0.6) {
+      operands.push(unused[rng.below(unused.size)])
+    } else if rng.chance(0.5) {
+      operands.push(rng.between(constant_count, node - 1))
+    }
+
+    graph.nodes.push(add + node)
+    for at, operand in operands { graph.edges.push((operand, node, left + at)) }
+    unused.retain(value => not operands.has(value))
+    unused.push(node)
+    left_to_add -= 1
+  }
+
+  graph
+}
+
+test "an expression's steps for each match don't grow with its constants' users" (seed: u64) {
+  var rng = random.new(seed)
+  count = 500
+  var problem = among_copies(random_expression(edit rng), count)
+  problem.pattern = renumbered(edit rng, problem.pattern)
+
+  // Some programs have their edges lead from a user to its operands.
+  if rng.chance(0.5) {
+    problem.pattern = reversed(problem.pattern)
+    problem.target = reversed(problem.target)
+  }
+
+  steps_each = 12 * problem.pattern.nodes.size
+  all = embeddings_within(count * steps_each, problem)
+  expect all.size == count
+
+  images = all[rng.below(count)]
+  for node, kind in problem.pattern.nodes {
+    matches = if kind == constant { count } else { 1 }
+    expect embeddings_within(matches * steps_each, problem.at(node, images[node])).size == matches
   }
 }
