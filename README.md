@@ -127,11 +127,18 @@ A search can take exponential time, so use `advance` on graphs that you don't co
 
 One step pairs all the parallel edges between two nodes, in memory that's in proportion to their number. For n in the pattern and m in the target, it usually asks `edges_match` up to n × m times, and at worst a few times √n × n × m. That can take seconds if n is in the thousands. To cut such a step short, have the predicate fail.
 
-The anchored node is matched first, or with no anchor the pattern's best-connected node, and then the one with the most neighbors that are matched already. Ties go to the one with more neighbors and then to the lower number, so give a node that seldom matches a low number. A node with a loop is its own neighbor, and in a directed graph a neighbor that's joined both ways counts twice. The order ignores your data, so a node that fits nothing may be found out last, after every way to match the others.
-
 A distinct search skips the repeats without finding them. Its first steps work out the symmetries, by matching the pattern with itself, and `steps_taken` and the budget count those. For most molecules, rings and stars they grow as the square of the pattern's size: a chain of 30 carbons with its hydrogens has 19 billion symmetries, and is found once in itself in under 12,000 steps. But they can be exponentially many, as when the pattern has dozens of unequal parts that start alike. Once the symmetries are known, for its anchored node if it has one, a distinct search takes no more steps to finish than a plain one. Setting up `Symmetries` takes about as long as setting up a search for the pattern in itself, and memory stays in proportion to the graphs.
 
 On one core, building a grid of a million nodes takes about 0.3 s, and listing the 8 million embeddings of a square in it takes 1.6 s. Listing each of its million squares once is about five times as fast.
+
+### The order of nodes
+The anchored node is matched first, or with no anchor the pattern's best-connected node, and then the one with the most neighbors that are matched already. Ties go to a favored node, then to the one with more neighbors, and then to the lower number. A node with a loop is its own neighbor, and in a directed graph a neighbor that's joined both ways counts twice.
+
+Only an *expression* has favored nodes. That's a directed pattern with a single result: just one node has no edge out, and edges lead from an operand to its user. Failing that, just one node has no edge in, and edges lead from a user to its operands. When a node is matched it favors its operands. If none of its users is matched yet, it also favors the best-connected of those, or the lowest in a tie. So in x × c + y × c the second product is looked for among the sum's two operands, and not among the constant's thousands of users, however the pattern is numbered.
+
+That rule has limits. Each match may still cost a step for each user of a shared value if the pattern has several results, or if one operation has two shared operands. So it may if the pattern has a single input, and that's taken for its result.
+
+Numbers only break the last ties, so they seldom matter. Where they do, give a low number to a node that seldom matches, but a high one to a node whose match may have very many neighbors, such as a shared constant, however rare that is.
 
 ## What's proved
 These rules are proved for graphs of any size, and for both plain and distinct searches unless a rule names one. With an anchor, only the embeddings that have the anchored pattern node on the anchored target node count. proved.stet states the main rules, core/rules.stet defines an embedding, and core/repeats.stet defines a repeat.
@@ -169,6 +176,7 @@ When you set up a graph or a search:
 - That distant parts of the target cost an anchored search no steps, in tests/anchors.tests.
 - That undirected searches keep their answers, in the same order, from one version to the next. tests/recorded.tests has a record of 900 random problems, with an anchor and without.
 - That the search's shortcuts save steps, which tests/pruning.tests counts.
+- That an expression's steps don't grow with its constants' users, in tests/dataflow.tests.
 - That a distinct search saves steps, in tests/skipping.tests, and that with its symmetries known it takes no more than a plain one.
 - That a distinct search doesn't panic if `==` breaks its usual laws, in test/odd_data.stet.
 - That it copes with large graphs. test/large.stet runs graphs of a million nodes, with a limit on each search's steps. It prints the times, but nothing checks those. test/distinct.stet does the same for distinct searches, with a limit on their memory too, and a second for setting up a large one.

@@ -7,7 +7,7 @@ import ./frontier { Frontier, Outlook }
 import ./lists { are_different, are_marks }
 import ./outline { neighbors_have }
 import ./proofs/partial { are_depths, count_by_neighbors, link_count, links_on }
-import ./shape { Shape }
+import ./shape { Shape, incoming, outgoing }
 
 pub type Plan {
   // There's a level for each depth.
@@ -115,15 +115,19 @@ fn back_links(
 }
 
 // A node that's waiting for its place, with its number of links to the nodes that have one.
-data Waiting { node: Size, placed_links: Size, degree: Size }
+data Waiting { node: Size, placed_links: Size = 0, is_favored: Bool = false, degree: Size }
 
 fn goes_before(a: Waiting, b: Waiting) -> Bool {
-  (a.placed_links, a.degree, b.node) > (b.placed_links, b.degree, a.node)
+  (a.placed_links, a.is_favored, a.degree, b.node)
+    > (b.placed_links, b.is_favored, b.degree, a.node)
 }
 
 // Puts the most constrained node first, so that a wrong choice shows early. That's the one with the
-// most links to the nodes before it, then the one with the most links, and then the lowest number.
-// An anchored node goes before them all.
+// most links to the nodes before it, then one that they favor, then the one with the most links,
+// and then the lowest number. An anchored node goes before them all.
+//
+// In an expression, a node *favors* its operands and its first user. A value has few operands but
+// may have thousands of users, so its other users are best reached from their own users.
 fn matching_order(pattern: Shape, anchored: Int? = none) -> List<Size> {
   claim if anchored is some(node) { result.first() == node }
   claim result.size == pattern.node_count and are_different(result)
@@ -133,10 +137,12 @@ fn matching_order(pattern: Shape, anchored: Int? = none) -> List<Size> {
   var order = List<Size>(), waiting = Heap<Waiting>()
   var is_placed = List.filled(pattern.node_count, false)
   var placed_links = List<Size>.filled(pattern.node_count, 0)
+  var is_favored = List.filled(pattern.node_count, false)
+  operands = operand_side(pattern)
   for node in 0..pattern.node_count {
     invariant every earlier in 0..node { is_waiting(waiting.items(), earlier) }
 
-    waiting.push(Waiting { node, placed_links: 0, degree: pattern.degree(node) }, goes_before)
+    waiting.push(Waiting { node, degree: pattern.degree(node) }, goes_before)
   }
 
   loop {
@@ -155,14 +161,50 @@ fn matching_order(pattern: Shape, anchored: Int? = none) -> List<Size> {
     if is_placed[best] { continue }
     is_placed[best] = true
     order.push(best)
+    if operands is some(side) {
+      for node in pattern.neighbors_on(best, side) { is_favored[node] = true }
+      if first_user(pattern, best, pattern.opposite(side), is_placed) is some(user) {
+        is_favored[user] = true
+      }
+    }
+
     for node in pattern.all_neighbors(best) {
       placed_links[node] += 1
-      entry = Waiting { node, placed_links: placed_links[node], degree: pattern.degree(node) }
+      entry = Waiting {
+        node,
+        placed_links: placed_links[node],
+        is_favored: is_favored[node],
+        degree: pattern.degree(node),
+      }
+
       if not is_placed[node] { waiting.push(entry, goes_before) }
     }
   }
 
   order
+}
+
+// The side on which nodes have their operands, if the pattern is an expression. That's a directed
+// one with a single result, which its edges lead to or, failing that, from.
+fn operand_side(pattern: Shape) -> Size? {
+  if pattern.side_count == 1 { return none }
+  for user_side in [outgoing, incoming] {
+    var results = 0
+    for node in 0..pattern.node_count {
+      if pattern.neighbors_on(node, user_side).is_empty() { results += 1 }
+    }
+
+    if results == 1 { return pattern.opposite(user_side) }
+  }
+
+  none
+}
+
+// A node's best-connected user, unless one of its users has a place already.
+fn first_user(pattern: Shape, node: Size, user_side: Size, is_placed: [Bool]) -> Size? {
+  users = pattern.neighbors_on(node, user_side).filter(user => user != node)
+  if users.any(user => is_placed[user]) { return none }
+  users.max_by(user => (pattern.degree(user), -user))
 }
 
 spec fn is_waiting(entries: [Waiting], node: Int) -> Bool {

@@ -33,6 +33,21 @@ test "an anchored node goes first, and the others follow from it by the same rul
   expect order_of(7, ends, anchored: 0) == [0, 2, 1, 3, 5, 4, 6]
 }
 
+test "a shared value's second user waits for another way to reach it, whichever way edges point" {
+  // This is x * c + y * c, where c is node 2 and the sum is node 5.
+  var ends: List<(Int, Int)> = [(0, 3), (2, 3), (1, 4), (2, 4), (3, 5), (4, 5)]
+  if each(false, true) { ends = ends.map(((a, b)) => (b, a)) }
+  pattern = Shape.new(6, ends, true)
+  expect matching_order(pattern) == [3, 2, 5, 4, 0, 1]
+  expect matching_order(pattern, 2) == [2, 3, 5, 4, 0, 1]
+  expect order_of(6, ends) == [3, 2, 4, 5, 0, 1]
+}
+
+test "a pattern with several results favors no node" {
+  ends = [(0, 3), (2, 3), (1, 4), (2, 4), (3, 5), (4, 5), (3, 6), (4, 7)]
+  expect matching_order(Shape.new(8, ends, true)) == order_of(8, ends)
+}
+
 type Node = Int where 0 <= it < 6
 
 test "a plan has each node once, and checks each edge" (

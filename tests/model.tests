@@ -126,12 +126,41 @@ pub fn in_order(problem: Problem, all: [List<Int>]) -> List<List<Int>> {
   while order.size < nodes.size {
     waiting = nodes.filter(node => not order.has(node))
     best = waiting.max_by(
-      node => (neighbors_among(problem, node, order), neighbors_among(problem, node, nodes), -node)
+      node => (
+        neighbors_among(problem, node, order),
+        is_favored(problem, node, order),
+        neighbors_among(problem, node, nodes),
+        -node,
+      )
     )
     order.push(best else panic("a node is waiting"))
   }
 
   all.sorted_by(images => order.map(node => images[node]))
+}
+
+fn is_favored(problem: Problem, node: Int, order: [Int]) -> Bool {
+  nodes = List.filled_by(problem.pattern.nodes.size, other => Int(other))
+  pairs = operands_and_users(problem, nodes)
+  for depth, matched in order {
+    if pairs.has((node, matched)) { return true }
+    users = nodes.filter(other => other != matched and pairs.has((matched, other)))
+    best = users.max_by(user => (neighbors_among(problem, user, nodes), -user))
+    if best == node and not users.any(user => order[..depth].has(user)) { return true }
+  }
+
+  false
+}
+
+// There are none unless the pattern is an expression.
+fn operands_and_users(problem: Problem, nodes: [Int]) -> List<(Int, Int)> {
+  edges = problem.pattern.edges
+  for pairs in [edges.map(((a, b, _)) => (a, b)), edges.map(((a, b, _)) => (b, a))] {
+    results = nodes.count(node => pairs.all(((operand, _)) => operand != node))
+    if problem.is_directed and results == 1 { return pairs }
+  }
+
+  []
 }
 
 fn neighbors_among(problem: Problem, node: Int, others: [Int]) -> Int {
