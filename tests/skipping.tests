@@ -4,25 +4,8 @@
 import random
 
 import ./model { Drawing, Problem }
+import ./molecules { alkane, chlorine }
 import ./problems { clique, copies, plain, renumbered, ring, side_by_side, star, start_distinct }
-
-const carbon = 1
-const hydrogen = 2
-const chlorine = 4
-
-// A chain of carbons, and then their hydrogens, along the chain.
-fn alkane(length: Size) -> Drawing {
-  var molecule = Drawing { nodes: List.filled(length, carbon), edges: [] }
-  for atom in 0..length {
-    if atom > 0 { molecule.edges.push((atom - 1, atom, 1)) }
-    for _ in 0..2 + Int(atom == 0) + Int(atom == length - 1) {
-      molecule.edges.push((atom, molecule.nodes.size, 1))
-      molecule.nodes.push(hydrogen)
-    }
-  }
-
-  molecule
-}
 
 // The occurrences, which have to be found within so many steps, counting those on the symmetries.
 fn within(

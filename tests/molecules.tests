@@ -1,0 +1,22 @@
+// Molecules, with their hydrogens.
+
+import ./model { Drawing }
+
+pub const carbon = 1
+pub const hydrogen = 2
+pub const chlorine = 4
+pub const bromine = 8
+
+// A chain of carbons, and then their hydrogens, along the chain.
+pub fn alkane(length: Size) -> Drawing {
+  var molecule = Drawing { nodes: List.filled(length, carbon), edges: [] }
+  for atom in 0..length {
+    if atom > 0 { molecule.edges.push((atom - 1, atom, 1)) }
+    for _ in 0..2 + Int(atom == 0) + Int(atom == length - 1) {
+      molecule.edges.push((atom, molecule.nodes.size, 1))
+      molecule.nodes.push(hydrogen)
+    }
+  }
+
+  molecule
+}

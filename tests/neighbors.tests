@@ -1,0 +1,49 @@
+// A match that one atom spoils has to be given up without trying every way to match the others.
+
+import random
+
+import ./limits { embeddings_within, is_same }
+import ./model { Drawing, Problem }
+import ./molecules { alkane, bromine, chlorine }
+import ./problems { renumbered, side_by_side, start }
+
+fn undirected(pattern: Drawing, target: Drawing) -> Problem {
+  Problem { pattern, target, is_directed: false }
+}
+
+// A chain of 30 carbons, with this in place of its last hydrogen.
+fn chain_with(halogen: Int) -> Drawing {
+  var molecule = alkane(30)
+  molecule.nodes[91] = halogen
+  molecule
+}
+
+fn first_within(max_steps: Int, problem: Problem, budget: Int) -> List<Int>? {
+  var search = start(problem)
+  while not search.is_finished() {
+    progress = search.advance(budget, is_same, is_same)
+    expect search.steps_taken < max_steps
+    if progress is :found(embedding) { return embedding }
+  }
+
+  none
+}
+
+test "a chain with a chlorine is soon known not to be in one with a bromine" {
+  problem = undirected(chain_with(chlorine), chain_with(bromine))
+  expect embeddings_within(100_000, problem) == []
+  expect embeddings_within(100_000, problem.at(0, 0)) == []
+}
+
+test "however either of them is numbered" (seed: u64) {
+  var rng = random.new(seed)
+  pattern = renumbered(edit rng, chain_with(chlorine))
+  target = renumbered(edit rng, chain_with(bromine))
+  expect embeddings_within(100_000, undirected(pattern, target)) == []
+}
+
+test "nor does that one hold up a real match" {
+  pattern = chain_with(chlorine)
+  problem = undirected(pattern, side_by_side(chain_with(bromine), pattern))
+  expect first_within(100_000, problem, each(1, 100_000)) == List.filled_by(92, atom => 92 + atom)
+}
