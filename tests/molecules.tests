@@ -20,3 +20,11 @@ pub fn alkane(length: Size) -> Drawing {
 
   molecule
 }
+
+// Adds an atom for each element, joined to the atom `center`.
+pub fn attach(edit molecule: Drawing, center: Int, elements: [Int]) {
+  for element in elements {
+    molecule.edges.push((center, molecule.nodes.size, 1))
+    molecule.nodes.push(element)
+  }
+}

@@ -4,8 +4,8 @@ import random
 
 import ./limits { embeddings_within, is_same }
 import ./model { Drawing, Problem }
-import ./molecules { alkane, bromine, chlorine }
-import ./problems { renumbered, side_by_side, start }
+import ./molecules { alkane, attach, bromine, chlorine, hydrogen }
+import ./problems { path, renumbered, reversed, ring, side_by_side, start }
 
 fn undirected(pattern: Drawing, target: Drawing) -> Problem {
   Problem { pattern, target, is_directed: false }
@@ -46,4 +46,37 @@ test "nor does that one hold up a real match" {
   pattern = chain_with(chlorine)
   problem = undirected(pattern, side_by_side(chain_with(bromine), pattern))
   expect first_within(100_000, problem, each(1, 100_000)) == List.filled_by(92, atom => 92 + atom)
+}
+
+// These are mostly hydrogens.
+fn random_element(edit rng: random.Rng) -> Int {
+  if rng.chance(0.8) { hydrogen } else if rng.chance(0.5) { chlorine } else { bromine }
+}
+
+// The same molecule with one atom changed, perhaps to an element that's next to it already.
+fn near_miss(edit rng: random.Rng, molecule: Drawing) -> Drawing {
+  var other = copy molecule
+  atom = rng.below(molecule.nodes.size)
+  while other == molecule { other.nodes[atom] = random_element(edit rng) }
+  other
+}
+
+test "one wrong atom is soon found out, wherever it is and whatever it is" (seed: u64) {
+  var rng = random.new(seed)
+  length = rng.between(20, 40)
+  var molecule = if rng.chance(0.5) { path(length) } else { ring(length) }
+  for atom in 0..length {
+    attach(edit molecule, atom, List.filled_by(rng.between(1, 4), _ => random_element(edit rng)))
+  }
+
+  if rng.chance(0.5) { molecule = reversed(molecule) }
+  other = near_miss(edit rng, molecule)
+  problem = Problem {
+    pattern: renumbered(edit rng, molecule),
+    target: renumbered(edit rng, other),
+    is_directed: rng.chance(0.5),
+    is_induced: rng.chance(0.5),
+  }
+
+  expect embeddings_within(20_000, problem) == []
 }
