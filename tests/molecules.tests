@@ -6,6 +6,7 @@ pub const carbon = 1
 pub const hydrogen = 2
 pub const chlorine = 4
 pub const bromine = 8
+pub const oxygen = 16
 
 // A chain of carbons, and then their hydrogens, along the chain.
 pub fn alkane(length: Size) -> Drawing {
@@ -27,4 +28,19 @@ pub fn attach(edit molecule: Drawing, center: Int, elements: [Int]) {
     molecule.edges.push((center, molecule.nodes.size, 1))
     molecule.nodes.push(element)
   }
+}
+
+pub fn water() -> Drawing { oxide([hydrogen, hydrogen]) }
+pub fn methanol() -> Drawing { oxide([carbon, hydrogen]) }
+pub fn dimethyl_ether() -> Drawing { oxide([carbon, carbon]) }
+
+// An oxygen, and then its neighbors. A carbon gets three hydrogens.
+fn oxide(neighbors: [Int]) -> Drawing {
+  var molecule = Drawing { nodes: [oxygen], edges: [] }
+  attach(edit molecule, 0, neighbors)
+  for at, element in neighbors {
+    if element == carbon { attach(edit molecule, at + 1, [hydrogen; 3]) }
+  }
+
+  molecule
 }

@@ -2,10 +2,10 @@
 
 import random
 
-import ./limits { embeddings_within, is_same }
+import ./limits { embeddings_within, is_same, occurrences_within }
 import ./model { Drawing, Problem }
-import ./molecules { alkane, attach, bromine, chlorine, hydrogen }
-import ./problems { path, renumbered, reversed, ring, side_by_side, start }
+import ./molecules { alkane, attach, bromine, chlorine, dimethyl_ether, hydrogen, methanol, water }
+import ./problems { copies, path, renumbered, reversed, ring, side_by_side, start }
 
 fn undirected(pattern: Drawing, target: Drawing) -> Problem {
   Problem { pattern, target, is_directed: false }
@@ -79,4 +79,13 @@ test "one wrong atom is soon found out, wherever it is and whatever it is" (seed
   }
 
   expect embeddings_within(20_000, problem) == []
+}
+
+// Mixtures
+
+test "a distinct search for 30 waters finishes, though other molecules have oxygens too" {
+  waters = copies(water(), 30)
+  mixture = side_by_side(waters, copies(each(methanol(), dimethyl_ether()), 30))
+  expect occurrences_within(1_000_000, undirected(waters, mixture))
+    == [List.filled_by(90, atom => Int(atom))]
 }
