@@ -4,7 +4,9 @@ import random
 
 import ./limits { embeddings_within, is_same, occurrences_within }
 import ./model { Drawing, Problem }
-import ./molecules { alkane, attach, bromine, chlorine, dimethyl_ether, hydrogen, methanol, water }
+import ./molecules {
+  alkane, attach, bromine, chlorine, dimethyl_ether, hydrogen, methanol, oxygen, water,
+}
 import ./problems { copies, path, renumbered, reversed, ring, side_by_side, start }
 
 fn undirected(pattern: Drawing, target: Drawing) -> Problem {
@@ -88,4 +90,22 @@ test "a distinct search for 30 waters finishes, though other molecules have oxyg
   mixture = side_by_side(waters, copies(each(methanol(), dimethyl_ether()), 30))
   expect occurrences_within(1_000_000, undirected(waters, mixture))
     == [List.filled_by(90, atom => Int(atom))]
+}
+
+test "so does one for dozens of any small part, among parts that differ from it by one atom" (
+  seed: u64,
+) {
+  var rng = random.new(seed), part = Drawing { nodes: [oxygen], edges: [] }
+  attach(edit part, 0, List.filled_by(rng.between(1, 5), _ => random_element(edit rng)))
+  pattern = copies(part, rng.between(20, 30))
+  var target = copy pattern
+  for _ in 0..rng.between(20, 30) { target = side_by_side(target, near_miss(edit rng, part)) }
+  problem = Problem {
+    pattern: renumbered(edit rng, pattern),
+    target: if rng.chance(0.5) { target } else { renumbered(edit rng, target) },
+    is_directed: rng.chance(0.5),
+    is_induced: rng.chance(0.5),
+  }
+
+  expect occurrences_within(200_000, problem).size == 1
 }
