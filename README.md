@@ -123,7 +123,7 @@ That prints `[2, 3]` for atom 2, nothing for atom 3, and then `the anchor names 
 - To ask at many target nodes, work the symmetries out once with `Symmetries.anchored`. They save steps only for searches that anchor the same pattern node, and those from `Symmetries.new` only for searches with no anchor. A search that's given any others has the same answers, but its first steps work out its own.
 
 ## Time
-A search can take exponential time, so use `advance` on graphs that you don't control. A step tries one target node for one pattern node, or undoes one such choice. Apart from your predicates and parallel edges, its cost grows with the pattern's size and the logarithm of a target node's degree. The budget doesn't cover `Search.new`, which takes time in proportion to the target's nodes, and a little more than that for the pattern's nodes and edges.
+A search can take exponential time, so use `advance` on graphs that you don't control. A step tries one target node for one pattern node, or undoes one such choice. It may ask `nodes_match` about each pair of their neighbors, if they have at most 16 in that direction. Apart from your predicates and parallel edges, its cost grows with the pattern's size and the logarithm of a target node's degree. The budget doesn't cover `Search.new`, which takes time in proportion to the target's nodes, and a little more than that for the pattern's nodes and edges.
 
 One step pairs all the parallel edges between two nodes, in memory that's in proportion to their number. For n in the pattern and m in the target, it usually asks `edges_match` up to n × m times, and at worst a few times √n × n × m. That can take seconds if n is in the thousands. To cut such a step short, have the predicate fail.
 
@@ -139,6 +139,13 @@ Only an *expression* has favored nodes. That's a directed pattern with a single 
 That rule has limits. Each match may still cost a step for each user of a shared value if the pattern has several results, or if one operation has two shared operands. So it may if the pattern has a single input, and that's taken for its result.
 
 Numbers only break the last ties, so they seldom matter. Where they do, give a low number to a node that seldom matches, but a high one to a node whose match may have very many neighbors, such as a shared constant, however rare that is.
+
+### A node's neighbors
+Before a node is matched, each of its neighbors has to fit a different neighbor of the target node, by `nodes_match`. That one rule saves two kinds of wasted work:
+- **An atom that fits nothing** is found out at its neighbor, and not after every way to match the other atoms. A chain of 30 carbons with its hydrogens and a chlorine is known not to be in one with a bromine after 238 steps.
+- **Small equal parts in a mixture** aren't mistaken for ones that only start alike. So a distinct search knows when it has none to spare, and needn't try each way to leave some out. It finishes with 30 waters, among 30 waters and 30 methanols, in under 17,000 steps.
+
+The rule looks only one edge away, and not at the edges' data. To keep a step short, it passes a target node that has over 16 neighbors, counting each direction apart. So a search can still take exponential time if what doesn't fit is an edge, a lone node or a neighbor of such a busy node. So can finishing a distinct search for dozens of larger equal parts, such as 24 separate hexanes in themselves, or for parts that differ from others only by an edge or further out.
 
 ## What's proved
 These rules are proved for graphs of any size, and for both plain and distinct searches unless a rule names one. With an anchor, only the embeddings that have the anchored pattern node on the anchored target node count. proved.stet states the main rules, core/rules.stet defines an embedding, and core/repeats.stet defines a repeat.
@@ -177,7 +184,8 @@ When you set up a graph or a search:
 - That undirected searches keep their answers, in the same order, from one version to the next. tests/recorded.tests has a record of 900 random problems, with an anchor and without.
 - That the search's shortcuts save steps, which tests/pruning.tests counts.
 - That an expression's steps don't grow with its constants' users, in tests/dataflow.tests.
+- That one wrong atom is soon found out, and that searches in mixtures finish, in tests/neighbors.tests.
 - That a distinct search saves steps, in tests/skipping.tests, and that with its symmetries known it takes no more than a plain one.
 - That a distinct search doesn't panic if `==` breaks its usual laws, in test/odd_data.stet.
 - That it copes with large graphs. test/large.stet runs graphs of a million nodes, with a limit on each search's steps. It prints the times, but nothing checks those. test/distinct.stet does the same for distinct searches, with a limit on their memory too, and a second for setting up a large one.
-- The memory that parallel edges and symmetries take, and how often the predicate is asked about parallel edges.
+- The memory that parallel edges and symmetries take, and how often the predicates are asked about parallel edges and a node's neighbors.

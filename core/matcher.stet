@@ -32,6 +32,10 @@ import ./shape { Shape }
 // ahead seldom rules out a node with that many neighbors to spare.
 const hub_factor = 4
 
+// Pairing a node's neighbors with a candidate's can ask about every two of them. To keep a step
+// short, that's only done for a candidate with at most this many on a side.
+const max_paired_neighbors = 16
+
 pub type Matcher {
   pattern: Frozen<Shape>,
   target: Frozen<Shape>,
@@ -610,6 +614,7 @@ fn Matcher.is_feasible<E>(
     and @has_edges(level, candidate, edge_fits)
     and not (@is_induced and @has_extra_links(level, candidate))
     and @has_room_ahead(level, candidate)
+    and @can_pair_neighbors(level, candidate, node_fits)
 }
 
 fn Matcher.has_enough_neighbors(self, level: Level, candidate: Size) -> Bool {
@@ -750,6 +755,26 @@ fn Matcher.has_room_ahead(self, level: Level, candidate: Size) -> Bool {
     if needed.inside + needed.outside == 0 { continue }
     outlook = @frontier.outlook(@target.value, candidate, side, @is_taken)
     if not outlook.has_room_for(needed, @is_induced) { return false }
+  }
+
+  true
+}
+
+// Whether each of the node's neighbors fits a different one of the candidate's. A neighbor may be
+// matched much later, and if it fits none then all the choices in between are made in vain.
+fn Matcher.can_pair_neighbors<E>(
+  self,
+  level: Level,
+  candidate: Size,
+  node_fits: fn(Size, Size) -> Bool fails E,
+) -> Bool fails E {
+  for side, needed in level.outlooks {
+    if needed.inside + needed.outside == 0 { continue }
+    offered = @target.neighbors_on(candidate, side)
+    if offered.size > max_paired_neighbors { continue }
+    if not can_pair_all(@pattern.neighbors_on(level.node, side), offered, node_fits) {
+      return false
+    }
   }
 
   true

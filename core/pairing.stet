@@ -1,4 +1,5 @@
-// Decides whether parallel edges of the pattern can each have a target edge of their own.
+// Decides whether parallel edges of the pattern can each have a target edge of their own, and
+// likewise for a node's neighbors and a candidate's.
 //
 // Giving each the first edge that fits isn't enough: a pattern edge that fits anything could take
 // the only edge that another one fits. So this is a bipartite matching, by Hopcroft and Karp's
@@ -45,6 +46,7 @@ pub fn can_pair_all<E>(
   proof plain_cases(wanted, offered)
   if wanted.size > offered.size { return false }
   if wanted is [only] { return offered.any(other => fits(only, other)) }
+  if fit_in_order(wanted, offered, fits) { return true }
 
   var pairing = Pairing {
     wanted,
@@ -70,6 +72,16 @@ pub fn can_pair_all<E>(
   }
 
   proof whole_pairing(pairing)
+  true
+}
+
+// Whether each item fits the offer at its own position. That's common, and takes no memory to see.
+fn fit_in_order<E>(wanted: [Size], offered: [Size], fits: fn(Size, Size) -> Bool fails E) -> Bool
+    fails E {
+  for at, item in wanted {
+    if not fits(item, offered[at]) { return false }
+  }
+
   true
 }
 

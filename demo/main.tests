@@ -12,7 +12,6 @@ test "the demo finds aspirin's groups, the one square, and the sum that it asks 
     "benzene ring occurs 1 time",
     "node 3 squares node 0",
     "paused after 7 steps",
-    "paused after 11 steps",
     "node 4 adds the products at nodes 2 and 3",
   ]
 }

@@ -65,6 +65,27 @@ test "whichever parallel edges fit, a search's memory is in proportion to its gr
   expect (found is not none) == can_pair
 }
 
+test "a step asks about few pairs of nodes, however many neighbors they have" {
+  // No two leaves are alike, and the target has them the other way round.
+  size = each(16, 17, 300)
+  nodes = List.filled_by(size, leaf => leaf + 1)
+  pattern = Graph<Int, Int>.undirected([0] + nodes, star(size).edges)
+  target = Graph<Int, Int>.undirected([0] + nodes.reversed(), star(size).edges)
+  var search = Search.new(pattern, target, :non_induced)
+  while not search.is_finished() {
+    var asked = 0
+    _ = search.advance(
+      1,
+      (a, b) => {
+        asked += 1
+        a == b
+      },
+      (a, b) => a == b,
+    )
+    expect asked <= 16 * 16
+  }
+}
+
 test "a distinct search's memory doesn't grow with the pairs of nodes that can be swapped" {
   // There are 500! symmetries, and 124,750 such pairs.
   pattern = graph_of(star(500), false)

@@ -82,3 +82,11 @@ test "of several matched neighbors, the one with the fewest neighbors is used" {
   // Each leaf is tried for the first node, and for the second if it's next to the first.
   expect steps(pattern, target) == before + if busy == 0 { 40 } else { 20 }
 }
+
+test "a node's neighbors each need their own match, which shows at a candidate with up to 16" {
+  // Two of the pattern's leaves fit just one of the target's.
+  (leaf_count, is_ruled_out) = each((16, true), (17, false))
+  var target = star(leaf_count)
+  for leaf in 2..=leaf_count { target.nodes[leaf] = 2 }
+  expect (steps(star(2), target) == target.nodes.size + 1) == is_ruled_out
+}
