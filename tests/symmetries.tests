@@ -4,6 +4,7 @@ import random
 import subgraph { DistinctSearch, MixedDirections, Symmetries, UnknownAnchor }
 import tasks
 
+import ./limits { is_same, occurrences_within }
 import ./model { Drawing, Problem, accepts }
 import ./problems {
   DistinctColorSearch, anchor_of, graph_of, mode_of, plain, random_problem, ring, run_distinct,
@@ -185,4 +186,24 @@ test "a bad anchor is refused in the same way with symmetries" {
     ..problem.at(each(0, 6), 10),
     is_directed: true,
   }) fails MixedDirections {}
+}
+
+test "an anchor that doesn't fit is given up before the symmetries of a sum of 64 inputs" {
+  sum = Drawing {
+    nodes: List.filled_by(127, node => if node < 63 { 1 } else { Int(node) }),
+    edges: List.filled_by(126, edge => (edge + 1, edge / 2, 1)),
+  }
+
+  problem = Problem { pattern: sum, target: sum, is_directed: true, anchor: (0, 64) }
+  expect occurrences_within(10, problem) == []
+
+  begun = each(0, 100)
+  var for_none = Symmetries.new(graph_of(sum, true))
+  _ = for_none.advance(begun)
+  for symmetries in [worked_out_at(problem, 0, begun), worked_out_at(problem, 5, begun), for_none] {
+    var whole = start_with(symmetries, problem), paused = start_with(symmetries, problem)
+    expect whole.advance(9, is_same, is_same) == :finished
+    for _ in 0..9 { expect paused.advance(1, is_same, is_same) is not :found(_) }
+    expect paused.is_finished()
+  }
 }
