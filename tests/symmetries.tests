@@ -207,3 +207,21 @@ test "an anchor that doesn't fit is given up before the symmetries of a sum of 6
     expect paused.is_finished()
   }
 }
+
+test "any search whose anchored pair is rejected ends in two steps, whatever its symmetries" (
+  seed: u64,
+) {
+  var rng = random.new(seed)
+  var problem = symmetric_problem(edit rng)
+  (node, image) = (rng.below(problem.pattern.nodes.size), rng.below(problem.target.nodes.size))
+  problem.anchor = (node, image)
+  problem.target.nodes[image] = 4  // No pattern node has this color.
+  nothing = Run { steps: 2 }
+  expect steps_to_finish(problem) == nothing.steps
+  expect run(start_distinct(problem)) == nothing
+  expect run(start_with(worked_out(problem.pattern, problem.is_directed), problem)) == nothing
+  for other in 0..problem.pattern.nodes.size {
+    expect run(start_with(worked_out_at(problem, other, rng.below(40)), problem), budget: 1)
+      == nothing
+  }
+}
