@@ -115,7 +115,7 @@ fn main() {
 
 That prints `[2, 3]` for atom 2, nothing for atom 3, and then `the anchor names node 4, which isn't in the target`.
 
-- The anchored pair still has to pass `nodes_match`. If it doesn't, the search finishes with no answers.
+- The anchored pair still has to pass `nodes_match`. If it doesn't, the search finishes with no answers in two steps. So does a distinct one, which tries its anchor before it works on any symmetries.
 - The anchored node is matched first, so answers may come in another order than with no anchor. Item n is still the target node for pattern node n.
 - With a connected pattern, the search looks only near the anchor, and distant parts of the target cost no steps. Setting it up still takes time in proportion to the target's nodes, which is about a millisecond for a million.
 - `UnknownAnchor` is `:pattern_node(n)` or `:target_node(n)`. If both nodes are missing it's the pattern's, and `MixedDirections` comes before either.
@@ -127,7 +127,7 @@ A search can take exponential time, so use `advance` on graphs that you don't co
 
 One step pairs all the parallel edges between two nodes, in memory that's in proportion to their number. For n in the pattern and m in the target, it usually asks `edges_match` up to n × m times, and at worst a few times √n × n × m. That can take seconds if n is in the thousands. To cut such a step short, have the predicate fail.
 
-A distinct search skips the repeats without finding them. Its first steps work out the symmetries, by matching the pattern with itself, and `steps_taken` and the budget count those. For most molecules, rings and stars they grow as the square of the pattern's size: a chain of 30 carbons with its hydrogens has 19 billion symmetries, and is found once in itself in under 12,000 steps. But they can be exponentially many, as when the pattern has dozens of unequal parts that start alike. Once the symmetries are known, for its anchored node if it has one, a distinct search takes no more steps to finish than a plain one. Setting up `Symmetries` takes about as long as setting up a search for the pattern in itself, and memory stays in proportion to the graphs.
+A distinct search skips the repeats without finding them. Once any anchor is matched, its first steps work out the symmetries, by matching the pattern with itself, and `steps_taken` and the budget count those. For most molecules, rings and stars they grow as the square of the pattern's size: a chain of 30 carbons with its hydrogens has 19 billion symmetries, and is found once in itself in under 12,000 steps. But they can be exponentially many, as when the pattern has dozens of parts that start alike. A balanced sum of 64 different inputs, whose edges carry equal data, takes billions. Once the symmetries are known, for its anchored node if it has one, a distinct search takes no more steps to finish than a plain one. Setting up `Symmetries` takes about as long as setting up a search for the pattern in itself, and memory stays in proportion to the graphs.
 
 On one core, building a grid of a million nodes takes about 0.3 s, and listing the 8 million embeddings of a square in it takes 1.6 s. Listing each of its million squares once is about five times as fast.
 
@@ -185,6 +185,7 @@ When you set up a graph or a search:
 - That the search's shortcuts save steps, which tests/pruning.tests counts.
 - That an expression's steps don't grow with its constants' users, in tests/dataflow.tests.
 - That one wrong atom is soon found out, and that searches in mixtures finish, in tests/neighbors.tests.
+- That a search whose anchored pair is rejected ends in two steps, in tests/symmetries.tests.
 - That a distinct search saves steps, in tests/skipping.tests, and that with its symmetries known it takes no more than a plain one.
 - That a distinct search doesn't panic if `==` breaks its usual laws, in test/odd_data.stet.
 - That it copes with large graphs. test/large.stet runs graphs of a million nodes, with a limit on each search's steps. It prints the times, but nothing checks those. test/distinct.stet does the same for distinct searches, with a limit on their memory too, and a second for setting up a large one.

@@ -101,7 +101,7 @@ pub fn Symmetries.is_finished(self) -> Bool { @finder.is_finished() }
 //
 // The predicates should answer alike for equal data of the pattern, or occurrences may be missed.
 pub type DistinctSearch<PatternNode: Owned + Equal, PatternEdge: Owned + Equal, Node: Owned, Edge: Owned> {
-  // The first steps finish these, and then the search keeps just their orbits.
+  // The first steps after any anchor's finish these, and then the search keeps just their orbits.
   pending: Symmetries<PatternNode, PatternEdge>?,
   orbits: Orbits,
   search: Search<PatternNode, PatternEdge, Node, Edge>,
@@ -109,10 +109,9 @@ pub type DistinctSearch<PatternNode: Owned + Equal, PatternEdge: Owned + Equal, 
   // The steps that all calls have taken, counting those on the symmetries.
   pub readonly steps_taken: Int = 0,
 }
-  // The search doesn't start until the orbits are known.
+  // The search gets no further than its anchor until the orbits are known.
   claim if @pending is some(symmetries) {
-    @search.given == []
-      and @search.matcher.chosen() == []
+    @search.matcher.chosen().size <= Int(@search.anchor is not none)
       and @orbits.size() == 0
       and not symmetries.is_finished()
       and symmetries.is_at(@search.pattern, @search.anchor)
@@ -301,7 +300,8 @@ fn DistinctSearch.step<PatternNode: Owned + Equal, PatternEdge: Owned + Equal, N
     }
   }
 
-  if edit @pending is some(symmetries) {
+  // The symmetries can't rule out an anchor, and they aren't needed if it doesn't fit.
+  if not @search.matcher.is_at_anchor() and edit @pending is some(symmetries) {
     symmetries.step()
     @steps_taken += 1
     if symmetries.is_finished() {

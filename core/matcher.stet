@@ -435,6 +435,9 @@ fn Matcher.image_at(self, depth: Size, candidate: Size) -> Size {
 // The number of images that have been chosen.
 pub fn Matcher.depth(self) -> Size { @images.size }
 
+// Whether the next node to be matched is an anchored one.
+pub fn Matcher.is_at_anchor(self) -> Bool { @images.is_empty() and @anchor is not none }
+
 // The candidate that's next at this depth, if any is left.
 pub fn Matcher.next_candidate(self) -> Size? {
   proved require @is_valid() and not @is_finished() and @order().size > 0

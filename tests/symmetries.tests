@@ -156,10 +156,16 @@ test "any of a pattern's symmetries give the same answers, and save steps if the
   bare = symmetric_problem(edit rng)
   problem = if each(false, true) { with_anchor(edit rng, bare) } else { bare }
   whole = run(start_distinct(problem))
+  gets_past_anchor = steps_to_finish(problem) > 2
   for node in 0..problem.pattern.nodes.size {
     symmetries =
       worked_out_at(problem, node, if rng.chance(0.5) { rng.below(40) } else { Int.max_value() })
-    saved = if anchor_of(problem)?.pattern_node == node { symmetries.steps_taken } else { 0 }
+    saved = if gets_past_anchor and anchor_of(problem)?.pattern_node == node {
+      symmetries.steps_taken
+    } else {
+      0
+    }
+
     expect run(start_with(symmetries, problem)) == Run { ..whole, steps: whole.steps - saved }
   }
 
