@@ -1,6 +1,7 @@
 // Asks at each node of a large graph in turn, as an optimizer does. Steps don't count the work of
 // setting up, so the limit here is on time.
 
+import random
 import subgraph { Anchor, DistinctSearch, Embedding, Graph, Search }
 import tasks
 
@@ -41,7 +42,7 @@ fn check(name: Str, pattern: Labeled, target: Labeled, pattern_node: Int, expect
     })
 
     Console.print("{name}: {found.size} in {Clock.monotonic() - start}")
-    if found != expected { fail WrongAnswers { name } }
+    if found.sorted() != expected.sorted() { fail WrongAnswers { name } }
   }
 }
 
@@ -53,7 +54,39 @@ fn chain(size: Size, sulfur: Int) -> Labeled {
   )
 }
 
+// Each node uses one or two of the few before it, and many use node 0 too.
+fn random_program(edit rng: random.Rng, size: Size) -> Labeled {
+  var edges = List<(Int, Int, ())>()
+  for node in 1..size {
+    for _ in 0..rng.between(1, 2) {
+      edges.push((rng.between(max(node - 4, 0), node - 1), node, ()))
+    }
+
+    if rng.chance(0.3) { edges.push((0, node, ())) }
+  }
+
+  Graph.directed(List.filled_by(size, node => if node == 0 { -1 } else { rng.below(4) }), edges)
+}
+
+// Whatever the pattern and its anchored node are, asking everywhere finds what one search does.
+fn check_random_patterns() {
+  var rng = random.new(1)
+  target = random_program(edit rng, 400_000)
+  for size in 1..=4 {
+    pattern = Labeled.directed(
+      List.filled_by(size, node => node),
+      List.filled_by(size - 1, node => (rng.below(node + 1), node + 1, ())),
+    )
+    var whole = Search.new(pattern, target, :non_induced), all = List<Embedding>()
+    while whole.next((a, b) => a == b, (_, _) => true) is some(nodes) { all.push(nodes) }
+    node = rng.below(size)
+    check("a pattern of size {size}", pattern, target, node, all)
+  }
+}
+
 fn main() {
+  check_random_patterns()
+
   end: Embedding = [399_999, 399_998, 399_997, 399_996, 399_995, 399_994]
   check("the end of a chain", chain(6, 0), chain(400_000, 399_999), 5, [end])
 }
