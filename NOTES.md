@@ -4,7 +4,7 @@
 None.
 
 ## Rules that always hold
-These hold for plain and distinct searches, with or without an anchor, except where they name one. An anchored search counts only the embeddings that have the anchor's pattern node on its target node. A *symmetry* is a renumbering of the pattern's nodes that leaves it the same graph, with equal data. Two embeddings are the same *occurrence* if a symmetry turns one into the other.
+These hold for plain and distinct searches, with or without an anchor, except where they name one. A search that's restarted is a new search. An anchored search counts only the embeddings that have the anchor's pattern node on its target node. A *symmetry* is a renumbering of the pattern's nodes that leaves it the same graph, with equal data. Two embeddings are the same *occurrence* if a symmetry turns one into the other.
 
 1. Every answer is a real occurrence: each pattern node has its own compatible node, each pattern edge has its own compatible edge, and an induced match has no extra edge.
 2. No occurrence is missed. A finished plain search has given all that trying every one-to-one assignment would. A finished distinct search has given exactly one embedding of each occurrence, if the predicates answer alike for equal data.

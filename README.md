@@ -45,6 +45,7 @@ That prints `C is atom 1, and O is atom 2`. demo/main.stet goes on to count the 
 | `symmetries.advance(budget)` | Takes at most `budget` steps of it, and returns `:out_of_steps` or `:finished`. It has `steps_taken` and `is_finished()` too. |
 | `DistinctSearch.with_symmetries(symmetries, target, mode)` | Sets up a distinct search for their pattern. If they aren't finished, its first steps finish a copy of them. |
 | `Search.anchored(pattern, target, mode, anchor)`, `DistinctSearch.anchored(pattern, target, mode, anchor)` | Sets up a search at one node. It also fails with `UnknownAnchor` if the anchor names a node that isn't there. |
+| `search.restart_at(anchor)` | Makes any search a new one at that anchor, with the same graphs and mode, without the cost of setting up. It fails with `UnknownAnchor`, and then changes nothing. |
 | `Symmetries.anchored(pattern, pattern_node)` | Sets up the work on symmetries for searches that anchor that pattern node. It fails with `UnknownAnchor` if there's no such node. |
 | `DistinctSearch.anchored_with_symmetries(symmetries, target, mode, anchor)` | Sets up a distinct search for their pattern, at one node. |
 
@@ -117,10 +118,33 @@ That prints `[2, 3]` for atom 2, nothing for atom 3, and then `the anchor names 
 
 - The anchored pair still has to pass `nodes_match`. If it doesn't, the search finishes with no answers in two steps. So does a distinct one, which tries its anchor before it works on any symmetries.
 - The anchored node is matched first, so answers may come in another order than with no anchor. Item n is still the target node for pattern node n.
-- With a connected pattern, the search looks only near the anchor, and distant parts of the target cost no steps. Setting it up still takes time in proportion to the target's nodes, which is about a millisecond for a million.
+- With a connected pattern, the search looks only near the anchor, and distant parts of the target cost no steps. Setting it up still takes time in proportion to the target's nodes, which is about a millisecond for a million, so restart one search to ask at many nodes.
 - `UnknownAnchor` is `:pattern_node(n)` or `:target_node(n)`. If both nodes are missing it's the pattern's, and `MixedDirections` comes before either.
 - A distinct search gives what the anchored plain one does, less the repeats. So it finds a benzene ring once at each of its six atoms.
-- To ask at many target nodes, work the symmetries out once with `Symmetries.anchored`. They save steps only for searches that anchor the same pattern node, and those from `Symmetries.new` only for searches with no anchor. A search that's given any others has the same answers, but its first steps work out its own.
+- To ask in many targets, work the symmetries out once with `Symmetries.anchored`. They save steps only for searches that anchor the same pattern node, and those from `Symmetries.new` only for searches with no anchor. A search that's given any others has the same answers, but its first steps work out its own.
+
+### Asking at every node
+Set up one search, and restart it at each node. All of that takes time in proportion to the target's size and the steps taken. A `DistinctSearch` is used in just the same way.
+
+```stet
+import local/subgraph { Anchor, Graph, Search }
+
+fn main() {
+  carbonyl = Graph<Text, Int>.undirected(["C", "O"], [(0, 1, 2)])
+  glyoxal = Graph<Text, Int>.undirected(["O", "C", "C", "O"], [(0, 1, 2), (1, 2, 1), (2, 3, 2)])
+
+  var search = Search.new(carbonyl, glyoxal, :non_induced)
+  for atom in 0..glyoxal.nodes().size {
+    search.restart_at(Anchor { pattern_node: 0, target_node: atom })
+    if search.next((a, b) => a == b, (a, b) => a == b) is some(atoms) { Console.print("{atoms}") }
+  }
+}
+```
+
+That prints `[1, 0]` and `[2, 3]`.
+
+- A search needn't have finished to be restarted, and its `steps_taken` goes back to 0.
+- While the anchored pattern node stays the same, a search keeps its order of nodes, and a distinct one keeps its work on the symmetries. Another pattern node starts both again, so keep a search for each if you switch between them.
 
 ## Time
 A search can take exponential time, so use `advance` on graphs that you don't control. A step tries one target node for one pattern node, or undoes one such choice. It may ask `nodes_match` about each pair of their neighbors, if they have at most 16 in that direction. Apart from your predicates and parallel edges, its cost grows with the pattern's size and the logarithm of a target node's degree. The budget doesn't cover `Search.new`, which takes time in proportion to the target's nodes, and a little more than that for the pattern's nodes and edges.
@@ -189,4 +213,5 @@ When you set up a graph or a search:
 - That a distinct search saves steps, in tests/skipping.tests, and that with its symmetries known it takes no more than a plain one.
 - That a distinct search doesn't panic if `==` breaks its usual laws, in test/odd_data.stet.
 - That it copes with large graphs. test/large.stet runs graphs of a million nodes, with a limit on each search's steps. It prints the times, but nothing checks those. test/distinct.stet does the same for distinct searches, with a limit on their memory too, and a second for setting up a large one.
+- That asking at each of 400,000 nodes takes under 10 s, in test/everywhere.stet.
 - The memory that parallel edges and symmetries take, and how often the predicates are asked about parallel edges and a node's neighbors.

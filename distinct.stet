@@ -208,6 +208,18 @@ pub fn DistinctSearch.anchored_with_symmetries(
   DistinctSearch.set_up(Search.anchored(symmetries.pattern, target, mode, anchor), symmetries)
 }
 
+// As `Search.restart_at`. It keeps its work on the symmetries, unless the anchored pattern node
+// changes.
+pub fn DistinctSearch.restart_at(edit self, anchor: Anchor) fails UnknownAnchor {
+  has_same_symmetries = in_place(@search.matcher.anchor) == in_place(anchor)
+  @search.restart_at(anchor)
+  @steps_taken = 0
+  if not has_same_symmetries {
+    @pending = Symmetries.set_up(@search.pattern, anchor)
+    @orbits = Orbits.ignored()
+  }
+}
+
 fn DistinctSearch.set_up(
   take search: Search<PatternNode, PatternEdge, Node, Edge>,
   symmetries: Symmetries<PatternNode, PatternEdge>,

@@ -262,12 +262,31 @@ pub fn Search.anchored(
   }
 
   if pattern.is_directed != target.is_directed { fail MixedDirections {} }
+  check_anchor(pattern, target, anchor)
+  Search.set_up(pattern, target, mode, anchor)
+}
+
+// Makes this a new search at an anchor, with the same graphs and mode, however far it had got.
+// Unlike setting one up, that takes no time in proportion to the target, so it's the way to ask at
+// many nodes. If it fails, the search is as it was.
+pub fn Search.restart_at(edit self, anchor: Anchor) fails UnknownAnchor {
+  check_anchor(@pattern, @target, anchor)
+  @matcher.restart_at(anchor)
+  @anchor = proof_only(anchor)
+  @steps_taken = 0
+  @given = proof_only([])
+}
+
+fn check_anchor<PatternNode: Owned, PatternEdge: Owned, Node: Owned, Edge: Owned>(
+  pattern: Graph<PatternNode, PatternEdge>,
+  target: Graph<Node, Edge>,
+  anchor: Anchor,
+) {
   if not pattern.has_node(anchor.pattern_node) {
     fail UnknownAnchor.pattern_node(anchor.pattern_node)
   }
 
   if not target.has_node(anchor.target_node) { fail UnknownAnchor.target_node(anchor.target_node) }
-  Search.set_up(pattern, target, mode, anchor)
 }
 
 fn Search.set_up(

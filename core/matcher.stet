@@ -41,7 +41,7 @@ pub type Matcher {
   target: Frozen<Shape>,
   pub readonly plan: Plan,
   is_induced: Bool,
-  anchor: Anchor?,
+  pub readonly anchor: Anchor?,
 
   // The images that have been chosen so far, by depth, and which target nodes they are.
   images: List<Size>,
@@ -97,13 +97,30 @@ pub fn Matcher.new(
     target,
   }
 
-  // Searching could take exponential time to find out that the pattern is simply too large.
-  if matcher.pattern.fits_in_size(matcher.target.value) {
-    matcher.untried.push(matcher.allowed_nodes())
-  }
-
+  matcher.open_first_depth()
   proof all_is_ahead_at_first(matcher)
   matcher
+}
+
+// Starts again with another anchor. It undoes its choices one by one, since clearing all of the
+// target's marks would take time in proportion to the target.
+pub fn Matcher.restart_at(edit self, anchor: Anchor) {
+  require 0 <= anchor.target_node < @target.node_count
+
+  while not @images.is_empty() { @drop_last_image() }
+  if @anchor?.pattern_node != anchor.pattern_node {
+    @plan = Plan.new(@pattern.value, anchor.pattern_node)
+  }
+
+  @anchor = anchor
+  @open_first_depth()
+}
+
+fn Matcher.open_first_depth(edit self) {
+  @untried.clear()
+
+  // Searching could take exponential time to find out that the pattern is simply too large.
+  if @pattern.fits_in_size(@target.value) { @untried.push(@allowed_nodes()) }
 }
 
 pub fn Matcher.is_finished(self) -> Bool { @untried.is_empty() }
@@ -395,10 +412,13 @@ fn Matcher.backtrack(edit self) {
   }
 
   _ = @untried.pop()
-  if @images.pop() is some(image) {
-    @is_taken[image] = false
-    @frontier.remove_match(@target.value, image)
-  }
+  @drop_last_image()
+}
+
+fn Matcher.drop_last_image(edit self) {
+  image = @images.pop() else return
+  @is_taken[image] = false
+  @frontier.remove_match(@target.value, image)
 }
 
 fn Matcher.embedding_with(self, last_image: Size) -> List<Int> {

@@ -10,10 +10,9 @@ type Labeled = Graph<Int, ()>
 data WrongAnswers { name: Text }
 
 fn plain_answers(pattern: Labeled, target: Labeled, pattern_node: Int) -> List<Embedding> {
-  var found = List<Embedding>()
+  var search = Search.new(pattern, target, :non_induced), found = List<Embedding>()
   for target_node in 0..target.nodes().size {
-    var search =
-      Search.anchored(pattern, target, :non_induced, Anchor { pattern_node, target_node })
+    search.restart_at(Anchor { pattern_node, target_node })
     while search.next((a, b) => a == b, (_, _) => true) is some(nodes) { found.push(nodes) }
   }
 
@@ -21,10 +20,9 @@ fn plain_answers(pattern: Labeled, target: Labeled, pattern_node: Int) -> List<E
 }
 
 fn distinct_answers(pattern: Labeled, target: Labeled, pattern_node: Int) -> List<Embedding> {
-  var found = List<Embedding>()
+  var search = DistinctSearch.new(pattern, target, :non_induced), found = List<Embedding>()
   for target_node in 0..target.nodes().size {
-    var search =
-      DistinctSearch.anchored(pattern, target, :non_induced, Anchor { pattern_node, target_node })
+    search.restart_at(Anchor { pattern_node, target_node })
     while search.next((a, b) => a == b, (_, _) => true) is some(nodes) { found.push(nodes) }
   }
 

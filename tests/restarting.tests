@@ -1,0 +1,100 @@
+// Searches that are restarted at another anchor.
+
+import random
+import subgraph { Anchor, UnknownAnchor }
+
+import ./model { Problem, accepts }
+import ./problems {
+  anchor_of, path, random_problem, ring, run_distinct, run_to_end, start, start_distinct,
+  steps_to_finish, symmetric_problem, two_rings, with_anchor,
+}
+
+test "a restarted search is as good as a new one, wherever it had got to" (seed: u64) {
+  var rng = random.new(seed)
+  bare = if rng.chance(0.5) { random_problem(edit rng) } else { symmetric_problem(edit rng) }
+  first = if rng.chance(0.5) { bare } else { with_anchor(edit rng, bare) }
+  var plain = start(first), distinct = start_distinct(first)
+  for _ in 0..6 {
+    for _ in 0..rng.below(1 << rng.below(9)) {
+      _ = plain.advance(1, accepts, accepts)
+      _ = distinct.advance(1, accepts, accepts)
+    }
+
+    problem = with_anchor(edit rng, bare)
+    anchor = anchor_of(problem) else panic("it was given an anchor")
+    plain.restart_at(anchor)
+    distinct.restart_at(anchor)
+    expect plain.steps_taken == 0 and distinct.steps_taken == 0
+    expect run_to_end(plain) == run_to_end(start(problem))
+    expect run_distinct(distinct) == run_distinct(start_distinct(problem))
+
+    var finished = copy plain
+    while finished.next(accepts, accepts) is not none {}
+    expect finished.steps_taken == steps_to_finish(problem)
+  }
+}
+
+test "a distinct search works out its symmetries once for all the target's nodes" {
+  problem = Problem { pattern: ring(6), target: two_rings(), is_directed: false }
+  var search = start_distinct(problem)
+  for target_node in 0..10 {
+    search.restart_at(Anchor { pattern_node: 2, target_node })
+    var fresh = start_distinct(problem.at(2, target_node))
+    while search.next(accepts, accepts) is not none {}
+    while fresh.next(accepts, accepts) is not none {}
+    if target_node == 0 {
+      expect search.steps_taken == fresh.steps_taken
+    } else {
+      expect search.steps_taken < fresh.steps_taken
+      expect search.steps_taken <= steps_to_finish(problem.at(2, target_node))
+    }
+  }
+}
+
+test "a missing node is refused, and the search carries on as it was" {
+  problem = Problem { pattern: path(2), target: path(3), is_directed: false }
+  var plain = start(problem), distinct = start_distinct(problem)
+  expect plain.next(accepts, accepts) == [0, 1] and distinct.next(accepts, accepts) == [0, 1]
+
+  neither = Anchor { pattern_node: 2, target_node: 3 }
+  expect plain.restart_at(neither) fails UnknownAnchor.pattern_node(2)
+  expect distinct.restart_at(neither) fails UnknownAnchor.pattern_node(2)
+
+  no_target = Anchor { pattern_node: 1, target_node: -1 }
+  expect plain.restart_at(no_target) fails UnknownAnchor.target_node(-1)
+  expect distinct.restart_at(no_target) fails UnknownAnchor.target_node(-1)
+
+  expect run_to_end(plain) == [[1, 0], [1, 2], [2, 1]] and run_distinct(distinct) == [[1, 2]]
+}
+
+test "a pattern that's too large still needs no step" {
+  problem = Problem { pattern: path(3), target: path(2), is_directed: false }
+  var plain = start(problem), distinct = start_distinct(problem)
+  plain.restart_at(Anchor { pattern_node: 0, target_node: 0 })
+  distinct.restart_at(Anchor { pattern_node: 0, target_node: 0 })
+  expect plain.is_finished() and distinct.is_finished()
+}
+
+test "a group is found at just one of a chain's 400,000 atoms, with a budget of 1 for each call" {
+  var problem = Problem { pattern: path(6), target: path(400_000), is_directed: false }
+  problem.pattern.nodes[0] = 2
+  problem.target.nodes[399_999] = 2
+  var plain = start(problem), distinct = start_distinct(problem), found = List<(Int, List<Int>)>()
+  is_distinct = each(false, true)
+  for target_node in 0..400_000 {
+    anchor = Anchor { pattern_node: 5, target_node }
+    if is_distinct { distinct.restart_at(anchor) } else { plain.restart_at(anchor) }
+    loop {
+      progress = if is_distinct {
+        distinct.advance(1, accepts, accepts)
+      } else {
+        plain.advance(1, accepts, accepts)
+      }
+
+      if progress is :found(embedding) { found.push((target_node, embedding)) }
+      if progress is :finished { break }
+    }
+  }
+
+  expect found == [(399_994, [399_999, 399_998, 399_997, 399_996, 399_995, 399_994])]
+}
