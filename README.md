@@ -192,6 +192,7 @@ When you set up a graph or a search:
 - A graph is refused only if an edge names a node that isn't there, and the failure says which edge and node. A graph keeps its data as it was given, and `edges_between` lists just the edges that it should.
 - A search is refused for three reasons and no others: only one graph is directed, the anchor's pattern node is missing, or the anchor's target node is missing. The failure gives the first reason that applies, and names the node if one is missing.
 - A search for a pattern with more nodes or edges than the target is finished before its first step.
+- A search that's restarted keeps all of these rules, as a new one at that anchor would, wherever it had got to. A restart is refused just if the anchor's pattern node or target node is missing, and then nothing changes.
 
 ### Where the proofs stop
 - They're about calls that don't panic. Indexes and counters are checked at run time.

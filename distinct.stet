@@ -45,6 +45,7 @@ pub fn Symmetries.anchored(take pattern: Graph<N, E>, pattern_node: Int) -> Symm
 
 fn Symmetries.set_up(take pattern: Graph<N, E>, anchor: Anchor?) -> Symmetries<N, E> {
   claim result.is_at(pattern, anchor) and result.steps_taken == 0
+  claim result.is_finished() == pattern.nodes().is_empty()
 
   Symmetries {
     finder: Finder.new(pattern.shape, in_place(anchor)),
@@ -117,8 +118,8 @@ pub type DistinctSearch<PatternNode: Owned + Equal, PatternEdge: Owned + Equal, 
       and symmetries.is_at(@search.pattern, @search.anchor)
       and symmetries.finder.order() == @search.matcher.order()
   } else {
-    @search.matcher.obeys(@orbits)
-      and are_orbits_of(@orbits, @search.as_pattern(), @search.matcher.order())
+    are_orbits_of(@orbits, @search.as_pattern(), @search.matcher.order())
+      and if @search.as_pattern().is_valid() { @search.matcher.obeys(@orbits) }
   }
 
   // Whatever the predicates answer, it only gives the first of an occurrence.
@@ -211,6 +212,18 @@ pub fn DistinctSearch.anchored_with_symmetries(
 // As `Search.restart_at`. It keeps its work on the symmetries, unless the anchored pattern node
 // changes.
 pub fn DistinctSearch.restart_at(edit self, anchor: Anchor) fails UnknownAnchor {
+  spec before = old @search
+
+  claim if not 0 <= anchor.pattern_node < before.pattern.nodes().size {
+    fails UnknownAnchor.pattern_node(node) and node == anchor.pattern_node
+  } else if not 0 <= anchor.target_node < before.target.nodes().size {
+    fails UnknownAnchor.target_node(node) and node == anchor.target_node
+  } else {
+    succeeds and @is_at(before.pattern, before.target, before.mode(), anchor) and @is_new()
+  }
+
+  claim if fails { identical(self, old self) }
+
   has_same_symmetries = in_place(@search.matcher.anchor) == in_place(anchor)
   @search.restart_at(anchor)
   @steps_taken = 0
@@ -312,6 +325,9 @@ fn DistinctSearch.step<PatternNode: Owned + Equal, PatternEdge: Owned + Equal, N
     }
   }
 
+  spec pattern = @search.as_pattern()
+  spec order = @search.matcher.order()
+
   // The symmetries can't rule out an anchor, and they aren't needed if it doesn't fit.
   if not @search.matcher.is_at_anchor() and edit @pending is some(symmetries) {
     symmetries.step()
@@ -319,15 +335,23 @@ fn DistinctSearch.step<PatternNode: Owned + Equal, PatternEdge: Owned + Equal, N
     if symmetries.is_finished() {
       @orbits = symmetries.finder.orbits
       @pending = none
+      proof if pattern.is_valid() and pattern.anchor is not none {
+        anchor_is_no_floor(@orbits, pattern, order)
+      }
     }
 
     return none
   }
 
   found = @search.step(@orbits, nodes_match, edges_match)
-  spec pattern = @search.as_pattern()
   proof if found is some(embedding) and pattern.is_valid() {
-    allowed_is_first(@orbits, pattern, @search.matcher.order(), embedding)
+    if @pending is none {
+      allowed_is_first(@orbits, pattern, order, embedding)
+    } else {
+      // The anchored node is the only one.
+      prove order.size == 1
+      lowest_is_first(pattern, order, embedding)
+    }
   }
 
   @steps_taken += 1

@@ -9,12 +9,15 @@ import ./core/finder { Finder }
 import ./core/fits { Numbers }
 import ./core/lists { is_one_to_one }
 import ./core/matcher { Matcher }
-import ./core/orbits { Orbits, allowed_is_first, ignored_keep_all, lowest_is_kept }
+import ./core/orbits {
+  Orbits, allowed_is_first, anchor_is_no_floor, ignored_keep_all, lowest_is_kept,
+}
 import ./core/order { are_in_order, comes_before, only_one_comes_first, only_one_start }
 import ./core/outline
 import ./core/plan { Plan }
 import ./core/proofs/peers {
   Found, first_follows_no_repeat, first_is_lowest, firsts_are_earliest, has_a_first, is_order_of,
+  lowest_is_first,
 }
 import ./core/proofs/symmetry { anchored_is_repeat }
 import ./core/repeats
@@ -208,6 +211,8 @@ pub type Search<PatternNode: Owned, PatternEdge: Owned, Node: Owned, Edge: Owned
   }
   claim @matcher.is_valid()
     and @matcher.is_for(@pattern.outline(), @target.outline(), @is_induced, @anchor)
+  claim identical(@matcher.pattern, @pattern.shape)
+    and @matcher.order() == @pattern.matching_order_at(@anchor)
 
 // One graph is directed and the other isn't. Either way of reading that would be a guess.
 pub data MixedDirections {}
@@ -270,6 +275,18 @@ pub fn Search.anchored(
 // Unlike setting one up, that takes no time in proportion to the target, so it's the way to ask at
 // many nodes. If it fails, the search is as it was.
 pub fn Search.restart_at(edit self, anchor: Anchor) fails UnknownAnchor {
+  spec before = old self
+
+  claim if not 0 <= anchor.pattern_node < before.pattern.nodes().size {
+    fails UnknownAnchor.pattern_node(node) and node == anchor.pattern_node
+  } else if not 0 <= anchor.target_node < before.target.nodes().size {
+    fails UnknownAnchor.target_node(node) and node == anchor.target_node
+  } else {
+    succeeds and @is_at(before.pattern, before.target, before.mode(), anchor) and @is_new()
+  }
+
+  claim if fails { identical(self, old self) }
+
   check_anchor(@pattern, @target, anchor)
   @matcher.restart_at(anchor)
   @anchor = proof_only(anchor)
@@ -399,6 +416,12 @@ fn Search.step<PatternNode: Owned, PatternEdge: Owned, Node: Owned, Edge: Owned,
       (if orbits.size() == 0 and (old self).is_on_track(answers) { @is_on_track(answers) })
         and if (old self).is_on_track_for(orbits, answers) { @is_on_track_for(orbits, answers) }
     }
+  }
+
+  // It matches at most one more node.
+  claim @matcher.chosen().size <= (old @matcher).chosen().size + 1
+  claim if succeeds and result is not none {
+    @matcher.order().size <= (old @matcher).chosen().size + 1
   }
 
   claim if (old @matcher).obeys(orbits) {
@@ -533,6 +556,10 @@ pub spec fn Search.is_at(
     and identical(@target, target)
     and @is_induced == (mode == :induced)
     and @anchor == anchor
+}
+
+spec fn Search.mode(self) -> Mode {
+  if @is_induced { :induced } else { :non_induced }
 }
 
 pub spec fn Search.problem(self, answers: Answers) -> Problem {

@@ -31,6 +31,7 @@ pub fn Finder.new(pattern: Frozen<Shape>, anchor: Anchor? = none) -> Finder {
 
   claim result.is_for(pattern.outline, anchor)
     and result.order() == Plan.new(pattern.value, anchor?.pattern_node).order
+  claim result.is_finished() == (pattern.node_count == 0)
   claim every known: Pattern {
     if known.is_valid() and result.is_for(known.outline, known.anchor) { result.is_on_track(known) }
   }

@@ -24,6 +24,7 @@ import ./proofs/partial {
 import ./proofs/peers { count_rivals, is_rival }
 import ./proofs/pruning {
   are_images, embedding_fits_in_size, embedding_has_room, has_as_many_neighbors, has_room,
+  neighbors_can_pair,
 }
 import ./rules { Answers, Problem }
 import ./shape { Shape }
@@ -37,7 +38,7 @@ const hub_factor = 4
 const max_paired_neighbors = 16
 
 pub type Matcher {
-  pattern: Frozen<Shape>,
+  pub readonly pattern: Frozen<Shape>,
   target: Frozen<Shape>,
   pub readonly plan: Plan,
   is_induced: Bool,
@@ -75,15 +76,8 @@ pub fn Matcher.new(
 
   claim result.is_valid()
     and result.is_for(old pattern.outline, old target.outline, is_induced, anchor)
-  claim every answers: Answers { result.is_sound(answers) }
   claim result.order() == Plan.new(old pattern.value, anchor?.pattern_node).order
-    and result.chosen() == []
-  claim result.is_finished() != (old pattern.outline).fits_in_size(old target.outline)
-
-  // Every embedding is still to come.
-  claim every answers: Answers, other: List<Int> {
-    if result.problem(answers).is_embedding(other) { result.is_ahead(other) }
-  }
+  claim result.is_at_start() and identical(result.pattern, old pattern)
 
   var matcher = Matcher {
     plan: Plan.new(pattern.value, anchor?.pattern_node),
@@ -98,7 +92,6 @@ pub fn Matcher.new(
   }
 
   matcher.open_first_depth()
-  proof all_is_ahead_at_first(matcher)
   matcher
 }
 
@@ -106,8 +99,27 @@ pub fn Matcher.new(
 // target's marks would take time in proportion to the target.
 pub fn Matcher.restart_at(edit self, anchor: Anchor) {
   require 0 <= anchor.target_node < @target.node_count
+  proved require @is_valid()
 
-  while not @images.is_empty() { @drop_last_image() }
+  spec before = old self
+
+  claim @is_valid()
+    and @is_for(before.pattern.outline, before.target.outline, before.is_induced, anchor)
+  claim @is_at_start() and identical(@pattern, before.pattern)
+  claim @order()
+    == if before.anchor?.pattern_node == anchor.pattern_node {
+      before.order()
+    } else {
+      Plan.new(before.pattern.value, anchor.pattern_node).order
+    }
+
+  while not @images.is_empty() {
+    invariant @is_same_search(before) and @has_marked_images()
+    decreases @images.size
+
+    @drop_last_image()
+  }
+
   if @anchor?.pattern_node != anchor.pattern_node {
     @plan = Plan.new(@pattern.value, anchor.pattern_node)
   }
@@ -117,10 +129,19 @@ pub fn Matcher.restart_at(edit self, anchor: Anchor) {
 }
 
 fn Matcher.open_first_depth(edit self) {
+  proved require @plan.is_for(@pattern.value) and @pattern.side_count == @target.side_count
+  proved require @images.is_empty() and @has_marked_images()
+  proved require if @anchor is some(anchor) {
+    @plan.order.first() == anchor.pattern_node and 0 <= anchor.target_node < @target.node_count
+  }
+
+  claim @is_valid() and @is_same_search(old self) and @is_at_start()
+
   @untried.clear()
 
   // Searching could take exponential time to find out that the pattern is simply too large.
   if @pattern.fits_in_size(@target.value) { @untried.push(@allowed_nodes()) }
+  proof all_is_ahead_at_first(self)
 }
 
 pub fn Matcher.is_finished(self) -> Bool { @untried.is_empty() }
@@ -144,7 +165,9 @@ pub fn Matcher.step<E>(
   }
 
   claim if succeeds and result is some(found) {
-    is_one_to_one(found, @pattern.node_count, @target.node_count) and meets(found, @anchor)
+    is_one_to_one(found, @pattern.node_count, @target.node_count)
+      and meets(found, @anchor)
+      and found.size <= (old @chosen()).size + 1
   }
 
   // What's found is a real embedding.
@@ -791,7 +814,22 @@ fn Matcher.can_pair_neighbors<E>(
   candidate: Size,
   node_fits: fn(Size, Size) -> Bool fails E,
 ) -> Bool fails E {
+  proved require @can_try(candidate) and level == @plan.levels[@images.size]
+
+  claim every answers: Answers {
+    if succeeds and answers.nodes.agrees_with(node_fits) {
+      result == @neighbors_fit(answers, candidate)
+    }
+  }
+
+  proof unfold are_outlooks(level.outlooks, @pattern.value, @plan.order, @images.size)
   for side, needed in level.outlooks {
+    invariant every answers: Answers {
+      if answers.nodes.agrees_with(node_fits) {
+        every done in 0..side { @neighbors_fit_on(answers, candidate, done) }
+      }
+    }
+
     if needed.inside + needed.outside == 0 { continue }
     offered = @target.neighbors_on(candidate, side)
     if offered.size > max_paired_neighbors { continue }
@@ -808,16 +846,31 @@ fn Matcher.can_pair_neighbors<E>(
 pub spec fn Matcher.is_valid(self) -> Bool {
   @plan.is_for(@pattern.value)
     and @pattern.side_count == @target.side_count
-    and are_marks(@is_taken, @images, @target.node_count)
-    and @frontier.is_of(@target.outline, @images)
+    and @has_marked_images()
     and (@untried.size == 0 or @untried.size == @images.size + 1)
     and (@images.size == 0 or @images.size < @plan.levels.size)
-    and are_different(@images)
-    and (every image in @images { image < @target.node_count })
     and (every candidates in @untried { candidates.are_valid(@target.value) })
     and @keeps_to_anchor()
     and every depth, image in @images {
       depth < @untried.size and @untried[depth].are_above(@target.value, image)
+    }
+}
+
+// Whether the images are different target nodes, and the marks and the frontier show just those.
+spec fn Matcher.has_marked_images(self) -> Bool {
+  are_marks(@is_taken, @images, @target.node_count)
+    and @frontier.is_of(@target.outline, @images)
+    and are_different(@images)
+    and every image in @images { image < @target.node_count }
+}
+
+// Whether nothing is chosen, and every embedding is still to come.
+pub spec fn Matcher.is_at_start(self) -> Bool {
+  @chosen() == []
+    and @is_finished() != @pattern.outline.fits_in_size(@target.outline)
+    and (every answers: Answers { @is_sound(answers) })
+    and every answers: Answers, other: List<Int> {
+      if @problem(answers).is_embedding(other) { @is_ahead(other) }
     }
 }
 

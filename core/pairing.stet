@@ -78,7 +78,19 @@ pub fn can_pair_all<E>(
 // Whether each item fits the offer at its own position. That's common, and takes no memory to see.
 fn fit_in_order<E>(wanted: [Size], offered: [Size], fits: fn(Size, Size) -> Bool fails E) -> Bool
     fails E {
+  claim every table: Fits {
+    if succeeds and result and table.agrees_with(fits) {
+      table.is_pairing(wanted, offered, Numbers { items: range_list(0, wanted.size) }.items)
+    }
+  }
+
   for at, item in wanted {
+    invariant at <= offered.size and every table: Fits {
+      if table.agrees_with(fits) {
+        every done in 0..at { table.has(wanted[done], offered[done]) }
+      }
+    }
+
     if not fits(item, offered[at]) { return false }
   }
 

@@ -19,6 +19,7 @@ spec fn Matcher.is_worth_taking(self, answers: Answers, candidate: Int) -> Bool 
     and @can_extend(answers, candidate)
     and @has_degrees(candidate)
     and @has_outlook(answers, candidate)
+    and @neighbors_fit(answers, candidate)
 }
 
 spec fn Matcher.has_degrees(self, candidate: Int) -> Bool {
@@ -36,6 +37,22 @@ spec fn Matcher.has_outlook(self, answers: Answers, candidate: Int) -> Bool {
     }
   } else {
     true
+  }
+}
+
+// Whether the next node's neighbors can be paired with the candidate's, wherever that's tried.
+spec fn Matcher.neighbors_fit(self, answers: Answers, candidate: Int) -> Bool {
+  every side in 0..@pattern.side_count { @neighbors_fit_on(answers, candidate, side) }
+}
+
+spec fn Matcher.neighbors_fit_on(self, answers: Answers, candidate: Int, side: Int) -> Bool {
+  opaque
+
+  level = @plan.levels.get(@images.size) else return true
+  needed = level.outlooks.get(side) else return true
+  offered = @target.outline.neighbors(candidate, side)
+  if needed.inside + needed.outside > 0 and offered.size <= max_paired_neighbors {
+    answers.nodes.can_pair(@pattern.outline.neighbors(level.node, side), offered)
   }
 }
 
@@ -188,6 +205,12 @@ proof fn embedding_is_worth_taking(
   } by {
     has_as_many_neighbors(problem, nodes, order[depth], side)
     embedding_has_room(problem, nodes, order[depth], order[..depth], matcher.images, side)
+  }
+
+  prove every side in 0..matcher.pattern.side_count {
+    matcher.neighbors_fit_on(answers, candidate, side)
+  } by {
+    neighbors_can_pair(problem, nodes, order[depth], side)
   }
 }
 

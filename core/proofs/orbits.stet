@@ -123,3 +123,14 @@ pub proof fn ignored_keep_all(orbits: Orbits, problem: Problem, order: [Int], no
 
   claim orbits.keep(problem, order, nodes)
 }
+
+// An anchored node stays in place, so it has no peers.
+pub proof fn anchor_is_no_floor(orbits: Orbits, pattern: Pattern, order: [Int]) {
+  require is_order_of(order, pattern), orbits.are_right(pattern, order)
+  require pattern.anchor is some(anchor) and order.first() == anchor.pattern_node
+
+  claim orbits.floor_of(1) is none
+
+  unfold pattern.is_valid()
+  prove not is_peer(pattern, order, 0, 1)
+}

@@ -67,6 +67,22 @@ pub proof fn has_as_many_neighbors(problem: Problem, nodes: [Int], node: Int, si
   has_as_many(problem, nodes, node, side, _ => true, _ => true)
 }
 
+// The embedding itself pairs a node's neighbors with its image's.
+pub proof fn neighbors_can_pair(problem: Problem, nodes: [Int], node: Int, side: Int) {
+  require fits_pairwise(problem, nodes),
+    0 <= node < nodes.size,
+    0 <= side < problem.pattern.side_count()
+
+  spec wanted = problem.pattern.neighbors(node, side)
+  spec offered = problem.target.neighbors(nodes[node], side)
+
+  claim problem.answers.nodes.can_pair(wanted, offered)
+
+  neighbors_are_kept(problem, nodes, node, side)
+  picks = Numbers { items: wanted.map(other => offered.find(nodes.get(other) else 0) else 0) }
+  prove problem.answers.nodes.is_pairing(wanted, offered, picks.items)
+}
+
 // Looking ahead
 
 // Whether `images` has the image of each node in `placed`.
