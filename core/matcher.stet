@@ -114,7 +114,6 @@ pub fn Matcher.restart_at(edit self, anchor: Anchor) {
     }
 
   while not @images.is_empty() {
-    invariant @is_same_search(before) and @has_marked_images()
     decreases @images.size
 
     @drop_last_image()
@@ -410,7 +409,6 @@ fn Matcher.descend(edit self, image: Size) {
   @is_taken[image] = true
   @frontier.add_match(@target.value, image)
   @untried.push(@next_candidates())
-  proof descending(before, self)
   proof fresh_candidates_lose_no_rival(before, self)
 }
 
@@ -572,7 +570,6 @@ pub fn Matcher.back_up_to(edit self, depth: Size) {
   }
 
   while @images.size > depth {
-    invariant @is_valid() and @is_same_search(before) and not @is_finished()
     invariant depth <= @images.size and @images.is_prefix_of(before.images)
 
     @pass_to(@untried[@images.size].end)

@@ -44,6 +44,8 @@ pub proof fn only_one_start(order: [Int], a: [List<Int>], b: [List<Int>], size: 
 
   if size == 0 { return }
   only_one_start(order, a, b, size - 1)
+
+  // If the next two differed, each would have to come before the other.
   (x, y) = (a[size - 1], b[size - 1])
   only_one_comes_first(order, x, y)
 }

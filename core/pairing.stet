@@ -85,12 +85,6 @@ fn fit_in_order<E>(wanted: [Size], offered: [Size], fits: fn(Size, Size) -> Bool
   }
 
   for at, item in wanted {
-    invariant at <= offered.size and every table: Fits {
-      if table.agrees_with(fits) {
-        every done in 0..at { table.has(wanted[done], offered[done]) }
-      }
-    }
-
     if not fits(item, offered[at]) { return false }
   }
 

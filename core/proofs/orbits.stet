@@ -31,21 +31,9 @@ proof fn adding_a_peer(before: Orbits, after: Orbits, pattern: Pattern, order: [
     root == peer
       or after.roots.count_of(root)
         == before.roots.count_of(root) + if root == depth { before.roots.count_of(peer) } else { 0 }
-  } by {
-    merging(before.roots, peer, depth, root)
   }
 
   all_but_one_are_peers(pattern, order, after.roots, depth)
-}
-
-proof fn merging(roots: [Int], from: Int, to: Int, root: Int) {
-  require from != to
-
-  claim root == from
-    or roots.map(each => if each == from { to } else { each }).count_of(root)
-      == roots.count_of(root) + if root == to { roots.count_of(from) } else { 0 }
-
-  if roots.size > 0 { merging(roots[..roots.size - 1], from, to, root) }
 }
 
 proof fn all_but_one_are_peers(pattern: Pattern, order: [Int], roots: [Int], depth: Int) {
@@ -130,7 +118,4 @@ pub proof fn anchor_is_no_floor(orbits: Orbits, pattern: Pattern, order: [Int]) 
   require pattern.anchor is some(anchor) and order.first() == anchor.pattern_node
 
   claim orbits.floor_of(1) is none
-
-  unfold pattern.is_valid()
-  prove not is_peer(pattern, order, 0, 1)
 }

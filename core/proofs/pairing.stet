@@ -80,9 +80,6 @@ proof fn dead_end(pairing: Pairing, first: Size, gates: [Gate]) {
     if table.is_pairing(pairing.wanted, pairing.offered, picks.items) {
       spec closed = range_list(0, gates.size).filter(offer => gates.get(offer) is some(:closed))
       filtered_range(gates.size, offer => gates.get(offer) is some(:closed))
-      prove every offer in closed {
-        pairing.holders[offer] is some(holder) and pairing.picks[holder] == offer
-      }
 
       spec items = closed.map(offer => Int(pairing.holders[offer] else 0)) + [first]
       prove every at, offer in closed {

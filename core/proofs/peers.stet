@@ -226,7 +226,6 @@ proof fn lowering_after(pattern: Pattern, order: [Int], nodes: [Int], shift: [In
     symmetries_combine(pattern, shift, rest.items)
     both = Numbers { items: renumbered(shift, rest.items) }
     prove renumbered(nodes, both.items) == renumbered(renumbered(nodes, shift), rest.items)
-    prove lowers(pattern, order, nodes, both.items, from)
   }
 }
 
@@ -363,7 +362,6 @@ pub proof fn peers_have_rivals(
       is_rival(problem, order, nodes, depth, at_depth(order, nodes, peer))
     }
   } by {
-    shows_a_peer(pattern, order, shift.items, depth, peer)
     repeat_is_embedding(pattern, problem, nodes, shift.items)
 
     // That repeat starts the same way, and then takes the peer's image.

@@ -78,8 +78,6 @@ proof fn starting_again(before: Matcher, after: Matcher) {
       after.is_ahead(other)
     }
   }
-
-  replacing_changes_work(before, after)
 }
 
 // Floors

@@ -181,41 +181,12 @@ proof fn passing(before: Matcher, after: Matcher, other: [Int]) {
   claim if follows(before.plan.order, other, chosen) { before.is_ahead(other) }
 
   is_passed = follows(before.plan.order, other, chosen)
-  prove every depth in 0..top {
-    after.branches_at(other, depth) == before.branches_at(other, depth)
-  }
 
   prove every depth in 0..top { not (is_passed and before.branches_at(other, depth)) }
 
   // The candidates rise, so the one that was passed isn't among those that are left.
   prove if is_passed {
     before.branches_at(other, top) and not after.branches_at(other, top)
-  }
-}
-
-proof fn descending(before: Matcher, after: Matcher) {
-  require before.is_valid(), not before.is_finished(), after.is_same_search(before)
-
-  spec top = before.untried.size
-  spec order = before.plan.order
-
-  require after.images.size == top, before.images.is_prefix_of(after.images), top < order.size
-  require after.untried.size == top + 1,
-    before.untried.is_prefix_of(after.untried),
-    after.are_enough(after.untried[top])
-
-  claim every other: List<Int> {
-    if before.is_ahead(other) {
-      after.is_ahead(other)
-    } else {
-      not after.is_ahead(other) or follows(order, other, after.images)
-    }
-  }
-
-  claim every answers: Answers, other: List<Int> {
-    if after.problem(answers).is_embedding(other) and follows(order, other, after.images) {
-      after.is_ahead(other)
-    }
   }
 }
 
