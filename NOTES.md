@@ -1,7 +1,9 @@
 # Notes
 
 ## Open questions
-None.
+This has the answer that the package gives today.
+
+- **Should a caller be able to say which way their edges point?** The order of nodes depends only on the pattern, so that symmetries serve any target. So the direction of operands is read from the pattern's shape, as README.md says. A pattern whose only input is a shared constant can be read the wrong way round, and then each match may cost a step for each of that constant's users.
 
 ## Rules that always hold
 These hold for plain and distinct searches, with or without an anchor, except where they name one. A search that's restarted is a new search. An anchored search counts only the embeddings that have the anchor's pattern node on its target node. A *symmetry* is a renumbering of the pattern's nodes that leaves it the same graph, with equal data. Two embeddings are the same *occurrence* if a symmetry turns one into the other.

@@ -151,7 +151,7 @@ A search can take exponential time, so use `advance` on graphs that you don't co
 
 One step pairs all the parallel edges between two nodes, in memory that's in proportion to their number. For n in the pattern and m in the target, it usually asks `edges_match` up to n × m times, and at worst a few times √n × n × m. That can take seconds if n is in the thousands. To cut such a step short, have the predicate fail.
 
-A distinct search skips the repeats without finding them. Once any anchor is matched, its first steps work out the symmetries, by matching the pattern with itself, and `steps_taken` and the budget count those. For most molecules, rings and stars they grow as the square of the pattern's size: a chain of 30 carbons with its hydrogens has 19 billion symmetries, and is found once in itself in under 12,000 steps. But they can be exponentially many, as when the pattern has dozens of parts that start alike. A balanced sum of 64 different inputs, whose edges carry equal data, takes billions. Once the symmetries are known, for its anchored node if it has one, a distinct search takes no more steps to finish than a plain one. Setting up `Symmetries` takes about as long as setting up a search for the pattern in itself, and memory stays in proportion to the graphs.
+A distinct search skips the repeats without finding them. Once any anchor is matched, its first steps work out the symmetries, by matching the pattern with itself, and `steps_taken` and the budget count those. For most molecules, rings and stars they grow as the square of the pattern's size: a chain of 30 carbons with its hydrogens has 19 billion symmetries, and is found once in itself in under 12,000 steps. But they can be exponentially many, as when the pattern has dozens of parts that start alike. A balanced sum of 64 different inputs, whose edges carry equal data, takes 6,064 steps, and one of 128 takes over a million. Once the symmetries are known, for its anchored node if it has one, a distinct search takes no more steps to finish than a plain one. Setting up `Symmetries` takes about as long as setting up a search for the pattern in itself, and memory stays in proportion to the graphs.
 
 On one core, building a grid of a million nodes takes about 0.3 s, and listing the 8 million embeddings of a square in it takes 1.6 s. Listing each of its million squares once is about five times as fast.
 

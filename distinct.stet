@@ -57,8 +57,8 @@ fn Symmetries.set_up(take pattern: Graph<N, E>, anchor: Anchor?) -> Symmetries<N
 // How a call of `Symmetries.advance` ended.
 pub type SymmetryProgress = out_of_steps | finished
 
-// Works until the symmetries are known, or it has taken `budget` steps. These are the steps that a
-// distinct search begins with, and there can be exponentially many.
+// Works until the symmetries are known, or it has taken `budget` steps. A distinct search takes
+// these steps as soon as any anchor is matched, and there can be exponentially many.
 pub fn Symmetries.advance(edit self, budget: Int) -> SymmetryProgress {
   require budget >= 0
 
