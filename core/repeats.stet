@@ -1,6 +1,6 @@
 // What a symmetry is, and which embeddings are repeats. This is the definition that a distinct
-// search is proved against, so it's written from NOTES.md, and uses none of the search's code. Only
-// proofs use it.
+// search is proved against, so it's written from README.md, and uses none of the search's code.
+// Only proofs use it.
 
 import ./anchor { Anchor, in_place }
 import ./fits { Numbers }
