@@ -3,23 +3,14 @@
 import random
 import subgraph { Anchor, DistinctSearch, MixedDirections, Search, UnknownAnchor }
 
-import ./limits { answers_within, anything }
+import ./helpers/drawings { one_color, path, ring, side_by_side }
+import ./helpers/limits { answers_within, anything }
+import ./helpers/molecules { carbon, nitrogen, oxygen, sulfur }
+import ./helpers/problems { directed, larger_problem, random_problem, undirected, with_anchor }
+import ./helpers/searches { graph_of, run_to_end, start, start_distinct, steps_to_finish }
 import ./model { Drawing, Problem, in_order }
-import ./problems {
-  graph_of, larger_problem, path, plain, random_problem, ring, run_to_end, side_by_side, start,
-  start_distinct, steps_to_finish, with_anchor,
-}
-
-const carbon = 1
-const nitrogen = 2
-const oxygen = 3
-const sulfur = 4
 
 fn answers(problem: Problem) -> List<List<Int>> { answers_within(1000, problem) }
-
-fn undirected(pattern: Drawing, target: Drawing) -> Problem {
-  Problem { pattern, target, is_directed: false }
-}
 
 test "an optimizer asks whether (x * c) / c is at one node" {
   (input, constant, multiply, divide) = (1, 2, 3, 4)
@@ -35,7 +26,7 @@ test "an optimizer asks whether (x * c) / c is at one node" {
   }
 
   for node in 2..=5 { target.edges.push((1, node, right)) }
-  problem = Problem { pattern, target, is_directed: true }
+  problem = directed(pattern, target)
   expect answers(problem.at(3, 3)) == [[0, 1, 2, 3]]
   expect answers(problem.at(3, 5)) == [[3, 1, 4, 5]]
   expect answers(problem.at(3, 4)) == []
@@ -44,7 +35,7 @@ test "an optimizer asks whether (x * c) / c is at one node" {
 
 test "answers are sorted by an order of nodes that begins at the anchor" {
   pattern = Drawing { ..path(4), nodes: [oxygen, carbon, nitrogen, sulfur] }
-  var target = plain(6, [(0, 1), (0, 2), (1, 4), (2, 3), (3, 5), (4, 5)])
+  var target = one_color(6, [(0, 1), (0, 2), (1, 4), (2, 3), (3, 5), (4, 5)])
   target.nodes = [sulfur, nitrogen, nitrogen, carbon, carbon, oxygen]
   problem = undirected(pattern, target)
   expect answers(problem) == [[5, 3, 2, 0], [5, 4, 1, 0]]
@@ -82,7 +73,7 @@ test "an anchor's missing node is refused, and the pattern's is named first" {
   expect set_up(problem.at(0, 4), is_distinct) fails UnknownAnchor.target_node(4)
   expect set_up(problem.at(0, -1), is_distinct) fails UnknownAnchor.target_node(-1)
   expect set_up(problem.at(2, 4), is_distinct) fails UnknownAnchor.pattern_node(2)
-  empty = undirected(plain(0, []), problem.target)
+  empty = undirected(one_color(0, []), problem.target)
   expect set_up(empty.at(0, 0), is_distinct) fails UnknownAnchor.pattern_node(0)
 
   far = each(-1, Int.min_value(), Int.max_value())

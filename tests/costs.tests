@@ -4,7 +4,9 @@ import random
 import subgraph { DistinctSearch, Graph, Search }
 import tasks
 
-import ./problems { clique, graph_of, ring, star }
+import ./helpers/drawings { clique, ring, star }
+import ./helpers/limits { anything }
+import ./helpers/searches { graph_of }
 
 test "thousands of parallel edges are paired in little memory" {
   bundle = Graph.directed([0, 0], List.filled(5000, (0, 1, 0)))

@@ -2,9 +2,10 @@
 
 import random
 
-import ./limits { answers_within, anything, embeddings_within }
+import ./helpers/drawings { numbered_by, one_color, renumbered, reversed }
+import ./helpers/limits { answers_within, anything, embeddings_within }
+import ./helpers/problems { directed }
 import ./model { Drawing, Problem }
-import ./problems { numbered_by, plain, renumbered, reversed }
 
 const input = 1
 const constant = 2
@@ -32,7 +33,7 @@ fn among_copies(pattern: Drawing, count: Size) -> Problem {
     for (a, b, operand) in pattern.edges { target.edges.push((places[a], places[b], operand)) }
   }
 
-  Problem { pattern, target, is_directed: true }
+  directed(pattern, target)
 }
 
 // x * c + y * c
@@ -53,7 +54,7 @@ test "x * c + y * c is found 20,000 times, though every product has the same con
 
 test "it's as quick in each of its 720 numberings" {
   problem = among_copies(sum_of_products(), 200)
-  numberings = model.symmetries(plain(6, []), false)
+  numberings = model.symmetries(one_color(6, []), false)
   expect numberings.size == 720
   for places in numberings {
     pattern = numbered_by(problem.pattern, places)

@@ -3,11 +3,14 @@
 import random
 import subgraph { DistinctSearch, Graph, MixedDirections, Search }
 
-import ./model { Drawing, Problem, without_repeats }
-import ./problems {
-  DistinctColorSearch, clique, graph_of, larger_problem, path, plain, random_problem, ring,
-  run_distinct, run_to_end, start, start_distinct, symmetric_problem, two_rings, with_anchor,
+import ./helpers/drawings { clique, one_color, path, ring, two_rings }
+import ./helpers/problems {
+  directed, larger_problem, random_problem, symmetric_problem, undirected, with_anchor,
 }
+import ./helpers/searches {
+  DistinctColorSearch, graph_of, run_distinct, run_to_end, start, start_distinct,
+}
+import ./model { Drawing, Problem, without_repeats }
 
 // Which of the pattern's data fit anything. The rest have to be equal.
 type Wild = nothing | edges | nodes_of_zero
@@ -36,14 +39,6 @@ fn run_by(take search: DistinctColorSearch, budget: Int, wild: Wild) -> List<Lis
   }
 }
 
-fn undirected(pattern: Drawing, target: Drawing, is_induced: Bool = false) -> Problem {
-  Problem { pattern, target, is_directed: false, is_induced }
-}
-
-fn directed(pattern: Drawing, target: Drawing) -> Problem {
-  Problem { pattern, target, is_directed: true }
-}
-
 test "a ring is given once, and not 12 times" {
   problem = undirected(ring(6), two_rings(), each(false, true))
   expect occurrences(problem) == [[0, 1, 2, 3, 4, 9], [4, 5, 6, 7, 8, 9]]
@@ -63,12 +58,12 @@ test "embeddings that cover the same nodes by other edges aren't repeats" {
 }
 
 test "a pattern's equal parts can be swapped" {
-  expect occurrences(undirected(plain(4, [(0, 1), (2, 3)]), path(5)))
+  expect occurrences(undirected(one_color(4, [(0, 1), (2, 3)]), path(5)))
     == [[0, 1, 2, 3], [0, 1, 3, 4], [1, 2, 3, 4]]
 }
 
 test "the empty pattern occurs once" {
-  expect occurrences(undirected(plain(0, []), each(plain(0, []), ring(3)))) == [[]]
+  expect occurrences(undirected(one_color(0, []), each(one_color(0, []), ring(3)))) == [[]]
 }
 
 test "nodes that play other roles aren't repeats" {
@@ -78,12 +73,12 @@ test "nodes that play other roles aren't repeats" {
 }
 
 test "a symmetry keeps the edges' directions" {
-  both_ways = plain(3, [(0, 1), (1, 0), (1, 2), (2, 1), (2, 0), (0, 2)])
+  both_ways = one_color(3, [(0, 1), (1, 0), (1, 2), (2, 1), (2, 0), (0, 2)])
   expect occurrences(directed(ring(3), both_ways)) == [[0, 1, 2], [0, 2, 1]]
 }
 
 test "two operands can be swapped, unless their edges tell them apart" {
-  sum = plain(3, [(0, 2), (1, 2)])
+  sum = one_color(3, [(0, 2), (1, 2)])
   expect occurrences(directed(sum, sum)) == [[0, 1, 2]]
   difference = Drawing { ..sum, edges: [(0, 2, 1), (1, 2, 2)] }
   expect occurrences(directed(difference, difference), :edges) == [[0, 1, 2], [1, 0, 2]]
@@ -102,9 +97,9 @@ test "parallel edges are compared in any order, and by how many have each label"
 }
 
 test "loops count" {
-  both = plain(2, [(0, 0), (1, 1)])
+  both = one_color(2, [(0, 0), (1, 1)])
   expect occurrences(undirected(both, both)) == [[0, 1]]
-  expect occurrences(undirected(plain(2, [(0, 0)]), both)) == [[0, 1], [1, 0]]
+  expect occurrences(undirected(one_color(2, [(0, 0)]), both)) == [[0, 1], [1, 0]]
 }
 
 test "a NaN is never swapped, and the rest of its pattern still is" {

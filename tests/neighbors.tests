@@ -2,16 +2,14 @@
 
 import random
 
-import ./limits { embeddings_within, is_same, occurrences_within }
-import ./model { Drawing, Problem }
-import ./molecules {
+import ./helpers/drawings { copies, path, renumbered, reversed, ring, side_by_side }
+import ./helpers/limits { embeddings_within, is_same, occurrences_within }
+import ./helpers/molecules {
   alkane, attach, bromine, chlorine, dimethyl_ether, hydrogen, methanol, oxygen, water,
 }
-import ./problems { copies, path, renumbered, reversed, ring, side_by_side, start }
-
-fn undirected(pattern: Drawing, target: Drawing) -> Problem {
-  Problem { pattern, target, is_directed: false }
-}
+import ./helpers/problems { undirected }
+import ./helpers/searches { start }
+import ./model { Drawing, Problem }
 
 // A chain of 30 carbons, with this in place of its last hydrogen.
 fn chain_with(halogen: Int) -> Drawing {

@@ -2,14 +2,16 @@ import random
 import subgraph { DistinctSearch, Graph, Mode, Search }
 import tasks
 
-import ./model { Drawing, Problem, accepts }
-import ./problems {
-  ColorSearch, DistinctColorSearch, clique, graph_of, path, plain, random_problem, ring,
-  run_distinct, run_to_end, start, start_distinct, steps_to_finish, symmetric_problem, with_anchor,
+import ./helpers/drawings { clique, one_color, path, ring }
+import ./helpers/problems { random_problem, symmetric_problem, undirected, with_anchor }
+import ./helpers/searches {
+  ColorSearch, DistinctColorSearch, graph_of, run_distinct, run_to_end, start, start_distinct,
+  steps_to_finish,
 }
+import ./model { Drawing, accepts }
 
 fn search_for(pattern: Drawing, target: Drawing) -> ColorSearch {
-  start(Problem { pattern, target, is_directed: false })
+  start(undirected(pattern, target))
 }
 
 test "a budget of nothing changes nothing" {
@@ -39,7 +41,7 @@ test "a search that ends on its budget's last step has finished" {
 
 test "a hopeless search comes back when its budget is spent" {
   // The last pattern node fits nothing, which shows only after each of the 30! / 10! ways to start.
-  var pattern = plain(21, [])
+  var pattern = one_color(21, [])
   pattern.nodes[20] = 2
   var search = search_for(pattern, clique(30))
   expect search.advance(5000, accepts, accepts) == :out_of_steps
@@ -140,7 +142,7 @@ test "predicates that change their minds can lose embeddings, but not repeat one
 
 test "searches that share their graphs don't disturb each other" {
   pattern = graph_of(path(3), false)
-  target = graph_of(plain(4, [(0, 1), (1, 2), (2, 0), (2, 3)]), false)
+  target = graph_of(one_color(4, [(0, 1), (1, 2), (2, 0), (2, 3)]), false)
   modes: List<Mode> = [:induced, :non_induced, :induced]
   alone = modes.map(mode => run_to_end(Search.new(pattern, target, mode)))
   simulate(only: [], () => {
@@ -199,7 +201,7 @@ test "no pause or failure changes a distinct search's sequence or steps, or over
 }
 
 test "a distinct search can be copied after any step, even while it works on its symmetries" {
-  var search = start_distinct(Problem { pattern: ring(4), target: clique(5), is_directed: false })
+  var search = start_distinct(undirected(ring(4), clique(5)))
   var rest = timeline(search)
   expect rest.size == 15 + 1
   while not search.is_finished() {
@@ -210,7 +212,7 @@ test "a distinct search can be copied after any step, even while it works on its
 
 test "a distinct search for a pattern that's too large is finished before its first step" {
   (pattern, target) = each((ring(6), ring(5)), (clique(5), ring(6)))
-  var search = start_distinct(Problem { pattern, target, is_directed: false })
+  var search = start_distinct(undirected(pattern, target))
   expect search.is_finished()
   expect search.advance(each(0, 9), accepts, accepts) == :finished and search.steps_taken == 0
 }

@@ -1,11 +1,13 @@
 // Pruning never changes an answer, so only the number of steps shows that it's there. A search that
 // rules out every target node for its first pattern node takes a step for each, and one to finish.
 
-import ./model { Drawing, Problem }
-import ./problems { clique, path, plain, reversed, ring, side_by_side, star, steps_to_finish }
+import ./helpers/drawings { clique, one_color, path, reversed, ring, side_by_side, star }
+import ./helpers/problems { directed, undirected }
+import ./helpers/searches { steps_to_finish }
+import ./model { Drawing }
 
 fn steps(pattern: Drawing, target: Drawing, is_induced: Bool = false) -> Int {
-  steps_to_finish(Problem { pattern, target, is_directed: false, is_induced })
+  steps_to_finish(undirected(pattern, target, is_induced))
 }
 
 test "a node with too few neighbors is ruled out in one step" {
@@ -21,7 +23,7 @@ test "so is a hub with too few neighbors on one side, which nothing looks ahead 
     target = reversed(target)
   }
 
-  expect steps_to_finish(Problem { pattern, target, is_directed: true }) == 22 + 1
+  expect steps_to_finish(directed(pattern, target)) == 22 + 1
 }
 
 test "looking ahead sees at a triangle's second node that it can't be closed" {
@@ -37,14 +39,15 @@ test "and at an induced square's second node that its next one would touch the f
 test "in a directed graph it looks at the edges that come in, as well as those that go out" {
   // The pattern's node 1 shares a neighbor with node 0. Its image has one too, but not a shared
   // one.
-  var pattern = plain(3, [(0, 1), (2, 0), (2, 1)]), target = plain(4, [(0, 1), (2, 0), (3, 1)])
+  var pattern = one_color(3, [(0, 1), (2, 0), (2, 1)])
+  var target = one_color(4, [(0, 1), (2, 0), (3, 1)])
   if each(false, true) {
     pattern = reversed(pattern)
     target = reversed(target)
   }
 
   // Every node is tried first. Only node 0 will do, and its one candidate is ruled out.
-  expect steps_to_finish(Problem { pattern, target, is_directed: true }) == 4 + (1 + 1) + 1
+  expect steps_to_finish(directed(pattern, target)) == 4 + (1 + 1) + 1
 }
 
 test "looking ahead starts again once a hub is no longer matched" {

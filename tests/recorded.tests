@@ -3,11 +3,9 @@
 
 import random
 
+import ./helpers/problems { larger_problem, random_problem, symmetric_problem, with_anchor }
+import ./helpers/searches { run_distinct, run_to_end, start, start_distinct }
 import ./model { Problem }
-import ./problems {
-  larger_problem, random_problem, run_distinct, run_to_end, start, start_distinct,
-  symmetric_problem, with_anchor,
-}
 
 // A digest of the answers, in the order that they came.
 data Trace { answers: Int = 0, digest: Int = 0 }

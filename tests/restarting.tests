@@ -3,11 +3,12 @@
 import random
 import subgraph { Anchor, UnknownAnchor }
 
-import ./model { Problem, accepts }
-import ./problems {
-  anchor_of, path, random_problem, ring, run_distinct, run_to_end, start, start_distinct,
-  steps_to_finish, symmetric_problem, two_rings, with_anchor,
+import ./helpers/drawings { path, ring, two_rings }
+import ./helpers/problems { random_problem, symmetric_problem, undirected, with_anchor }
+import ./helpers/searches {
+  anchor_of, run_distinct, run_to_end, start, start_distinct, steps_to_finish,
 }
+import ./model { accepts }
 
 test "a restarted search is as good as a new one, wherever it had got to" (seed: u64) {
   var rng = random.new(seed)
@@ -35,7 +36,7 @@ test "a restarted search is as good as a new one, wherever it had got to" (seed:
 }
 
 test "a distinct search works out its symmetries once for all the target's nodes" {
-  problem = Problem { pattern: ring(6), target: two_rings(), is_directed: false }
+  problem = undirected(ring(6), two_rings())
   var search = start_distinct(problem)
   for target_node in 0..10 {
     search.restart_at(Anchor { pattern_node: 2, target_node })
@@ -52,7 +53,7 @@ test "a distinct search works out its symmetries once for all the target's nodes
 }
 
 test "a missing node is refused, and the search carries on as it was" {
-  problem = Problem { pattern: path(2), target: path(3), is_directed: false }
+  problem = undirected(path(2), path(3))
   var plain = start(problem), distinct = start_distinct(problem)
   expect plain.next(accepts, accepts) == [0, 1] and distinct.next(accepts, accepts) == [0, 1]
 
@@ -68,7 +69,7 @@ test "a missing node is refused, and the search carries on as it was" {
 }
 
 test "a pattern that's too large still needs no step" {
-  problem = Problem { pattern: path(3), target: path(2), is_directed: false }
+  problem = undirected(path(3), path(2))
   var plain = start(problem), distinct = start_distinct(problem)
   plain.restart_at(Anchor { pattern_node: 0, target_node: 0 })
   distinct.restart_at(Anchor { pattern_node: 0, target_node: 0 })
@@ -76,7 +77,7 @@ test "a pattern that's too large still needs no step" {
 }
 
 test "a group is found at just one of a chain's 400,000 atoms, with a budget of 1 for each call" {
-  var problem = Problem { pattern: path(6), target: path(400_000), is_directed: false }
+  var problem = undirected(path(6), path(400_000))
   problem.pattern.nodes[0] = 2
   problem.target.nodes[399_999] = 2
   var plain = start(problem), distinct = start_distinct(problem), found = List<(Int, List<Int>)>()

@@ -1,74 +1,67 @@
 import random
 import subgraph { Graph, MixedDirections, Search }
 
+import ./helpers/drawings { clique, one_color, path, ring }
+import ./helpers/problems { directed, larger_problem, random_problem, undirected }
+import ./helpers/searches { run_to_end, start }
 import ./model { Drawing, Problem, accepts }
-import ./problems { clique, larger_problem, path, plain, random_problem, ring, run_to_end, start }
 
-fn undirected(pattern: Drawing, target: Drawing) -> List<List<Int>> {
-  run_to_end(start(Problem { pattern, target, is_directed: false })).sorted()
-}
-
-fn directed(pattern: Drawing, target: Drawing) -> List<List<Int>> {
-  run_to_end(start(Problem { pattern, target, is_directed: true })).sorted()
-}
+fn sorted_answers(problem: Problem) -> List<List<Int>> { run_to_end(start(problem)).sorted() }
 
 test "a symmetric pattern matches the same nodes in several ways" {
-  expect undirected(path(3), path(3)) == [[0, 1, 2], [2, 1, 0]]
-  expect undirected(ring(6), ring(6)).size == 12
-  expect undirected(ring(3), clique(5)).size == 60
+  expect sorted_answers(undirected(path(3), path(3))) == [[0, 1, 2], [2, 1, 0]]
+  expect sorted_answers(undirected(ring(6), ring(6))).size == 12
+  expect sorted_answers(undirected(ring(3), clique(5))).size == 60
 }
 
 test "a directed edge only matches one that points the same way" {
-  expect directed(path(3), path(3)) == [[0, 1, 2]]
-  expect directed(ring(3), clique(3)) == []
+  expect sorted_answers(directed(path(3), path(3))) == [[0, 1, 2]]
+  expect sorted_answers(directed(ring(3), clique(3))) == []
 }
 
 test "an empty pattern has one embedding, even in an empty target" {
-  expect undirected(plain(0, []), plain(each(0, 2), [])) == [[]]
-  expect undirected(plain(1, []), plain(0, [])) == []
+  expect sorted_answers(undirected(one_color(0, []), one_color(each(0, 2), []))) == [[]]
+  expect sorted_answers(undirected(one_color(1, []), one_color(0, []))) == []
 }
 
 test "a loop needs a loop" {
-  expect undirected(plain(1, [(0, 0)]), plain(3, [(0, 1), (2, 2)])) == [[2]]
-  expect undirected(path(2), plain(2, [(0, 0), (1, 1)])) == []
+  expect sorted_answers(undirected(one_color(1, [(0, 0)]), one_color(3, [(0, 1), (2, 2)]))) == [[2]]
+  expect sorted_answers(undirected(path(2), one_color(2, [(0, 0), (1, 1)]))) == []
 }
 
 test "parallel edges each need their own edge, and don't repeat an embedding" {
-  twice = plain(2, [(0, 1), (0, 1)])
-  target = plain(3, [(0, 1), (1, 2), (1, 2), (1, 2)])
-  expect directed(twice, target) == [[1, 2]]
-  expect directed(path(2), target) == [[0, 1], [1, 2]]
-}
-
-fn induced(pattern: Drawing, target: Drawing, is_directed: Bool) -> List<List<Int>> {
-  run_to_end(start(Problem { pattern, target, is_directed, is_induced: true })).sorted()
+  twice = one_color(2, [(0, 1), (0, 1)])
+  target = one_color(3, [(0, 1), (1, 2), (1, 2), (1, 2)])
+  expect sorted_answers(directed(twice, target)) == [[1, 2]]
+  expect sorted_answers(directed(path(2), target)) == [[0, 1], [1, 2]]
 }
 
 test "an induced path isn't found in a triangle" {
-  expect undirected(path(3), ring(3)).size == 6
-  expect induced(path(3), ring(3), false) == []
-  expect induced(path(3), ring(4), false).size == 8
+  expect sorted_answers(undirected(path(3), ring(3))).size == 6
+  expect sorted_answers(undirected(path(3), ring(3), is_induced: true)) == []
+  expect sorted_answers(undirected(path(3), ring(4), is_induced: true)).size == 8
 }
 
 test "an edge back, a loop and a parallel edge are all extra" {
   extra = each((1, 0), (0, 0), (1, 1), (0, 1))
-  target = plain(3, [(0, 1), extra, (1, 2)])
-  expect directed(path(2), target).has([0, 1])
-  expect not induced(path(2), target, each(false, true)).has([0, 1])
+  target = one_color(3, [(0, 1), extra, (1, 2)])
+  expect sorted_answers(directed(path(2), target)).has([0, 1])
+  induced = Problem { pattern: path(2), target, is_directed: each(false, true), is_induced: true }
+  expect not sorted_answers(induced).has([0, 1])
 }
 
 test "an extra edge counts even if no pattern edge would accept it" {
   target = Drawing { nodes: [1, 1], edges: [(0, 1, 1), (0, 1, 2)] }
-  expect induced(path(2), target, false) == []
+  expect sorted_answers(undirected(path(2), target, is_induced: true)) == []
 }
 
 test "a pattern that's too large is given up at once" {
-  expect undirected(plain(31, []), plain(30, [])) == []
+  expect sorted_answers(undirected(one_color(31, []), one_color(30, []))) == []
 }
 
 test "a loop counts as a whole edge, though it has both ends at one node" {
-  pattern = plain(1, [(0, 0), (0, 0)])
-  var search = start(Problem { pattern, target: path(2), is_directed: false })
+  pattern = one_color(1, [(0, 0), (0, 0)])
+  var search = start(undirected(pattern, path(2)))
   expect search.advance(0, accepts, accepts) == :finished
 }
 
@@ -87,10 +80,10 @@ test "a pattern with one node or one edge too many is finished before its first 
 
 test "so is one that has more pairs of neighbors, or more edges that aren't loops" {
   (pattern, target) = each(
-    (path(3), plain(3, [(0, 1), (0, 1)])),
-    (plain(2, [(0, 1), (0, 1)]), plain(2, [(0, 1), (0, 0)])),
+    (path(3), one_color(3, [(0, 1), (0, 1)])),
+    (one_color(2, [(0, 1), (0, 1)]), one_color(2, [(0, 1), (0, 0)])),
   )
-  expect start(Problem { pattern, target, is_directed: false }).is_finished()
+  expect start(undirected(pattern, target)).is_finished()
 }
 
 test "a directed graph isn't matched against an undirected one" {
@@ -113,7 +106,7 @@ test "a search finds what trying every assignment does, each once" (seed: u64) {
   for _ in 0..10 {
     problem = random_problem(edit rng)
     expected = model.embeddings(problem)
-    expect run_to_end(start(problem)).sorted() == expected
+    expect sorted_answers(problem) == expected
     expect model.embeddings_node_by_node(problem) == expected
   }
 }
@@ -121,7 +114,7 @@ test "a search finds what trying every assignment does, each once" (seed: u64) {
 test "so does a search for a pattern of six to twelve nodes" (seed: u64) {
   var rng = random.new(seed)
   problem = larger_problem(edit rng)
-  expect run_to_end(start(problem)).sorted() == model.embeddings_node_by_node(problem)
+  expect sorted_answers(problem) == model.embeddings_node_by_node(problem)
 }
 
 type Flaw = node_data | edge_data | missing_edge | extra_loop | extra_parallel | extra_chord
@@ -136,7 +129,7 @@ test "one flaw anywhere in a ring rules it out, unless it's an extra edge that's
   symmetries = if is_directed { size } else { 2 * size }
   for at in [0, size - 1] {
     // The spare edge keeps the target from being too small.
-    var target = plain(size + 2, [(size, size + 1)])
+    var target = one_color(size + 2, [(size, size + 1)])
     target.edges = ring(size).edges + target.edges
     match flaw {
       :node_data => target.nodes[at] = 2
@@ -166,7 +159,7 @@ fn numbered_graph(node_count: Size, bits: Int, is_directed: Bool) -> Drawing {
     if ((bits >> at) & 1) == 1 { ends.push(pair) }
   }
 
-  plain(node_count, ends)
+  one_color(node_count, ends)
 }
 
 test "it agrees on every two simple graphs of four nodes, and directed ones of three" {
@@ -177,18 +170,18 @@ test "it agrees on every two simple graphs of four nodes, and directed ones of t
   for bits in 0..64 {
     target = numbered_graph(size, bits, is_directed)
     problem = Problem { pattern, target, is_directed, is_induced }
-    expect run_to_end(start(problem)).sorted() == model.embeddings(problem)
+    expect sorted_answers(problem) == model.embeddings(problem)
   }
 }
 
 test "a triangle is found at a hub, wherever the hub comes in the match" {
   is_induced = each(false, true)
   hub = each(0, 6, 12)
-  var target = plain(13, [(1, 2), (2, 3), (7, 11)])
+  var target = one_color(13, [(1, 2), (2, 3), (7, 11)])
   for node in 0..13 {
     if node != hub { target.edges.push((node, hub, 1)) }
   }
 
-  problem = Problem { pattern: ring(3), target, is_directed: false, is_induced }
-  expect run_to_end(start(problem)).sorted() == model.embeddings(problem)
+  problem = undirected(ring(3), target, is_induced)
+  expect sorted_answers(problem) == model.embeddings(problem)
 }

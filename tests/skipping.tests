@@ -3,9 +3,11 @@
 
 import random
 
+import ./helpers/drawings { clique, copies, one_color, renumbered, ring, side_by_side, star }
+import ./helpers/molecules { alkane, chlorine }
+import ./helpers/problems { undirected }
+import ./helpers/searches { start_distinct }
 import ./model { Drawing, Problem }
-import ./molecules { alkane, chlorine }
-import ./problems { clique, copies, plain, renumbered, ring, side_by_side, star, start_distinct }
 
 // The occurrences, which have to be found within so many steps, counting those on the symmetries.
 fn within(
@@ -48,7 +50,7 @@ test "or if it's nearly its own mirror image, which only shows after most of its
 }
 
 test "many peers don't meet a dead end for each way to leave one out" {
-  pattern = each(star(60), clique(60), plain(60, []), copies(star(1), 30), copies(ring(3), 20))
+  pattern = each(star(60), clique(60), one_color(60, []), copies(star(1), 30), copies(ring(3), 20))
   expect within(20_000, pattern, pattern).size == 1
 }
 
@@ -61,8 +63,8 @@ test "not even among candidates that they don't fit" {
 }
 
 test "leaving candidates to the peers doesn't hold up the first embedding" {
-  target = side_by_side(ring(6), plain(10_000, []))
-  var search = start_distinct(Problem { pattern: ring(6), target, is_directed: false })
+  target = side_by_side(ring(6), one_color(10_000, []))
+  var search = start_distinct(undirected(ring(6), target))
   expect search.advance(200, (a, b) => a == b, (a, b) => a == b) == :found([0, 1, 2, 3, 4, 5])
 }
 

@@ -4,12 +4,13 @@ import random
 import subgraph { DistinctSearch, MixedDirections, Symmetries, UnknownAnchor }
 import tasks
 
-import ./limits { is_same, occurrences_within }
-import ./model { Drawing, Problem, accepts }
-import ./problems {
-  DistinctColorSearch, anchor_of, graph_of, mode_of, plain, random_problem, ring, run_distinct,
-  start_distinct, steps_to_finish, symmetric_problem, two_rings, with_anchor,
+import ./helpers/drawings { one_color, ring, two_rings }
+import ./helpers/limits { is_same, occurrences_within }
+import ./helpers/problems { random_problem, symmetric_problem, undirected, with_anchor }
+import ./helpers/searches {
+  DistinctColorSearch, anchor_of, graph_of, mode_of, run_distinct, start_distinct, steps_to_finish,
 }
+import ./model { Drawing, Problem, accepts }
 
 fn worked_out(
   pattern: Drawing,
@@ -40,7 +41,7 @@ fn run(take search: DistinctColorSearch, budget: Int = Int.max_value()) -> Run {
 }
 
 fn ring_in(target: Drawing, is_induced: Bool = false) -> Problem {
-  Problem { pattern: ring(6), target, is_directed: false, is_induced }
+  undirected(ring(6), target, is_induced)
 }
 
 test "a ring's symmetries serve one target after another" {
@@ -69,7 +70,7 @@ test "the work on symmetries keeps to its budget, and running out isn't finishin
 }
 
 test "the empty pattern's symmetries need no step" {
-  expect Symmetries.new(graph_of(plain(0, []), false)).advance(0) == :finished
+  expect Symmetries.new(graph_of(one_color(0, []), false)).advance(0) == :finished
 }
 
 test "symmetries can't be used on a target whose direction differs" {

@@ -1,8 +1,8 @@
 // Runs searches that have to finish within so many steps. Data match if they're equal, or if the
 // pattern's is `anything`.
 
-import ./model { Problem }
-import ./problems { start, start_distinct }
+import ../model { Problem }
+import ./searches { start, start_distinct }
 
 pub const anything = 0
 

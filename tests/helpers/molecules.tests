@@ -1,12 +1,14 @@
 // Molecules, with their hydrogens.
 
-import ./model { Drawing }
+import ../model { Drawing }
 
 pub const carbon = 1
 pub const hydrogen = 2
 pub const chlorine = 4
 pub const bromine = 8
 pub const oxygen = 16
+pub const nitrogen = 32
+pub const sulfur = 64
 
 // A chain of carbons, and then their hydrogens, along the chain.
 pub fn alkane(length: Size) -> Drawing {

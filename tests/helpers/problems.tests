@@ -1,123 +1,17 @@
-// Makes problems, and gives them to the package.
+// Makes problems, by hand or at random.
 
 import random
-import subgraph { Anchor, DistinctSearch, Graph, Mode, Search }
 
-import ./model { Drawing, Problem, accepts }
+import ../model { Drawing, Problem }
+import ./drawings { shuffled }
+import ./searches { run_to_end, start }
 
-pub type ColorSearch = Search<Int, Int, Int, Int>
-pub type DistinctColorSearch = DistinctSearch<Int, Int, Int, Int>
-
-pub fn graph_of(drawing: Drawing, is_directed: Bool) -> Graph<Int, Int> {
-  if is_directed {
-    Graph.directed(drawing.nodes, drawing.edges)
-  } else {
-    Graph.undirected(drawing.nodes, drawing.edges)
-  }
+pub fn undirected(pattern: Drawing, target: Drawing, is_induced: Bool = false) -> Problem {
+  Problem { pattern, target, is_directed: false, is_induced }
 }
 
-pub fn mode_of(problem: Problem) -> Mode {
-  if problem.is_induced { :induced } else { :non_induced }
-}
-
-pub fn anchor_of(problem: Problem) -> Anchor? {
-  (pattern_node, target_node) = try problem.anchor
-  Anchor { pattern_node, target_node }
-}
-
-pub fn start(problem: Problem) -> ColorSearch {
-  pattern = graph_of(problem.pattern, problem.is_directed)
-  target = graph_of(problem.target, problem.is_directed)
-  anchor = anchor_of(problem) else return Search.new(pattern, target, mode_of(problem))
-  Search.anchored(pattern, target, mode_of(problem), anchor)
-}
-
-pub fn start_distinct(problem: Problem) -> DistinctColorSearch {
-  pattern = graph_of(problem.pattern, problem.is_directed)
-  target = graph_of(problem.target, problem.is_directed)
-  anchor = anchor_of(problem) else return DistinctSearch.new(pattern, target, mode_of(problem))
-  DistinctSearch.anchored(pattern, target, mode_of(problem), anchor)
-}
-
-pub fn run_to_end(take search: ColorSearch) -> List<List<Int>> {
-  var found = List<List<Int>>()
-  while search.next(accepts, accepts) is some(embedding) { found.push(embedding) }
-  found
-}
-
-pub fn run_distinct(take search: DistinctColorSearch) -> List<List<Int>> {
-  var found = List<List<Int>>()
-  while search.next(accepts, accepts) is some(embedding) { found.push(embedding) }
-  found
-}
-
-pub fn steps_to_finish(problem: Problem) -> Int {
-  var search = start(problem)
-  while search.next(accepts, accepts) is not none {}
-  search.steps_taken
-}
-
-// A drawing in which everything has the same color.
-pub fn plain(node_count: Size, ends: [(Int, Int)]) -> Drawing {
-  Drawing { nodes: List.filled(node_count, 1), edges: ends.map(((a, b)) => (a, b, 1)) }
-}
-
-pub fn path(node_count: Size) -> Drawing {
-  plain(node_count, List.filled_by(node_count - 1, node => (node, node + 1)))
-}
-
-pub fn ring(node_count: Size) -> Drawing {
-  plain(node_count, List.filled_by(node_count, node => (node, (node + 1) % node_count)))
-}
-
-pub fn clique(node_count: Size) -> Drawing {
-  var ends = List<(Int, Int)>()
-  for b in 0..node_count {
-    for a in 0..b { ends.push((a, b)) }
-  }
-
-  plain(node_count, ends)
-}
-
-// Two rings of six that share the edge 4–9.
-pub fn two_rings() -> Drawing {
-  var target = ring(10)
-  target.edges.push((4, 9, 1))
-  target
-}
-
-// Node 0, with an edge to each of the others.
-pub fn star(leaf_count: Size) -> Drawing {
-  plain(leaf_count + 1, List.filled_by(leaf_count, leaf => (0, leaf + 1)))
-}
-
-pub fn side_by_side(first: Drawing, second: Drawing) -> Drawing {
-  shift = first.nodes.size
-  Drawing {
-    nodes: first.nodes + second.nodes,
-    edges: first.edges + second.edges.map(((a, b, colors)) => (a + shift, b + shift, colors)),
-  }
-}
-
-pub fn copies(drawing: Drawing, count: Size) -> Drawing {
-  var all = plain(0, [])
-  for _ in 0..count { all = side_by_side(all, drawing) }
-  all
-}
-
-// Gives node n the number places[n].
-pub fn numbered_by(drawing: Drawing, places: [Int]) -> Drawing {
-  var nodes = copy drawing.nodes
-  for node, place in places { nodes[place] = drawing.nodes[node] }
-  Drawing { nodes, edges: drawing.edges.map(((a, b, colors)) => (places[a], places[b], colors)) }
-}
-
-pub fn renumbered(edit rng: random.Rng, drawing: Drawing) -> Drawing {
-  numbered_by(drawing, shuffled(edit rng, drawing.nodes.size))
-}
-
-pub fn reversed(drawing: Drawing) -> Drawing {
-  Drawing { ..drawing, edges: drawing.edges.map(((a, b, colors)) => (b, a, colors)) }
+pub fn directed(pattern: Drawing, target: Drawing, is_induced: Bool = false) -> Problem {
+  Problem { pattern, target, is_directed: true, is_induced }
 }
 
 // A small problem, with loops and parallel edges. Unrelated graphs seldom match, so the pattern is
@@ -194,12 +88,6 @@ pub fn with_anchor(edit rng: random.Rng, problem: Problem) -> Problem {
   all = run_to_end(start(problem))
   if rng.chance(0.8) and rng.choice(all) is some(images) { image = images[node] }
   Problem { ..problem, anchor: (node, image) }
-}
-
-pub fn shuffled(edit rng: random.Rng, size: Size) -> List<Int> {
-  var numbers = List.filled_by(size, number => Int(number))
-  rng.shuffle(edit numbers)
-  numbers
 }
 
 fn cut_out(edit rng: random.Rng, target: Drawing, kept: [Int], drop_chance: F64) -> Problem {
