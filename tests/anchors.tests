@@ -4,13 +4,13 @@ import random
 import subgraph { Anchor, DistinctSearch, MixedDirections, Search, UnknownAnchor }
 
 import ./helpers/drawings { one_color, path, ring, side_by_side }
-import ./helpers/limits { answers_within, anything }
 import ./helpers/molecules { carbon, nitrogen, oxygen, sulfur }
 import ./helpers/problems { directed, larger_problem, random_problem, undirected, with_anchor }
-import ./helpers/searches { graph_of, run_to_end, start, start_distinct, steps_to_finish }
+import ./helpers/runs { anything, both_within, plain_answers, plain_steps }
+import ./helpers/searches { graph_of, start, start_distinct }
 import ./model { Drawing, Problem, in_order }
 
-fn answers(problem: Problem) -> List<List<Int>> { answers_within(1000, problem) }
+fn answers(problem: Problem) -> List<List<Int>> { both_within(1000, problem) }
 
 test "an optimizer asks whether (x * c) / c is at one node" {
   (input, constant, multiply, divide) = (1, 2, 3, 4)
@@ -122,21 +122,21 @@ test "distant parts of the target cost no steps, wherever the anchor is in a con
   // Both targets are large enough for the pattern, so that neither search is finished at once.
   smaller = Problem { ..problem, target: side_by_side(problem.target, ring(30)) }
   larger = Problem { ..problem, target: side_by_side(problem.target, ring(300)) }
-  expect steps_to_finish(larger) == steps_to_finish(smaller)
+  expect plain_steps(larger) == plain_steps(smaller)
 }
 
 test "an anchored search finds what trying every assignment does, in order" (seed: u64) {
   var rng = random.new(seed)
   for _ in 0..5 {
     problem = with_anchor(edit rng, random_problem(edit rng))
-    expect run_to_end(start(problem)) == in_order(problem, model.embeddings(problem))
+    expect plain_answers(problem) == in_order(problem, model.embeddings(problem))
   }
 }
 
 test "so it does for patterns of six to twelve nodes" (seed: u64) {
   var rng = random.new(seed)
   problem = with_anchor(edit rng, larger_problem(edit rng))
-  expect run_to_end(start(problem)) == in_order(problem, model.embeddings_node_by_node(problem))
+  expect plain_answers(problem) == in_order(problem, model.embeddings_node_by_node(problem))
 }
 
 test "one pattern node at each target node in turn gives what no anchor does" (seed: u64) {
@@ -144,6 +144,6 @@ test "one pattern node at each target node in turn gives what no anchor does" (s
   problem = random_problem(edit rng)
   node = rng.below(problem.pattern.nodes.size)
   var found = List<List<Int>>()
-  for image in 0..problem.target.nodes.size { found += run_to_end(start(problem.at(node, image))) }
-  expect in_order(problem, found) == run_to_end(start(problem))
+  for image in 0..problem.target.nodes.size { found += plain_answers(problem.at(node, image)) }
+  expect in_order(problem, found) == plain_answers(problem)
 }

@@ -5,7 +5,6 @@ import subgraph { DistinctSearch, Graph, Search }
 import tasks
 
 import ./helpers/drawings { clique, ring, star }
-import ./helpers/limits { anything }
 import ./helpers/searches { graph_of }
 
 test "thousands of parallel edges are paired in little memory" {

@@ -3,8 +3,8 @@
 import random
 
 import ./helpers/drawings { numbered_by, one_color, renumbered, reversed }
-import ./helpers/limits { answers_within, anything, embeddings_within }
 import ./helpers/problems { directed }
+import ./helpers/runs { anything, both_within, plain_within }
 import ./model { Drawing, Problem }
 
 const input = 1
@@ -48,8 +48,8 @@ test "x * c + y * c is found 20,000 times, though every product has the same con
   problem = among_copies(sum_of_products(), 20_000)
   expected: List<List<Int>> =
     List.filled_by(20_000, k => [5 * k + 1, 5 * k + 2, 0, 5 * k + 3, 5 * k + 4, 5 * k + 5])
-  expect answers_within(4_000_000, problem) == expected
-  expect answers_within(1000, problem.at(3, 3)) == [[1, 2, 0, 3, 4, 5]]
+  expect both_within(4_000_000, problem) == expected
+  expect both_within(1000, problem.at(3, 3)) == [[1, 2, 0, 3, 4, 5]]
 }
 
 test "it's as quick in each of its 720 numberings" {
@@ -58,7 +58,7 @@ test "it's as quick in each of its 720 numberings" {
   expect numberings.size == 720
   for places in numberings {
     pattern = numbered_by(problem.pattern, places)
-    expect answers_within(40_000, Problem { ..problem, pattern }).size == 200
+    expect both_within(40_000, Problem { ..problem, pattern }).size == 200
   }
 }
 
@@ -110,12 +110,12 @@ test "an expression's steps for each match don't grow with its constants' users"
   }
 
   steps_each = 12 * problem.pattern.nodes.size
-  all = embeddings_within(count * steps_each, problem)
+  all = plain_within(count * steps_each, problem)
   expect all.size == count
 
   images = all[rng.below(count)]
   for node, kind in problem.pattern.nodes {
     matches = if kind == constant { count } else { 1 }
-    expect embeddings_within(matches * steps_each, problem.at(node, images[node])).size == matches
+    expect plain_within(matches * steps_each, problem.at(node, images[node])).size == matches
   }
 }

@@ -4,51 +4,30 @@ import random
 import subgraph { DistinctSearch, Graph, MixedDirections, Search }
 
 import ./helpers/drawings { clique, one_color, path, ring, two_rings }
+import ./helpers/molecules { carbon }
 import ./helpers/problems {
   directed, larger_problem, random_problem, symmetric_problem, undirected, with_anchor,
 }
-import ./helpers/searches {
-  DistinctColorSearch, graph_of, run_distinct, run_to_end, start, start_distinct,
+import ./helpers/runs {
+  Comparing, answers_paused_or_not, anything, distinct_answers, plain_answers,
 }
+import ./helpers/searches { graph_of, start_distinct }
 import ./model { Drawing, Problem, without_repeats }
 
-// Which of the pattern's data fit anything. The rest have to be equal.
-type Wild = nothing | edges | nodes_of_zero
-
-// Runs a search to its end, both with no pause and with a budget of 1 for each call.
-fn occurrences(problem: Problem, wild: Wild = :nothing) -> List<List<Int>> {
-  whole = run_by(start_distinct(problem), Int.max_value(), wild)
-  expect run_by(start_distinct(problem), 1, wild) == whole
-  whole
-}
-
-fn run_by(take search: DistinctColorSearch, budget: Int, wild: Wild) -> List<List<Int>> {
-  var found = List<List<Int>>()
-  loop {
-    progress = search.advance(
-      budget,
-      (a, b) => a == b or (wild == :nodes_of_zero and a == 0),
-      (a, b) => a == b or wild == :edges,
-    )
-
-    match progress {
-      :found(embedding) => found.push(embedding)
-      :out_of_steps => {}
-      :finished => return found
-    }
-  }
+fn occurrences(problem: Problem, comparing: Comparing = :labels) -> List<List<Int>> {
+  answers_paused_or_not(start_distinct(problem), comparing)
 }
 
 test "a ring is given once, and not 12 times" {
   problem = undirected(ring(6), two_rings(), each(false, true))
   expect occurrences(problem) == [[0, 1, 2, 3, 4, 9], [4, 5, 6, 7, 8, 9]]
-  expect run_to_end(start(problem)).size == 24
+  expect plain_answers(problem).size == 24
 }
 
 test "the pattern's edge data decide what's a repeat, even if the predicate ignores them" {
   var pattern = ring(6)
   for edge in [1, 3, 5] { pattern.edges[edge].2 = 2 }
-  expect occurrences(undirected(pattern, two_rings(), each(false, true)), :edges)
+  expect occurrences(undirected(pattern, two_rings(), each(false, true)), :node_labels)
     == [[0, 1, 2, 3, 4, 9], [0, 9, 4, 3, 2, 1], [4, 5, 6, 7, 8, 9], [4, 9, 8, 7, 6, 5]]
 }
 
@@ -68,8 +47,8 @@ test "the empty pattern occurs once" {
 
 test "nodes that play other roles aren't repeats" {
   expect occurrences(undirected(path(2), path(2))) == [[0, 1]]
-  any_and_carbon = Drawing { ..path(2), nodes: [0, 1] }
-  expect occurrences(undirected(any_and_carbon, path(2)), :nodes_of_zero) == [[0, 1], [1, 0]]
+  any_and_carbon = Drawing { ..path(2), nodes: [anything, carbon] }
+  expect occurrences(undirected(any_and_carbon, path(2))) == [[0, 1], [1, 0]]
 }
 
 test "a symmetry keeps the edges' directions" {
@@ -81,7 +60,7 @@ test "two operands can be swapped, unless their edges tell them apart" {
   sum = one_color(3, [(0, 2), (1, 2)])
   expect occurrences(directed(sum, sum)) == [[0, 1, 2]]
   difference = Drawing { ..sum, edges: [(0, 2, 1), (1, 2, 2)] }
-  expect occurrences(directed(difference, difference), :edges) == [[0, 1, 2], [1, 0, 2]]
+  expect occurrences(directed(difference, difference), :node_labels) == [[0, 1, 2], [1, 0, 2]]
 }
 
 // Three edges 0–1, and then three edges 1–2.
@@ -91,8 +70,9 @@ fn two_bundles(labels: [Int]) -> Drawing {
 
 test "parallel edges are compared in any order, and by how many have each label" {
   target = two_bundles([0, 0, 0, 0, 0, 0])
-  expect occurrences(undirected(two_bundles([1, 1, 2, 2, 1, 1]), target), :edges) == [[0, 1, 2]]
-  expect occurrences(undirected(two_bundles([1, 1, 2, 2, 2, 1]), target), :edges)
+  expect occurrences(undirected(two_bundles([1, 1, 2, 2, 1, 1]), target), :node_labels)
+    == [[0, 1, 2]]
+  expect occurrences(undirected(two_bundles([1, 1, 2, 2, 2, 1]), target), :node_labels)
     == [[0, 1, 2], [2, 1, 0]]
 }
 
@@ -130,8 +110,7 @@ test "a distinct search refuses graphs whose directions differ" {
 }
 
 fn expect_the_plain_firsts(problem: Problem) {
-  expect run_distinct(start_distinct(problem))
-    == without_repeats(problem, run_to_end(start(problem)))
+  expect distinct_answers(problem) == without_repeats(problem, plain_answers(problem))
 }
 
 test "it gives what the plain search does, less the repeats" (seed: u64) {

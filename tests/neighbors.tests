@@ -3,11 +3,11 @@
 import random
 
 import ./helpers/drawings { copies, path, renumbered, reversed, ring, side_by_side }
-import ./helpers/limits { embeddings_within, is_same, occurrences_within }
 import ./helpers/molecules {
   alkane, attach, bromine, chlorine, dimethyl_ether, hydrogen, methanol, oxygen, water,
 }
 import ./helpers/problems { undirected }
+import ./helpers/runs { distinct_within, plain_within, run }
 import ./helpers/searches { start }
 import ./model { Drawing, Problem }
 
@@ -18,34 +18,24 @@ fn chain_with(halogen: Int) -> Drawing {
   molecule
 }
 
-fn first_within(max_steps: Int, problem: Problem, budget: Int) -> List<Int>? {
-  var search = start(problem)
-  while not search.is_finished() {
-    progress = search.advance(budget, is_same, is_same)
-    expect search.steps_taken < max_steps
-    if progress is :found(embedding) { return embedding }
-  }
-
-  none
-}
-
 test "a chain with a chlorine is soon known not to be in one with a bromine" {
   problem = undirected(chain_with(chlorine), chain_with(bromine))
-  expect embeddings_within(100_000, problem) == []
-  expect embeddings_within(100_000, problem.at(0, 0)) == []
+  expect plain_within(100_000, problem) == []
+  expect plain_within(100_000, problem.at(0, 0)) == []
 }
 
 test "however either of them is numbered" (seed: u64) {
   var rng = random.new(seed)
   pattern = renumbered(edit rng, chain_with(chlorine))
   target = renumbered(edit rng, chain_with(bromine))
-  expect embeddings_within(100_000, undirected(pattern, target)) == []
+  expect plain_within(100_000, undirected(pattern, target)) == []
 }
 
 test "nor does that one hold up a real match" {
   pattern = chain_with(chlorine)
   problem = undirected(pattern, side_by_side(chain_with(bromine), pattern))
-  expect first_within(100_000, problem, each(1, 100_000)) == List.filled_by(92, atom => 92 + atom)
+  first = run(start(problem), :labels, each(1, 100_000), max_steps: 100_000, max_answers: 1)
+  expect first.answers == [List.filled_by(92, atom => 92 + atom)]
 }
 
 // These are mostly hydrogens.
@@ -78,7 +68,7 @@ test "one wrong atom is soon found out, wherever it is and whatever it is" (seed
     is_induced: rng.chance(0.5),
   }
 
-  expect embeddings_within(20_000, problem) == []
+  expect plain_within(20_000, problem) == []
 }
 
 // Mixtures
@@ -86,7 +76,7 @@ test "one wrong atom is soon found out, wherever it is and whatever it is" (seed
 test "a distinct search for 30 waters finishes, though other molecules have oxygens too" {
   waters = copies(water(), 30)
   mixture = side_by_side(waters, copies(each(methanol(), dimethyl_ether()), 30))
-  expect occurrences_within(1_000_000, undirected(waters, mixture))
+  expect distinct_within(1_000_000, undirected(waters, mixture))
     == [List.filled_by(90, atom => Int(atom))]
 }
 
@@ -105,5 +95,5 @@ test "so does one for dozens of any small part, among parts that differ from it 
     is_induced: rng.chance(0.5),
   }
 
-  expect occurrences_within(200_000, problem).size == 1
+  expect distinct_within(200_000, problem).size == 1
 }

@@ -4,30 +4,26 @@ import tasks
 
 import ./helpers/drawings { clique, one_color, path, ring }
 import ./helpers/problems { random_problem, symmetric_problem, undirected, with_anchor }
-import ./helpers/searches {
-  ColorSearch, DistinctColorSearch, graph_of, run_distinct, run_to_end, start, start_distinct,
-  steps_to_finish,
-}
+import ./helpers/runs { plain_answers, plain_steps, run }
+import ./helpers/searches { AnySearch, graph_of, start, start_distinct }
 import ./model { Drawing, accepts }
 
-fn search_for(pattern: Drawing, target: Drawing) -> ColorSearch {
-  start(undirected(pattern, target))
-}
+fn search_for(pattern: Drawing, target: Drawing) -> AnySearch { start(undirected(pattern, target)) }
 
 test "a budget of nothing changes nothing" {
   var search = search_for(path(2), path(2))
   expect search.advance(0, accepts, accepts) == :out_of_steps
-  expect search.steps_taken == 0
-  expect run_to_end(search) == [[0, 1], [1, 0]]
+  expect search.steps_taken() == 0
+  expect run(search).answers == [[0, 1], [1, 0]]
 }
 
 test "a finished search says so, whatever the budget" {
   var search = search_for(path(2), path(2))
   while search.next(accepts, accepts) is not none {}
-  steps = search.steps_taken
+  steps = search.steps_taken()
   expect search.advance(each(0, 1, Int.max_value()), accepts, accepts) == :finished
   expect search.next(accepts, accepts) is none
-  expect search.is_finished() and search.steps_taken == steps
+  expect search.is_finished() and search.steps_taken() == steps
 }
 
 test "a search that ends on its budget's last step has finished" {
@@ -35,8 +31,8 @@ test "a search that ends on its budget's last step has finished" {
   expect whole.next(accepts, accepts) is none
 
   var exact = search_for(ring(3), ring(4)), short = search_for(ring(3), ring(4))
-  expect exact.advance(whole.steps_taken, accepts, accepts) == :finished
-  expect short.advance(whole.steps_taken - 1, accepts, accepts) == :out_of_steps
+  expect exact.advance(whole.steps_taken(), accepts, accepts) == :finished
+  expect short.advance(whole.steps_taken() - 1, accepts, accepts) == :out_of_steps
 }
 
 test "a hopeless search comes back when its budget is spent" {
@@ -45,7 +41,7 @@ test "a hopeless search comes back when its budget is spent" {
   pattern.nodes[20] = 2
   var search = search_for(pattern, clique(30))
   expect search.advance(5000, accepts, accepts) == :out_of_steps
-  expect search.steps_taken == 5000 and not search.is_finished()
+  expect search.steps_taken() == 5000 and not search.is_finished()
 }
 
 test "pausing never changes the sequence, or overspends a budget" (seed: u64) {
@@ -53,32 +49,32 @@ test "pausing never changes the sequence, or overspends a budget" (seed: u64) {
   var problem = random_problem(edit rng)
   if each(false, true) { problem = with_anchor(edit rng, problem) }
   var whole = start(problem), expected = List<(List<Int>, Int)>()
-  while whole.next(accepts, accepts) is some(found) { expected.push((found, whole.steps_taken)) }
+  while whole.next(accepts, accepts) is some(found) { expected.push((found, whole.steps_taken())) }
 
   var search = start(problem), seen = List<(List<Int>, Int)>()
   loop {
     budget = rng.below(5)
-    limit = search.steps_taken + budget
+    limit = search.steps_taken() + budget
     progress = search.advance(budget, accepts, accepts)
-    expect search.steps_taken <= limit
+    expect search.steps_taken() <= limit
     match progress {
-      :found(found) => seen.push((found, search.steps_taken))
-      :out_of_steps => expect search.steps_taken == limit
+      :found(found) => seen.push((found, search.steps_taken()))
+      :out_of_steps => expect search.steps_taken() == limit
       :finished => break
     }
   }
 
-  expect seen == expected and search.steps_taken == whole.steps_taken
+  expect seen == expected and search.steps_taken() == whole.steps_taken()
 }
 
 test "a copy of a paused search carries on by itself" {
-  all = run_to_end(search_for(path(3), ring(4)))
+  all = run(search_for(path(3), ring(4))).answers
   var search = search_for(path(3), ring(4))
   expect search.next(accepts, accepts) == all[0]
   saved = copy search
   expect search.next(accepts, accepts) == all[1]
-  expect run_to_end(saved) == all[1..]
-  expect run_to_end(search) == all[2..]
+  expect run(saved).answers == all[1..]
+  expect run(search).answers == all[2..]
 }
 
 data Unavailable {}
@@ -97,13 +93,13 @@ test "a predicate's failure reaches the caller" {
 test "a step whose predicate fails isn't counted, but those before it are" {
   var search = search_for(path(2), path(2))
   expect search.advance(9, (a, b) => accepts_if_up(false, a, b), accepts) fails Unavailable {}
-  expect search.steps_taken == 0
+  expect search.steps_taken() == 0
 
   // One step matches the first node, and one tries its neighbor, which is where the edge comes in.
   expect search.advance(9, accepts, (a, b) => accepts_if_up(false, a, b)) fails Unavailable {}
-  expect search.steps_taken == 1
+  expect search.steps_taken() == 1
   expect search.next(accepts, (a, b) => accepts_if_up(false, a, b)) fails Unavailable {}
-  expect search.steps_taken == 1
+  expect search.steps_taken() == 1
   expect search.advance(1, accepts, accepts) == :found([0, 1])
 }
 
@@ -125,8 +121,8 @@ test "a predicate that fails costs no embedding, and no step" (seed: u64) {
     if progress is :found(embedding) { seen.push(embedding) }
   }
 
-  expect seen == run_to_end(start(problem))
-  expect search.steps_taken == steps_to_finish(problem)
+  expect seen == plain_answers(problem)
+  expect search.steps_taken() == plain_steps(problem)
 }
 
 test "predicates that change their minds can lose embeddings, but not repeat one" (seed: u64) {
@@ -144,7 +140,7 @@ test "searches that share their graphs don't disturb each other" {
   pattern = graph_of(path(3), false)
   target = graph_of(one_color(4, [(0, 1), (1, 2), (2, 0), (2, 3)]), false)
   modes: List<Mode> = [:induced, :non_induced, :induced]
-  alone = modes.map(mode => run_to_end(Search.new(pattern, target, mode)))
+  alone = modes.map(mode => run(:plain(Search.new(pattern, target, mode))).answers)
   simulate(only: [], () => {
     together = tasks.map(modes, mode => {
       var search = Search.new(pattern, target, mode), seen = List<List<Int>>()
@@ -163,10 +159,10 @@ test "searches that share their graphs don't disturb each other" {
 // Distinct searches
 
 // Each embedding with the steps that were taken by then, and last of all the steps to finish.
-fn timeline(take search: DistinctColorSearch) -> List<(List<Int>?, Int)> {
+fn timeline(take search: AnySearch) -> List<(List<Int>?, Int)> {
   var events = List<(List<Int>?, Int)>()
-  while search.next(accepts, accepts) is some(found) { events.push((found, search.steps_taken)) }
-  events + [(none, search.steps_taken)]
+  while search.next(accepts, accepts) is some(found) { events.push((found, search.steps_taken())) }
+  events + [(none, search.steps_taken())]
 }
 
 test "no pause or failure changes a distinct search's sequence or steps, or overspends" (
@@ -178,26 +174,26 @@ test "no pause or failure changes a distinct search's sequence or steps, or over
   var search = start_distinct(problem), seen = List<(List<Int>?, Int)>()
   loop {
     (budget, nodes_up, edges_up) = (rng.below(5), rng.chance(0.7), rng.chance(0.7))
-    limit = search.steps_taken + budget
+    limit = search.steps_taken() + budget
     progress = search.advance(
       budget,
       (a, b) => accepts_if_up(nodes_up, a, b),
       (a, b) => accepts_if_up(edges_up, a, b),
     ) catch _ {
-      expect search.steps_taken < limit
+      expect search.steps_taken() < limit
       continue
     }
 
-    expect search.steps_taken <= limit
+    expect search.steps_taken() <= limit
     match progress {
-      :found(found) => seen.push((found, search.steps_taken))
-      :out_of_steps => expect search.steps_taken == limit and not search.is_finished()
+      :found(found) => seen.push((found, search.steps_taken()))
+      :out_of_steps => expect search.steps_taken() == limit and not search.is_finished()
       :finished => break
     }
   }
 
   expect search.advance(1, accepts, accepts) == :finished
-  expect seen + [(none, search.steps_taken)] == timeline(start_distinct(problem))
+  expect seen + [(none, search.steps_taken())] == timeline(start_distinct(problem))
 }
 
 test "a distinct search can be copied after any step, even while it works on its symmetries" {
@@ -214,13 +210,13 @@ test "a distinct search for a pattern that's too large is finished before its fi
   (pattern, target) = each((ring(6), ring(5)), (clique(5), ring(6)))
   var search = start_distinct(undirected(pattern, target))
   expect search.is_finished()
-  expect search.advance(each(0, 9), accepts, accepts) == :finished and search.steps_taken == 0
+  expect search.advance(each(0, 9), accepts, accepts) == :finished and search.steps_taken() == 0
 }
 
 test "with erratic predicates, a distinct search ends and repeats no occurrence" (seed: u64) {
   var rng = random.new(seed)
   problem = symmetric_problem(edit rng)
-  var search = start_distinct(problem), left = Set.of(run_distinct(search))
+  var search = start_distinct(problem), left = Set.of(run(search).answers)
   while not search.is_finished() {
     (nodes_willing, edges_willing) = (rng.chance(0.9), rng.chance(0.9))
     progress = search.advance(

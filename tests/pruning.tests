@@ -3,11 +3,11 @@
 
 import ./helpers/drawings { clique, one_color, path, reversed, ring, side_by_side, star }
 import ./helpers/problems { directed, undirected }
-import ./helpers/searches { steps_to_finish }
+import ./helpers/runs { plain_steps }
 import ./model { Drawing }
 
 fn steps(pattern: Drawing, target: Drawing, is_induced: Bool = false) -> Int {
-  steps_to_finish(undirected(pattern, target, is_induced))
+  plain_steps(undirected(pattern, target, is_induced))
 }
 
 test "a node with too few neighbors is ruled out in one step" {
@@ -23,7 +23,7 @@ test "so is a hub with too few neighbors on one side, which nothing looks ahead 
     target = reversed(target)
   }
 
-  expect steps_to_finish(directed(pattern, target)) == 22 + 1
+  expect plain_steps(directed(pattern, target)) == 22 + 1
 }
 
 test "looking ahead sees at a triangle's second node that it can't be closed" {
@@ -47,7 +47,7 @@ test "in a directed graph it looks at the edges that come in, as well as those t
   }
 
   // Every node is tried first. Only node 0 will do, and its one candidate is ruled out.
-  expect steps_to_finish(directed(pattern, target)) == 4 + (1 + 1) + 1
+  expect plain_steps(directed(pattern, target)) == 4 + (1 + 1) + 1
 }
 
 test "looking ahead starts again once a hub is no longer matched" {

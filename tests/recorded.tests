@@ -4,7 +4,7 @@
 import random
 
 import ./helpers/problems { larger_problem, random_problem, symmetric_problem, with_anchor }
-import ./helpers/searches { run_distinct, run_to_end, start, start_distinct }
+import ./helpers/runs { distinct_answers, plain_answers }
 import ./model { Problem }
 
 // A digest of the answers, in the order that they came.
@@ -27,8 +27,8 @@ test "undirected searches give the same answers in the same order as ever" {
     for drawn in [random_problem(edit rng), symmetric_problem(edit rng), larger_problem(edit rng)] {
       bare = Problem { ..drawn, is_directed: false }
       for problem in [bare, with_anchor(edit rng, bare)] {
-        plain.add(run_to_end(start(problem)))
-        distinct.add(run_distinct(start_distinct(problem)))
+        plain.add(plain_answers(problem))
+        distinct.add(distinct_answers(problem))
       }
     }
   }

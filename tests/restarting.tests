@@ -5,9 +5,8 @@ import subgraph { Anchor, UnknownAnchor }
 
 import ./helpers/drawings { path, ring, two_rings }
 import ./helpers/problems { random_problem, symmetric_problem, undirected, with_anchor }
-import ./helpers/searches {
-  anchor_of, run_distinct, run_to_end, start, start_distinct, steps_to_finish,
-}
+import ./helpers/runs { distinct_answers, plain_steps, run }
+import ./helpers/searches { anchor_of, start, start_distinct }
 import ./model { accepts }
 
 test "a restarted search is as good as a new one, wherever it had got to" (seed: u64) {
@@ -25,13 +24,9 @@ test "a restarted search is as good as a new one, wherever it had got to" (seed:
     anchor = anchor_of(problem) else panic("it was given an anchor")
     plain.restart_at(anchor)
     distinct.restart_at(anchor)
-    expect plain.steps_taken == 0 and distinct.steps_taken == 0
-    expect run_to_end(plain) == run_to_end(start(problem))
-    expect run_distinct(distinct) == run_distinct(start_distinct(problem))
-
-    var finished = copy plain
-    while finished.next(accepts, accepts) is not none {}
-    expect finished.steps_taken == steps_to_finish(problem)
+    expect plain.steps_taken() == 0 and distinct.steps_taken() == 0
+    expect run(plain) == run(start(problem))
+    expect run(distinct).answers == distinct_answers(problem)
   }
 }
 
@@ -44,10 +39,10 @@ test "a distinct search works out its symmetries once for all the target's nodes
     while search.next(accepts, accepts) is not none {}
     while fresh.next(accepts, accepts) is not none {}
     if target_node == 0 {
-      expect search.steps_taken == fresh.steps_taken
+      expect search.steps_taken() == fresh.steps_taken()
     } else {
-      expect search.steps_taken < fresh.steps_taken
-      expect search.steps_taken <= steps_to_finish(problem.at(2, target_node))
+      expect search.steps_taken() < fresh.steps_taken()
+      expect search.steps_taken() <= plain_steps(problem.at(2, target_node))
     }
   }
 }
@@ -65,7 +60,7 @@ test "a missing node is refused, and the search carries on as it was" {
   expect plain.restart_at(no_target) fails UnknownAnchor.target_node(-1)
   expect distinct.restart_at(no_target) fails UnknownAnchor.target_node(-1)
 
-  expect run_to_end(plain) == [[1, 0], [1, 2], [2, 1]] and run_distinct(distinct) == [[1, 2]]
+  expect run(plain).answers == [[1, 0], [1, 2], [2, 1]] and run(distinct).answers == [[1, 2]]
 }
 
 test "a pattern that's too large still needs no step" {
@@ -80,18 +75,12 @@ test "a group is found at just one of a chain's 400,000 atoms, with a budget of 
   var problem = undirected(path(6), path(400_000))
   problem.pattern.nodes[0] = 2
   problem.target.nodes[399_999] = 2
-  var plain = start(problem), distinct = start_distinct(problem), found = List<(Int, List<Int>)>()
-  is_distinct = each(false, true)
+  var search = if each(false, true) { start_distinct(problem) } else { start(problem) }
+  var found = List<(Int, List<Int>)>()
   for target_node in 0..400_000 {
-    anchor = Anchor { pattern_node: 5, target_node }
-    if is_distinct { distinct.restart_at(anchor) } else { plain.restart_at(anchor) }
+    search.restart_at(Anchor { pattern_node: 5, target_node })
     loop {
-      progress = if is_distinct {
-        distinct.advance(1, accepts, accepts)
-      } else {
-        plain.advance(1, accepts, accepts)
-      }
-
+      progress = search.advance(1, accepts, accepts)
       if progress is :found(embedding) { found.push((target_node, embedding)) }
       if progress is :finished { break }
     }

@@ -3,10 +3,11 @@ import subgraph { Graph, MixedDirections, Search }
 
 import ./helpers/drawings { clique, one_color, path, ring }
 import ./helpers/problems { directed, larger_problem, random_problem, undirected }
-import ./helpers/searches { run_to_end, start }
+import ./helpers/runs { plain_answers }
+import ./helpers/searches { start }
 import ./model { Drawing, Problem, accepts }
 
-fn sorted_answers(problem: Problem) -> List<List<Int>> { run_to_end(start(problem)).sorted() }
+fn sorted_answers(problem: Problem) -> List<List<Int>> { plain_answers(problem).sorted() }
 
 test "a symmetric pattern matches the same nodes in several ways" {
   expect sorted_answers(undirected(path(3), path(3))) == [[0, 1, 2], [2, 1, 0]]
@@ -140,7 +141,7 @@ test "one flaw anywhere in a ring rules it out, unless it's an extra edge that's
       :extra_chord => target.edges.push((at, (at + 3) % size, 1))
     }
 
-    found = run_to_end(start(Problem { pattern: ring(size), target, is_directed, is_induced }))
+    found = plain_answers(Problem { pattern: ring(size), target, is_directed, is_induced })
     expect found.size == if is_extra and not is_induced { symmetries } else { 0 }
   }
 }

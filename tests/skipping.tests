@@ -6,60 +6,38 @@ import random
 import ./helpers/drawings { clique, copies, one_color, renumbered, ring, side_by_side, star }
 import ./helpers/molecules { alkane, chlorine }
 import ./helpers/problems { undirected }
+import ./helpers/runs { distinct_within }
 import ./helpers/searches { start_distinct }
-import ./model { Drawing, Problem }
-
-// The occurrences, which have to be found within so many steps, counting those on the symmetries.
-fn within(
-  max_steps: Int,
-  pattern: Drawing,
-  target: Drawing,
-  budget: Int = Int.max_value(),
-  anchor: (Int, Int)? = none,
-) -> List<List<Int>> {
-  var search = start_distinct(Problem { pattern, target, is_directed: false, anchor })
-  var found = List<List<Int>>()
-  while not search.is_finished() {
-    expect search.steps_taken < max_steps
-    progress = search.advance(
-      min(budget, max_steps - search.steps_taken),
-      (a, b) => a == b,
-      (a, b) => a == b,
-    )
-    if progress is :found(embedding) { found.push(embedding) }
-  }
-
-  found
-}
+import ./model { Problem }
 
 test "a chain of 30 carbons with their hydrogens is given once, and not 19 billion times" {
-  expect within(12_000, alkane(30), alkane(30), budget: each(1, Int.max_value()))
+  expect distinct_within(12_000, undirected(alkane(30), alkane(30)))
     == [List.filled_by(92, atom => Int(atom))]
 }
 
 test "however its atoms are numbered" (seed: u64) {
   var rng = random.new(seed)
-  expect within(20_000, renumbered(edit rng, alkane(30)), renumbered(edit rng, alkane(30))).size
-    == 1
+  problem = undirected(renumbered(edit rng, alkane(30)), renumbered(edit rng, alkane(30)))
+  expect distinct_within(20_000, problem).size == 1
 }
 
 test "or if it's nearly its own mirror image, which only shows after most of its hydrogens" {
   var molecule = alkane(100)
   molecule.nodes[199] = chlorine
-  expect within(130_000, molecule, molecule).size == 1
+  expect distinct_within(130_000, undirected(molecule, molecule)).size == 1
 }
 
 test "many peers don't meet a dead end for each way to leave one out" {
   pattern = each(star(60), clique(60), one_color(60, []), copies(star(1), 30), copies(ring(3), 20))
-  expect within(20_000, pattern, pattern).size == 1
+  expect distinct_within(20_000, undirected(pattern, pattern)).size == 1
 }
 
 test "not even among candidates that they don't fit" {
   var target = star(120)
   for leaf in 1..=120 by 2 { target.nodes[leaf] = chlorine }
-  expect within(20_000, star(60), target).size == 1
-  expect within(20_000, star(61), target).size == 0
-  expect within(200_000, star(59), target).size == 60
+  expect distinct_within(20_000, undirected(star(60), target)).size == 1
+  expect distinct_within(20_000, undirected(star(61), target)).size == 0
+  expect distinct_within(200_000, undirected(star(59), target)).size == 60
 }
 
 test "leaving candidates to the peers doesn't hold up the first embedding" {
@@ -70,6 +48,9 @@ test "leaving candidates to the peers doesn't hold up the first embedding" {
 
 test "an anchored search skips the repeats too" {
   // Atom 30 is a hydrogen at one end of the chain, and atom 91 is one at the other.
-  expect within(12_000, alkane(30), alkane(30), anchor: each((30, 91), (14, 15))).size == 1
-  expect within(10_000, star(60), star(60), anchor: each((0, 0), (1, 60), (60, 1))).size == 1
+  chains = Problem { ..undirected(alkane(30), alkane(30)), anchor: each((30, 91), (14, 15)) }
+  expect distinct_within(12_000, chains).size == 1
+
+  stars = Problem { ..undirected(star(60), star(60)), anchor: each((0, 0), (1, 60), (60, 1)) }
+  expect distinct_within(10_000, stars).size == 1
 }

@@ -5,11 +5,9 @@ import subgraph { DistinctSearch, MixedDirections, Symmetries, UnknownAnchor }
 import tasks
 
 import ./helpers/drawings { one_color, ring, two_rings }
-import ./helpers/limits { is_same, occurrences_within }
 import ./helpers/problems { random_problem, symmetric_problem, undirected, with_anchor }
-import ./helpers/searches {
-  DistinctColorSearch, anchor_of, graph_of, mode_of, run_distinct, start_distinct, steps_to_finish,
-}
+import ./helpers/runs { Run, distinct_answers, distinct_within, is_same, plain_steps, run }
+import ./helpers/searches { anchor_of, graph_of, start_distinct, start_with }
 import ./model { Drawing, Problem, accepts }
 
 fn worked_out(
@@ -22,24 +20,6 @@ fn worked_out(
   symmetries
 }
 
-fn start_with(symmetries: Symmetries<Int, Int>, problem: Problem) -> DistinctColorSearch {
-  target = graph_of(problem.target, problem.is_directed)
-  mode = mode_of(problem)
-  anchor = anchor_of(problem) else return DistinctSearch.with_symmetries(symmetries, target, mode)
-  DistinctSearch.anchored_with_symmetries(symmetries, target, mode, anchor)
-}
-
-data Run { embeddings: List<List<Int>> = [], steps: Int = 0 }
-
-fn run(take search: DistinctColorSearch, budget: Int = Int.max_value()) -> Run {
-  var embeddings = List<List<Int>>()
-  while not search.is_finished() {
-    if search.advance(budget, accepts, accepts) is :found(embedding) { embeddings.push(embedding) }
-  }
-
-  Run { embeddings, steps: search.steps_taken }
-}
-
 fn ring_in(target: Drawing, is_induced: Bool = false) -> Problem {
   undirected(ring(6), target, is_induced)
 }
@@ -48,12 +28,12 @@ test "a ring's symmetries serve one target after another" {
   budget = each(1, Int.max_value())
   symmetries = worked_out(ring(6), budget: budget)
   is_induced = each(false, true)
-  fused = run(start_with(symmetries, ring_in(two_rings(), is_induced)), budget)
-  expect fused.embeddings == [[0, 1, 2, 3, 4, 9], [4, 5, 6, 7, 8, 9]]
-  expect steps_to_finish(ring_in(two_rings())) == 395 and fused.steps <= 395
-  expect run(start_with(symmetries, ring_in(ring(6), is_induced)), budget).embeddings
+  fused = run(start_with(symmetries, ring_in(two_rings(), is_induced)), budget: budget)
+  expect fused.answers == [[0, 1, 2, 3, 4, 9], [4, 5, 6, 7, 8, 9]]
+  expect plain_steps(ring_in(two_rings())) == 395 and fused.steps <= 395
+  expect run(start_with(symmetries, ring_in(ring(6), is_induced)), budget: budget).answers
     == [[0, 1, 2, 3, 4, 5]]
-  expect run(start_with(symmetries, ring_in(ring(7), is_induced)), budget).embeddings == []
+  expect run(start_with(symmetries, ring_in(ring(7), is_induced)), budget: budget).answers == []
   expect start_with(symmetries, ring_in(ring(5), is_induced)).is_finished()
 }
 
@@ -87,8 +67,8 @@ test "with its symmetries known, a search gives the same answers in no more step
   var rng = random.new(seed)
   for problem in [random_problem(edit rng), symmetric_problem(edit rng)] {
     prepared = run(start_with(worked_out(problem.pattern, problem.is_directed), problem))
-    expect prepared.embeddings == run_distinct(start_distinct(problem))
-    expect prepared.steps <= steps_to_finish(problem)
+    expect prepared.answers == distinct_answers(problem)
+    expect prepared.steps <= plain_steps(problem)
   }
 }
 
@@ -108,7 +88,7 @@ test "searches that share their symmetries don't disturb each other" {
   var symmetries = Symmetries.new(graph_of(ring(6), false))
   _ = symmetries.advance(each(10, Int.max_value()))
   problems = [ring_in(two_rings()), ring_in(ring(6)), ring_in(two_rings(), is_induced: true)]
-  alone = problems.map(problem => run_distinct(start_distinct(problem)))
+  alone = problems.map(problem => distinct_answers(problem))
   simulate(only: [], () => {
     together = tasks.map(problems, problem => {
       var search = start_with(symmetries, problem), seen = List<List<Int>>()
@@ -145,8 +125,8 @@ test "symmetries for a pattern node serve each target node, in no more steps tha
   symmetries = worked_out_at(problem, node)
   for image in 0..problem.target.nodes.size {
     prepared = run(start_with(symmetries, problem.at(node, image)), budget: 1)
-    expect prepared.embeddings == run_distinct(start_distinct(problem.at(node, image)))
-    expect prepared.steps <= steps_to_finish(problem.at(node, image))
+    expect prepared.answers == distinct_answers(problem.at(node, image))
+    expect prepared.steps <= plain_steps(problem.at(node, image))
   }
 }
 
@@ -157,7 +137,7 @@ test "any of a pattern's symmetries give the same answers, and save steps if the
   bare = symmetric_problem(edit rng)
   problem = if each(false, true) { with_anchor(edit rng, bare) } else { bare }
   whole = run(start_distinct(problem))
-  gets_past_anchor = steps_to_finish(problem) > 2
+  gets_past_anchor = plain_steps(problem) > 2
   for node in 0..problem.pattern.nodes.size {
     symmetries =
       worked_out_at(problem, node, if rng.chance(0.5) { rng.below(40) } else { Int.max_value() })
@@ -170,15 +150,15 @@ test "any of a pattern's symmetries give the same answers, and save steps if the
     expect run(start_with(symmetries, problem)) == Run { ..whole, steps: whole.steps - saved }
   }
 
-  expect run(start_with(worked_out(problem.pattern, problem.is_directed), problem)).embeddings
-    == whole.embeddings
+  expect run(start_with(worked_out(problem.pattern, problem.is_directed), problem)).answers
+    == whole.answers
 }
 
 test "symmetries that were worked out with no anchor lose no anchored occurrence" {
   expect run(
     start_with(worked_out(ring(6)), ring_in(two_rings()).at(2, 9)),
-    each(1, Int.max_value()),
-  ).embeddings == [[1, 0, 9, 4, 3, 2], [5, 4, 9, 8, 7, 6]]
+    budget: each(1, Int.max_value()),
+  ).answers == [[1, 0, 9, 4, 3, 2], [5, 4, 9, 8, 7, 6]]
 }
 
 test "a bad anchor is refused in the same way with symmetries" {
@@ -202,7 +182,7 @@ test "an anchor that doesn't fit is given up before the symmetries of a sum of 6
   }
 
   problem = Problem { pattern: sum, target: sum, is_directed: true, anchor: (0, 64) }
-  expect occurrences_within(10, problem) == []
+  expect distinct_within(10, problem) == []
 
   begun = each(0, 100)
   var for_none = Symmetries.new(graph_of(sum, true))
@@ -224,7 +204,7 @@ test "any search whose anchored pair is rejected ends in two steps, whatever its
   problem.anchor = (node, image)
   problem.target.nodes[image] = 4  // No pattern node has this color.
   nothing = Run { steps: 2 }
-  expect steps_to_finish(problem) == nothing.steps
+  expect plain_steps(problem) == nothing.steps
   expect run(start_distinct(problem)) == nothing
   expect run(start_with(worked_out(problem.pattern, problem.is_directed), problem)) == nothing
   for other in 0..problem.pattern.nodes.size {

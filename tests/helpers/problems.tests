@@ -4,7 +4,7 @@ import random
 
 import ../model { Drawing, Problem }
 import ./drawings { shuffled }
-import ./searches { run_to_end, start }
+import ./runs { plain_answers }
 
 pub fn undirected(pattern: Drawing, target: Drawing, is_induced: Bool = false) -> Problem {
   Problem { pattern, target, is_directed: false, is_induced }
@@ -85,7 +85,7 @@ pub fn symmetric_problem(edit rng: random.Rng) -> Problem {
 pub fn with_anchor(edit rng: random.Rng, problem: Problem) -> Problem {
   node = rng.below(problem.pattern.nodes.size)
   var image = Int(rng.below(problem.target.nodes.size))
-  all = run_to_end(start(problem))
+  all = plain_answers(problem)
   if rng.chance(0.8) and rng.choice(all) is some(images) { image = images[node] }
   Problem { ..problem, anchor: (node, image) }
 }

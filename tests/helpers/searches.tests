@@ -1,11 +1,8 @@
-// Gives problems to the package, and runs its searches.
+// Sets up the package's searches for a problem.
 
-import subgraph { Anchor, DistinctSearch, Graph, Mode, Search }
+import subgraph { Anchor, DistinctSearch, Graph, Mode, Progress, Search, Symmetries }
 
-import ../model { Drawing, Problem, accepts }
-
-pub type ColorSearch = Search<Int, Int, Int, Int>
-pub type DistinctColorSearch = DistinctSearch<Int, Int, Int, Int>
+import ../model { Drawing, Problem }
 
 pub fn graph_of(drawing: Drawing, is_directed: Bool) -> Graph<Int, Int> {
   if is_directed {
@@ -24,34 +21,77 @@ pub fn anchor_of(problem: Problem) -> Anchor? {
   Anchor { pattern_node, target_node }
 }
 
-pub fn start(problem: Problem) -> ColorSearch {
+pub fn start(problem: Problem) -> AnySearch {
   pattern = graph_of(problem.pattern, problem.is_directed)
   target = graph_of(problem.target, problem.is_directed)
-  anchor = anchor_of(problem) else return Search.new(pattern, target, mode_of(problem))
-  Search.anchored(pattern, target, mode_of(problem), anchor)
+  mode = mode_of(problem)
+  anchor = anchor_of(problem) else return :plain(Search.new(pattern, target, mode))
+  :plain(Search.anchored(pattern, target, mode, anchor))
 }
 
-pub fn start_distinct(problem: Problem) -> DistinctColorSearch {
+pub fn start_distinct(problem: Problem) -> AnySearch {
   pattern = graph_of(problem.pattern, problem.is_directed)
   target = graph_of(problem.target, problem.is_directed)
-  anchor = anchor_of(problem) else return DistinctSearch.new(pattern, target, mode_of(problem))
-  DistinctSearch.anchored(pattern, target, mode_of(problem), anchor)
+  mode = mode_of(problem)
+  anchor = anchor_of(problem) else return :distinct(DistinctSearch.new(pattern, target, mode))
+  :distinct(DistinctSearch.anchored(pattern, target, mode, anchor))
 }
 
-pub fn run_to_end(take search: ColorSearch) -> List<List<Int>> {
-  var found = List<List<Int>>()
-  while search.next(accepts, accepts) is some(embedding) { found.push(embedding) }
-  found
+pub fn start_with(symmetries: Symmetries<Int, Int>, problem: Problem) -> AnySearch {
+  target = graph_of(problem.target, problem.is_directed)
+  mode = mode_of(problem)
+  if anchor_of(problem) is some(anchor) {
+    :distinct(DistinctSearch.anchored_with_symmetries(symmetries, target, mode, anchor))
+  } else {
+    :distinct(DistinctSearch.with_symmetries(symmetries, target, mode))
+  }
 }
 
-pub fn run_distinct(take search: DistinctColorSearch) -> List<List<Int>> {
-  var found = List<List<Int>>()
-  while search.next(accepts, accepts) is some(embedding) { found.push(embedding) }
-  found
+// A search of either kind, so that one test or helper serves both. Its methods only forward.
+pub type AnySearch =
+  | plain(Search<Int, Int, Int, Int>)
+  | distinct(DistinctSearch<Int, Int, Int, Int>)
+
+pub fn AnySearch.advance<E>(
+  edit self,
+  budget: Int,
+  nodes_match: fn(Int, Int) -> Bool fails E,
+  edges_match: fn(Int, Int) -> Bool fails E,
+) -> Progress fails E {
+  match edit self {
+    :plain(search) => search.advance(budget, nodes_match, edges_match)
+    :distinct(search) => search.advance(budget, nodes_match, edges_match)
+  }
 }
 
-pub fn steps_to_finish(problem: Problem) -> Int {
-  var search = start(problem)
-  while search.next(accepts, accepts) is not none {}
-  search.steps_taken
+pub fn AnySearch.next<E>(
+  edit self,
+  nodes_match: fn(Int, Int) -> Bool fails E,
+  edges_match: fn(Int, Int) -> Bool fails E,
+) -> List<Int>? fails E {
+  match edit self {
+    :plain(search) => search.next(nodes_match, edges_match)
+    :distinct(search) => search.next(nodes_match, edges_match)
+  }
+}
+
+pub fn AnySearch.restart_at(edit self, anchor: Anchor) {
+  match edit self {
+    :plain(search) => search.restart_at(anchor)
+    :distinct(search) => search.restart_at(anchor)
+  }
+}
+
+pub fn AnySearch.steps_taken(self) -> Int {
+  match self {
+    :plain(search) => search.steps_taken
+    :distinct(search) => search.steps_taken
+  }
+}
+
+pub fn AnySearch.is_finished(self) -> Bool {
+  match self {
+    :plain(search) => search.is_finished()
+    :distinct(search) => search.is_finished()
+  }
 }
