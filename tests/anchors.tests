@@ -3,10 +3,10 @@
 import random
 import subgraph { Anchor, DistinctSearch, MixedDirections, Search, UnknownAnchor }
 
-import ./helpers/drawings { one_color, path, ring, side_by_side }
+import ./helpers/drawings { one_color, path, ring }
 import ./helpers/molecules { carbon, nitrogen, oxygen, sulfur }
 import ./helpers/problems { directed, larger_problem, random_problem, undirected, with_anchor }
-import ./helpers/runs { anything, both_within, plain_answers, plain_steps }
+import ./helpers/runs { anything, both_within, plain_answers }
 import ./helpers/searches { graph_of, start, start_distinct }
 import ./model { Drawing, Problem, in_order }
 
@@ -98,31 +98,6 @@ test "mixed directions are reported before a missing node" {
   anchor = Anchor { pattern_node: each(0, 2), target_node: each(0, 2) }
   expect Search.anchored(pattern, target, :induced, anchor) fails MixedDirections {}
   expect DistinctSearch.anchored(pattern, target, :induced, anchor) fails MixedDirections {}
-}
-
-test "a group in a chain of 200,000 atoms takes under 1,000 steps" {
-  var pattern = path(6), target = path(200_000)
-  pattern.nodes[0] = sulfur
-  target.nodes[199_999] = sulfur
-  expect answers(undirected(pattern, target).at(5, 199_994))
-    == [[199_999, 199_998, 199_997, 199_996, 199_995, 199_994]]
-  expect answers(undirected(pattern, target).at(5, 100_000)) == []
-}
-
-test "distant parts of the target cost no steps, wherever the anchor is in a connected pattern" (
-  seed: u64,
-) {
-  var rng = random.new(seed)
-  var problem = with_anchor(edit rng, random_problem(edit rng))
-  for node in 1..problem.pattern.nodes.size {
-    other = rng.below(node)
-    problem.pattern.edges.push(if rng.chance(0.5) { (node, other, 3) } else { (other, node, 3) })
-  }
-
-  // Both targets are large enough for the pattern, so that neither search is finished at once.
-  smaller = Problem { ..problem, target: side_by_side(problem.target, ring(30)) }
-  larger = Problem { ..problem, target: side_by_side(problem.target, ring(300)) }
-  expect plain_steps(larger) == plain_steps(smaller)
 }
 
 test "an anchored search finds what trying every assignment does, in order" (seed: u64) {

@@ -5,6 +5,7 @@ import subgraph { DistinctSearch, Graph, Search }
 import tasks
 
 import ./helpers/drawings { clique, ring, star }
+import ./helpers/runs { anything }
 import ./helpers/searches { graph_of }
 
 test "thousands of parallel edges are paired in little memory" {

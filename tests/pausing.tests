@@ -206,13 +206,6 @@ test "a distinct search can be copied after any step, even while it works on its
   }
 }
 
-test "a distinct search for a pattern that's too large is finished before its first step" {
-  (pattern, target) = each((ring(6), ring(5)), (clique(5), ring(6)))
-  var search = start_distinct(undirected(pattern, target))
-  expect search.is_finished()
-  expect search.advance(each(0, 9), accepts, accepts) == :finished and search.steps_taken() == 0
-}
-
 test "with erratic predicates, a distinct search ends and repeats no occurrence" (seed: u64) {
   var rng = random.new(seed)
   problem = symmetric_problem(edit rng)

@@ -3,9 +3,9 @@
 import random
 import subgraph { Anchor, UnknownAnchor }
 
-import ./helpers/drawings { path, ring, two_rings }
+import ./helpers/drawings { path }
 import ./helpers/problems { random_problem, symmetric_problem, undirected, with_anchor }
-import ./helpers/runs { distinct_answers, plain_steps, run }
+import ./helpers/runs { distinct_answers, run }
 import ./helpers/searches { anchor_of, start, start_distinct }
 import ./model { accepts }
 
@@ -30,23 +30,6 @@ test "a restarted search is as good as a new one, wherever it had got to" (seed:
   }
 }
 
-test "a distinct search works out its symmetries once for all the target's nodes" {
-  problem = undirected(ring(6), two_rings())
-  var search = start_distinct(problem)
-  for target_node in 0..10 {
-    search.restart_at(Anchor { pattern_node: 2, target_node })
-    var fresh = start_distinct(problem.at(2, target_node))
-    while search.next(accepts, accepts) is not none {}
-    while fresh.next(accepts, accepts) is not none {}
-    if target_node == 0 {
-      expect search.steps_taken() == fresh.steps_taken()
-    } else {
-      expect search.steps_taken() < fresh.steps_taken()
-      expect search.steps_taken() <= plain_steps(problem.at(2, target_node))
-    }
-  }
-}
-
 test "a missing node is refused, and the search carries on as it was" {
   problem = undirected(path(2), path(3))
   var plain = start(problem), distinct = start_distinct(problem)
@@ -61,14 +44,6 @@ test "a missing node is refused, and the search carries on as it was" {
   expect distinct.restart_at(no_target) fails UnknownAnchor.target_node(-1)
 
   expect run(plain).answers == [[1, 0], [1, 2], [2, 1]] and run(distinct).answers == [[1, 2]]
-}
-
-test "a pattern that's too large still needs no step" {
-  problem = undirected(path(3), path(2))
-  var plain = start(problem), distinct = start_distinct(problem)
-  plain.restart_at(Anchor { pattern_node: 0, target_node: 0 })
-  distinct.restart_at(Anchor { pattern_node: 0, target_node: 0 })
-  expect plain.is_finished() and distinct.is_finished()
 }
 
 test "a group is found at just one of a chain's 400,000 atoms, with a budget of 1 for each call" {

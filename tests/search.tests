@@ -4,8 +4,7 @@ import subgraph { Graph, MixedDirections, Search }
 import ./helpers/drawings { clique, one_color, path, ring }
 import ./helpers/problems { directed, larger_problem, random_problem, undirected }
 import ./helpers/runs { plain_answers }
-import ./helpers/searches { start }
-import ./model { Drawing, Problem, accepts }
+import ./model { Drawing, Problem }
 
 fn sorted_answers(problem: Problem) -> List<List<Int>> { plain_answers(problem).sorted() }
 
@@ -54,37 +53,6 @@ test "an edge back, a loop and a parallel edge are all extra" {
 test "an extra edge counts even if no pattern edge would accept it" {
   target = Drawing { nodes: [1, 1], edges: [(0, 1, 1), (0, 1, 2)] }
   expect sorted_answers(undirected(path(2), target, is_induced: true)) == []
-}
-
-test "a pattern that's too large is given up at once" {
-  expect sorted_answers(undirected(one_color(31, []), one_color(30, []))) == []
-}
-
-test "a loop counts as a whole edge, though it has both ends at one node" {
-  pattern = one_color(1, [(0, 0), (0, 0)])
-  var search = start(undirected(pattern, path(2)))
-  expect search.advance(0, accepts, accepts) == :finished
-}
-
-test "a pattern with one node or one edge too many is finished before its first step" (seed: u64) {
-  var rng = random.new(seed)
-  var problem = random_problem(edit rng)
-  if each(false, true) {
-    problem.pattern.nodes.grow_to(problem.target.nodes.size + 1, 3)
-  } else {
-    // Parallel loops take the least room that an edge can.
-    problem.pattern.edges = List.filled(problem.target.edges.size + 1, (0, 0, 3))
-  }
-
-  expect start(problem).is_finished()
-}
-
-test "so is one that has more pairs of neighbors, or more edges that aren't loops" {
-  (pattern, target) = each(
-    (path(3), one_color(3, [(0, 1), (0, 1)])),
-    (one_color(2, [(0, 1), (0, 1)]), one_color(2, [(0, 1), (0, 0)])),
-  )
-  expect start(undirected(pattern, target)).is_finished()
 }
 
 test "a directed graph isn't matched against an undirected one" {

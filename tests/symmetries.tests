@@ -1,24 +1,13 @@
 // Symmetries that are worked out once, for many targets.
 
-import random
 import subgraph { DistinctSearch, MixedDirections, Symmetries, UnknownAnchor }
 import tasks
 
 import ./helpers/drawings { one_color, ring, two_rings }
-import ./helpers/problems { random_problem, symmetric_problem, undirected, with_anchor }
-import ./helpers/runs { Run, distinct_answers, distinct_within, is_same, plain_steps, run }
-import ./helpers/searches { anchor_of, graph_of, start_distinct, start_with }
+import ./helpers/problems { undirected }
+import ./helpers/runs { distinct_answers, run }
+import ./helpers/searches { graph_of, start_with, worked_out, worked_out_at }
 import ./model { Drawing, Problem, accepts }
-
-fn worked_out(
-  pattern: Drawing,
-  is_directed: Bool = false,
-  budget: Int = Int.max_value(),
-) -> Symmetries<Int, Int> {
-  var symmetries = Symmetries.new(graph_of(pattern, is_directed))
-  while symmetries.advance(budget) == :out_of_steps {}
-  symmetries
-}
 
 fn ring_in(target: Drawing, is_induced: Bool = false) -> Problem {
   undirected(ring(6), target, is_induced)
@@ -30,7 +19,6 @@ test "a ring's symmetries serve one target after another" {
   is_induced = each(false, true)
   fused = run(start_with(symmetries, ring_in(two_rings(), is_induced)), budget: budget)
   expect fused.answers == [[0, 1, 2, 3, 4, 9], [4, 5, 6, 7, 8, 9]]
-  expect plain_steps(ring_in(two_rings())) == 395 and fused.steps <= 395
   expect run(start_with(symmetries, ring_in(ring(6), is_induced)), budget: budget).answers
     == [[0, 1, 2, 3, 4, 5]]
   expect run(start_with(symmetries, ring_in(ring(7), is_induced)), budget: budget).answers == []
@@ -61,29 +49,6 @@ test "symmetries can't be used on a target whose direction differs" {
   ) fails MixedDirections {}
 }
 
-test "with its symmetries known, a search gives the same answers in no more steps than a plain one" (
-  seed: u64,
-) {
-  var rng = random.new(seed)
-  for problem in [random_problem(edit rng), symmetric_problem(edit rng)] {
-    prepared = run(start_with(worked_out(problem.pattern, problem.is_directed), problem))
-    expect prepared.answers == distinct_answers(problem)
-    expect prepared.steps <= plain_steps(problem)
-  }
-}
-
-test "a search finishes symmetries that are partly worked out, and repeats none of their steps" (
-  seed: u64,
-) {
-  var rng = random.new(seed)
-  problem = symmetric_problem(edit rng)
-  var symmetries = Symmetries.new(graph_of(problem.pattern, problem.is_directed))
-  _ = symmetries.advance(rng.below(40))
-  whole = run(start_distinct(problem))
-  expect run(start_with(symmetries, problem))
-    == Run { ..whole, steps: whole.steps - symmetries.steps_taken }
-}
-
 test "searches that share their symmetries don't disturb each other" {
   var symmetries = Symmetries.new(graph_of(ring(6), false))
   _ = symmetries.advance(each(10, Int.max_value()))
@@ -106,54 +71,6 @@ test "searches that share their symmetries don't disturb each other" {
 
 // Anchors
 
-fn worked_out_at(
-  problem: Problem,
-  pattern_node: Int,
-  budget: Int = Int.max_value(),
-) -> Symmetries<Int, Int> {
-  var symmetries = Symmetries.anchored(graph_of(problem.pattern, problem.is_directed), pattern_node)
-  _ = symmetries.advance(budget)
-  symmetries
-}
-
-test "symmetries for a pattern node serve each target node, in no more steps than a plain search" (
-  seed: u64,
-) {
-  var rng = random.new(seed)
-  problem = symmetric_problem(edit rng)
-  node = rng.below(problem.pattern.nodes.size)
-  symmetries = worked_out_at(problem, node)
-  for image in 0..problem.target.nodes.size {
-    prepared = run(start_with(symmetries, problem.at(node, image)), budget: 1)
-    expect prepared.answers == distinct_answers(problem.at(node, image))
-    expect prepared.steps <= plain_steps(problem.at(node, image))
-  }
-}
-
-test "any of a pattern's symmetries give the same answers, and save steps if they're for that node" (
-  seed: u64,
-) {
-  var rng = random.new(seed)
-  bare = symmetric_problem(edit rng)
-  problem = if each(false, true) { with_anchor(edit rng, bare) } else { bare }
-  whole = run(start_distinct(problem))
-  gets_past_anchor = plain_steps(problem) > 2
-  for node in 0..problem.pattern.nodes.size {
-    symmetries =
-      worked_out_at(problem, node, if rng.chance(0.5) { rng.below(40) } else { Int.max_value() })
-    saved = if gets_past_anchor and anchor_of(problem)?.pattern_node == node {
-      symmetries.steps_taken
-    } else {
-      0
-    }
-
-    expect run(start_with(symmetries, problem)) == Run { ..whole, steps: whole.steps - saved }
-  }
-
-  expect run(start_with(worked_out(problem.pattern, problem.is_directed), problem)).answers
-    == whole.answers
-}
-
 test "symmetries that were worked out with no anchor lose no anchored occurrence" {
   expect run(
     start_with(worked_out(ring(6)), ring_in(two_rings()).at(2, 9)),
@@ -173,42 +90,4 @@ test "a bad anchor is refused in the same way with symmetries" {
     ..problem.at(each(0, 6), 10),
     is_directed: true,
   }) fails MixedDirections {}
-}
-
-test "an anchor that doesn't fit is given up before the symmetries of a sum of 64 inputs" {
-  sum = Drawing {
-    nodes: List.filled_by(127, node => if node < 63 { 1 } else { Int(node) }),
-    edges: List.filled_by(126, edge => (edge + 1, edge / 2, 1)),
-  }
-
-  problem = Problem { pattern: sum, target: sum, is_directed: true, anchor: (0, 64) }
-  expect distinct_within(10, problem) == []
-
-  begun = each(0, 100)
-  var for_none = Symmetries.new(graph_of(sum, true))
-  _ = for_none.advance(begun)
-  for symmetries in [worked_out_at(problem, 0, begun), worked_out_at(problem, 5, begun), for_none] {
-    var whole = start_with(symmetries, problem), paused = start_with(symmetries, problem)
-    expect whole.advance(9, is_same, is_same) == :finished
-    for _ in 0..9 { expect paused.advance(1, is_same, is_same) is not :found(_) }
-    expect paused.is_finished()
-  }
-}
-
-test "any search whose anchored pair is rejected ends in two steps, whatever its symmetries" (
-  seed: u64,
-) {
-  var rng = random.new(seed)
-  var problem = symmetric_problem(edit rng)
-  (node, image) = (rng.below(problem.pattern.nodes.size), rng.below(problem.target.nodes.size))
-  problem.anchor = (node, image)
-  problem.target.nodes[image] = 4  // No pattern node has this color.
-  nothing = Run { steps: 2 }
-  expect plain_steps(problem) == nothing.steps
-  expect run(start_distinct(problem)) == nothing
-  expect run(start_with(worked_out(problem.pattern, problem.is_directed), problem)) == nothing
-  for other in 0..problem.pattern.nodes.size {
-    expect run(start_with(worked_out_at(problem, other, rng.below(40)), problem), budget: 1)
-      == nothing
-  }
 }

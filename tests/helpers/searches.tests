@@ -37,6 +37,28 @@ pub fn start_distinct(problem: Problem) -> AnySearch {
   :distinct(DistinctSearch.anchored(pattern, target, mode, anchor))
 }
 
+// Finished symmetries for searches with no anchor, worked out with this budget for each call.
+pub fn worked_out(
+  pattern: Drawing,
+  is_directed: Bool = false,
+  budget: Int = Int.max_value(),
+) -> Symmetries<Int, Int> {
+  var symmetries = Symmetries.new(graph_of(pattern, is_directed))
+  while symmetries.advance(budget) == :out_of_steps {}
+  symmetries
+}
+
+// Symmetries for an anchored node, worked out as far as one call with this budget gets.
+pub fn worked_out_at(
+  problem: Problem,
+  pattern_node: Int,
+  budget: Int = Int.max_value(),
+) -> Symmetries<Int, Int> {
+  var symmetries = Symmetries.anchored(graph_of(problem.pattern, problem.is_directed), pattern_node)
+  _ = symmetries.advance(budget)
+  symmetries
+}
+
 pub fn start_with(symmetries: Symmetries<Int, Int>, problem: Problem) -> AnySearch {
   target = graph_of(problem.target, problem.is_directed)
   mode = mode_of(problem)

@@ -2,14 +2,14 @@
 
 import random
 
-import ./helpers/drawings { copies, path, renumbered, reversed, ring, side_by_side }
-import ./helpers/molecules {
+import ../helpers/drawings { copies, path, renumbered, reversed, ring, side_by_side }
+import ../helpers/molecules {
   alkane, attach, bromine, chlorine, dimethyl_ether, hydrogen, methanol, oxygen, water,
 }
-import ./helpers/problems { undirected }
-import ./helpers/runs { distinct_within, plain_within, run }
-import ./helpers/searches { start }
-import ./model { Drawing, Problem }
+import ../helpers/problems { undirected }
+import ../helpers/runs { distinct_within, plain_within, run }
+import ../helpers/searches { start }
+import ../model { Drawing, Problem }
 
 // A chain of 30 carbons, with this in place of its last hydrogen.
 fn chain_with(halogen: Int) -> Drawing {

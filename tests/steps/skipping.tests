@@ -3,12 +3,12 @@
 
 import random
 
-import ./helpers/drawings { clique, copies, one_color, renumbered, ring, side_by_side, star }
-import ./helpers/molecules { alkane, chlorine }
-import ./helpers/problems { undirected }
-import ./helpers/runs { distinct_within }
-import ./helpers/searches { start_distinct }
-import ./model { Problem }
+import ../helpers/drawings { clique, copies, one_color, renumbered, ring, side_by_side, star }
+import ../helpers/molecules { alkane, chlorine }
+import ../helpers/problems { undirected }
+import ../helpers/runs { distinct_within }
+import ../helpers/searches { start_distinct }
+import ../model { Problem }
 
 test "a chain of 30 carbons with their hydrogens is given once, and not 19 billion times" {
   expect distinct_within(12_000, undirected(alkane(30), alkane(30)))

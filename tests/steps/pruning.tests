@@ -1,10 +1,10 @@
 // Pruning never changes an answer, so only the number of steps shows that it's there. A search that
 // rules out every target node for its first pattern node takes a step for each, and one to finish.
 
-import ./helpers/drawings { clique, one_color, path, reversed, ring, side_by_side, star }
-import ./helpers/problems { directed, undirected }
-import ./helpers/runs { plain_steps }
-import ./model { Drawing }
+import ../helpers/drawings { clique, one_color, path, reversed, ring, side_by_side, star }
+import ../helpers/problems { directed, undirected }
+import ../helpers/runs { plain_steps }
+import ../model { Drawing }
 
 fn steps(pattern: Drawing, target: Drawing, is_induced: Bool = false) -> Int {
   plain_steps(undirected(pattern, target, is_induced))

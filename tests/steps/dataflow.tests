@@ -2,10 +2,10 @@
 
 import random
 
-import ./helpers/drawings { numbered_by, one_color, renumbered, reversed }
-import ./helpers/problems { directed }
-import ./helpers/runs { anything, both_within, plain_within }
-import ./model { Drawing, Problem }
+import ../helpers/drawings { numbered_by, one_color, renumbered, reversed }
+import ../helpers/problems { directed }
+import ../helpers/runs { anything, both_within, plain_within }
+import ../model { Drawing, Problem }
 
 const input = 1
 const constant = 2
