@@ -3,11 +3,11 @@
 import random
 import subgraph { Anchor, DistinctSearch, MixedDirections, Search, UnknownAnchor }
 
-import ./helpers/drawings { one_color, path, ring }
-import ./helpers/molecules { carbon, nitrogen, oxygen, sulfur }
+import ./helpers/drawings { one_color, path, ring, two_rings }
+import ./helpers/molecules { carbon, nitrogen, oxygen }
 import ./helpers/problems { directed, larger_problem, random_problem, undirected, with_anchor }
 import ./helpers/runs { anything, both_within, plain_answers }
-import ./helpers/searches { graph_of, start, start_distinct }
+import ./helpers/searches { graph_of, start, start_distinct, start_with, worked_out, worked_out_at }
 import ./model { Drawing, Problem, in_order }
 
 fn answers(problem: Problem) -> List<List<Int>> { both_within(1000, problem) }
@@ -31,16 +31,6 @@ test "an optimizer asks whether (x * c) / c is at one node" {
   expect answers(problem.at(3, 5)) == [[3, 1, 4, 5]]
   expect answers(problem.at(3, 4)) == []
   expect answers(problem.at(1, 1)) == [[0, 1, 2, 3], [3, 1, 4, 5]]
-}
-
-test "answers are sorted by an order of nodes that begins at the anchor" {
-  pattern = Drawing { ..path(4), nodes: [oxygen, carbon, nitrogen, sulfur] }
-  var target = one_color(6, [(0, 1), (0, 2), (1, 4), (2, 3), (3, 5), (4, 5)])
-  target.nodes = [sulfur, nitrogen, nitrogen, carbon, carbon, oxygen]
-  problem = undirected(pattern, target)
-  expect answers(problem) == [[5, 3, 2, 0], [5, 4, 1, 0]]
-  expect answers(problem.at(0, 5)) == [[5, 3, 2, 0], [5, 4, 1, 0]]
-  expect answers(problem.at(3, 0)) == [[5, 4, 1, 0], [5, 3, 2, 0]]
 }
 
 test "the mode and the node predicate still apply" {
@@ -98,6 +88,20 @@ test "mixed directions are reported before a missing node" {
   anchor = Anchor { pattern_node: each(0, 2), target_node: each(0, 2) }
   expect Search.anchored(pattern, target, :induced, anchor) fails MixedDirections {}
   expect DistinctSearch.anchored(pattern, target, :induced, anchor) fails MixedDirections {}
+}
+
+test "a bad anchor is refused in the same way with symmetries" {
+  problem = undirected(ring(6), two_rings())
+  expect worked_out_at(problem, 6) fails UnknownAnchor.pattern_node(6)
+  expect worked_out_at(problem, -1) fails UnknownAnchor.pattern_node(-1)
+
+  symmetries = each(worked_out(ring(6)), worked_out_at(problem, 0))
+  expect start_with(symmetries, problem.at(6, 10)) fails UnknownAnchor.pattern_node(6)
+  expect start_with(symmetries, problem.at(0, 10)) fails UnknownAnchor.target_node(10)
+  expect start_with(symmetries, Problem {
+    ..problem.at(each(0, 6), 10),
+    is_directed: true,
+  }) fails MixedDirections {}
 }
 
 test "an anchored search finds what trying every assignment does, in order" (seed: u64) {

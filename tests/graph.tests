@@ -1,3 +1,5 @@
+// Making a graph, and reading it back.
+
 import subgraph { Graph, UnknownNode }
 
 test "a graph keeps its data as it was given" {

@@ -1,24 +1,25 @@
+// Budgets, pauses and copies, none of which may change what a search gives.
+
 import random
-import subgraph { DistinctSearch, Graph, Mode, Search }
+import subgraph { Mode, Search }
 import tasks
 
 import ./helpers/drawings { clique, one_color, path, ring }
+import ./helpers/outages { accepts_if_up }
 import ./helpers/problems { random_problem, symmetric_problem, undirected, with_anchor }
-import ./helpers/runs { plain_answers, plain_steps, run }
+import ./helpers/runs { run }
 import ./helpers/searches { AnySearch, graph_of, start, start_distinct }
-import ./model { Drawing, accepts }
-
-fn search_for(pattern: Drawing, target: Drawing) -> AnySearch { start(undirected(pattern, target)) }
+import ./model { accepts }
 
 test "a budget of nothing changes nothing" {
-  var search = search_for(path(2), path(2))
+  var search = start(undirected(path(2), path(2)))
   expect search.advance(0, accepts, accepts) == :out_of_steps
   expect search.steps_taken() == 0
   expect run(search).answers == [[0, 1], [1, 0]]
 }
 
 test "a finished search says so, whatever the budget" {
-  var search = search_for(path(2), path(2))
+  var search = start(undirected(path(2), path(2)))
   while search.next(accepts, accepts) is not none {}
   steps = search.steps_taken()
   expect search.advance(each(0, 1, Int.max_value()), accepts, accepts) == :finished
@@ -27,10 +28,10 @@ test "a finished search says so, whatever the budget" {
 }
 
 test "a search that ends on its budget's last step has finished" {
-  var whole = search_for(ring(3), ring(4))
+  var whole = start(undirected(ring(3), ring(4)))
   expect whole.next(accepts, accepts) is none
 
-  var exact = search_for(ring(3), ring(4)), short = search_for(ring(3), ring(4))
+  var exact = start(undirected(ring(3), ring(4))), short = start(undirected(ring(3), ring(4)))
   expect exact.advance(whole.steps_taken(), accepts, accepts) == :finished
   expect short.advance(whole.steps_taken() - 1, accepts, accepts) == :out_of_steps
 }
@@ -39,7 +40,7 @@ test "a hopeless search comes back when its budget is spent" {
   // The last pattern node fits nothing, which shows only after each of the 30! / 10! ways to start.
   var pattern = one_color(21, [])
   pattern.nodes[20] = 2
-  var search = search_for(pattern, clique(30))
+  var search = start(undirected(pattern, clique(30)))
   expect search.advance(5000, accepts, accepts) == :out_of_steps
   expect search.steps_taken() == 5000 and not search.is_finished()
 }
@@ -68,72 +69,13 @@ test "pausing never changes the sequence, or overspends a budget" (seed: u64) {
 }
 
 test "a copy of a paused search carries on by itself" {
-  all = run(search_for(path(3), ring(4))).answers
-  var search = search_for(path(3), ring(4))
+  all = run(start(undirected(path(3), ring(4)))).answers
+  var search = start(undirected(path(3), ring(4)))
   expect search.next(accepts, accepts) == all[0]
   saved = copy search
   expect search.next(accepts, accepts) == all[1]
   expect run(saved).answers == all[1..]
   expect run(search).answers == all[2..]
-}
-
-data Unavailable {}
-
-fn accepts_if_up(is_up: Bool, wanted: Int, offered: Int) -> Bool {
-  if not is_up { fail Unavailable {} }
-  accepts(wanted, offered)
-}
-
-test "a predicate's failure reaches the caller" {
-  var search = search_for(path(2), path(2))
-  expect search.next((a, b) => accepts_if_up(false, a, b), accepts) fails Unavailable {}
-  expect search.next(accepts, (a, b) => accepts_if_up(false, a, b)) fails Unavailable {}
-}
-
-test "a step whose predicate fails isn't counted, but those before it are" {
-  var search = search_for(path(2), path(2))
-  expect search.advance(9, (a, b) => accepts_if_up(false, a, b), accepts) fails Unavailable {}
-  expect search.steps_taken() == 0
-
-  // One step matches the first node, and one tries its neighbor, which is where the edge comes in.
-  expect search.advance(9, accepts, (a, b) => accepts_if_up(false, a, b)) fails Unavailable {}
-  expect search.steps_taken() == 1
-  expect search.next(accepts, (a, b) => accepts_if_up(false, a, b)) fails Unavailable {}
-  expect search.steps_taken() == 1
-  expect search.advance(1, accepts, accepts) == :found([0, 1])
-}
-
-test "a predicate that fails costs no embedding, and no step" (seed: u64) {
-  var rng = random.new(seed)
-  var problem = random_problem(edit rng)
-  if each(false, true) { problem = with_anchor(edit rng, problem) }
-  var search = start(problem), seen = List<List<Int>>()
-  while not search.is_finished() {
-    (nodes_up, edges_up) = (rng.chance(0.7), rng.chance(0.7))
-    progress = search.advance(
-      3,
-      (a, b) => accepts_if_up(nodes_up, a, b),
-      (a, b) => accepts_if_up(edges_up, a, b),
-    ) catch _ {
-      continue
-    }
-
-    if progress is :found(embedding) { seen.push(embedding) }
-  }
-
-  expect seen == plain_answers(problem)
-  expect search.steps_taken() == plain_steps(problem)
-}
-
-test "predicates that change their minds can lose embeddings, but not repeat one" (seed: u64) {
-  var rng = random.new(seed)
-  problem = random_problem(edit rng)
-  var search = start(problem), left = Set.of(model.embeddings(problem))
-  while not search.is_finished() {
-    is_willing = rng.chance(0.8)
-    progress = search.advance(2, (a, b) => is_willing and accepts(a, b), accepts)
-    if progress is :found(embedding) { expect left.swap_remove(embedding) }
-  }
 }
 
 test "searches that share their graphs don't disturb each other" {
@@ -155,8 +97,6 @@ test "searches that share their graphs don't disturb each other" {
     expect together == alone
   })
 }
-
-// Distinct searches
 
 // Each embedding with the steps that were taken by then, and last of all the steps to finish.
 fn timeline(take search: AnySearch) -> List<(List<Int>?, Int)> {
@@ -204,31 +144,4 @@ test "a distinct search can be copied after any step, even while it works on its
     if search.advance(1, accepts, accepts) is :found(_) { _ = rest.remove(0) }
     expect timeline(search) == rest
   }
-}
-
-test "with erratic predicates, a distinct search ends and repeats no occurrence" (seed: u64) {
-  var rng = random.new(seed)
-  problem = symmetric_problem(edit rng)
-  var search = start_distinct(problem), left = Set.of(run(search).answers)
-  while not search.is_finished() {
-    (nodes_willing, edges_willing) = (rng.chance(0.9), rng.chance(0.9))
-    progress = search.advance(
-      1,
-      (a, b) => nodes_willing and accepts(a, b),
-      (a, b) => edges_willing and accepts(a, b),
-    )
-    if progress is :found(embedding) { expect left.swap_remove(embedding) }
-  }
-}
-
-test "a predicate that tells equal data apart can only lose occurrences" {
-  // The two zeros are equal, so the nodes are peers, but only -0 fits the first target node.
-  pattern = Graph<F64, ()>.undirected([0.0, -0.0], [])
-  target = Graph<F64, ()>.undirected([-0.0, 0.0, -0.0], [])
-  var search = DistinctSearch.new(pattern, target, :induced), found = List<List<Int>>()
-  while search.next((a, b) => a.bits() == b.bits(), (_, _) => true) is some(embedding) {
-    found.push(embedding)
-  }
-
-  expect found == [[1, 2]]
 }

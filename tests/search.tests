@@ -1,3 +1,5 @@
+// What a plain search gives.
+
 import random
 import subgraph { Graph, MixedDirections, Search }
 

@@ -1,12 +1,12 @@
 // Symmetries that are worked out once, for many targets.
 
-import subgraph { DistinctSearch, MixedDirections, Symmetries, UnknownAnchor }
+import subgraph { DistinctSearch, MixedDirections, Symmetries }
 import tasks
 
 import ./helpers/drawings { one_color, ring, two_rings }
 import ./helpers/problems { undirected }
 import ./helpers/runs { distinct_answers, run }
-import ./helpers/searches { graph_of, start_with, worked_out, worked_out_at }
+import ./helpers/searches { graph_of, start_with, worked_out }
 import ./model { Drawing, Problem, accepts }
 
 fn ring_in(target: Drawing, is_induced: Bool = false) -> Problem {
@@ -69,25 +69,9 @@ test "searches that share their symmetries don't disturb each other" {
   })
 }
 
-// Anchors
-
 test "symmetries that were worked out with no anchor lose no anchored occurrence" {
   expect run(
     start_with(worked_out(ring(6)), ring_in(two_rings()).at(2, 9)),
     budget: each(1, Int.max_value()),
   ).answers == [[1, 0, 9, 4, 3, 2], [5, 4, 9, 8, 7, 6]]
-}
-
-test "a bad anchor is refused in the same way with symmetries" {
-  problem = ring_in(two_rings())
-  expect worked_out_at(problem, 6) fails UnknownAnchor.pattern_node(6)
-  expect worked_out_at(problem, -1) fails UnknownAnchor.pattern_node(-1)
-
-  symmetries = each(worked_out(ring(6)), worked_out_at(problem, 0))
-  expect start_with(symmetries, problem.at(6, 10)) fails UnknownAnchor.pattern_node(6)
-  expect start_with(symmetries, problem.at(0, 10)) fails UnknownAnchor.target_node(10)
-  expect start_with(symmetries, Problem {
-    ..problem.at(each(0, 6), 10),
-    is_directed: true,
-  }) fails MixedDirections {}
 }
