@@ -21,7 +21,7 @@ fn can_pair_by_trying(wanted: [Size], offered: [Size], fits: fn(Size, Size) -> B
   })
 }
 
-test "it agrees with trying every pairing, for up to three items and four offers" {
+test "can_pair_all agrees with trying every pairing, for up to three items and four offers" {
   items: List<Size> = [0, 1, 2, 3]
   wanted = items[..each(0..=3)]
   offered = items[..each(0..=4)]
@@ -32,7 +32,9 @@ test "it agrees with trying every pairing, for up to three items and four offers
   }
 }
 
-test "it agrees on larger lists, where a crowd can take several rounds to gather" (seed: u64) {
+test "can_pair_all is right on larger lists, where a crowd can take several rounds to gather" (
+  seed: u64,
+) {
   var rng = random.new(seed)
   wanted: List<Size> = List.filled_by(rng.between(4, 6), item => item)
   offered: List<Size> = List.filled_by(rng.between(wanted.size, 8), other => other)

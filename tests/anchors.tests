@@ -33,7 +33,7 @@ test "an optimizer asks whether (x * c) / c is at one node" {
   expect answers(problem.at(1, 1)) == [[0, 1, 2, 3], [3, 1, 4, 5]]
 }
 
-test "the mode and the node predicate still apply" {
+test "an anchored search keeps to its mode and its node predicate" {
   nodes: List<Int> = [oxygen, carbon, nitrogen]
   problem = undirected(Drawing { ..path(3), nodes }, Drawing { ..ring(3), nodes })
   expect answers(problem.at(0, 0)) == [[0, 1, 2]]
@@ -71,7 +71,7 @@ test "an anchor's missing node is refused, and the pattern's is named first" {
   expect set_up(problem.at(0, far), is_distinct) fails UnknownAnchor.target_node(_)
 }
 
-test "the failure says which node and which graph" {
+test "a refused anchor's message says which node and which graph" {
   expect "{UnknownAnchor.pattern_node(2)}" == "the anchor names node 2, which isn't in the pattern"
   expect "{UnknownAnchor.target_node(-1)}" == "the anchor names node -1, which isn't in the target"
 }
@@ -112,7 +112,7 @@ test "an anchored search finds what trying every assignment does, in order" (see
   }
 }
 
-test "so it does for patterns of six to twelve nodes" (seed: u64) {
+test "an anchored search for six to twelve nodes finds what the model does, in order" (seed: u64) {
   var rng = random.new(seed)
   problem = with_anchor(edit rng, larger_problem(edit rng))
   expect plain_answers(problem) == in_order(problem, model.embeddings_node_by_node(problem))

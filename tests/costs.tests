@@ -94,7 +94,7 @@ test "a distinct search's memory doesn't grow with the pairs of nodes that can b
   expect count_within(1000 * 500, pattern, pattern) == 1
 }
 
-test "nor with the occurrences that it has given" {
+test "a distinct search's memory doesn't grow with the occurrences that it has given" {
   expect count_within(20_000, graph_of(ring(4), false), graph_of(clique(30), false)) == 3 * 27_405
 }
 

@@ -18,7 +18,7 @@ fn occurrences(problem: Problem, comparing: Comparing = :labels) -> List<List<In
   answers_paused_or_not(start_distinct(problem), comparing)
 }
 
-test "a ring is given once, and not 12 times" {
+test "a distinct search gives a ring once, and not 12 times" {
   problem = undirected(ring(6), two_rings(), each(false, true))
   expect occurrences(problem) == [[0, 1, 2, 3, 4, 9], [4, 5, 6, 7, 8, 9]]
   expect plain_answers(problem).size == 24
@@ -76,7 +76,7 @@ test "parallel edges are compared in any order, and by how many have each label"
     == [[0, 1, 2], [2, 1, 0]]
 }
 
-test "loops count" {
+test "a symmetry keeps the pattern's loops" {
   both = one_color(2, [(0, 0), (1, 1)])
   expect occurrences(undirected(both, both)) == [[0, 1]]
   expect occurrences(undirected(one_color(2, [(0, 0)]), both)) == [[0, 1], [1, 0]]
@@ -113,18 +113,19 @@ fn expect_the_plain_firsts(problem: Problem) {
   expect distinct_answers(problem) == without_repeats(problem, plain_answers(problem))
 }
 
-test "it gives what the plain search does, less the repeats" (seed: u64) {
+test "a distinct search gives what the plain one does, less the repeats" (seed: u64) {
   var rng = random.new(seed)
   expect_the_plain_firsts(random_problem(edit rng))
   expect_the_plain_firsts(symmetric_problem(edit rng))
 }
 
-test "so it does for patterns of six nodes and more" (seed: u64) {
+test "a distinct search for six to twelve nodes leaves out just the repeats" (seed: u64) {
   var rng = random.new(seed)
   expect_the_plain_firsts(larger_problem(edit rng))
 }
 
-test "and for every simple graph of five nodes, in a target that has all of its embeddings" {
+test "a distinct search for each simple graph of five nodes leaves out just the repeats" {
+  // This target has all of each pattern's embeddings.
   all = clique(5)
   for kept in 0..1 << all.edges.size {
     edges = List.filled_by(all.edges.size, at => at).filter(at => (kept >> at) % 2 == 1)
@@ -151,14 +152,14 @@ test "either end of a chain can be anchored at either end of the target" {
   expect occurrences(problem.at(1, 1)) == [[0, 1, 2]] and occurrences(problem.at(1, 0)) == []
 }
 
-test "with an anchor, it gives what the anchored plain search does, less the repeats" (seed: u64) {
+test "an anchored distinct search gives what the plain one does, less the repeats" (seed: u64) {
   var rng = random.new(seed)
   for problem in [random_problem(edit rng), symmetric_problem(edit rng), larger_problem(edit rng)] {
     expect_the_plain_firsts(with_anchor(edit rng, problem))
   }
 }
 
-test "and so for each anchored node of every simple graph of four nodes" {
+test "a distinct search at each node of each simple graph of four leaves out just the repeats" {
   all = clique(4)
   for kept in 0..1 << all.edges.size {
     edges = List.filled_by(all.edges.size, at => at).filter(at => (kept >> at) % 2 == 1)

@@ -1,4 +1,4 @@
-// What a search should find, written from the spec's words: try every one-to-one assignment of
+// What a search should find, written from SPEC.md's words: try every one-to-one assignment of
 // nodes. It uses nothing of the package's.
 
 // A graph as plain lists. Its data are sets of colors, with a bit for each color.
@@ -171,7 +171,7 @@ fn neighbors_among(problem: Problem, node: Int, others: [Int]) -> Int {
     )
 }
 
-// Repeats, from the ticket's words
+// Repeats, from README.md's words
 
 // The renumberings of the pattern's nodes that leave it the same graph. Each gives every node's new
 // number. They're built node by node, so that patterns of a dozen nodes are in reach.

@@ -30,7 +30,7 @@ test "a restarted search is as good as a new one, wherever it had got to" (seed:
   }
 }
 
-test "a missing node is refused, and the search carries on as it was" {
+test "a restart at a missing node is refused, and the search carries on as it was" {
   problem = undirected(path(2), path(3))
   var plain = start(problem), distinct = start_distinct(problem)
   expect plain.next(accepts, accepts) == [0, 1] and distinct.next(accepts, accepts) == [0, 1]
@@ -46,7 +46,7 @@ test "a missing node is refused, and the search carries on as it was" {
   expect run(plain).answers == [[1, 0], [1, 2], [2, 1]] and run(distinct).answers == [[1, 2]]
 }
 
-test "a group is found at just one of a chain's 400,000 atoms, with a budget of 1 for each call" {
+test "restarts find a group at just one of 400,000 atoms, with a budget of 1 for each call" {
   var problem = undirected(path(6), path(400_000))
   problem.pattern.nodes[0] = 2
   problem.target.nodes[399_999] = 2

@@ -44,7 +44,7 @@ test "an induced path isn't found in a triangle" {
   expect sorted_answers(undirected(path(3), ring(4), is_induced: true)).size == 8
 }
 
-test "an edge back, a loop and a parallel edge are all extra" {
+test "an edge back, a loop or a parallel edge rules out an induced match" {
   extra = each((1, 0), (0, 0), (1, 1), (0, 1))
   target = one_color(3, [(0, 1), extra, (1, 2)])
   expect sorted_answers(directed(path(2), target)).has([0, 1])
@@ -52,7 +52,7 @@ test "an edge back, a loop and a parallel edge are all extra" {
   expect not sorted_answers(induced).has([0, 1])
 }
 
-test "an extra edge counts even if no pattern edge would accept it" {
+test "an extra edge rules out an induced match, even if no pattern edge would accept it" {
   target = Drawing { nodes: [1, 1], edges: [(0, 1, 1), (0, 1, 2)] }
   expect sorted_answers(undirected(path(2), target, is_induced: true)) == []
 }
@@ -82,7 +82,7 @@ test "a search finds what trying every assignment does, each once" (seed: u64) {
   }
 }
 
-test "so does a search for a pattern of six to twelve nodes" (seed: u64) {
+test "a search for six to twelve nodes finds what the model does, each once" (seed: u64) {
   var rng = random.new(seed)
   problem = larger_problem(edit rng)
   expect sorted_answers(problem) == model.embeddings_node_by_node(problem)
@@ -133,7 +133,7 @@ fn numbered_graph(node_count: Size, bits: Int, is_directed: Bool) -> Drawing {
   one_color(node_count, ends)
 }
 
-test "it agrees on every two simple graphs of four nodes, and directed ones of three" {
+test "a search agrees with the model on all simple graphs of four nodes, or three if directed" {
   is_directed = each(false, true)
   is_induced = each(false, true)
   size = if is_directed { 3 } else { 4 }

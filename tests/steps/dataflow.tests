@@ -52,7 +52,7 @@ test "x * c + y * c is found 20,000 times, though every product has the same con
   expect both_within(1000, problem.at(3, 3)) == [[1, 2, 0, 3, 4, 5]]
 }
 
-test "it's as quick in each of its 720 numberings" {
+test "x * c + y * c takes few steps in each of its 720 numberings" {
   problem = among_copies(sum_of_products(), 200)
   numberings = model.symmetries(one_color(6, []), false)
   expect numberings.size == 720

@@ -24,14 +24,14 @@ test "a chain with a chlorine is soon known not to be in one with a bromine" {
   expect plain_within(100_000, problem.at(0, 0)) == []
 }
 
-test "however either of them is numbered" (seed: u64) {
+test "a chlorine is soon known not to fit a bromine, however the chains are numbered" (seed: u64) {
   var rng = random.new(seed)
   pattern = renumbered(edit rng, chain_with(chlorine))
   target = renumbered(edit rng, chain_with(bromine))
   expect plain_within(100_000, undirected(pattern, target)) == []
 }
 
-test "nor does that one hold up a real match" {
+test "a chain with a bromine doesn't hold up the match of one with a chlorine" {
   pattern = chain_with(chlorine)
   problem = undirected(pattern, side_by_side(chain_with(bromine), pattern))
   first = run(start(problem), :labels, each(1, 100_000), max_steps: 100_000, max_answers: 1)
@@ -80,7 +80,7 @@ test "a distinct search for 30 waters finishes, though other molecules have oxyg
     == [List.filled_by(90, atom => Int(atom))]
 }
 
-test "so does one for dozens of any small part, among parts that differ from it by one atom" (
+test "a distinct search for dozens of a small part finishes among parts that differ by one atom" (
   seed: u64,
 ) {
   var rng = random.new(seed), part = Drawing { nodes: [oxygen], edges: [] }

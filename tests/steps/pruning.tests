@@ -14,7 +14,7 @@ test "a node with too few neighbors is ruled out in one step" {
   expect steps(star(3), ring(8)) == 8 + 1
 }
 
-test "so is a hub with too few neighbors on one side, which nothing looks ahead from" {
+test "a hub with too few neighbors on one side is ruled out in one step, with no looking ahead" {
   // The pattern needs two edges out, and the hub has one out and 20 in.
   var pattern = star(2), target = reversed(star(21))
   target.edges[0] = (0, 1, 1)
@@ -31,12 +31,12 @@ test "looking ahead sees at a triangle's second node that it can't be closed" {
   expect steps(ring(3), ring(8), each(false, true)) == 8 * (1 + 2 + 1) + 1
 }
 
-test "and at an induced square's second node that its next one would touch the first" {
+test "looking ahead sees at an induced square's second node that the next would touch the first" {
   // In a clique of four, each node is tried, then its three neighbors, and then it's undone.
   expect steps(ring(4), clique(4), is_induced: true) == 4 * (1 + 3 + 1) + 1
 }
 
-test "in a directed graph it looks at the edges that come in, as well as those that go out" {
+test "looking ahead follows the edges that come in, as well as those that go out" {
   // The pattern's node 1 shares a neighbor with node 0. Its image has one too, but not a shared
   // one.
   var pattern = one_color(3, [(0, 1), (2, 0), (2, 1)])

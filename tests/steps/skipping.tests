@@ -15,13 +15,16 @@ test "a chain of 30 carbons with their hydrogens is given once, and not 19 billi
     == [List.filled_by(92, atom => Int(atom))]
 }
 
-test "however its atoms are numbered" (seed: u64) {
+test "a chain of 30 carbons is given once in few steps, however its atoms are numbered" (
+  seed: u64,
+) {
   var rng = random.new(seed)
   problem = undirected(renumbered(edit rng, alkane(30)), renumbered(edit rng, alkane(30)))
   expect distinct_within(20_000, problem).size == 1
 }
 
-test "or if it's nearly its own mirror image, which only shows after most of its hydrogens" {
+test "a chain that's nearly its own mirror image is given once in few steps" {
+  // The difference only shows after most of its hydrogens.
   var molecule = alkane(100)
   molecule.nodes[199] = chlorine
   expect distinct_within(130_000, undirected(molecule, molecule)).size == 1
@@ -32,7 +35,7 @@ test "many peers don't meet a dead end for each way to leave one out" {
   expect distinct_within(20_000, undirected(pattern, pattern)).size == 1
 }
 
-test "not even among candidates that they don't fit" {
+test "many peers meet few dead ends, even among candidates that they don't fit" {
   var target = star(120)
   for leaf in 1..=120 by 2 { target.nodes[leaf] = chlorine }
   expect distinct_within(20_000, undirected(star(60), target)).size == 1
@@ -46,7 +49,7 @@ test "leaving candidates to the peers doesn't hold up the first embedding" {
   expect search.advance(200, (a, b) => a == b, (a, b) => a == b) == :found([0, 1, 2, 3, 4, 5])
 }
 
-test "an anchored search skips the repeats too" {
+test "an anchored distinct search skips the repeats without finding them" {
   // Atom 30 is a hydrogen at one end of the chain, and atom 91 is one at the other.
   chains = Problem { ..undirected(alkane(30), alkane(30)), anchor: each((30, 91), (14, 15)) }
   expect distinct_within(12_000, chains).size == 1

@@ -32,7 +32,7 @@ test "a pattern with one node or one edge too many is finished before its first 
   expect start(problem).is_finished()
 }
 
-test "so is one that has more pairs of neighbors, or more edges that aren't loops" {
+test "a pattern with more pairs of neighbors, or more edges that aren't loops, needs no step" {
   (pattern, target) = each(
     (path(3), one_color(3, [(0, 1), (0, 1)])),
     (one_color(2, [(0, 1), (0, 1)]), one_color(2, [(0, 1), (0, 0)])),
@@ -47,7 +47,7 @@ test "a distinct search for a pattern that's too large is finished before its fi
   expect search.advance(each(0, 9), accepts, accepts) == :finished and search.steps_taken() == 0
 }
 
-test "a pattern that's too large still needs no step" {
+test "a restarted search for a pattern that's too large needs no step" {
   problem = undirected(path(3), path(2))
   var plain = start(problem), distinct = start_distinct(problem)
   plain.restart_at(Anchor { pattern_node: 0, target_node: 0 })
