@@ -43,6 +43,10 @@ test "a shared value's second user waits for another way to reach it, whichever 
   expect order_of(6, ends) == [3, 2, 4, 5, 0, 1]
 }
 
+test "a node with a loop still favors its other user" {
+  expect matching_order(Shape.new(4, [(0, 1), (1, 1), (1, 2), (2, 3)], true)) == [1, 2, 0, 3]
+}
+
 test "a pattern with several results favors no node" {
   ends = [(0, 3), (2, 3), (1, 4), (2, 4), (3, 5), (4, 5), (3, 6), (4, 7)]
   expect matching_order(Shape.new(8, ends, true)) == order_of(8, ends)

@@ -5,7 +5,7 @@ import random
 import ./helpers/drawings { one_color, path }
 import ./helpers/molecules { carbon, nitrogen, oxygen, sulfur }
 import ./helpers/problems {
-  larger_problem, random_problem, symmetric_problem, undirected, with_anchor,
+  directed, larger_problem, random_problem, symmetric_problem, undirected, with_anchor,
 }
 import ./helpers/runs { both_within, distinct_answers, plain_answers }
 import ./model { Drawing, Problem }
@@ -18,6 +18,13 @@ test "answers are sorted by an order of nodes that begins at the anchor" {
   expect both_within(1000, problem) == [[5, 3, 2, 0], [5, 4, 1, 0]]
   expect both_within(1000, problem.at(0, 5)) == [[5, 3, 2, 0], [5, 4, 1, 0]]
   expect both_within(1000, problem.at(3, 0)) == [[5, 4, 1, 0], [5, 3, 2, 0]]
+}
+
+test "answers are sorted by an order in which a node with a loop still favors its other user" {
+  pattern = one_color(4, [(0, 1), (1, 1), (1, 2), (2, 3)])
+  target = one_color(6, [(0, 2), (1, 2), (2, 2), (2, 3), (2, 4), (3, 5), (4, 5)])
+  expect both_within(1000, directed(pattern, target))
+    == [[0, 2, 3, 5], [1, 2, 3, 5], [0, 2, 4, 5], [1, 2, 4, 5]]
 }
 
 // A digest of the answers, in the order that they came.

@@ -1,13 +1,14 @@
 // Predicates that fail, change their minds or tell equal data apart.
 
 import random
-import subgraph { DistinctSearch, Graph }
+import subgraph { Anchor, DistinctSearch, Graph }
 
 import ./helpers/drawings { path }
+import ./helpers/molecules { carbon, chain_of, oxygen }
 import ./helpers/outages { Unavailable, accepts_if_up }
 import ./helpers/problems { random_problem, symmetric_problem, undirected, with_anchor }
-import ./helpers/runs { plain_answers, plain_steps, run }
-import ./helpers/searches { start, start_distinct }
+import ./helpers/runs { Run, is_same, plain_answers, plain_steps, run }
+import ./helpers/searches { start, start_distinct, start_either }
 import ./model { accepts }
 
 test "a predicate's failure reaches the caller" {
@@ -87,4 +88,42 @@ test "a predicate that tells equal data apart can only lose occurrences" {
   }
 
   expect found == [[1, 2]]
+}
+
+test "a node predicate that says no just once can't reorder answers, or undo finishing" {
+  refused_call = each(1..=20)
+  var search = start(undirected(path(2), path(3))), found = List<List<Int>>(), calls = 0
+  loop {
+    progress = search.advance(1000, (_, _) => {
+      calls += 1
+      calls != refused_call
+    }, is_same)
+
+    if progress is :found(embedding) { found.push(embedding) }
+    if progress is :finished { break }
+  }
+
+  all: List<List<Int>> = [[0, 1], [1, 0], [1, 2], [2, 1]]
+  expect found == all.filter(embedding => found.has(embedding))
+  expect search.is_finished()
+  expect search.advance(1000, (_, _) => {
+    calls += 1
+    calls != refused_call
+  }, is_same) == :finished
+}
+
+fn is_same_unless_oxygen(wanted: Int, offered: Int) -> Bool {
+  if wanted == oxygen { fail Unavailable {} }
+  wanted == offered
+}
+
+test "a search that fails before its first answer can be resumed at no cost, or restarted" {
+  problem = undirected(chain_of([carbon, oxygen]), chain_of([oxygen, carbon, oxygen]))
+  var search = start_either(problem)
+  unfailed = run(search, :labels)
+  expect search.next(is_same_unless_oxygen, is_same) fails Unavailable {}
+  expect run(search, :labels) == Run { answers: [[1, 0], [1, 2]], steps: unfailed.steps }
+
+  search.restart_at(Anchor { pattern_node: 1, target_node: 2 })
+  expect run(search, :labels).answers == [[1, 2]]
 }

@@ -5,8 +5,8 @@ import subgraph { Anchor, UnknownAnchor }
 
 import ./helpers/drawings { path }
 import ./helpers/problems { random_problem, symmetric_problem, undirected, with_anchor }
-import ./helpers/runs { distinct_answers, run }
-import ./helpers/searches { anchor_of, start, start_distinct }
+import ./helpers/runs { distinct_answers, is_same, run, run_in_place }
+import ./helpers/searches { anchor_of, start, start_distinct, start_either, start_with, worked_out }
 import ./model { accepts }
 
 test "a restarted search is as good as a new one, wherever it had got to" (seed: u64) {
@@ -30,6 +30,29 @@ test "a restarted search is as good as a new one, wherever it had got to" (seed:
   }
 }
 
+test "restarting a copy of a search doesn't disturb the original" {
+  var original = start_either(undirected(path(2), path(3)))
+  expect original.next(is_same, is_same) == [0, 1]
+
+  var restarted = copy original
+  restarted.restart_at(Anchor { pattern_node: 0, target_node: 1 })
+  expect run(restarted, :labels).answers == [[1, 0], [1, 2]]
+
+  rest: List<List<Int>> = if original is :plain(_) { [[1, 0], [1, 2], [2, 1]] } else { [[1, 2]] }
+  expect run(original, :labels).answers == rest
+}
+
+test "symmetries that were for no anchor, or for another node, lose a restarted search nothing" {
+  var search = start_with(worked_out(path(3)), undirected(path(3), path(3)))
+  expect run_in_place(edit search, :labels).answers == [[0, 1, 2]]
+  search.restart_at(Anchor { pattern_node: 0, target_node: 2 })
+  expect run_in_place(edit search, :labels).answers == [[2, 1, 0]]
+  search.restart_at(Anchor { pattern_node: 1, target_node: 1 })
+  expect run_in_place(edit search, :labels).answers == [[0, 1, 2]]
+  search.restart_at(Anchor { pattern_node: 0, target_node: 0 })
+  expect run_in_place(edit search, :labels).answers == [[0, 1, 2]]
+}
+
 test "a restart at a missing node is refused, and the search carries on as it was" {
   problem = undirected(path(2), path(3))
   var plain = start(problem), distinct = start_distinct(problem)
@@ -50,7 +73,7 @@ test "restarts find a group at just one of 400,000 atoms, with a budget of 1 for
   var problem = undirected(path(6), path(400_000))
   problem.pattern.nodes[0] = 2
   problem.target.nodes[399_999] = 2
-  var search = if each(false, true) { start_distinct(problem) } else { start(problem) }
+  var search = start_either(problem)
   var found = List<(Int, List<Int>)>()
   for target_node in 0..400_000 {
     search.restart_at(Anchor { pattern_node: 5, target_node })

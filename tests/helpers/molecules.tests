@@ -1,6 +1,7 @@
-// Molecules, with their hydrogens.
+// Elements, and molecules that are made of them.
 
 import ../model { Drawing }
+import ./drawings { path }
 
 pub const carbon = 1
 pub const hydrogen = 2
@@ -9,6 +10,9 @@ pub const bromine = 8
 pub const oxygen = 16
 pub const nitrogen = 32
 pub const sulfur = 64
+
+// Atoms in a row, with no hydrogens.
+pub fn chain_of(elements: [Int]) -> Drawing { Drawing { ..path(elements.size), nodes: elements } }
 
 // A chain of carbons, and then their hydrogens, along the chain.
 pub fn alkane(length: Size) -> Drawing {

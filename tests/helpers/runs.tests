@@ -1,4 +1,5 @@
-// Runs searches of either kind. `run` has the only loop, and the rest are short ways to call it.
+// Runs searches of either kind. `run_in_place` has the only loop, and the rest are short ways to
+// call it.
 
 import subgraph { Progress }
 
@@ -25,10 +26,10 @@ fn Comparing.edges_match(self, wanted: Int, offered: Int) -> Bool {
 // The answers in the order that they came, and the search's steps by the end of the run.
 pub data Run { answers: List<List<Int>> = [], steps: Int = 0 }
 
-// Runs a copy of a search until it finishes or has given `max_answers`. Each call has the `budget`,
+// Runs a search until it finishes or has given `max_answers`. Each call has the `budget`,
 // and the test fails if the search reaches `max_steps`. With neither, the calls are to `next`.
-pub fn run(
-  take search: AnySearch,
+pub fn run_in_place(
+  edit search: AnySearch,
   comparing: Comparing = :colors,
   budget: Int? = none,
   max_steps: Int? = none,
@@ -47,6 +48,17 @@ pub fn run(
   }
 
   Run { answers, steps: search.steps_taken() }
+}
+
+// The same for a copy of a search, which leaves the caller's where it was.
+pub fn run(
+  take search: AnySearch,
+  comparing: Comparing = :colors,
+  budget: Int? = none,
+  max_steps: Int? = none,
+  max_answers: Int? = none,
+) -> Run {
+  run_in_place(edit search, comparing, budget, max_steps, max_answers)
 }
 
 fn call(edit search: AnySearch, comparing: Comparing, budget: Int?) -> Progress {

@@ -37,6 +37,11 @@ pub fn start_distinct(problem: Problem) -> AnySearch {
   :distinct(DistinctSearch.anchored(pattern, target, mode, anchor))
 }
 
+// Has the test run twice, with a plain search and with a distinct one.
+pub fn start_either(problem: Problem) -> AnySearch {
+  if each(false, true) { start_distinct(problem) } else { start(problem) }
+}
+
 // Finished symmetries for searches with no anchor, worked out with this budget for each call.
 pub fn worked_out(
   pattern: Drawing,

@@ -2,13 +2,17 @@
 // rejected.
 
 import random
-import subgraph { Symmetries }
+import subgraph { Anchor, Symmetries }
 
 import ../helpers/drawings { path, ring, side_by_side }
-import ../helpers/molecules { sulfur }
+import ../helpers/molecules { carbon, chain_of, oxygen, sulfur }
 import ../helpers/problems { random_problem, symmetric_problem, undirected, with_anchor }
-import ../helpers/runs { Run, both_within, distinct_within, is_same, plain_steps, run }
-import ../helpers/searches { graph_of, start_distinct, start_with, worked_out, worked_out_at }
+import ../helpers/runs {
+  Run, both_within, distinct_within, is_same, plain_steps, run, run_in_place,
+}
+import ../helpers/searches {
+  graph_of, start_distinct, start_either, start_with, worked_out, worked_out_at,
+}
 import ../model { Drawing, Problem }
 
 test "a group in a chain of 200,000 atoms takes under 1,000 steps" {
@@ -71,5 +75,14 @@ test "any search whose anchored pair is rejected ends in two steps, whatever its
   for other in 0..problem.pattern.nodes.size {
     expect run(start_with(worked_out_at(problem, other, rng.below(40)), problem), budget: 1)
       == nothing
+  }
+}
+
+test "a search for one node takes two steps at each restart, whether or not the node fits" {
+  var search = start_either(undirected(chain_of([oxygen]), chain_of([oxygen, carbon, oxygen])))
+  expected: List<List<List<Int>>> = [[[0]], [], [[2]]]
+  for target_node, answers in expected {
+    search.restart_at(Anchor { pattern_node: 0, target_node })
+    expect run_in_place(edit search, :labels) == Run { answers, steps: 2 }
   }
 }
