@@ -90,7 +90,7 @@ pub fn Finder.step(
     }
 
     if not @orbits.is_undecided(@matcher.plan.depths[candidate]) {
-      @matcher.pass_candidate(is_chosen: false)
+      @matcher.drop_candidate(is_chosen: false)
       return
     }
   }
@@ -102,8 +102,8 @@ pub fn Finder.step(
     @orbits.add_peer(@matcher.plan.depths[peer])
     @matcher.back_up_to(depth)
 
-    // Backing up passes only the symmetries that show this peer, so those for the others are still
-    // to come.
+    // Backing up leaves behind only the symmetries that show this peer, so those for the others are
+    // still to come.
     prove every pattern: Pattern {
       if pattern.equal.are_given_by(same_node, same_edge) and before.is_on_track(pattern) {
         @is_on_track(pattern)

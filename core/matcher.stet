@@ -5,6 +5,10 @@
 // are tried in rising order, so no embedding comes twice. A step is given the pattern's orbits, and
 // leaves out the candidates that they show could only lead to repeats.
 //
+// A candidate *passes* or fails its tests. Either way it's then *dropped* from those that are left
+// to try. An assignment is *ahead* while the search can still reach it, and then it's *left
+// behind*.
+//
 // This file has the walk itself, and the parts in matcher/ have what it and its callers rely on.
 
 part matcher/candidates, matcher/feasibility, matcher/steering, matcher/terms
@@ -104,7 +108,7 @@ pub fn Matcher.restart_at(edit self, anchor: Anchor) {
   while not @images.is_empty() {
     decreases @images.size
 
-    @drop_last_image()
+    @undo_last_choice()
   }
 
   if @anchor?.pattern_node != anchor.pattern_node {
@@ -169,7 +173,7 @@ pub fn Matcher.step<E>(
     @obeys(orbits) and if succeeds and result is some(found) { orbits.allow(@order(), found) }
   }
 
-  // No embedding that the orbits keep is passed without being found.
+  // No embedding that the orbits keep is left behind without being found.
   claim every answers: Answers, other: List<Int> {
     if succeeds
         and answers.are_given_by(node_fits, edge_fits)
@@ -180,7 +184,7 @@ pub fn Matcher.step<E>(
     }
   }
 
-  // An embedding is found by passing it, and what has been passed is never ahead again.
+  // An embedding is left behind as it's found, and what's left behind is never ahead again.
   claim if succeeds and result is some(found) {
     (old self).is_ahead(found) and not @is_ahead(found)
   }
@@ -240,16 +244,16 @@ pub fn Matcher.step<E>(
   proof embeddings_pass(self, candidate)
   proof if is_feasible { choice_is_sound(self, candidate) }
   proof if @obeys(orbits) { choice_is_allowed(self, orbits) }
-  @pass_candidate(is_feasible)
+  @drop_candidate(is_feasible)
   if not is_feasible { return none }
   if depth + 1 == @plan.levels.size { return @embedding_with(candidate) }
   @descend(candidate)
-  @pass_up_to_floor(orbits)
+  @drop_up_to_floor(orbits)
   none
 }
 
 fn Matcher.descend(edit self, image: Size) {
-  proved require @can_try(image) and @has_passed(image) and not @images.has(image)
+  proved require @can_try(image) and @has_dropped_up_to(image) and not @images.has(image)
   proved require @images.size + 1 < @plan.levels.size
 
   spec before = old self
@@ -304,10 +308,10 @@ fn Matcher.backtrack(edit self) {
   }
 
   _ = @untried.pop()
-  @drop_last_image()
+  @undo_last_choice()
 }
 
-fn Matcher.drop_last_image(edit self) {
+fn Matcher.undo_last_choice(edit self) {
   image = @images.pop() else return
   @is_taken[image] = false
   @frontier.remove_match(@target.value, image)
@@ -317,7 +321,7 @@ fn Matcher.embedding_with(self, last_image: Size) -> List<Int> {
   proved require @can_try(last_image)
     and not @images.has(last_image)
     and @images.size + 1 == @plan.levels.size
-    and @has_passed(last_image)
+    and @has_dropped_up_to(last_image)
 
   spec chosen = @images + [last_image]
 

@@ -268,8 +268,8 @@ fn Pairing.first_fit<E>(
   claim if succeeds and result is some(offer) { from <= offer < @offered.size and is_open(offer) }
   claim every table: Fits {
     if succeeds and table.agrees_with(fits) {
-      (every passed in from..(result else @offered.size) {
-        not (is_open(passed) and @allows(table, item, passed))
+      (every earlier in from..(result else @offered.size) {
+        not (is_open(earlier) and @allows(table, item, earlier))
       }) and if result is some(offer) { @allows(table, item, offer) }
     }
   }

@@ -65,14 +65,14 @@ fn Matcher.next_candidates(self) -> Candidates {
   best
 }
 
-// Moves on from the candidate that has just been tried.
-pub fn Matcher.pass_candidate(edit self, is_chosen: Bool) {
+// Drops the next candidate, which has been tried or isn't wanted.
+pub fn Matcher.drop_candidate(edit self, is_chosen: Bool) {
   proved require @is_valid() and @has_candidate()
 
   spec before = old self
   spec chosen = before.images + [before.candidate()]
 
-  claim @is_narrowed_from(before) and @has_passed(before.candidate())
+  claim @is_narrowed_from(before) and @has_dropped_up_to(before.candidate())
   claim every answers: Answers {
     if before.is_sound(answers) { @is_sound(answers) }
   }
@@ -83,7 +83,7 @@ pub fn Matcher.pass_candidate(edit self, is_chosen: Bool) {
 
   claim @max_steps_left() == before.max_steps_left() - before.candidate_cost()
 
-  // All that's passed is the assignments that start this way.
+  // All that's left behind is the assignments that start this way.
   claim every other: List<Int> {
     @is_ahead(other) == (before.is_ahead(other) and not follows(@plan.order, other, chosen))
       and if follows(@plan.order, other, chosen) { before.is_ahead(other) }
@@ -92,12 +92,12 @@ pub fn Matcher.pass_candidate(edit self, is_chosen: Bool) {
   @untried[@images.size].next += 1
   if is_chosen { @untried[@images.size].was_chosen = true }
   proof narrowing(before, self)
-  proof passing_loses_no_rival(before, self)
+  proof dropping_loses_no_rival(before, self)
   prove every other: List<Int> {
     @is_ahead(other) == (before.is_ahead(other) and not follows(@plan.order, other, chosen))
       and if follows(@plan.order, other, chosen) { before.is_ahead(other) }
   } by {
-    passing(before, self, other)
+    dropping(before, self, other)
   }
 }
 
@@ -139,8 +139,8 @@ fn Matcher.reserve_last(edit self, is_feasible: Bool) {
   proof reserving(before, self, is_feasible)
 }
 
-// Moves on to the first candidate that's above the image of the next node's floor.
-fn Matcher.pass_up_to_floor(edit self, orbits: Orbits) {
+// Drops the candidates that aren't above the image of the next node's floor.
+fn Matcher.drop_up_to_floor(edit self, orbits: Orbits) {
   proved require @is_valid() and not @is_finished() and @plan.levels.size > 0
 
   spec before = old self
@@ -160,11 +160,11 @@ fn Matcher.pass_up_to_floor(edit self, orbits: Orbits) {
   }
 
   floor = orbits.floor(@images.size) else return
-  @pass_to(@untried[@images.size].first_above(@target.value, @images[floor]))
+  @drop_before(@untried[@images.size].first_above(@target.value, @images[floor]))
 }
 
-// Moves on to the candidate at a position, or to their end.
-fn Matcher.pass_to(edit self, at: Size) {
+// Drops the candidates before a position, which may be their end.
+fn Matcher.drop_before(edit self, at: Size) {
   proved require @is_valid() and not @is_finished() and @plan.levels.size > 0
   proved require @untried[@images.size].next <= at <= @untried[@images.size].end
 
@@ -179,5 +179,5 @@ fn Matcher.pass_to(edit self, at: Size) {
   claim every other: List<Int> { @has_only_dropped(before, other) }
 
   @untried[@images.size].next = at
-  proof passing_loses_no_rival(before, self)
+  proof dropping_loses_no_rival(before, self)
 }

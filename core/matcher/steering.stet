@@ -44,7 +44,7 @@ pub fn Matcher.pin(edit self, image: Size) {
     }
   }
 
-  @pass_to(@untried[@images.size].end)
+  @drop_before(@untried[@images.size].end)
   proof embeddings_pass(self, image)
   @descend(image)
 }
@@ -77,7 +77,7 @@ pub fn Matcher.unpin(edit self) {
   proof starting_again(middle, self)
 }
 
-// Undoes the choices from a depth on, and passes all the assignments that start with them.
+// Undoes the choices from a depth on, and leaves behind all the assignments that start with them.
 pub fn Matcher.back_up_to(edit self, depth: Size) {
   proved require @is_valid() and not @is_finished() and depth <= @chosen().size
 
@@ -101,7 +101,7 @@ pub fn Matcher.back_up_to(edit self, depth: Size) {
   while @images.size > depth {
     invariant depth <= @images.size and @images.is_prefix_of(before.images)
 
-    @pass_to(@untried[@images.size].end)
+    @drop_before(@untried[@images.size].end)
     @backtrack()
   }
 }

@@ -43,7 +43,7 @@ spec fn Matcher.keeps_to_anchor(self) -> Bool {
   }
 }
 
-// Whether the search has yet to pass an assignment. It follows the images down to some depth, and
+// Whether the search can still reach an assignment. It follows the images down to some depth, and
 // then takes a node that hasn't been tried there.
 pub spec fn Matcher.is_ahead(self, assignment: [Int]) -> Bool {
   opaque

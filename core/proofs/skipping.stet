@@ -233,8 +233,8 @@ proof fn sound_counts_rivals(matcher: Matcher, answers: Answers) {
   claim matcher.counts_rivals(answers, matcher.untried[matcher.images.size])
 }
 
-// The candidates that are passed are below those that are left, so they aren't their rivals.
-proof fn passing_loses_no_rival(before: Matcher, after: Matcher) {
+// The candidates that are dropped are below those that are left, so they aren't their rivals.
+proof fn dropping_loses_no_rival(before: Matcher, after: Matcher) {
   spec top = before.images.size
 
   require before.is_valid(), after.is_narrowed_from(before)

@@ -1,4 +1,4 @@
-// Which assignments each move of the search passes.
+// Which assignments each move of the search leaves behind.
 
 part of matcher
 
@@ -47,7 +47,7 @@ pub spec fn Matcher.candidate(self) -> Int {
   candidates.node_at(@target.value, candidates.next)
 }
 
-spec fn Matcher.has_passed(self, node: Int) -> Bool {
+spec fn Matcher.has_dropped_up_to(self, node: Int) -> Bool {
   @images.size < @untried.size and @untried[@images.size].are_above(@target.value, node)
 }
 
@@ -162,7 +162,7 @@ proof fn embeddings_pass(matcher: Matcher, candidate: Int) {
   }
 }
 
-proof fn passing(before: Matcher, after: Matcher, other: [Int]) {
+proof fn dropping(before: Matcher, after: Matcher, other: [Int]) {
   require before.is_valid(),
     before.has_candidate(),
     after.is_same_search(before),
@@ -180,19 +180,19 @@ proof fn passing(before: Matcher, after: Matcher, other: [Int]) {
     == (before.is_ahead(other) and not follows(before.plan.order, other, chosen))
   claim if follows(before.plan.order, other, chosen) { before.is_ahead(other) }
 
-  is_passed = follows(before.plan.order, other, chosen)
+  is_dropped = follows(before.plan.order, other, chosen)
 
-  prove every depth in 0..top { not (is_passed and before.branches_at(other, depth)) }
+  prove every depth in 0..top { not (is_dropped and before.branches_at(other, depth)) }
 
-  // The candidates rise, so the one that was passed isn't among those that are left.
-  prove if is_passed {
+  // The candidates rise, so the one that was dropped isn't among those that are left.
+  prove if is_dropped {
     before.branches_at(other, top) and not after.branches_at(other, top)
   }
 }
 
 proof fn the_rest_come_later(matcher: Matcher, last_image: Int) {
   require matcher.is_valid(),
-    matcher.has_passed(last_image),
+    matcher.has_dropped_up_to(last_image),
     matcher.images.size < matcher.plan.levels.size
 
   spec order = matcher.plan.order
