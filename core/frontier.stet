@@ -108,6 +108,9 @@ pub fn Frontier.outlook(self, shape: Shape, node: Size, side: Size, is_matched: 
   Outlook { inside, outside }
 }
 
+// Whether the node has no unmatched neighbor on this side, apart from itself.
+pub fn Outlook.is_empty(self) -> Bool { @inside + @outside == 0 }
+
 // Whether a candidate with this outlook has room for the neighbors of a pattern node. Unless the
 // match is induced, a node outside the pattern's frontier may land inside the target's.
 pub fn Outlook.has_room_for(self, needed: Outlook, is_induced: Bool) -> Bool {

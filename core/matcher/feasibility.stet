@@ -168,7 +168,8 @@ fn Matcher.has_room_ahead(self, level: Level, candidate: Size) -> Bool {
   proof unfold are_outlooks(level.outlooks, @pattern.value, @plan.order, @images.size)
   if not @frontier.can_see_from(@target.value, candidate) { return true }
   for side, needed in level.outlooks {
-    if needed.inside + needed.outside == 0 { continue }
+    // With no neighbor left to match the node needs no room, so the candidate's needn't be counted.
+    if needed.is_empty() { continue }
     outlook = @frontier.outlook(@target.value, candidate, side, @is_taken)
     if not outlook.has_room_for(needed, @is_induced) { return false }
   }
@@ -200,7 +201,9 @@ fn Matcher.can_pair_neighbors<E>(
       }
     }
 
-    if needed.inside + needed.outside == 0 { continue }
+    // With no neighbor left to match, each is already paired with its image. That fitted it when it
+    // was chosen, and `has_edges` has found that it's next to the candidate.
+    if needed.is_empty() { continue }
     offered = @target.neighbors_on(candidate, side)
     if offered.size > max_paired_neighbors { continue }
     if not can_pair_all(@pattern.neighbors_on(level.node, side), offered, node_fits) {
