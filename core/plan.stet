@@ -7,6 +7,7 @@ import ./frontier { Frontier, Outlook }
 import ./lists { are_different, are_marks }
 import ./outline { neighbors_have }
 import ./proofs/partial { are_depths, count_by_neighbors, link_count, links_on }
+import ./queue { Queue }
 import ./shape { Shape, incoming, outgoing }
 
 pub type Plan {
@@ -114,74 +115,55 @@ fn back_links(
   found
 }
 
-// A node that's waiting for its place, with its number of links to the nodes that have one.
-data Waiting { node: Size, placed_links: Size = 0, is_favored: Bool = false, degree: Size }
-
-fn goes_before(a: Waiting, b: Waiting) -> Bool {
-  (a.placed_links, a.is_favored, a.degree, b.node)
-    > (b.placed_links, b.is_favored, b.degree, a.node)
-}
-
 // Puts the most constrained node first, so that a wrong choice shows early. That's the one with the
 // most links to the nodes before it, then one that they favor, then the one with the most links,
 // and then the lowest number. An anchored node goes before them all.
-//
-// In an expression, a node *favors* its operands and its first user. A value has few operands but
-// may have thousands of users, so its other users are best reached from their own users.
 fn matching_order(pattern: Shape, anchored: Int? = none) -> List<Size> {
   claim if anchored is some(node) { result.first() == node }
   claim result.size == pattern.node_count and are_different(result)
   claim every node in result { node < pattern.node_count }
   claim every node in 0..pattern.node_count { result.has(node) }
 
-  var order = List<Size>(), waiting = Heap<Waiting>()
-  var is_placed = List.filled(pattern.node_count, false)
-  var placed_links = List<Size>.filled(pattern.node_count, 0)
-  var is_favored = List.filled(pattern.node_count, false)
+  var order = List<Size>(), queue = Queue.new(pattern)
   operands = operand_side(pattern)
-  for node in 0..pattern.node_count {
-    invariant every earlier in 0..node { is_waiting(waiting.items(), earlier) }
-
-    waiting.push(Waiting { node, degree: pattern.degree(node) }, goes_before)
+  if anchored is some(node) {
+    queue.place(node)
+    order.push(node)
+    raise_neighbors(edit queue, pattern, node, operands)
   }
 
-  loop {
-    invariant are_different(order) and order.size == is_placed.count(placed => placed)
-    invariant every node, placed in is_placed { placed == order.has(node) }
-    invariant every node, placed in is_placed { placed or is_waiting(waiting.items(), node) }
-    decreases (is_placed.count(placed => not placed), waiting.size)
+  // Testing the size saves taking out all the older entries that are left in the queue.
+  while order.size < pattern.node_count and queue.place_next() is some(node) {
+    invariant are_different(order) and are_marks(queue.is_placed, order, pattern.node_count)
+    invariant order.size == queue.is_placed.count(placed => placed)
+    invariant every placed in order { placed < pattern.node_count }
+    decreases pattern.node_count - order.size
 
-    best: Size = if order.is_empty() and anchored is some(node) {
-      node
-    } else {
-      (waiting.pop(goes_before) else break).node
-    }
-
-    // A node is pushed again whenever it gains a link, and its older entries come out later.
-    if is_placed[best] { continue }
-    is_placed[best] = true
-    order.push(best)
-    if operands is some(side) {
-      for node in pattern.neighbors_on(best, side) { is_favored[node] = true }
-      if first_user(pattern, best, pattern.opposite(side), is_placed) is some(user) {
-        is_favored[user] = true
-      }
-    }
-
-    for node in pattern.all_neighbors(best) {
-      placed_links[node] += 1
-      entry = Waiting {
-        node,
-        placed_links: placed_links[node],
-        is_favored: is_favored[node],
-        degree: pattern.degree(node),
-      }
-
-      if not is_placed[node] { waiting.push(entry, goes_before) }
-    }
+    order.push(node)
+    raise_neighbors(edit queue, pattern, node, operands)
   }
 
   order
+}
+
+// Raises the ranks of the neighbors of a node that has just been placed.
+//
+// In an expression, a node *favors* its operands and its first user. A value has few operands but
+// may have thousands of users, so its other users are best reached from their own users.
+fn raise_neighbors(edit queue: Queue, pattern: Shape, node: Size, operands: Size?) {
+  claim queue.is_placed == old queue.is_placed
+
+  user = if operands is some(side) {
+    first_user(pattern, node, pattern.opposite(side), queue.is_placed)
+  } else {
+    none
+  }
+
+  for side in 0..pattern.side_count {
+    for neighbor in pattern.neighbors_on(node, side) {
+      queue.add_link(neighbor, is_favored: side == operands or neighbor == user)
+    }
+  }
 }
 
 // The side on which nodes have their operands, if the pattern is an expression. That's a directed
@@ -205,10 +187,6 @@ fn first_user(pattern: Shape, node: Size, user_side: Size, is_placed: [Bool]) ->
   users = pattern.neighbors_on(node, user_side).filter(user => user != node)
   if users.any(user => is_placed[user]) { return none }
   users.max_by(user => (pattern.degree(user), -user))
-}
-
-spec fn is_waiting(entries: [Waiting], node: Int) -> Bool {
-  any entry in entries { entry.node == node }
 }
 
 // Terms for claims
