@@ -44,7 +44,7 @@ pub fn DistinctSearch.new(
   claim succeeds == (pattern.is_directed == target.is_directed)
   claim if succeeds { result.is_for(pattern, target, mode) and result.is_new() }
 
-  DistinctSearch.with_symmetries(Symmetries.new(pattern), target, mode)
+  DistinctSearch.with_own_symmetries(Search.new(pattern, target, mode))
 }
 
 // The same, for the pattern that the symmetries belong to. If they're finished, it takes no more
@@ -60,9 +60,7 @@ pub fn DistinctSearch.with_symmetries(
     result.is_for(symmetries.pattern, target, mode) and result.is_new()
   }
 
-  search = Search.new(symmetries.pattern, target, mode)
-  if symmetries.anchor is none { return DistinctSearch.set_up(search, symmetries) }
-  DistinctSearch.set_up(search, Symmetries.new(symmetries.pattern))
+  DistinctSearch.reusing(Search.new(symmetries.pattern, target, mode), symmetries)
 }
 
 // Sets up a distinct search that gives what `Search.anchored` does, less the repeats. So it gives
@@ -83,8 +81,7 @@ pub fn DistinctSearch.anchored(
     succeeds and result.is_at(pattern, target, mode, anchor) and result.is_new()
   }
 
-  search = Search.anchored(pattern, target, mode, anchor)
-  DistinctSearch.set_up(search, Symmetries.set_up(pattern, anchor))
+  DistinctSearch.with_own_symmetries(Search.anchored(pattern, target, mode, anchor))
 }
 
 // The same, for the pattern that the symmetries belong to. If they're from `Symmetries.anchored`
@@ -108,11 +105,7 @@ pub fn DistinctSearch.anchored_with_symmetries(
     succeeds and result.is_at(pattern, target, mode, anchor) and result.is_new()
   }
 
-  if symmetries.anchor != in_place(anchor) {
-    return DistinctSearch.anchored(symmetries.pattern, target, mode, anchor)
-  }
-
-  DistinctSearch.set_up(Search.anchored(symmetries.pattern, target, mode, anchor), symmetries)
+  DistinctSearch.reusing(Search.anchored(symmetries.pattern, target, mode, anchor), symmetries)
 }
 
 // As `Search.restart_at`. It keeps its work on the symmetries, unless the anchored pattern node
@@ -130,27 +123,12 @@ pub fn DistinctSearch.restart_at(edit self, anchor: Anchor) fails UnknownAnchor 
 
   claim if fails { identical(self, old self) }
 
-  has_same_symmetries = in_place(@search.matcher.anchor) == in_place(anchor)
+  was_anchored = @search.anchored_node()
   @search.restart_at(anchor)
   @steps_taken = 0
-  if not has_same_symmetries {
-    @pending = Symmetries.set_up(@search.pattern, anchor)
-    @orbits = Orbits.ignored()
-  }
-}
-
-fn DistinctSearch.set_up(
-  take search: Search<PatternNode, PatternEdge, Node, Edge>,
-  symmetries: Symmetries<PatternNode, PatternEdge>,
-) -> DistinctSearch<PatternNode, PatternEdge, Node, Edge> {
-  proved require search.is_new() and symmetries.is_at(search.pattern, search.anchor)
-
-  claim identical(result.search, search) and result.is_new()
-
-  if symmetries.is_finished() {
-    DistinctSearch { pending: none, orbits: symmetries.finder.orbits, search }
-  } else {
-    DistinctSearch { pending: symmetries, orbits: Orbits.ignored(), search }
+  if not @search.can_use_symmetries_for(was_anchored) {
+    // The search is moved here. A copy would take time in proportion to the target.
+    self = DistinctSearch.with_own_symmetries(@search)
   }
 }
 
@@ -305,3 +283,56 @@ pub fn DistinctSearch.next<PatternNode: Owned + Equal, PatternEdge: Owned + Equa
 // Whether the search has nothing left to try. If the pattern is too large, that's so from the
 // start.
 pub fn DistinctSearch.is_finished(self) -> Bool { @search.is_finished() }
+
+// Giving a search its symmetries
+
+fn Search.anchored_node(self) -> Int? { @matcher.anchor?.pattern_node }
+
+// Symmetries are worked out for one order of nodes, and that depends on which node is anchored. So
+// they serve just the searches that anchor the same one, or that also anchor none.
+fn Search.can_use_symmetries_for(self, anchored: Int?) -> Bool { @anchored_node() == anchored }
+
+fn DistinctSearch.reusing(
+  take search: Search<PatternNode, PatternEdge, Node, Edge>,
+  symmetries: Symmetries<PatternNode, PatternEdge>,
+) -> DistinctSearch<PatternNode, PatternEdge, Node, Edge> {
+  proved require search.is_new() and symmetries.is_for(search.pattern)
+
+  claim identical(result.search, search) and result.is_new()
+
+  if not search.can_use_symmetries_for(symmetries.anchored) {
+    DistinctSearch.with_own_symmetries(search)
+  } else if symmetries.is_finished() {
+    // This copies just their orbits, where `set_up` would need a copy of all that they hold.
+    DistinctSearch { pending: none, orbits: symmetries.finder.orbits, search }
+  } else {
+    DistinctSearch.set_up(search, symmetries)
+  }
+}
+
+fn DistinctSearch.with_own_symmetries(
+  take search: Search<PatternNode, PatternEdge, Node, Edge>,
+) -> DistinctSearch<PatternNode, PatternEdge, Node, Edge> {
+  proved require search.is_new()
+
+  claim identical(result.search, search) and result.is_new()
+
+  symmetries = Symmetries.set_up(search.pattern, search.anchored_node())
+  DistinctSearch.set_up(search, symmetries)
+}
+
+// Symmetries that are finished, as an empty pattern's are from the start, are never pending.
+fn DistinctSearch.set_up(
+  take search: Search<PatternNode, PatternEdge, Node, Edge>,
+  take symmetries: Symmetries<PatternNode, PatternEdge>,
+) -> DistinctSearch<PatternNode, PatternEdge, Node, Edge> {
+  proved require search.is_new() and symmetries.is_at(search.pattern, search.anchor)
+
+  claim identical(result.search, search) and result.is_new()
+
+  if symmetries.is_finished() {
+    DistinctSearch { pending: none, orbits: symmetries.finder.orbits, search }
+  } else {
+    DistinctSearch { pending: symmetries, orbits: Orbits.ignored(), search }
+  }
+}

@@ -9,15 +9,15 @@ pub type Symmetries<N: Owned + Equal, E: Owned + Equal> {
   pattern: Graph<N, E>,
 
   // A node that they have to leave in place, if they're for anchored searches.
-  anchor: Anchor?,
+  anchored: Int?,
   finder: Finder,
 
   // The steps that all calls have taken, so that several calls can share one budget.
   pub readonly steps_taken: Int = 0,
 }
-  claim @finder.order() == @pattern.matching_order_at(@anchor)
-  claim if @pattern.as_pattern_at(@anchor).is_valid() {
-    @finder.is_on_track(@pattern.as_pattern_at(@anchor))
+  claim @finder.order() == @pattern.matching_order_at(in_place(@anchored))
+  claim if @pattern.as_pattern_at(in_place(@anchored)).is_valid() {
+    @finder.is_on_track(@pattern.as_pattern_at(in_place(@anchored)))
   }
 
 // Sets up the work on a pattern's symmetries, without taking any of its steps.
@@ -32,26 +32,20 @@ pub fn Symmetries.new(take pattern: Graph<N, E>) -> Symmetries<N, E> {
 pub fn Symmetries.anchored(take pattern: Graph<N, E>, pattern_node: Int) -> Symmetries<N, E>
     fails UnknownAnchor {
   claim if 0 <= pattern_node < pattern.nodes().size {
-    succeeds
-      and result.steps_taken == 0
-      and result.is_at(pattern, Anchor { pattern_node, target_node: pattern_node })
+    succeeds and result.steps_taken == 0 and result.is_at(pattern, in_place(pattern_node))
   } else {
     fails UnknownAnchor.pattern_node(node) and node == pattern_node
   }
 
   if not pattern.has_node(pattern_node) { fail UnknownAnchor.pattern_node(pattern_node) }
-  Symmetries.set_up(pattern, Anchor { pattern_node, target_node: pattern_node })
+  Symmetries.set_up(pattern, pattern_node)
 }
 
-fn Symmetries.set_up(take pattern: Graph<N, E>, anchor: Anchor?) -> Symmetries<N, E> {
-  claim result.is_at(pattern, anchor) and result.steps_taken == 0
+fn Symmetries.set_up(take pattern: Graph<N, E>, anchored: Int?) -> Symmetries<N, E> {
+  claim result.is_for(pattern) and result.anchored == anchored and result.steps_taken == 0
   claim result.is_finished() == pattern.nodes().is_empty()
 
-  Symmetries {
-    finder: Finder.new(pattern.shape, in_place(anchor)),
-    pattern,
-    anchor: in_place(anchor),
-  }
+  Symmetries { finder: Finder.new(pattern.shape, anchored), pattern, anchored }
 }
 
 // How a call of `Symmetries.advance` ended.
@@ -62,7 +56,7 @@ pub type SymmetryProgress = out_of_steps | finished
 pub fn Symmetries.advance(edit self, budget: Int) -> SymmetryProgress {
   require budget >= 0
 
-  claim @is_for(old @pattern) and @anchor == old @anchor
+  claim @is_for(old @pattern) and @anchored == old @anchored
   claim Finder.step.calls.size == @steps_taken - old @steps_taken <= budget
   claim @steps_taken + @max_steps_left() <= old @steps_taken + (old self).max_steps_left()
   claim (result is :finished) == @is_finished()

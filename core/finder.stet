@@ -6,7 +6,7 @@
 
 part proofs/finder
 
-import ./anchor { Anchor }
+import ./anchor { Anchor, in_place }
 import ./fits { Numbers }
 import ./matcher { Matcher, follows }
 import ./orbits { Orbits, lowest_is_kept }
@@ -25,17 +25,16 @@ pub type Finder { matcher: Matcher, pub readonly orbits: Orbits }
       and @matcher.order()[..@orbits.known_from - 1].is_prefix_of(@matcher.chosen())
   }
 
-// An anchor holds a node in its place, so that node has no peers.
-pub fn Finder.new(pattern: Frozen<Shape>, anchor: Anchor? = none) -> Finder {
-  require if anchor is some(pair) { pair.target_node == pair.pattern_node }
-
-  claim result.is_for(pattern.outline, anchor)
-    and result.order() == Plan.new(pattern.value, anchor?.pattern_node).order
+// An anchored node is matched only to itself, so it has no peers.
+pub fn Finder.new(pattern: Frozen<Shape>, anchored: Int? = none) -> Finder {
+  claim result.is_for(pattern.outline, in_place(anchored))
+    and result.order() == Plan.new(pattern.value, anchored).order
   claim result.is_finished() == (pattern.node_count == 0)
   claim every known: Pattern {
     if known.is_valid() and result.is_for(known.outline, known.anchor) { result.is_on_track(known) }
   }
 
+  anchor = anchored.map(node => Anchor { pattern_node: node, target_node: node })
   var matcher = Matcher.new(pattern, pattern, true, anchor)
   spec first = matcher
   for depth in 1..pattern.node_count {

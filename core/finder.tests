@@ -3,9 +3,9 @@ fn floors_of(
   colors: [Int],
   ends: [(Int, Int)],
   is_directed: Bool = false,
-  anchor: Anchor? = none,
+  anchored: Int? = none,
 ) -> List<Int?> {
-  var finder = Finder.new(Frozen.of(Shape.new(colors.size, ends, is_directed)), anchor)
+  var finder = Finder.new(Frozen.of(Shape.new(colors.size, ends, is_directed)), anchored)
   while not finder.is_finished() {
     finder.step((a, b) => colors[a] == colors[b], (_, _) => true)
   }
@@ -41,7 +41,6 @@ test "nodes that only look alike from close by aren't peers" {
 }
 
 test "an anchored ring can only be flipped, and an anchored leaf isn't swapped with the others" {
-  anchor = Anchor { pattern_node: 2, target_node: 2 }
-  expect floors_of([0, 0, 0, 0, 0], ring(5), anchor: anchor) == [none, none, none, 1, none]
-  expect floors_of([0, 0, 0, 0], [(0, 1), (0, 2), (0, 3)], anchor: anchor) == [none, none, none, 1]
+  expect floors_of([0, 0, 0, 0, 0], ring(5), anchored: 2) == [none, none, none, 1, none]
+  expect floors_of([0, 0, 0, 0], [(0, 1), (0, 2), (0, 3)], anchored: 2) == [none, none, none, 1]
 }

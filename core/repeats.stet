@@ -79,7 +79,7 @@ pub spec fn Pattern.suits(self, problem: Problem) -> Bool {
   @is_valid()
     and problem.is_valid()
     and problem.pattern == @outline
-    and in_place(problem.anchor) == @anchor
+    and in_place(problem.anchor?.pattern_node) == @anchor
     and problem.answers.nodes.is_alike_for(
       @equal.nodes, @outline.node_count, problem.target.node_count,
     )

@@ -7,7 +7,7 @@ pub spec fn Symmetries.is_for(self, pattern: Graph<N, E>) -> Bool { identical(@p
 
 // Whether they also serve searches with this anchor, or with none.
 pub spec fn Symmetries.is_at(self, pattern: Graph<N, E>, anchor: Anchor?) -> Bool {
-  @is_for(pattern) and @anchor == in_place(anchor)
+  @is_for(pattern) and @anchored == anchor?.pattern_node
 }
 
 pub spec fn Symmetries.max_steps_left(self) -> Int { @finder.max_steps_left() }

@@ -48,7 +48,7 @@ pub spec fn Graph.as_pattern_at<N: Owned + Equal, E: Owned + Equal>(
         ),
       },
     },
-    anchor: in_place(anchor),
+    anchor: in_place(anchor?.pattern_node),
   }
 }
 

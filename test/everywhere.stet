@@ -82,8 +82,29 @@ fn check_random_patterns() {
   }
 }
 
+// Another pattern node gives a distinct search new symmetries, which mustn't cost the target's
+// size.
+fn check_switching_nodes() {
+  (pattern, target) = (chain(2, -1), chain(400_000, -1))
+  start = Clock.monotonic()
+  found = tasks.isolated(limits: tasks.Limits { cpu: :total(10s) }, () => {
+    var search = DistinctSearch.new(pattern, target, :non_induced), count = 0
+    for target_node in 0..400_000 {
+      search.restart_at(Anchor { pattern_node: target_node % 2, target_node })
+      while search.next((a, b) => a == b, (_, _) => true) is not none { count += 1 }
+    }
+
+    count
+  })
+
+  name = "each end of a bond in turn"
+  Console.print("{name}: {found} in {Clock.monotonic() - start}")
+  if found != 2 * 399_999 { fail WrongAnswers { name } }
+}
+
 fn main() {
   check_random_patterns()
+  check_switching_nodes()
 
   end: Embedding = [399_999, 399_998, 399_997, 399_996, 399_995, 399_994]
   check("the end of a chain", chain(6, 0), chain(400_000, 399_999), 5, [end])

@@ -131,7 +131,7 @@ pub proof fn anchored_is_repeat(pattern: Pattern, anchor: Anchor?, nodes: [Int],
   require pattern.anchor is none, nodes.size == pattern.outline.node_count, are_different(nodes)
   require meets(nodes, anchor), meets(other, anchor)
 
-  spec anchored = Pattern { ..pattern, anchor: in_place(anchor) }
+  spec anchored = Pattern { ..pattern, anchor: in_place(anchor?.pattern_node) }
 
   claim anchored.is_repeat(nodes, other) == pattern.is_repeat(nodes, other)
 }
