@@ -73,10 +73,8 @@ pub fn DistinctSearch.anchored(
 ) -> DistinctSearch<PatternNode, PatternEdge, Node, Edge> fails MixedDirections | UnknownAnchor {
   claim if pattern.is_directed != target.is_directed {
     fails MixedDirections {}
-  } else if not 0 <= anchor.pattern_node < pattern.nodes().size {
-    fails UnknownAnchor.pattern_node(node) and node == anchor.pattern_node
-  } else if not 0 <= anchor.target_node < target.nodes().size {
-    fails UnknownAnchor.target_node(node) and node == anchor.target_node
+  } else if missing_node(pattern, target, anchor) is some(missing) {
+    fails UnknownAnchor(refusal) and refusal == missing
   } else {
     succeeds and result.is_at(pattern, target, mode, anchor) and result.is_new()
   }
@@ -97,10 +95,8 @@ pub fn DistinctSearch.anchored_with_symmetries(
 
   claim if pattern.is_directed != target.is_directed {
     fails MixedDirections {}
-  } else if not 0 <= anchor.pattern_node < pattern.nodes().size {
-    fails UnknownAnchor.pattern_node(node) and node == anchor.pattern_node
-  } else if not 0 <= anchor.target_node < target.nodes().size {
-    fails UnknownAnchor.target_node(node) and node == anchor.target_node
+  } else if missing_node(pattern, target, anchor) is some(missing) {
+    fails UnknownAnchor(refusal) and refusal == missing
   } else {
     succeeds and result.is_at(pattern, target, mode, anchor) and result.is_new()
   }
@@ -113,10 +109,8 @@ pub fn DistinctSearch.anchored_with_symmetries(
 pub fn DistinctSearch.restart_at(edit self, anchor: Anchor) fails UnknownAnchor {
   spec before = old @search
 
-  claim if not 0 <= anchor.pattern_node < before.pattern.nodes().size {
-    fails UnknownAnchor.pattern_node(node) and node == anchor.pattern_node
-  } else if not 0 <= anchor.target_node < before.target.nodes().size {
-    fails UnknownAnchor.target_node(node) and node == anchor.target_node
+  claim if missing_node(before.pattern, before.target, anchor) is some(missing) {
+    fails UnknownAnchor(refusal) and refusal == missing
   } else {
     succeeds and @is_at(before.pattern, before.target, before.mode(), anchor) and @is_new()
   }

@@ -9,6 +9,21 @@ pub type Outline = outline.Outline
 pub type Pattern = repeats.Pattern
 pub type Problem = rules.Problem
 
+// What an anchor is refused for, if anything. The pattern's node is named before the target's.
+spec fn missing_node<PatternNode: Owned, PatternEdge: Owned, Node: Owned, Edge: Owned>(
+  pattern: Graph<PatternNode, PatternEdge>,
+  target: Graph<Node, Edge>,
+  anchor: Anchor,
+) -> UnknownAnchor? {
+  if not 0 <= anchor.pattern_node < pattern.nodes().size {
+    UnknownAnchor.pattern_node(anchor.pattern_node)
+  } else if not 0 <= anchor.target_node < target.nodes().size {
+    UnknownAnchor.target_node(anchor.target_node)
+  } else {
+    none
+  }
+}
+
 // Whether it's on track and has taken no step. If its pattern is too large, it needs none.
 spec fn Search.is_new(self) -> Bool {
   @steps_taken == 0
