@@ -78,6 +78,16 @@ fn Symmetries.step(edit self) {
   claim @steps_taken == old @steps_taken + 1 and @max_steps_left() < (old self).max_steps_left()
   claim @is_for(old @pattern) and @finder.order() == (old @finder).order()
 
+  // The claims' table of equal data has the answers that the finder is given below.
+  spec equal = @pattern.as_pattern_at(in_place(@anchored)).equal
+  prove every a, x in @pattern.nodes(), b, y in @pattern.nodes() {
+    equal.nodes.has(a, b) == (a == b or is_found_equal(x, y))
+  }
+
+  prove every a, x in @pattern.edges(), b, y in @pattern.edges() {
+    equal.edges.has(a, b) == (a == b or is_found_equal(x.2, y.2))
+  }
+
   // What stays in its place keeps its data, even if that's a NaN.
   @finder.step(
     (a, b) => are_equal(@pattern.nodes()[a], @pattern.nodes()[b]) or a == b,
