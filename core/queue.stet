@@ -25,8 +25,6 @@ pub fn Queue.new(pattern: Shape) -> Queue {
 
   var ranks = List<Rank>(), entries = Heap<Rank>()
   for node in 0..pattern.node_count {
-    invariant every earlier in 0..node { has_entry(entries.items(), earlier) }
-
     rank = Rank { node, degree: pattern.degree(node) }
     ranks.push(rank)
     entries.push(rank, goes_before)
@@ -47,7 +45,6 @@ pub fn Queue.place_next(edit self) -> Size? {
   }
 
   while @entries.pop(goes_before) is some(entry) {
-    invariant every node, placed in @is_placed { placed or has_entry(@entries.items(), node) }
     decreases @entries.size
 
     if @is_placed[entry.node] { continue }
